@@ -1,0 +1,40 @@
+import random
+
+const origin = Spot { x: 0, y: 0 }
+
+// Offers each rider at a distance along the x axis, and returns the list in the same form.
+fn listed(offers: [(Int, Int)], radius: Int, limit: Int) -> List<(Int, Int)> {
+  var shortlist = Shortlist(origin, radius * radius, limit)
+  for (rider, x) in offers {
+    shortlist.offer(Entry { spot: Spot { x: i32(x), y: 0 }, rider, version: 0 })
+  }
+
+  shortlist.finish().map(found => (found.entry.rider, Int(found.entry.spot.x)))
+}
+
+test "the radius is inclusive, and ties go to the lower id" {
+  expect listed([(9, 5), (4, 6), (2, 5), (-1, 0)], 5, each(4, 100)) == [(-1, 0), (2, 5), (9, 5)]
+  expect listed([(9, 5), (2, 5), (3, 5)], 5, 1) == [(2, 5)]
+}
+
+test "a rider who is offered twice takes one place" {
+  expect listed([(1, 3), (1, 1), (2, 4), (1, 9)], 10, each(2, 100)) == [(1, 3), (2, 4)]
+}
+
+test "whoever was only offered nearer than the last on the list is on it, once" (seed: u32) {
+  var rng = random.new(seed)
+  limit = rng.choice([1, 2, 5, 32, 33, 40]) else panic("there are choices")
+  offers = List.filled_by(rng.below(300), _ => (rng.below(120), rng.below(60)))
+  found = listed(offers, 50, limit)
+
+  expect found.size <= limit and found.all(offer => offers.has(offer) and offer.1 <= 50)
+  expect Set.of(found.map(offer => offer.0)).size == found.size
+  expect found.map(((rider, x)) => (x, rider)).is_sorted()
+
+  edge = if found.size == limit { (found[limit - 1].1, found[limit - 1].0) } else { (51, -1) }
+  for (rider, _) in offers {
+    if offers.all(((other, x)) => other != rider or (x, rider) < edge) {
+      expect found.any(offer => offer.0 == rider)
+    }
+  }
+}
