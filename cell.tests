@@ -1,0 +1,33 @@
+type Id = Int where 0 <= it < 4
+type Step = admit(Id, u8, u8) | evict(Id) | shift(Id, u8, u8)
+
+fn spot(x: Int, y: Int) -> Spot { Spot { x: i32(x), y: i32(y) } }
+
+// The riders that a search of the whole cell finds.
+fn offered(cell: Cell) -> Map<Int, Rider> {
+  var shortlist = Shortlist(spot(0, 0), Int.max_value(), Int.max_value())
+  cell.offer_riders(edit shortlist)
+  Map.of(shortlist.finish(), found => {
+    (found.entry.rider, Rider { spot: found.entry.spot, version: found.entry.version })
+  })
+}
+
+test "a cell agrees with a plain map of riders" (steps: List<Step>) {
+  var cell = Cell(), model = Map<Int, Rider>()
+  for version, step in steps {
+    match step {
+      :admit(id, x, y) => if not model.has(id) {
+        model[id] = Rider { spot: spot(x, y), version }
+        cell.admit(id, model[id])
+      }
+      :evict(id) => if model.swap_remove(id) is some(rider) { expect cell.evict(id) == rider }
+      :shift(id, x, y) => {
+        expect cell.shift(id, spot(x, y)) == model.has(id)
+        if model.has(id) { model[id].spot = spot(x, y) }
+      }
+    }
+
+    expect offered(cell) == model
+    for id in 0..4 { expect cell.get(id) == model.get(id) }
+  }
+}
