@@ -2,8 +2,9 @@
 import ./shortlist { Entry, Shortlist }
 import ./tiles { Spot }
 
-// All that the grid knows of a rider. Only the cell that the rider is in has it.
-pub data Rider { spot: Spot, version: Int }
+// All that the grid knows of a rider. Only the cell that the rider is in has it. `serial` goes up
+// each time that they change cells.
+pub data Rider { spot: Spot, version: Int, serial: Int = 0 }
 
 // `slot` is where the rider's entry is in the cell's list.
 type Resident { rider: Rider, slot: Int }

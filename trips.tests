@@ -1,0 +1,48 @@
+import ./tiles { Spot }
+
+fn trip(serial: Int, to: Int?, version: Int = 0) -> Trip {
+  rider = Rider { spot: Spot { x: 0, y: 0 }, version, serial }
+  Trip { id: 7, from: 0, ticket: to.map(cell => Ticket { cell, number: 0 }), rider }
+}
+
+test "a ticket works once" {
+  var gate = Gate()
+  first = gate.issue_ticket()
+  second = gate.issue_ticket()
+  expect gate.use_ticket(first)
+  expect gate.issue_ticket() != first
+  expect not gate.use_ticket(first)
+  expect gate.use_ticket(second)
+}
+
+test "closing a trip again leaves the same rider's next trip open" {
+  var gate = Gate()
+  gate.open(trip(1, 70))
+  gate.open(trip(3, 70))
+  expect gate.close(trip(1, 70))
+  expect not gate.close(trip(1, 70))
+  expect gate.open_trips == [trip(3, 70)]
+}
+
+test "a trip that's recorded late doesn't undo a later one" {
+  var book = AddressBook()
+  expect book.register(7, 0) == 0
+  expect book.register(7, 0) is none
+  book.record(trip(2, 72))
+  book.record(trip(1, 71))
+  expect book.stripe_of(7) == 72
+}
+
+test "trips from before a removal don't affect the id's next time on the map" {
+  var book = AddressBook()
+  _ = book.register(7, 0)
+  version = each(0, 9)
+  book.record(trip(2, none, version))
+  book.record(trip(1, 71))
+  expect book.stripe_of(7) is none
+
+  expect book.register(7, 5) is some(start) and start > version
+  book.record(trip(1, 71))
+  book.record(trip(2, none, version))
+  expect book.stripe_of(7) == 5
+}
