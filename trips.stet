@@ -40,11 +40,14 @@ pub fn Gate.use_ticket(edit self, number: Int) -> Bool {
 
 pub fn Gate.open(edit self, trip: Trip) { @open_trips.push(trip) }
 
+// A rider can come back and leave again while an earlier trip of theirs has yet to be closed.
+pub fn Gate.latest_trip(self, id: Int) -> Trip? { @open_trips.last_where(trip => trip.id == id) }
+
 // Returns false if the trip had already been closed.
 pub fn Gate.close(edit self, trip: Trip) -> Bool {
   at = @open_trips.find_where(open => open.id == trip.id and open.rider.serial == trip.rider.serial)
     else return false
-  _ = @open_trips.swap_remove(at)
+  _ = @open_trips.remove(at)
   true
 }
 

@@ -1,0 +1,44 @@
+// Five cells by four, of which the last column overhangs the map.
+const town = Layout { width: 45, height: 40, cell_side: 10 }
+
+fn at(x: Int, y: Int) -> Point { Point { x, y } }
+
+fn ids(sightings: [Sighting]) -> List<Int> { sightings.map(sighting => sighting.rider) }
+
+test "a rider across a boundary can be nearer than one in the same cell" with Stripes = new(town) {
+  grid = Grid.open()
+  grid.add(1, at(11, 15))
+  grid.add(2, at(20, 15))
+  grid.add(3, at(44, 39))
+  expect ids(grid.nearest(at(19, 15), 1, 100)) == [2]
+  expect ids(grid.nearest(at(19, 15), 5, 100)) == [2, 1, 3]
+  expect ids(grid.within(at(19, 15), 8)) == [2, 1]
+  expect ids(grid.within(at(19, 15), 7)) == [2]
+  expect grid.nearest(at(19, 15), 0, 100).is_empty()
+}
+
+test "a point off the map is refused" with Stripes = new(town) {
+  grid = Grid.open()
+  point = each(at(-1, 0), at(0, -1), at(45, 0), at(0, 40), at(Int.max_value(), Int.min_value()))
+  expect grid.add(1, point) fails :off_map(_)
+  expect grid.within(point, 5) fails :off_map(_)
+}
+
+test "a rider is on the map once, until they're removed" with Stripes = new(town) {
+  grid = Grid.open()
+  rider = each(0, -7, Int.max_value(), Int.min_value())
+  grid.add(rider, at(1, 1))
+  expect grid.add(rider, at(30, 30)) fails :already_added(_)
+  expect ids(grid.within(at(0, 0), 100)) == [rider]
+  grid.remove(rider)
+  expect grid.remove(rider) fails :unknown_rider(_)
+  expect grid.within(at(0, 0), 100).is_empty()
+}
+
+test "the largest radius reaches across the largest map" {
+  with Stripes = new(Layout { width: max_extent, height: max_extent, cell_side: max_extent / 2 }) {
+    grid = Grid.open()
+    grid.add(1, at(max_extent - 1, max_extent - 1))
+    expect ids(grid.within(at(0, 0), Size.largest())) == [1]
+  }
+}

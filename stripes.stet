@@ -1,0 +1,113 @@
+// The state that threads share, as a list of stripes that are locked separately.
+//
+// The first stripes are homes, each with the addresses of some of the riders. The rest are the
+// cells, in the order of their tiles.
+part of rider_grid
+
+const home_bits = 6
+const first_cell = 1 << home_bits
+
+// Ids are hashed, so that they spread over the homes even if they're all multiples of some number.
+fn home_key(id: Int) -> Int {
+  Int((u64.wrap(id) *% 0x9e37_79b9_7f4a_7c15) >> (64 - home_bits))
+}
+
+fn cell_key(tile: Int) -> Int { first_cell + tile }
+
+// Each operation locks just the stripe that its first argument picks. The port is private, so other
+// packages can name it in a `with` but can't call it.
+port Stripes {
+  layout(home: Int) -> Layout
+
+  // Reading riders.
+  address(home: Int, id: Int) -> Int?
+  get(cell: Int, id: Int) -> Rider?
+  search(cell: Int, edit shortlist: Shortlist)
+
+  // Beginning a trip.
+  issue_ticket(cell: Int) -> Ticket
+  cancel_ticket(cell: Int, ticket: Ticket)
+  begin_adding(home: Int, id: Int, spot: Spot, ticket: Ticket) -> Trip?
+  begin_removing(cell: Int, id: Int) -> Trip?
+
+  // Finishing one.
+  open_trip(stripe: Int, id: Int) -> Trip?
+  arrive(cell: Int, trip: Trip)
+  record(home: Int, trip: Trip)
+  close(stripe: Int, trip: Trip)
+}
+
+// A list has one type of item, so a stripe has the fields of every role, and uses those of its own.
+locked type Stripe {
+  layout: Layout,
+  cell: Cell,
+  gate: Gate = Gate(),
+  address_book: AddressBook = AddressBook(),
+}
+
+// Returns the state of an empty map. Provide it around the code that starts your threads.
+pub fn new(layout: Layout) -> List<Stripe> {
+  List.filled_by(first_cell + layout.tiling().count(), _ => Stripe { layout, cell: Cell() })
+}
+
+pub Stripe is Stripes {
+  fn layout(self, _home: Int) -> Layout { @layout }
+
+  fn address(self, _home: Int, id: Int) -> Int? { @address_book.stripe_of(id) }
+
+  fn get(self, _cell: Int, id: Int) -> Rider? { @cell.get(id) }
+
+  fn search(self, _cell: Int, edit shortlist: Shortlist) { @cell.offer_riders(edit shortlist) }
+
+  fn issue_ticket(edit self, cell: Int) -> Ticket { Ticket { cell, number: @gate.issue_ticket() } }
+
+  fn cancel_ticket(edit self, _cell: Int, ticket: Ticket) { _ = @gate.use_ticket(ticket.number) }
+
+  // A new rider's first trip is from their home.
+  fn begin_adding(edit self, home: Int, id: Int, spot: Spot, ticket: Ticket) -> Trip? {
+    start = try @address_book.register(id, home)
+    trip = Trip { id, from: home, ticket, rider: Rider { spot, version: start, serial: start + 1 } }
+    @gate.open(trip)
+    trip
+  }
+
+  fn begin_removing(edit self, cell: Int, id: Int) -> Trip? {
+    rider = try @cell.get(id)
+    _ = @cell.evict(id)
+    trip = Trip { id, from: cell, ticket: none, rider: Rider { ..rider, serial: rider.serial + 1 } }
+    @gate.open(trip)
+    trip
+  }
+
+  fn open_trip(self, _stripe: Int, id: Int) -> Trip? { @gate.latest_trip(id) }
+
+  fn arrive(edit self, _cell: Int, trip: Trip) {
+    if trip.ticket is some(ticket) and @gate.use_ticket(ticket.number) {
+      @cell.admit(trip.id, trip.rider)
+    }
+  }
+
+  fn record(edit self, _home: Int, trip: Trip) { @address_book.record(trip) }
+
+  fn close(edit self, _stripe: Int, trip: Trip) { _ = @gate.close(trip) }
+}
+
+// Any thread may call this, any number of times. The trip is closed last, since until the address
+// has changed it's the only way to find the rider.
+fn finish(trip: Trip) {
+  if trip.ticket is some(ticket) { Stripes.arrive(ticket.cell, trip) }
+  Stripes.record(home_key(trip.id), trip)
+  Stripes.close(trip.from, trip)
+}
+
+// Calls `act` with the key of the rider's cell, and returns its answer, or none if the rider isn't
+// on the map. `act` returns none if they've left that cell, and is then called with their next one.
+fn in_cell_of<T: Owned, E>(id: Int, act: fn(Int) -> T? fails E) -> T? fails E {
+  loop {
+    stripe = try Stripes.address(home_key(id), id)
+    if act(stripe) is some(answer) { return answer }
+    if Stripes.open_trip(stripe, id) is some(trip) { finish(trip) }
+  }
+}
+
+fn find_rider(id: Int) -> Rider? { in_cell_of(id, cell => Stripes.get(cell, id)) }
