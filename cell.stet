@@ -6,6 +6,8 @@ import ./tiles { Spot }
 // each time that they change cells.
 pub data Rider { spot: Spot, version: Int, serial: Int = 0 }
 
+pub fn Rider.entry(self, id: Int) -> Entry { Entry { spot: @spot, rider: id, version: @version } }
+
 // `slot` is where the rider's entry is in the cell's list.
 type Resident { rider: Rider, slot: Int }
 
@@ -19,11 +21,11 @@ pub fn Cell.admit(edit self, id: Int, rider: Rider) {
   require not @residents.has(id)
 
   @residents[id] = Resident { rider, slot: @entries.size }
-  @entries.push(Entry { spot: rider.spot, rider: id, version: rider.version })
+  @entries.push(rider.entry(id))
 }
 
-pub fn Cell.evict(edit self, id: Int) -> Rider {
-  resident = @residents.swap_remove(id) else panic("only a rider who is here can be evicted")
+pub fn Cell.evict(edit self, id: Int) -> Rider? {
+  resident = try @residents.swap_remove(id)
   _ = @entries.swap_remove(resident.slot)
   if @entries.get(resident.slot) is some(moved) { @residents[moved.rider].slot = resident.slot }
   resident.rider

@@ -20,7 +20,7 @@ test "a cell agrees with a plain map of riders" (steps: List<Step>) {
         model[id] = Rider { spot: spot(x, y), version }
         cell.admit(id, model[id])
       }
-      :evict(id) => if model.swap_remove(id) is some(rider) { expect cell.evict(id) == rider }
+      :evict(id) => expect cell.evict(id) == model.swap_remove(id)
       :shift(id, x, y) => {
         expect cell.shift(id, spot(x, y)) == model.has(id)
         if model.has(id) { model[id].spot = spot(x, y) }

@@ -6,6 +6,7 @@ pub module
 part stripes
 
 import ./cell { Cell, Rider }
+import ./old_entries { OldEntries }
 import ./shortlist { Entry, Shortlist }
 import ./tiles { Spot, Tiling, max_extent }
 import ./trips { AddressBook, Gate, Ticket, Trip }
@@ -45,7 +46,7 @@ pub fn Grid.open() -> Grid uses Stripes {
 }
 
 // Puts a rider on the map, free. Any Int will do as an id.
-pub fn Grid.add(self, rider: Int, position: Point) fails Refusal uses Stripes {
+pub fn Grid.add(self, rider: Int, position: Point) fails Refusal uses Stripes, Clock {
   spot = @spot_at(position)
   ticket = Stripes.issue_ticket(cell_key(@cells.tile_of(spot)))
   loop {
@@ -61,32 +62,56 @@ pub fn Grid.add(self, rider: Int, position: Point) fails Refusal uses Stripes {
   }
 }
 
+// Reports a rider's new position. Within a cell, that takes only the cell's lock.
+pub fn Grid.move(self, rider: Int, position: Point) fails Refusal uses Stripes, Clock {
+  spot = @spot_at(position)
+  ticket = Stripes.shift(cell_key(@cells.tile_of(spot)), rider, spot) else return
+  trip = in_cell_of(rider, cell => Stripes.begin_moving(cell, rider, spot, ticket)) else {
+    Stripes.cancel_ticket(ticket.cell, ticket)
+    fail :unknown_rider(rider)
+  }
+
+  finish(trip)
+}
+
 // Takes a rider off the map.
-pub fn Grid.remove(self, rider: Int) fails Refusal uses Stripes {
-  finish(
-    in_cell_of(rider, cell => Stripes.begin_removing(cell, rider)) else fail :unknown_rider(rider)
-  )
+pub fn Grid.remove(self, rider: Int) fails Refusal uses Stripes, Clock {
+  trip = in_cell_of(rider, cell => Stripes.begin_removing(cell, rider))
+  finish(trip else fail :unknown_rider(rider))
+}
+
+// Returns where a rider is now, or none if they aren't on the map.
+pub fn Grid.look_up(self, rider: Int) -> Sighting? uses Stripes, Clock {
+  sighting_of((try find_rider(rider)).entry(rider))
 }
 
 // Returns the `count` free riders who are nearest to `center`, or as many as there are within
 // `radius` of it. The nearest is first, and of two that are equally near, the lower id.
 pub fn Grid.nearest(self, center: Point, count: Size, radius: Size) -> List<Sighting> fails Refusal
-    uses Stripes {
+    uses Stripes, Clock {
   spot = @spot_at(center)
   if count == 0 { return [] }
 
   // A radius of twice the longest side already covers any map, and its square fits in an Int.
-  var shortlist = Shortlist(spot, min(radius, 2 * max_extent).pow(2), count)
-  @cells.walk_rings(spot, shortlist.reach, tile => {
-    Stripes.search(cell_key(tile), edit shortlist)
-    shortlist.reach
+  reach = min(radius, 2 * max_extent).pow(2)
+  var search = Search { began: Clock.monotonic(), shortlist: Shortlist(spot, reach, count) }
+  @cells.walk_rings(spot, reach, tile => {
+    Stripes.read_cell(cell_key(tile), edit search)
+    search.shortlist.reach
   })
 
-  shortlist.finish().map(found => sighting_of(found.entry))
+  // An old entry only says whom to look for. It may be from just before the search, within the same
+  // tick of the clock, and so can't be trusted for where they are.
+  for id in search.moved {
+    if find_rider(id) is some(rider) { search.shortlist.offer(rider.entry(id)) }
+  }
+
+  search.shortlist.finish().map(found => sighting_of(found.entry))
 }
 
 // Returns all the free riders within `radius` of `center`, in the same order as `nearest`.
-pub fn Grid.within(self, center: Point, radius: Size) -> List<Sighting> fails Refusal uses Stripes {
+pub fn Grid.within(self, center: Point, radius: Size) -> List<Sighting> fails Refusal
+    uses Stripes, Clock {
   @nearest(center, Size.largest(), radius)
 }
 

@@ -21,6 +21,8 @@ test "a point off the map is refused" with Stripes = new(town) {
   grid = Grid.open()
   point = each(at(-1, 0), at(0, -1), at(45, 0), at(0, 40), at(Int.max_value(), Int.min_value()))
   expect grid.add(1, point) fails :off_map(_)
+  grid.add(1, at(5, 5))
+  expect grid.move(1, point) fails :off_map(_)
   expect grid.within(point, 5) fails :off_map(_)
 }
 
@@ -31,8 +33,18 @@ test "a rider is on the map once, until they're removed" with Stripes = new(town
   expect grid.add(rider, at(30, 30)) fails :already_added(_)
   expect ids(grid.within(at(0, 0), 100)) == [rider]
   grid.remove(rider)
+  expect grid.move(rider, at(1, 1)) fails :unknown_rider(_)
   expect grid.remove(rider) fails :unknown_rider(_)
   expect grid.within(at(0, 0), 100).is_empty()
+}
+
+test "a search after a move finds the rider only at the new place" with Stripes = new(town) {
+  grid = Grid.open()
+  grid.add(1, at(9, 9))
+  place = each(at(0, 0), at(10, 9), at(44, 39))
+  grid.move(1, place)
+  expect grid.within(at(9, 9), 0).is_empty()
+  expect grid.within(at(9, 9), 100).map(sighting => sighting.position) == [place]
 }
 
 test "the largest radius reaches across the largest map" {

@@ -26,6 +26,8 @@ pub fn Shortlist.new(center: Spot, reach: Int, limit: Int) -> Shortlist {
   Shortlist { center, reach, limit, candidates }
 }
 
+pub fn Shortlist.reaches(self, spot: Spot) -> Bool { spot.squared_distance(@center) <= @reach }
+
 pub inline fn Shortlist.offer(edit self, entry: Entry) {
   squared_distance = entry.spot.squared_distance(@center)
   if squared_distance > @reach { return }

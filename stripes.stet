@@ -22,25 +22,37 @@ port Stripes {
   // Reading riders.
   address(home: Int, id: Int) -> Int?
   get(cell: Int, id: Int) -> Rider?
-  search(cell: Int, edit shortlist: Shortlist)
+  read_cell(cell: Int, edit search: Search)
+
+  // Changing a rider where they are. If they aren't in this cell, this issues a ticket to it.
+  shift(cell: Int, id: Int, spot: Spot) -> Ticket?
 
   // Beginning a trip.
   issue_ticket(cell: Int) -> Ticket
   cancel_ticket(cell: Int, ticket: Ticket)
   begin_adding(home: Int, id: Int, spot: Spot, ticket: Ticket) -> Trip?
+  begin_moving(cell: Int, id: Int, spot: Spot, ticket: Ticket) -> Trip?
   begin_removing(cell: Int, id: Int) -> Trip?
 
   // Finishing one.
   open_trip(stripe: Int, id: Int) -> Trip?
   arrive(cell: Int, trip: Trip)
   record(home: Int, trip: Trip)
-  close(stripe: Int, trip: Trip)
+  close(stripe: Int, trip: Trip, now: MonotonicTime)
+}
+
+// A search that's under way. `moved` has the riders whose old entries it has come across.
+type Search { began: MonotonicTime, shortlist: Shortlist, moved: Set<Int> = Set() }
+
+fn Search.note_old_entry(edit self, rider: Int, spot: Spot) {
+  if @shortlist.reaches(spot) { @moved.add(rider) }
 }
 
 // A list has one type of item, so a stripe has the fields of every role, and uses those of its own.
 locked type Stripe {
   layout: Layout,
   cell: Cell,
+  old_entries: OldEntries = OldEntries(),
   gate: Gate = Gate(),
   address_book: AddressBook = AddressBook(),
 }
@@ -57,7 +69,23 @@ pub Stripe is Stripes {
 
   fn get(self, _cell: Int, id: Int) -> Rider? { @cell.get(id) }
 
-  fn search(self, _cell: Int, edit shortlist: Shortlist) { @cell.offer_riders(edit shortlist) }
+  fn read_cell(self, _cell: Int, edit search: Search) {
+    @cell.offer_riders(edit search.shortlist)
+
+    // Until a trip is closed, the trip itself is the rider's old entry.
+    for trip in @gate.open_trips {
+      if trip.old_spot is some(spot) { search.note_old_entry(trip.id, spot) }
+    }
+
+    for entry in @old_entries.needed_by(search.began) {
+      search.note_old_entry(entry.rider, entry.spot)
+    }
+  }
+
+  fn shift(edit self, cell: Int, id: Int, spot: Spot) -> Ticket? {
+    if @cell.shift(id, spot) { return none }
+    Ticket { cell, number: @gate.issue_ticket() }
+  }
 
   fn issue_ticket(edit self, cell: Int) -> Ticket { Ticket { cell, number: @gate.issue_ticket() } }
 
@@ -71,9 +99,16 @@ pub Stripe is Stripes {
     trip
   }
 
+  fn begin_moving(edit self, cell: Int, id: Int, spot: Spot, ticket: Ticket) -> Trip? {
+    before = try @cell.evict(id)
+    rider = Rider { ..before, spot, serial: before.serial + 1 }
+    trip = Trip { id, from: cell, ticket, rider, old_spot: before.spot }
+    @gate.open(trip)
+    trip
+  }
+
   fn begin_removing(edit self, cell: Int, id: Int) -> Trip? {
-    rider = try @cell.get(id)
-    _ = @cell.evict(id)
+    rider = try @cell.evict(id)
     trip = Trip { id, from: cell, ticket: none, rider: Rider { ..rider, serial: rider.serial + 1 } }
     @gate.open(trip)
     trip
@@ -89,7 +124,9 @@ pub Stripe is Stripes {
 
   fn record(edit self, _home: Int, trip: Trip) { @address_book.record(trip) }
 
-  fn close(edit self, _stripe: Int, trip: Trip) { _ = @gate.close(trip) }
+  fn close(edit self, _stripe: Int, trip: Trip, now: MonotonicTime) {
+    if @gate.close(trip) and trip.old_spot is some(spot) { @old_entries.add(trip.id, spot, now) }
+  }
 }
 
 // Any thread may call this, any number of times. The trip is closed last, since until the address
@@ -97,7 +134,9 @@ pub Stripe is Stripes {
 fn finish(trip: Trip) {
   if trip.ticket is some(ticket) { Stripes.arrive(ticket.cell, trip) }
   Stripes.record(home_key(trip.id), trip)
-  Stripes.close(trip.from, trip)
+
+  // The clock is read after the arrival, so a search that begins later finds the new entry.
+  Stripes.close(trip.from, trip, Clock.monotonic())
 }
 
 // Calls `act` with the key of the rider's cell, and returns its answer, or none if the rider isn't

@@ -5,12 +5,14 @@
 // effect once, however often and however late it's repeated. So a thread that needs a rider who is
 // on a trip finishes the trip itself, and never waits for the thread that began it.
 import ./cell { Rider }
+import ./tiles { Spot }
 
 // Lets one rider into the stripe `cell`, once.
 pub data Ticket { cell: Int, number: Int }
 
 // `rider` is as they'll be when they arrive. A trip with no ticket takes them off the map.
-pub data Trip { id: Int, from: Int, ticket: Ticket?, rider: Rider }
+// `old_spot` is where they leave an old entry, if they do.
+pub data Trip { id: Int, from: Int, ticket: Ticket?, rider: Rider, old_spot: Spot? = none }
 
 // The trips that are under way to and from one stripe. There are about as many as there are threads
 // at most, so lists will do.

@@ -1,5 +1,3 @@
-import ./tiles { Spot }
-
 fn trip(serial: Int, to: Int?, version: Int = 0) -> Trip {
   rider = Rider { spot: Spot { x: 0, y: 0 }, version, serial }
   Trip { id: 7, from: 0, ticket: to.map(cell => Ticket { cell, number: 0 }), rider }

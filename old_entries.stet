@@ -1,0 +1,34 @@
+// What a cell remembers of the riders who have left it.
+//
+// A rider can move from a cell that a search has yet to read into one that it has already read. The
+// search would find them in neither, were it not for the old entry in the first.
+import ./tiles { Spot }
+
+// By the time `until`, the rider who was at `spot` could be found in their next cell. So the entry
+// is needed only by searches that began at that time or earlier.
+pub data OldEntry { rider: Int, spot: Spot, until: MonotonicTime }
+
+pub type OldEntries { pub readonly entries: List<OldEntry> }
+  claim every i in 0..@entries.size {
+    every j in 0..i { @entries[j].until <= @entries[i].until }
+  }
+
+pub fn OldEntries.new() -> OldEntries { OldEntries { entries: [] } }
+
+// Threads can get here in another order than they read the clock. An entry then takes the time of
+// the one before it, which keeps it a little longer and keeps the list in order.
+pub fn OldEntries.add(edit self, rider: Int, spot: Spot, now: MonotonicTime) {
+  until = if @entries.last() is some(last) { max(last.until, now) } else { now }
+  @entries.push(OldEntry { rider, spot, until })
+}
+
+// Returns the entries that a search which began at this time could need. It doesn't read the
+// others, so they don't slow it down.
+pub fn OldEntries.needed_by(self, began: MonotonicTime) -> [OldEntry] {
+  claim result == @entries[@entries.size - result.size..]
+  claim every i, entry in @entries { (entry.until >= began) == (i >= @entries.size - result.size) }
+
+  var first = @entries.size
+  while first > 0 and @entries[first - 1].until >= began { first -= 1 }
+  @entries[first..]
+}

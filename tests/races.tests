@@ -1,0 +1,62 @@
+// Threads that act at the same time. The simulation switches between them at each lock.
+import cores
+import rider_grid { Grid, Layout, Point, Sighting }
+
+// Three cells in a row.
+const street = Layout { width: 30, height: 10, cell_side: 10 }
+
+const routes: List<List<Int>> = [[25, 5], [5, 25], [25, 15], [15, 5, 25, 5, 15, 5]]
+
+fn at(x: Int) -> Point { Point { x, y: 5 } }
+
+// Runs `f` on several threads, in many orders.
+fn race<T: Copy + Owned, E: Copy>(threads: Int, f: concurrent fn(Int) -> T fails E) -> List<T>
+    fails E {
+  simulate(only: [], () => cores.map(List.filled_by(threads, i => i), f))
+}
+
+test "a rider who keeps crossing boundaries is in each search exactly once" {
+  route = routes[each(0..routes.size)]
+  with rider_grid.Stripes = rider_grid.new(street) {
+    Grid.open().add(1, at(route[0]))
+    _ = race(3, thread => {
+      grid = Grid.open()
+      if thread == 1 {
+        for x in route[1..] { grid.move(1, at(x)) }
+      } else {
+        found = if thread == 0 { grid.within(at(0), 29) } else { grid.nearest(at(29), 2, 29) }
+        expect found.size == 1 and route.has(found[0].position.x)
+      }
+    })
+  }
+}
+
+test "a rider who is always the nearest is found, though a farther one stands still" {
+  with rider_grid.Stripes = rider_grid.new(street) {
+    Grid.open().add(1, at(10))
+    Grid.open().add(2, at(3))
+    _ = race(2, thread => {
+      grid = Grid.open()
+      if thread == 1 {
+        for x in [9, 11, 8] { grid.move(1, at(x)) }
+      } else {
+        expect grid.nearest(at(9), 1, 29).map(sighting => sighting.rider) == [1]
+      }
+    })
+  }
+}
+
+test "threads that move one rider leave them in one place" {
+  with rider_grid.Stripes = rider_grid.new(street) {
+    grid = Grid.open()
+    grid.add(1, at(5))
+    _ = race(3, thread => {
+      for x in [[15, 6], [25, 16], [17, 27]][thread] { Grid.open().move(1, at(x)) }
+    })
+
+    expect grid.look_up(1) is some(sighting) and [6, 16, 27].has(sighting.position.x)
+    expect grid.within(at(0), 29).size == 1
+    grid.remove(1)
+    expect grid.within(at(0), 29).is_empty()
+  }
+}
