@@ -4,16 +4,19 @@
 // search would find them in neither, were it not for the old entry in the first.
 import ./tiles { Spot }
 
+// Finding out what can be removed takes a lock on each lane in turn, so it's done for a batch.
+const least_batch = 32
+
 // By the time `until`, the rider who was at `spot` could be found in their next cell. So the entry
 // is needed only by searches that began at that time or earlier.
 pub data OldEntry { rider: Int, spot: Spot, until: MonotonicTime }
 
-pub type OldEntries { pub readonly entries: List<OldEntry> }
+pub type OldEntries { pub readonly entries: List<OldEntry>, sweep_at: Int }
   claim every i in 0..@entries.size {
     every j in 0..i { @entries[j].until <= @entries[i].until }
   }
 
-pub fn OldEntries.new() -> OldEntries { OldEntries { entries: [] } }
+pub fn OldEntries.new() -> OldEntries { OldEntries { entries: [], sweep_at: least_batch } }
 
 // Threads can get here in another order than they read the clock. An entry then takes the time of
 // the one before it, which keeps it a little longer and keeps the list in order.
@@ -31,4 +34,22 @@ pub fn OldEntries.needed_by(self, began: MonotonicTime) -> [OldEntry] {
   var first = @entries.size
   while first > 0 and @entries[first - 1].until >= began { first -= 1 }
   @entries[first..]
+}
+
+pub fn OldEntries.is_due_for_sweep(self) -> Bool { @entries.size >= @sweep_at }
+
+// Removes the entries that no search needs, given that none which is under way began before
+// `horizon`.
+pub fn OldEntries.sweep(edit self, horizon: MonotonicTime) {
+  claim @entries == (old self).needed_by(horizon)
+  claim every entry in old @entries { entry.until < horizon or @entries.has(entry) }
+
+  unneeded = @entries.size - @needed_by(horizon).size
+  @entries.remove_range(0, unneeded)
+
+  // While a slow search holds entries back, sweeps get rarer, so each move's share stays constant.
+  @sweep_at = max(least_batch, 2 * @entries.size)
+
+  // The memory that they took is given back afterward.
+  if unneeded > 4 * @sweep_at { @entries.shrink_to_fit() }
 }

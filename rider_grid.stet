@@ -7,6 +7,7 @@ part stripes
 
 import ./cell { Cell, Rider }
 import ./old_entries { OldEntries }
+import ./searches { Lane }
 import ./shortlist { Entry, Shortlist }
 import ./tiles { Spot, Tiling, max_extent }
 import ./trips { AddressBook, Gate, Ticket, Trip }
@@ -38,12 +39,11 @@ Refusal is Shown {
 }
 
 // A handle on the map that's provided. Use it only inside the `with` that it was opened in.
-pub type Grid { pub readonly layout: Layout, cells: Tiling }
+pub type Grid { pub readonly layout: Layout, cells: Tiling, lane: Int }
 
-pub fn Grid.open() -> Grid uses Stripes {
-  layout = Stripes.layout(0)
-  Grid { layout, cells: layout.tiling() }
-}
+// Open one for each thread, and keep it. Threads can share a handle, but their searches then
+// compete for a lock.
+pub fn Grid.open() -> Grid uses Stripes { Stripes.open_grid(0) }
 
 // Puts a rider on the map, free. Any Int will do as an id.
 pub fn Grid.add(self, rider: Int, position: Point) fails Refusal uses Stripes, Clock {
@@ -95,10 +95,13 @@ pub fn Grid.nearest(self, center: Point, count: Size, radius: Size) -> List<Sigh
   // A radius of twice the longest side already covers any map, and its square fits in an Int.
   reach = min(radius, 2 * max_extent).pow(2)
   var search = Search { began: Clock.monotonic(), shortlist: Shortlist(spot, reach, count) }
+  pin = Pin { lane: @lane, number: Stripes.begin_search(@lane, search.began) }
   @cells.walk_rings(spot, reach, tile => {
     Stripes.read_cell(cell_key(tile), edit search)
     search.shortlist.reach
   })
+
+  _ = take pin
 
   // An old entry only says whom to look for. It may be from just before the search, within the same
   // tick of the clock, and so can't be trusted for where they are.
@@ -113,6 +116,15 @@ pub fn Grid.nearest(self, center: Point, count: Size, radius: Size) -> List<Sigh
 pub fn Grid.within(self, center: Point, radius: Size) -> List<Sighting> fails Refusal
     uses Stripes, Clock {
   @nearest(center, Size.largest(), radius)
+}
+
+// Removes every old entry that no search needs, and returns how many are left. Moves already do
+// that for a cell that has a few dozen, so a program never has to call this.
+pub fn Grid.sweep(self) -> Int uses Stripes, Clock {
+  horizon = find_horizon()
+  var left = 0
+  for tile in 0..@cells.count() { left += Stripes.sweep(cell_key(tile), horizon) }
+  left
 }
 
 fn Grid.spot_at(self, point: Point) -> Spot fails Refusal {

@@ -1,3 +1,5 @@
+import sim
+
 // Five cells by four, of which the last column overhangs the map.
 const town = Layout { width: 45, height: 40, cell_side: 10 }
 
@@ -53,4 +55,56 @@ test "the largest radius reaches across the largest map" {
     grid.add(1, at(max_extent - 1, max_extent - 1))
     expect ids(grid.within(at(0, 0), Size.largest())) == [1]
   }
+}
+
+// Moves rider 1, who is in the first cell, to the second and back, and lets time pass.
+fn there_and_back(grid: Grid) {
+  for x in [15, 5] {
+    grid.move(1, at(x, 5))
+    sim.sleep(1ms)
+  }
+}
+
+// Stands for a search that has begun, and whose thread is then held up.
+fn stalled_search(grid: Grid) -> Pin {
+  Pin { lane: grid.lane, number: Stripes.begin_search(grid.lane, Clock.monotonic()) }
+}
+
+test "an old entry stays just while a search from before it runs" with Stripes = new(town) {
+  grid = Grid.open()
+  grid.add(1, at(5, 5))
+  there_and_back(grid)
+  first = stalled_search(grid)
+  there_and_back(grid)
+  second = stalled_search(if each(true, false) { grid } else { Grid.open() })
+  for _ in 0..100 { there_and_back(grid) }
+  _third = stalled_search(Grid.open())
+
+  expect grid.sweep() == 202
+  _ = take first
+  expect grid.sweep() == 200
+  _ = take second
+  expect grid.sweep() == 0
+}
+
+test "a search in any lane holds old entries back" with Stripes = new(town) {
+  grid = Grid.open()
+  grid.add(1, at(5, 5))
+  for _ in 0..=lane_count {
+    _search = stalled_search(Grid.open())
+    there_and_back(grid)
+    expect grid.sweep() == 2
+  }
+}
+
+test "moves clear old entries away by themselves" with Stripes = new(town) {
+  grid = Grid.open()
+  grid.add(1, at(5, 5))
+  for _ in 0..200 {
+    there_and_back(grid)
+    expect grid.within(at(0, 0), 100).size == 1
+  }
+
+  // A sweep with this horizon only counts them.
+  expect Stripes.sweep(cell_key(0), MonotonicTime.distant_past()) <= 32
 }

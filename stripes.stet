@@ -1,11 +1,13 @@
 // The state that threads share, as a list of stripes that are locked separately.
 //
-// The first stripes are homes, each with the addresses of some of the riders. The rest are the
-// cells, in the order of their tiles.
+// The first stripes are homes, each with the addresses of some of the riders. Then come the lanes,
+// and then the cells, in the order of their tiles.
 part of rider_grid
 
 const home_bits = 6
-const first_cell = 1 << home_bits
+const first_lane = 1 << home_bits
+const lane_count = 16
+const first_cell = first_lane + lane_count
 
 // Ids are hashed, so that they spread over the homes even if they're all multiples of some number.
 fn home_key(id: Int) -> Int {
@@ -17,7 +19,13 @@ fn cell_key(tile: Int) -> Int { first_cell + tile }
 // Each operation locks just the stripe that its first argument picks. The port is private, so other
 // packages can name it in a `with` but can't call it.
 port Stripes {
-  layout(home: Int) -> Layout
+  open_grid(stripe: Int) -> Grid
+
+  // Keeping track of searches, and of the old entries that they may need.
+  begin_search(lane: Int, began: MonotonicTime) -> Int
+  end_search(lane: Int, number: Int)
+  earliest_search(lane: Int, limit: MonotonicTime) -> MonotonicTime
+  sweep(cell: Int, horizon: MonotonicTime) -> Size
 
   // Reading riders.
   address(home: Int, id: Int) -> Int?
@@ -38,8 +46,12 @@ port Stripes {
   open_trip(stripe: Int, id: Int) -> Trip?
   arrive(cell: Int, trip: Trip)
   record(home: Int, trip: Trip)
-  close(stripe: Int, trip: Trip, now: MonotonicTime)
+  close(stripe: Int, trip: Trip, now: MonotonicTime) -> done | sweep_is_due
 }
+
+// Keeps a search in its lane. The cleanup runs even if a limit stops the search's task, which would
+// otherwise hold back every old entry for good.
+unique type Pin { lane: Int, number: Int } cleanup Stripes.end_search(lane, number)
 
 // A search that's under way. `moved` has the riders whose old entries it has come across.
 type Search { began: MonotonicTime, shortlist: Shortlist, moved: Set<Int> = Set() }
@@ -55,6 +67,8 @@ locked type Stripe {
   old_entries: OldEntries = OldEntries(),
   gate: Gate = Gate(),
   address_book: AddressBook = AddressBook(),
+  lane: Lane = Lane(),
+  next_lane: Int = 0,
 }
 
 // Returns the state of an empty map. Provide it around the code that starts your threads.
@@ -63,7 +77,23 @@ pub fn new(layout: Layout) -> List<Stripe> {
 }
 
 pub Stripe is Stripes {
-  fn layout(self, _home: Int) -> Layout { @layout }
+  fn open_grid(edit self, _stripe: Int) -> Grid {
+    @next_lane = (@next_lane + 1) % lane_count
+    Grid { layout: @layout, cells: @layout.tiling(), lane: first_lane + @next_lane }
+  }
+
+  fn begin_search(edit self, _lane: Int, began: MonotonicTime) -> Int { @lane.begin(began) }
+
+  fn end_search(edit self, _lane: Int, number: Int) { @lane.end(number) }
+
+  fn earliest_search(self, _lane: Int, limit: MonotonicTime) -> MonotonicTime {
+    @lane.earliest(limit)
+  }
+
+  fn sweep(edit self, _cell: Int, horizon: MonotonicTime) -> Size {
+    @old_entries.sweep(horizon)
+    @old_entries.entries.size
+  }
 
   fn address(self, _home: Int, id: Int) -> Int? { @address_book.stripe_of(id) }
 
@@ -124,8 +154,9 @@ pub Stripe is Stripes {
 
   fn record(edit self, _home: Int, trip: Trip) { @address_book.record(trip) }
 
-  fn close(edit self, _stripe: Int, trip: Trip, now: MonotonicTime) {
+  fn close(edit self, _stripe: Int, trip: Trip, now: MonotonicTime) -> Stripes.close {
     if @gate.close(trip) and trip.old_spot is some(spot) { @old_entries.add(trip.id, spot, now) }
+    if @old_entries.is_due_for_sweep() { :sweep_is_due } else { :done }
   }
 }
 
@@ -136,7 +167,19 @@ fn finish(trip: Trip) {
   Stripes.record(home_key(trip.id), trip)
 
   // The clock is read after the arrival, so a search that begins later finds the new entry.
-  Stripes.close(trip.from, trip, Clock.monotonic())
+  if Stripes.close(trip.from, trip, Clock.monotonic()) is :sweep_is_due {
+    _ = Stripes.sweep(trip.from, find_horizon())
+  }
+}
+
+// Returns a time such that no search, now or later, needs an old entry from before it.
+//
+// The clock has to be read before the lanes. A search that joins its lane too late to be seen then
+// reads every cell after that time, when those entries' riders had all arrived.
+fn find_horizon() -> MonotonicTime {
+  var horizon = Clock.monotonic()
+  for lane in first_lane..first_cell { horizon = Stripes.earliest_search(lane, horizon) }
+  horizon
 }
 
 // Calls `act` with the key of the rider's cell, and returns its answer, or none if the rider isn't

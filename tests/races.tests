@@ -9,6 +9,21 @@ const routes: List<List<Int>> = [[25, 5], [5, 25], [25, 15], [15, 5, 25, 5, 15, 
 
 fn at(x: Int) -> Point { Point { x, y: 5 } }
 
+// Moves on by a microsecond at every `readings_per_tick` readings. The simulator's own clock stands
+// still while threads work, and then no old entry would ever be out of date.
+locked type TickingClock { readings_per_tick: Int, readings: Int = 0 }
+
+TickingClock is Clock {
+  fn now(self) -> Moment { Moment.epoch() }
+
+  fn monotonic(edit self) -> MonotonicTime {
+    @readings += 1
+    MonotonicTime.distant_past() + 1us * (@readings / @readings_per_tick)
+  }
+
+  fn monotonic_micros(self) -> Int { panic("the grid doesn't call this") }
+}
+
 // Runs `f` on several threads, in many orders.
 fn race<T: Copy + Owned, E: Copy>(threads: Int, f: concurrent fn(Int) -> T fails E) -> List<T>
     fails E {
@@ -58,5 +73,29 @@ test "threads that move one rider leave them in one place" {
     expect grid.within(at(0), 29).size == 1
     grid.remove(1)
     expect grid.within(at(0), 29).is_empty()
+  }
+}
+
+test "sweeps don't take an old entry from a search that needs it" {
+  route = routes[each(0..routes.size)]
+  clock = TickingClock { readings_per_tick: each(1, 3) }
+  with rider_grid.Stripes = rider_grid.new(street), Clock = take clock {
+    Grid.open().add(1, at(route[0]))
+    _ = race(3, thread => {
+      grid = Grid.open()
+      for x in route[1..] {
+        match thread {
+          0 => expect grid.within(at(0), 29).size == 1
+          1 => {
+            grid.move(1, at(x))
+            _ = grid.sweep()
+          }
+          else => _ = grid.sweep()
+        }
+      }
+    })
+
+    for _ in 0..3 { _ = Clock.monotonic() }
+    expect Grid.open().sweep() == 0
   }
 }

@@ -1,0 +1,37 @@
+// The searches that are under way in one lane. Threads are dealt out over several lanes, so that
+// they don't all take one lock to begin and end a search.
+
+pub data Running { number: Int, began: MonotonicTime }
+
+pub type Lane { searches_begun: Int, pub readonly running: List<Running> }
+  claim every search in @running { search.number < @searches_begun }
+
+pub fn Lane.new() -> Lane { Lane { searches_begun: 0, running: [] } }
+
+// Returns a number that no other search in this lane has.
+pub fn Lane.begin(edit self, began: MonotonicTime) -> Int {
+  claim @running == old @running + [Running { number: result, began }]
+  claim every search in old @running { search.number != result }
+
+  number = @searches_begun
+  @searches_begun += 1
+  @running.push(Running { number, began })
+  number
+}
+
+// Ending a search twice does no harm.
+pub fn Lane.end(edit self, number: Int) {
+  claim @running == (old @running).filter(search => search.number != number)
+
+  @running.retain(search => search.number != number)
+}
+
+// Returns the time when the oldest search began, or `limit` if that's earlier.
+pub fn Lane.earliest(self, limit: MonotonicTime) -> MonotonicTime {
+  claim result <= limit and every search in @running { result <= search.began }
+  claim result == limit or any search in @running { result == search.began }
+
+  var earliest = limit
+  for search in @running { earliest = min(earliest, search.began) }
+  earliest
+}
