@@ -1,5 +1,5 @@
 type Id = Int where 0 <= it < 4
-type Step = admit(Id, u8, u8) | evict(Id) | shift(Id, u8, u8)
+type Step = admit(Id, u8, u8) | evict(Id) | shift(Id, u8, u8) | toggle_claim(Id)
 
 fn spot(x: Int, y: Int) -> Spot { Spot { x: i32(x), y: i32(y) } }
 
@@ -25,9 +25,15 @@ test "a cell agrees with a plain map of riders" (steps: List<Step>) {
         expect cell.shift(id, spot(x, y)) == model.has(id)
         if model.has(id) { model[id].spot = spot(x, y) }
       }
+      :toggle_claim(id) => if edit model.get(id) is some(rider) {
+        change: Change = if rider.is_claimed { :release } else { :claim }
+        expect cell.apply(id, change, rider.version - 1) fails OutOfDate {}
+        rider = Rider { ..rider, version: rider.version + 1, is_claimed: not rider.is_claimed }
+        expect cell.apply(id, change, rider.version - 1) == rider
+      }
     }
 
-    expect offered(cell) == model
+    expect offered(cell) == model.filter((_, rider) => not rider.is_claimed)
     for id in 0..4 { expect cell.get(id) == model.get(id) }
   }
 }

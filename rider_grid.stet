@@ -5,12 +5,16 @@ pub module
 
 part stripes
 
-import ./cell { Cell, Rider }
+import ./cell { Cell, OutOfDate }
 import ./old_entries { OldEntries }
+import ./rider { Change, Rider }
 import ./searches { Lane }
 import ./shortlist { Entry, Shortlist }
 import ./tiles { Spot, Tiling, max_extent }
 import ./trips { AddressBook, Gate, Ticket, Trip }
+
+// How many riders `claim_nearest` asks for once it has lost one to another dispatcher.
+const runners_up = 8
 
 pub type Extent = tiles.Extent
 pub type Point = tiles.Point
@@ -26,7 +30,17 @@ fn Layout.tiling(self) -> Tiling {
 // A free rider, at a place where they were during the call that returned this.
 pub data Sighting { rider: Int, position: Point, version: Int }
 
-pub type Refusal = off_map(Point) | unknown_rider(Int) | already_added(Int)
+// A dispatcher's hold on a rider, with the rider's position when this was returned.
+pub data Claim { rider: Int, position: Point, version: Int }
+
+pub type Status = free(Sighting) | claimed(Claim)
+
+pub type Refusal =
+  | off_map(Point)
+  | unknown_rider(Int)
+  | already_added(Int)
+  | claimed(Int)
+  | already_released(Int)
 
 Refusal is Shown {
   fn text(self) -> Text {
@@ -34,6 +48,8 @@ Refusal is Shown {
       :off_map(point) => "({point.x}, {point.y}) is off the map"
       :unknown_rider(rider) => "rider {rider} isn't on the map"
       :already_added(rider) => "rider {rider} is already on the map"
+      :claimed(rider) => "rider {rider} can't be removed until they're released"
+      :already_released(rider) => "this claim on rider {rider} has already ended"
     }
   }
 }
@@ -74,15 +90,21 @@ pub fn Grid.move(self, rider: Int, position: Point) fails Refusal uses Stripes, 
   finish(trip)
 }
 
-// Takes a rider off the map.
+// Takes a free rider off the map. A claimed one has to be released first, or they could be added
+// again and claimed by a second dispatcher.
 pub fn Grid.remove(self, rider: Int) fails Refusal uses Stripes, Clock {
   trip = in_cell_of(rider, cell => Stripes.begin_removing(cell, rider))
   finish(trip else fail :unknown_rider(rider))
 }
 
 // Returns where a rider is now, or none if they aren't on the map.
-pub fn Grid.look_up(self, rider: Int) -> Sighting? uses Stripes, Clock {
-  sighting_of((try find_rider(rider)).entry(rider))
+pub fn Grid.look_up(self, rider: Int) -> Status? uses Stripes, Clock {
+  found = try find_rider(rider)
+  if found.entry(rider) is some(entry) {
+    :free(sighting_of(entry))
+  } else {
+    :claimed(claim_on(rider, found))
+  }
 }
 
 // Returns the `count` free riders who are nearest to `center`, or as many as there are within
@@ -106,7 +128,9 @@ pub fn Grid.nearest(self, center: Point, count: Size, radius: Size) -> List<Sigh
   // An old entry only says whom to look for. It may be from just before the search, within the same
   // tick of the clock, and so can't be trusted for where they are.
   for id in search.moved {
-    if find_rider(id) is some(rider) { search.shortlist.offer(rider.entry(id)) }
+    if find_rider(id) is some(rider) and rider.entry(id) is some(entry) {
+      search.shortlist.offer(entry)
+    }
   }
 
   search.shortlist.finish().map(found => sighting_of(found.entry))
@@ -116,6 +140,34 @@ pub fn Grid.nearest(self, center: Point, count: Size, radius: Size) -> List<Sigh
 pub fn Grid.within(self, center: Point, radius: Size) -> List<Sighting> fails Refusal
     uses Stripes, Clock {
   @nearest(center, Size.largest(), radius)
+}
+
+// Claims a rider, wherever they've moved since the sighting. Returns none if anyone has claimed or
+// removed them since then, even if they're free again.
+pub fn Grid.claim(self, sighting: Sighting) -> Claim? uses Stripes, Clock {
+  claim_on(sighting.rider, try apply(sighting.rider, :claim, sighting.version))
+}
+
+// Claims the nearest rider that no other dispatcher gets first. Returns none only after a search
+// that found nobody free within `radius`.
+pub fn Grid.claim_nearest(self, center: Point, radius: Size) -> Claim? fails Refusal
+    uses Stripes, Clock {
+  var count = 1
+  loop {
+    sightings = @nearest(center, count, radius)
+    if sightings.is_empty() { return none }
+    for sighting in sightings {
+      if @claim(sighting) is some(won) { return won }
+    }
+
+    count = runners_up
+  }
+}
+
+// Makes a claimed rider free again. A claim can be released once, so a repeat can't free a rider
+// whom another dispatcher has claimed since.
+pub fn Grid.release(self, held: Claim) fails Refusal uses Stripes, Clock {
+  if apply(held.rider, :release, held.version) is none { fail :already_released(held.rider) }
 }
 
 // Removes every old entry that no search needs, and returns how many are left. Moves already do
@@ -134,4 +186,8 @@ fn Grid.spot_at(self, point: Point) -> Spot fails Refusal {
 
 fn sighting_of(entry: Entry) -> Sighting {
   Sighting { rider: entry.rider, position: entry.spot.point(), version: entry.version }
+}
+
+fn claim_on(id: Int, rider: Rider) -> Claim {
+  Claim { rider: id, position: rider.spot.point(), version: rider.version }
 }

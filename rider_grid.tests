@@ -57,6 +57,40 @@ test "the largest radius reaches across the largest map" {
   }
 }
 
+test "a claim follows its rider, who is hidden until they're released" with Stripes = new(town) {
+  grid = Grid.open()
+  grid.add(1, at(5, 5))
+  sighting = grid.within(at(5, 5), 0)[0]
+  grid.move(1, at(25, 25))
+  held = grid.claim(sighting) else panic("a move doesn't spoil a sighting")
+  expect held.position == at(25, 25) and grid.look_up(1) == :claimed(held)
+
+  grid.move(1, at(35, 5))
+  expect grid.claim(sighting) is none and grid.claim_nearest(at(5, 5), 100) is none
+  expect grid.remove(1) fails :claimed(1)
+
+  grid.release(held)
+  expect ids(grid.within(at(35, 5), 0)) == [1]
+}
+
+test "an old sighting or claim does nothing to the rider's next dispatcher"
+    with Stripes = new(town) {
+  grid = Grid.open()
+  grid.add(1, at(5, 5))
+  sighting = grid.within(at(5, 5), 0)[0]
+  first = grid.claim(sighting) else panic("the rider is free")
+  grid.release(first)
+  if each(false, true) {
+    grid.remove(1)
+    grid.add(1, at(5, 5))
+  }
+
+  expect grid.claim(sighting) is none
+  second = grid.claim_nearest(at(5, 5), 0) else panic("the rider is free again")
+  expect grid.release(first) fails :already_released(1)
+  expect grid.look_up(1) == :claimed(second)
+}
+
 // Moves rider 1, who is in the first cell, to the second and back, and lets time pass.
 fn there_and_back(grid: Grid) {
   for x in [15, 5] {

@@ -32,15 +32,16 @@ port Stripes {
   get(cell: Int, id: Int) -> Rider?
   read_cell(cell: Int, edit search: Search)
 
-  // Changing a rider where they are. If they aren't in this cell, this issues a ticket to it.
+  // Changing a rider where they are. If they aren't in this cell, `shift` issues a ticket to it.
   shift(cell: Int, id: Int, spot: Spot) -> Ticket?
+  apply(cell: Int, id: Int, change: Change, seen_version: Int) -> Rider? fails OutOfDate
 
   // Beginning a trip.
   issue_ticket(cell: Int) -> Ticket
   cancel_ticket(cell: Int, ticket: Ticket)
   begin_adding(home: Int, id: Int, spot: Spot, ticket: Ticket) -> Trip?
   begin_moving(cell: Int, id: Int, spot: Spot, ticket: Ticket) -> Trip?
-  begin_removing(cell: Int, id: Int) -> Trip?
+  begin_removing(cell: Int, id: Int) -> Trip? fails Refusal
 
   // Finishing one.
   open_trip(stripe: Int, id: Int) -> Trip?
@@ -117,6 +118,11 @@ pub Stripe is Stripes {
     Ticket { cell, number: @gate.issue_ticket() }
   }
 
+  fn apply(edit self, _cell: Int, id: Int, change: Change, seen_version: Int) -> Rider?
+      fails OutOfDate {
+    @cell.apply(id, change, seen_version)
+  }
+
   fn issue_ticket(edit self, cell: Int) -> Ticket { Ticket { cell, number: @gate.issue_ticket() } }
 
   fn cancel_ticket(edit self, _cell: Int, ticket: Ticket) { _ = @gate.use_ticket(ticket.number) }
@@ -132,12 +138,13 @@ pub Stripe is Stripes {
   fn begin_moving(edit self, cell: Int, id: Int, spot: Spot, ticket: Ticket) -> Trip? {
     before = try @cell.evict(id)
     rider = Rider { ..before, spot, serial: before.serial + 1 }
-    trip = Trip { id, from: cell, ticket, rider, old_spot: before.spot }
+    trip = Trip { id, from: cell, ticket, rider, old_spot: before.entry(id)?.spot }
     @gate.open(trip)
     trip
   }
 
-  fn begin_removing(edit self, cell: Int, id: Int) -> Trip? {
+  fn begin_removing(edit self, cell: Int, id: Int) -> Trip? fails Refusal {
+    if (try @cell.get(id)).is_claimed { fail Refusal.claimed(id) }
     rider = try @cell.evict(id)
     trip = Trip { id, from: cell, ticket: none, rider: Rider { ..rider, serial: rider.serial + 1 } }
     @gate.open(trip)
@@ -193,3 +200,8 @@ fn in_cell_of<T: Owned, E>(id: Int, act: fn(Int) -> T? fails E) -> T? fails E {
 }
 
 fn find_rider(id: Int) -> Rider? { in_cell_of(id, cell => Stripes.get(cell, id)) }
+
+// Claims or releases a rider. Returns none if they've changed since that version, or have gone.
+fn apply(id: Int, change: Change, seen_version: Int) -> Rider? {
+  in_cell_of(id, cell => Stripes.apply(cell, id, change, seen_version)) catch OutOfDate(_) { none }
+}

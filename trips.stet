@@ -4,7 +4,7 @@
 // finish it: the rider arrives, their address is changed, and the trip is closed. Each step takes
 // effect once, however often and however late it's repeated. So a thread that needs a rider who is
 // on a trip finishes the trip itself, and never waits for the thread that began it.
-import ./cell { Rider }
+import ./rider { Rider }
 import ./tiles { Spot }
 
 // Lets one rider into the stripe `cell`, once.

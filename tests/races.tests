@@ -69,7 +69,7 @@ test "threads that move one rider leave them in one place" {
       for x in [[15, 6], [25, 16], [17, 27]][thread] { Grid.open().move(1, at(x)) }
     })
 
-    expect grid.look_up(1) is some(sighting) and [6, 16, 27].has(sighting.position.x)
+    expect grid.look_up(1) is some(:free(sighting)) and [6, 16, 27].has(sighting.position.x)
     expect grid.within(at(0), 29).size == 1
     grid.remove(1)
     expect grid.within(at(0), 29).is_empty()
@@ -97,5 +97,34 @@ test "sweeps don't take an old entry from a search that needs it" {
 
     for _ in 0..3 { _ = Clock.monotonic() }
     expect Grid.open().sweep() == 0
+  }
+}
+
+test "of dispatchers who saw the same moving rider, exactly one gets them" {
+  with rider_grid.Stripes = rider_grid.new(street) {
+    Grid.open().add(1, at(5))
+    sighting = Grid.open().within(at(5), 0)[0]
+    wins = race(4, thread => {
+      grid = Grid.open()
+      grid.move(1, at(9 * thread))
+      grid.claim(sighting) is not none
+    })
+
+    expect wins.count(has_won => has_won) == 1
+  }
+}
+
+test "dispatchers at one corner each get a different rider, while any are left" {
+  riders = each(2, 3)
+  with rider_grid.Stripes = rider_grid.new(street) {
+    for rider in 0..riders { Grid.open().add(rider, at(8 + rider)) }
+    won = race(4, thread => {
+      grid = Grid.open()
+      if thread < 3 { return grid.claim_nearest(at(9), 29)?.rider }
+      for rider in 0..riders { grid.move(rider, at(21 - 9 * rider)) }
+      none
+    })
+
+    expect won.filter_map(rider => rider).sorted() == List.filled_by(riders, rider => rider)
   }
 }

@@ -1,0 +1,31 @@
+// One rider, and the rule for claiming them.
+import ./shortlist { Entry }
+import ./tiles { Spot }
+
+// All that the grid knows of a rider. Only the cell that they're in has it. `version` goes up with
+// each claim and release, and `serial` with each trip to another cell.
+pub data Rider { spot: Spot, version: Int, is_claimed: Bool = false, serial: Int = 0 }
+
+pub type Change = claim | release
+
+// Claims a free rider or releases a claimed one, if their version is the one that the caller saw.
+// Returns false, and changes nothing, if not.
+pub fn Rider.apply(edit self, change: Change, seen_version: Int) -> Bool {
+  claim result == (old @version == seen_version and old @is_claimed == (change is :release))
+  claim self
+    == if result {
+      Rider { ..old self, version: old @version + 1, is_claimed: change is :claim }
+    } else {
+      old self
+    }
+
+  if @version != seen_version or @is_claimed != (change is :release) { return false }
+  @is_claimed = not @is_claimed
+  @version += 1
+  true
+}
+
+// Returns what a search finds of the rider, which is nothing while they're claimed.
+pub fn Rider.entry(self, id: Int) -> Entry? {
+  if @is_claimed { none } else { Entry { spot: @spot, rider: id, version: @version } }
+}
