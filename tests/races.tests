@@ -1,6 +1,6 @@
-// Threads that act at the same time. The simulation switches between them at each lock.
-import cores
-import rider_grid { Grid, Layout, Point, Sighting }
+// Threads that act at the same time.
+import rider_grid { Grid, Layout, Point }
+import ./helpers { TickingClock, race }
 
 // Three cells in a row.
 const street = Layout { width: 30, height: 10, cell_side: 10 }
@@ -8,27 +8,6 @@ const street = Layout { width: 30, height: 10, cell_side: 10 }
 const routes: List<List<Int>> = [[25, 5], [5, 25], [25, 15], [15, 5, 25, 5, 15, 5]]
 
 fn at(x: Int) -> Point { Point { x, y: 5 } }
-
-// Moves on by a microsecond at every `readings_per_tick` readings. The simulator's own clock stands
-// still while threads work, and then no old entry would ever be out of date.
-locked type TickingClock { readings_per_tick: Int, readings: Int = 0 }
-
-TickingClock is Clock {
-  fn now(self) -> Moment { Moment.epoch() }
-
-  fn monotonic(edit self) -> MonotonicTime {
-    @readings += 1
-    MonotonicTime.distant_past() + 1us * (@readings / @readings_per_tick)
-  }
-
-  fn monotonic_micros(self) -> Int { panic("the grid doesn't call this") }
-}
-
-// Runs `f` on several threads, in many orders.
-fn race<T: Copy + Owned, E: Copy>(threads: Int, f: concurrent fn(Int) -> T fails E) -> List<T>
-    fails E {
-  simulate(only: [], () => cores.map(List.filled_by(threads, i => i), f))
-}
 
 test "a rider who keeps crossing boundaries is in each search exactly once" {
   route = routes[each(0..routes.size)]

@@ -1,0 +1,22 @@
+import cores
+
+// Moves on by a microsecond at every `readings_per_tick` readings. The simulator's own clock stands
+// still while threads work, and then no old entry would ever be out of date.
+pub locked type TickingClock { pub readings_per_tick: Int, pub readings: Int = 0 }
+
+pub TickingClock is Clock {
+  fn now(self) -> Moment { Moment.epoch() }
+
+  fn monotonic(edit self) -> MonotonicTime {
+    @readings += 1
+    MonotonicTime.distant_past() + 1us * (@readings / @readings_per_tick)
+  }
+
+  fn monotonic_micros(self) -> Int { panic("the grid doesn't call this") }
+}
+
+// Runs `f` on several threads, in many orders. The simulation switches between them at each lock.
+pub fn race<T: Copy + Owned, E: Copy>(threads: Int, f: concurrent fn(Int) -> T fails E) -> List<T>
+    fails E {
+  simulate(only: [], () => cores.map(List.filled_by(threads, i => i), f))
+}

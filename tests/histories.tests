@@ -1,0 +1,122 @@
+// Threads make any calls about one rider at once. Their answers have to be those of a plain rider
+// who takes the calls one at a time, each at some moment while it ran.
+import random
+import rider_grid { Claim, Grid, Layout, Point }
+import ./helpers { TickingClock, race }
+
+const street = Layout { width: 30, height: 10, cell_side: 10 }
+
+type Call = add(Int) | move(Int) | remove | look_up | search | claim | release
+type State = absent | free(Int) | claimed(Int)
+type Answer = done | refused | state(State) | found(List<Int>)
+
+data Record { call: Call, answer: Answer, start: Int, end: Int }
+
+fn plain_answer(edit state: State, call: Call) -> Answer {
+  (next, answer): (State, Answer) = match (call, state) {
+    (:add(x), :absent) | (:move(x), :free(_)) => (:free(x), :done)
+    (:move(x), :claimed(_)) => (:claimed(x), :done)
+    (:remove, :free(_)) => (:absent, :done)
+    (:look_up, _) => (state, :state(state))
+    (:search, :free(x)) => (state, :found([x]))
+    (:claim, :free(x)) => (:claimed(x), :found([x]))
+    (:search, _) | (:claim, _) => (state, :found([]))
+    (:release, :claimed(x)) => (:free(x), :done)
+    else => (state, :refused)
+  }
+
+  state = next
+  answer
+}
+
+fn at(x: Int) -> Point { Point { x, y: 5 } }
+
+fn real_answer(grid: Grid, edit held: Claim?, call: Call) -> Answer {
+  match call {
+    :add(x) => grid.add(1, at(x))
+    :move(x) => grid.move(1, at(x))
+    :remove => grid.remove(1)
+    :release => grid.release(held.take() else panic("only a holder releases"))
+    :search => return :found(grid.within(at(0), 29).map(sighting => sighting.position.x))
+    :claim => {
+      held = grid.claim_nearest(at(29), 29)
+      return :found(if held is some(won) { [won.position.x] } else { [] })
+    }
+    :look_up => return match grid.look_up(1) {
+      none => :state(:absent)
+      some(:free(sighting)) => :state(:free(sighting.position.x))
+      some(:claimed(won)) => :state(:claimed(won.position.x))
+    }
+  }
+
+  :done
+}
+
+// Whether some order of the calls explains them. No call can go before one that had ended when it
+// started.
+fn is_explained(state: State, records: [Record]) -> Bool {
+  for at, record in records {
+    if records.any(other => other.end < record.start) { continue }
+    var next = state, rest = copy records
+    if plain_answer(edit next, record.call) != record.answer { continue }
+    _ = rest.remove(at)
+    if is_explained(next, rest) { return true }
+  }
+
+  records.is_empty()
+}
+
+type Counter { count: Int = 0 }
+
+fn Counter.next(edit self) -> Int {
+  @count += 1
+  @count
+}
+
+locked port Order = Counter { next }
+
+fn make_calls(calls: [Call]) -> List<Record> {
+  grid = Grid.open()
+  var held: Claim? = none, records = List<Record>()
+  for planned in calls {
+    call: Call = if planned is :claim and held is not none { :release } else { planned }
+    start = Order.next()
+    answer = real_answer(grid, edit held, call) catch _ { :refused }
+    records.push(Record { call, answer, start, end: Order.next() })
+    if call is :move(_) { _ = grid.sweep() }
+  }
+
+  records
+}
+
+fn check_history(plans: [List<Call>], readings_per_tick: Int) {
+  clock = TickingClock { readings_per_tick }
+  with rider_grid.Stripes = rider_grid.new(street), Clock = take clock, Order = Counter {} {
+    before = make_calls([:add(0)])
+    during = race(plans.size, thread => make_calls(plans[thread])).flatten()
+    after = make_calls([:search, :look_up, :move(29), :search])
+    expect is_explained(:absent, before + during + after)
+  }
+}
+
+test "a rider who leaves and returns while others call" {
+  others: List<Call> = [:move(15), :add(25), :remove, :claim, :search]
+  other = others[each(0..others.size)]
+  check_history([[:remove, :add(12), :move(3)], [other, other, :search], [:move(21), :look_up]], 2)
+}
+
+test "any calls from three threads" (seed: u32) {
+  var rng = random.new(seed), plans = List<List<Call>>()
+  for _ in 0..3 {
+    var plan = List<Call>()
+    for _ in 0..4 {
+      x = rng.below(30)
+      calls: List<Call> = [:add(x), :move(x), :move(x), :remove, :look_up, :search, :claim, :claim]
+      plan.push(calls[rng.below(calls.size)])
+    }
+
+    plans.push(plan)
+  }
+
+  check_history(plans, 1 + rng.below(4))
+}
