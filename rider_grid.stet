@@ -111,6 +111,10 @@ pub fn Grid.look_up(self, rider: Int) -> Status? uses Stripes, Clock {
 // `radius` of it. The nearest is first, and of two that are equally near, the lower id.
 pub fn Grid.nearest(self, center: Point, count: Size, radius: Size) -> List<Sighting> fails Refusal
     uses Stripes, Clock {
+  claim before Stripes.read_cell(_, _) {
+    Stripes.begin_search returned _ and Stripes.end_search never called
+  }
+
   spot = @spot_at(center)
   if count == 0 { return [] }
 

@@ -170,10 +170,14 @@ pub Stripe is Stripes {
 // Any thread may call this, any number of times. The trip is closed last, since until the address
 // has changed it's the only way to find the rider.
 fn finish(trip: Trip) {
+  // A search that begins after the old entry's time has to find the new entry.
+  claim before Clock.monotonic() { trip.ticket is none or Stripes.arrive returned _ }
+  claim before Stripes.close(_, _, now) {
+    Clock.monotonic returned now and Stripes.record returned _
+  }
+
   if trip.ticket is some(ticket) { Stripes.arrive(ticket.cell, trip) }
   Stripes.record(home_key(trip.id), trip)
-
-  // The clock is read after the arrival, so a search that begins later finds the new entry.
   if Stripes.close(trip.from, trip, Clock.monotonic()) is :sweep_is_due {
     _ = Stripes.sweep(trip.from, find_horizon())
   }
@@ -184,6 +188,8 @@ fn finish(trip: Trip) {
 // The clock has to be read before the lanes. A search that joins its lane too late to be seen then
 // reads every cell after that time, when those entries' riders had all arrived.
 fn find_horizon() -> MonotonicTime {
+  claim before Clock.monotonic() { Stripes.earliest_search never called }
+
   var horizon = Clock.monotonic()
   for lane in first_lane..first_cell { horizon = Stripes.earliest_search(lane, horizon) }
   horizon
