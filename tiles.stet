@@ -84,7 +84,7 @@ pub fn Tiling.walk_rings(self, center: Spot, first_reach: Int, visit: fn(Int) ->
 }
 
 // The square of the distance from `at` to the nearest of the `size` numbers that begin at `start`.
-fn squared_gap(at: Int, start: Int, size: Extent) -> Int {
+pub fn squared_gap(at: Int, start: Int, size: Extent) -> Int {
   gap = max(max(start - at, at - (start + size - 1)), 0)
   gap * gap
 }

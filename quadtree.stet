@@ -1,0 +1,147 @@
+// The entries of one cell, indexed so that a crowd doesn't slow searches down. A square with too
+// many is split into quarters, so a search reads only the few dozen that are near its center.
+import ./shortlist { Entry, Shortlist }
+import ./tiles { Extent, Spot, squared_gap }
+
+// A leaf is split when it has more than `most_in_leaf`, and four are merged when they're down to
+// `most_to_merge`. The gap keeps one rider's comings and goings from doing both over and over.
+const most_in_leaf = 24
+const most_to_merge = 10
+
+// Where an entry is stored. When that changes, the tree says so by calling its caller's `moved`.
+pub data Slot { leaf: u32, at: u32 }
+
+// `side` is a power of two, so that quarters fit exactly.
+data Square { x: i32, y: i32, side: i32 }
+
+// A node that has been split has no entries, and its four quarters are in a row from `quarters`.
+type Node { square: Square, parent: u32, quarters: u32? = none, entries: List<Entry> = [] }
+
+// The root is node 0. It's stored inline, since most cells have no others. `spare` has the start of
+// each row of four nodes that a merge has freed.
+pub type Quadtree { root: Node, branches: List<Node>, spare: List<u32> }
+
+pub fn Quadtree.new(corner: Spot, side: Extent) -> Quadtree {
+  square = Square { x: corner.x, y: corner.y, side: i32(1 << u64(side - 1).bit_width()) }
+  Quadtree { root: Node { square, parent: 0 }, branches: [], spare: [] }
+}
+
+// Adds an entry, and calls `moved` with its rider and slot, as for any others that it displaces.
+pub fn Quadtree.insert(edit self, entry: Entry, moved: fn(Int, Slot)) {
+  require @root.square.has(entry.spot)
+
+  var leaf: u32 = 0
+  while @node(leaf).quarters is some(first) {
+    leaf = first + @node(leaf).square.nearest_quarter(entry.spot)
+  }
+
+  moved(entry.rider, @push(leaf, entry))
+  if @node(leaf).entries.size > most_in_leaf and @node(leaf).square.side > 1 { @split(leaf, moved) }
+}
+
+pub fn Quadtree.remove(edit self, slot: Slot, moved: fn(Int, Slot)) -> Entry {
+  entry = @node(slot.leaf).entries.swap_remove(slot.at)
+  if @node(slot.leaf).entries.get(slot.at) is some(other) { moved(other.rider, slot) }
+
+  var leaf = slot.leaf
+  while leaf != 0 and @node(leaf).entries.size <= most_to_merge {
+    leaf = @node(leaf).parent
+    if not @merge(leaf, moved) { break }
+  }
+
+  entry
+}
+
+// Gives an entry a new spot.
+pub fn Quadtree.shift(edit self, slot: Slot, spot: Spot, moved: fn(Int, Slot)) {
+  if @node(slot.leaf).square.has(spot) {
+    @node(slot.leaf).entries[slot.at].spot = spot
+  } else {
+    entry = @remove(slot, moved)
+    @insert(Entry { ..entry, spot }, moved)
+  }
+}
+
+// Offers every entry that's within the shortlist's reach, and some that aren't.
+pub fn Quadtree.offer_entries(self, edit shortlist: Shortlist) {
+  @offer_from(@root, edit shortlist)
+}
+
+fn Quadtree.offer_from(self, node: Node, edit shortlist: Shortlist) {
+  first = node.quarters else {
+    for entry in node.entries { shortlist.offer(entry) }
+    return
+  }
+
+  // The nearest quarter comes first, so that the reach is short by the time of the others.
+  nearest = node.square.nearest_quarter(shortlist.center)
+  for step in 0..4 {
+    quarter = nearest ^ u32(step)
+    if node.square.quarter(quarter).squared_gap(shortlist.center) <= shortlist.reach {
+      @offer_from(@node(first + quarter), edit shortlist)
+    }
+  }
+}
+
+fn Quadtree.node(self, number: u32) -> edit Node {
+  if number == 0 { @root } else { @branches[number - 1] }
+}
+
+fn Quadtree.push(edit self, leaf: u32, entry: Entry) -> Slot {
+  edit entries = @node(leaf).entries
+  entries.push(entry)
+  Slot { leaf, at: u32(entries.size - 1) }
+}
+
+// A quarter may be left with too many, in which case its next entry splits it.
+fn Quadtree.split(edit self, leaf: u32, moved: fn(Int, Slot)) {
+  square = @node(leaf).square
+  first = @spare.pop() else {
+    @branches.grow_by(4, Node { square, parent: leaf })
+    u32(@branches.size - 3)
+  }
+
+  for quarter in u32(0)..4 {
+    @node(first + quarter) = Node { square: square.quarter(quarter), parent: leaf }
+  }
+
+  @node(leaf).quarters = first
+  for entry in replace(edit @node(leaf).entries, []) {
+    moved(entry.rider, @push(first + square.nearest_quarter(entry.spot), entry))
+  }
+}
+
+// Makes a node a leaf again, if its quarters are leaves with few enough entries.
+fn Quadtree.merge(edit self, parent: u32, moved: fn(Int, Slot)) -> Bool {
+  first = @node(parent).quarters else panic("a parent has quarters")
+  quarters = @branches[first - 1..first + 3]
+  if quarters.any(node => node.quarters is not none) { return false }
+  if quarters.sum(node => node.entries.size) > most_to_merge { return false }
+
+  for leaf in first..first + 4 {
+    for entry in replace(edit @node(leaf).entries, []) { moved(entry.rider, @push(parent, entry)) }
+  }
+
+  @node(parent).quarters = none
+  @spare.push(first)
+  true
+}
+
+fn Square.has(self, spot: Spot) -> Bool {
+  0 <= Int(spot.x) - @x < @side and 0 <= Int(spot.y) - @y < @side
+}
+
+// A quarter's low bit is set if it has the greater x, and its high bit if it has the greater y.
+fn Square.nearest_quarter(self, spot: Spot) -> u32 {
+  half = @side >> 1
+  u32(spot.x >= Int(@x) + half) + 2 * u32(spot.y >= Int(@y) + half)
+}
+
+fn Square.quarter(self, quarter: u32) -> Square {
+  half = @side >> 1
+  Square { x: @x + half * i32(quarter & 1), y: @y + half * i32(quarter >> 1), side: half }
+}
+
+fn Square.squared_gap(self, spot: Spot) -> Int {
+  squared_gap(spot.x, @x, @side) + squared_gap(spot.y, @y, @side)
+}
