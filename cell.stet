@@ -1,31 +1,39 @@
 // The riders who are in one cell of the map. Nothing here knows about locks or about other cells.
+import ./quadtree { Quadtree, Slot }
 import ./rider { Change, Rider }
-import ./shortlist { Entry, Shortlist }
-import ./tiles { Spot }
+import ./shortlist { Shortlist }
+import ./tiles { Extent, Spot }
 
-// `slot` is where a free rider's entry is in the cell's list. A claimed rider has none, so searches
+// `slot` is where a free rider's entry is in the cell's tree. A claimed rider has none, so searches
 // spend no time on them.
-type Resident { rider: Rider, slot: Int? }
+type Resident { rider: Rider, slot: Slot? = none }
 
-pub type Cell { residents: Map<Int, Resident>, entries: List<Entry> }
+pub type Cell { residents: Map<Int, Resident>, entries: Quadtree }
 
 // The rider has been claimed or released since the caller saw them.
 pub data OutOfDate {}
 
-pub fn Cell.new() -> Cell { Cell { residents: Map(), entries: [] } }
+pub fn Cell.new(corner: Spot, side: Extent) -> Cell {
+  Cell { residents: Map(), entries: Quadtree(corner, side) }
+}
 
 pub fn Cell.get(self, id: Int) -> Rider? { @residents.get(id)?.rider }
 
 pub fn Cell.admit(edit self, id: Int, rider: Rider) {
   require not @residents.has(id)
 
-  slot = if rider.entry(id) is some(entry) { @list(entry) } else { none }
-  @residents[id] = Resident { rider, slot }
+  @residents[id] = Resident { rider }
+  if rider.entry(id) is some(entry) {
+    @entries.insert(entry, (moved, to) => { @residents[moved].slot = to })
+  }
 }
 
 pub fn Cell.evict(edit self, id: Int) -> Rider? {
   resident = try @residents.swap_remove(id)
-  if resident.slot is some(slot) { @unlist(slot) }
+  if resident.slot is some(slot) {
+    _ = @entries.remove(slot, (moved, to) => { @residents[moved].slot = to })
+  }
+
   resident.rider
 }
 
@@ -33,7 +41,8 @@ pub fn Cell.evict(edit self, id: Int) -> Rider? {
 pub fn Cell.shift(edit self, id: Int, spot: Spot) -> Bool {
   edit resident = @residents.get(id) else return false
   resident.rider.spot = spot
-  if resident.slot is some(slot) { @entries[slot].spot = spot }
+  slot = resident.slot else return true
+  @entries.shift(slot, spot, (moved, to) => { @residents[moved].slot = to })
   true
 }
 
@@ -46,16 +55,4 @@ pub fn Cell.apply(edit self, id: Int, change: Change, seen_version: Int) -> Ride
   rider
 }
 
-pub fn Cell.offer_riders(self, edit shortlist: Shortlist) {
-  for entry in @entries { shortlist.offer(entry) }
-}
-
-fn Cell.list(edit self, entry: Entry) -> Int {
-  @entries.push(entry)
-  @entries.size - 1
-}
-
-fn Cell.unlist(edit self, slot: Int) {
-  _ = @entries.swap_remove(slot)
-  if @entries.get(slot) is some(moved) { @residents[moved.rider].slot = slot }
-}
+pub fn Cell.offer_riders(self, edit shortlist: Shortlist) { @entries.offer_entries(edit shortlist) }

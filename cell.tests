@@ -13,7 +13,7 @@ fn offered(cell: Cell) -> Map<Int, Rider> {
 }
 
 test "a cell agrees with a plain map of riders" (steps: List<Step>) {
-  var cell = Cell(), model = Map<Int, Rider>()
+  var cell = Cell(spot(0, 0), 256), model = Map<Int, Rider>()
   for version, step in steps {
     match step {
       :admit(id, x, y) => if not model.has(id) {

@@ -74,7 +74,11 @@ locked type Stripe {
 
 // Returns the state of an empty map. Provide it around the code that starts your threads.
 pub fn new(layout: Layout) -> List<Stripe> {
-  List.filled_by(first_cell + layout.tiling().count(), _ => Stripe { layout, cell: Cell() })
+  tiling = layout.tiling()
+  List.filled_by(first_cell + tiling.count(), key => {
+    corner = if key < first_cell { tiling.corner } else { tiling.corner_of(key - first_cell) }
+    Stripe { layout, cell: Cell(corner, tiling.side) }
+  })
 }
 
 pub Stripe is Stripes {
