@@ -51,16 +51,12 @@ pub fn Shortlist.finish(take self) -> List<Candidate> {
 // A rider who is on the list keeps their entry, here and in `sort_batch`. Swapping in a farther one
 // could open a place for somebody who has already been passed over.
 fn Shortlist.insert_in_order(edit self, candidate: Candidate) {
+  is_full = @candidates.size == @limit
+  if is_full and not candidate.comes_before(@candidates[@limit - 1]) { return }
   if @candidates.any(other => other.entry.rider == candidate.entry.rider) { return }
 
-  var at = @candidates.size
-  if at < @limit {
-    @candidates.push(candidate)
-  } else {
-    at -= 1
-    if not candidate.comes_before(@candidates[at]) { return }
-  }
-
+  if not is_full { @candidates.push(candidate) }
+  var at = @candidates.size - 1
   while at > 0 and candidate.comes_before(@candidates[at - 1]) {
     @candidates[at] = @candidates[at - 1]
     at -= 1

@@ -60,9 +60,14 @@ pub fn Tiling.walk_rings(self, center: Spot, first_reach: Int, visit: fn(Int) ->
     left = first_column - ring
     right = first_column + ring
     var is_in_reach = false
-    for row in max(first_row - ring, 0)..min(first_row + ring + 1, @rows) {
+
+    // Once both sides are past the edges, as on a long, narrow map, only two rows are left.
+    has_sides = left >= 0 or right < @columns
+    top = if has_sides { max(first_row - ring, 0) } else { first_row - ring }
+    row_step = if has_sides { 1 } else { 2 * ring }
+    for row in top..min(first_row + ring + 1, @rows) by row_step {
       row_gap = squared_gap(y, row * @side, @side)
-      if row_gap > reach { continue }
+      if row < 0 or row_gap > reach { continue }
 
       // A ring has all of its first and last rows, and only the two ends of the others.
       is_whole = (row - first_row).abs() == ring

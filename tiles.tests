@@ -65,3 +65,9 @@ test "the largest map doesn't overflow" {
   expect far.squared_distance(spot(0, 0)) == 2 * (max_extent - 1) * (max_extent - 1)
   expect visited(tiling, each(far, spot(0, 0)), Int.max_value()).size == 4
 }
+
+test "a walk along a corridor takes time in proportion to its length" {
+  (width, height) = each((1, 200_000), (200_000, 1))
+  tiling = Tiling.covering(spot(0, 0), width, height, 1)
+  expect visited(tiling, spot(width / 3, height / 3), Int.max_value()).size == 200_000
+}
