@@ -64,7 +64,7 @@ pub fn Grid.open() -> Grid uses Stripes { Stripes.open_grid(0) }
 // Puts a rider on the map, free. Any Int will do as an id.
 pub fn Grid.add(self, rider: Int, position: Point) fails Refusal uses Stripes, Clock {
   spot = @spot_at(position)
-  ticket = Stripes.issue_ticket(cell_key(@cells.tile_of(spot)))
+  ticket = Stripes.issue_ticket(cell_key(@cells.tile_of(spot)), @layout)
   loop {
     if Stripes.begin_adding(home_key(rider), rider, spot, ticket) is some(trip) {
       return finish(trip)
@@ -81,7 +81,7 @@ pub fn Grid.add(self, rider: Int, position: Point) fails Refusal uses Stripes, C
 // Reports a rider's new position. Within a cell, that takes only the cell's lock.
 pub fn Grid.move(self, rider: Int, position: Point) fails Refusal uses Stripes, Clock {
   spot = @spot_at(position)
-  ticket = Stripes.shift(cell_key(@cells.tile_of(spot)), rider, spot) else return
+  ticket = Stripes.shift(cell_key(@cells.tile_of(spot)), @layout, rider, spot) else return
   trip = in_cell_of(rider, cell => Stripes.begin_moving(cell, rider, spot, ticket)) else {
     Stripes.cancel_ticket(ticket.cell, ticket)
     fail :unknown_rider(rider)
@@ -121,7 +121,7 @@ pub fn Grid.nearest(self, center: Point, count: Size, radius: Size) -> List<Sigh
   // A radius of twice the longest side already covers any map, and its square fits in an Int.
   reach = min(radius, 2 * max_extent).pow(2)
   var search = Search { began: Clock.monotonic(), shortlist: Shortlist(spot, reach, count) }
-  pin = Pin { lane: @lane, number: Stripes.begin_search(@lane, search.began) }
+  pin = Pin { lane: @lane, number: Stripes.begin_search(@lane, @layout, search.began) }
   @cells.walk_rings(spot, reach, tile => {
     Stripes.read_cell(cell_key(tile), edit search)
     search.shortlist.reach

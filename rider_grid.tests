@@ -1,4 +1,5 @@
 import sim
+import tasks
 
 // Five cells by four, of which the last column overhangs the map.
 const town = Layout { width: 45, height: 40, cell_side: 10 }
@@ -101,7 +102,7 @@ fn there_and_back(grid: Grid) {
 
 // Stands for a search that has begun, and whose thread is then held up.
 fn stalled_search(grid: Grid) -> Pin {
-  Pin { lane: grid.lane, number: Stripes.begin_search(grid.lane, Clock.monotonic()) }
+  Pin { lane: grid.lane, number: Stripes.begin_search(grid.lane, grid.layout, Clock.monotonic()) }
 }
 
 test "an old entry stays just while a search from before it runs" with Stripes = new(town) {
@@ -141,4 +142,17 @@ test "moves clear old entries away by themselves" with Stripes = new(town) {
 
   // A sweep with this horizon only counts them.
   expect Stripes.sweep(cell_key(0), MonotonicTime.distant_past()) <= 32
+}
+
+test "a Grid can't be used on a map with another layout" {
+  grid = with Stripes = new(Layout { ..town, cell_side: 20 }) { Grid.open() }
+  call = each(0..3)
+  sim.allow_panics(1)
+  expect tasks.isolated(() => with Stripes = new(town) {
+    match call {
+      0 => grid.add(1, at(5, 5))
+      1 => grid.move(1, at(5, 5))
+      else => _ = grid.within(at(5, 5), 5)
+    }
+  }) fails tasks.StopReport(_)
 }

@@ -22,7 +22,7 @@ port Stripes {
   open_grid(stripe: Int) -> Grid
 
   // Keeping track of searches, and of the old entries that they may need.
-  begin_search(lane: Int, began: MonotonicTime) -> Int
+  begin_search(lane: Int, layout: Layout, began: MonotonicTime) -> Int
   end_search(lane: Int, number: Int)
   earliest_search(lane: Int, limit: MonotonicTime) -> MonotonicTime
   sweep(cell: Int, horizon: MonotonicTime) -> Size
@@ -33,11 +33,11 @@ port Stripes {
   read_cell(cell: Int, edit search: Search)
 
   // Changing a rider where they are. If they aren't in this cell, `shift` issues a ticket to it.
-  shift(cell: Int, id: Int, spot: Spot) -> Ticket?
+  shift(cell: Int, layout: Layout, id: Int, spot: Spot) -> Ticket?
   apply(cell: Int, id: Int, change: Change, seen_version: Int) -> Rider? fails OutOfDate
 
   // Beginning a trip.
-  issue_ticket(cell: Int) -> Ticket
+  issue_ticket(cell: Int, layout: Layout) -> Ticket
   cancel_ticket(cell: Int, ticket: Ticket)
   begin_adding(home: Int, id: Int, spot: Spot, ticket: Ticket) -> Trip?
   begin_moving(cell: Int, id: Int, spot: Spot, ticket: Ticket) -> Trip?
@@ -87,7 +87,10 @@ pub Stripe is Stripes {
     Grid { layout: @layout, cells: @layout.tiling(), lane: first_lane + @next_lane }
   }
 
-  fn begin_search(edit self, _lane: Int, began: MonotonicTime) -> Int { @lane.begin(began) }
+  fn begin_search(edit self, _lane: Int, layout: Layout, began: MonotonicTime) -> Int {
+    @check_layout(layout)
+    @lane.begin(began)
+  }
 
   fn end_search(edit self, _lane: Int, number: Int) { @lane.end(number) }
 
@@ -117,7 +120,8 @@ pub Stripe is Stripes {
     }
   }
 
-  fn shift(edit self, cell: Int, id: Int, spot: Spot) -> Ticket? {
+  fn shift(edit self, cell: Int, layout: Layout, id: Int, spot: Spot) -> Ticket? {
+    @check_layout(layout)
     if @cell.shift(id, spot) { return none }
     Ticket { cell, number: @gate.issue_ticket() }
   }
@@ -127,7 +131,10 @@ pub Stripe is Stripes {
     @cell.apply(id, change, seen_version)
   }
 
-  fn issue_ticket(edit self, cell: Int) -> Ticket { Ticket { cell, number: @gate.issue_ticket() } }
+  fn issue_ticket(edit self, cell: Int, layout: Layout) -> Ticket {
+    @check_layout(layout)
+    Ticket { cell, number: @gate.issue_ticket() }
+  }
 
   fn cancel_ticket(edit self, _cell: Int, ticket: Ticket) { _ = @gate.use_ticket(ticket.number) }
 
@@ -169,6 +176,11 @@ pub Stripe is Stripes {
     if @gate.close(trip) and trip.old_spot is some(spot) { @old_entries.add(trip.id, spot, now) }
     if @old_entries.is_due_for_sweep() { :sweep_is_due } else { :done }
   }
+}
+
+// A Grid works out keys by its own layout, so on another map it would pick the wrong cells.
+fn Stripe.check_layout(self, layout: Layout) {
+  if layout != @layout { panic("this Grid was opened on another map") }
 }
 
 // Any thread may call this, any number of times. The trip is closed last, since until the address
