@@ -156,3 +156,37 @@ test "a Grid can't be used on a map with another layout" {
     }
   }) fails tasks.StopReport(_)
 }
+
+test "a search whose task is stopped holds nothing back" with Stripes = new(town) {
+  grid = Grid.open()
+  grid.add(1, at(5, 5))
+  sim.allow_panics(1)
+  expect tasks.isolated(() => {
+    _search = stalled_search(grid)
+    if grid.layout == town { panic("stopped") }
+  }) fails tasks.StopReport(_)
+
+  there_and_back(grid)
+  expect grid.sweep() == 0
+}
+
+test "a move that stalls at any step holds nobody up, and changes nothing when it goes on" {
+  with Stripes = new(town) {
+    grid = Grid.open()
+    grid.add(1, at(5, 5))
+    ticket = Stripes.issue_ticket(cell_key(1), town)
+    trip = try Stripes.begin_moving(cell_key(0), 1, Spot { x: 15, y: 5 }, ticket)
+    steps_done = each(0..3)
+    if steps_done >= 1 { Stripes.arrive(ticket.cell, trip) }
+    if steps_done >= 2 { Stripes.record(home_key(1), trip) }
+
+    expect grid.within(at(0, 0), 100).map(sighting => sighting.position) == [at(15, 5)]
+    held = try grid.claim_nearest(at(0, 0), 100)
+    grid.move(1, at(6, 6))
+
+    finish(trip)
+    expect grid.within(at(0, 0), 100).is_empty()
+    grid.release(held)
+    expect grid.within(at(0, 0), 100).map(sighting => sighting.position) == [at(6, 6)]
+  }
+}
