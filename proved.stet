@@ -3,14 +3,14 @@ import ./rider { Change, Rider }
 
 pub data Attempt { change: Change, seen_version: Int }
 
-// Once a dispatcher has claimed a rider, nothing that anyone else tries succeeds, until the rider
-// is released with that claim's own version. Returns how many of the attempts succeeded.
-pub fn claim_then_try(edit rider: Rider, seen_version: Int, attempts: [Attempt]) -> Int {
-  require not attempts.has(Attempt { change: :release, seen_version: seen_version + 1 })
-  claim result == 0
+// A free rider can be claimed. From then on nothing that anyone tries succeeds, short of a release
+// with that claim's own version. Returns how many calls succeeded.
+pub fn claim_then_try(edit rider: Rider, attempts: [Attempt]) -> Int {
+  require not rider.is_claimed
+  require not attempts.has(Attempt { change: :release, seen_version: rider.version + 1 })
+  claim result == 1 and rider.is_claimed
 
-  if not rider.apply(:claim, seen_version) { return 0 }
-  var successes = 0
+  var successes = Int(rider.apply(:claim, copy rider.version))
   for attempt in attempts {
     if rider.apply(attempt.change, attempt.seen_version) { successes += 1 }
   }
@@ -19,20 +19,17 @@ pub fn claim_then_try(edit rider: Rider, seen_version: Int, attempts: [Attempt])
 }
 
 // A version is good for one change. After that it never works again, whatever has happened since.
-pub fn use_version_again(
-  edit rider: Rider,
-  first: Attempt,
-  between: [Attempt],
-  last: Change,
-) -> Bool {
-  claim not result
+// Returns whether it worked the first time and the second.
+pub fn use_version_twice(edit rider: Rider, between: [Attempt], last: Change) -> (Bool, Bool) {
+  claim result == (true, false)
 
-  if not rider.apply(first.change, first.seen_version) { return false }
+  version = rider.version
+  has_worked = rider.apply(if rider.is_claimed { :release } else { :claim }, version)
   for attempt in between {
-    invariant rider.version > first.seen_version
+    invariant rider.version > version
 
     _ = rider.apply(attempt.change, attempt.seen_version)
   }
 
-  rider.apply(last, first.seen_version)
+  (has_worked, rider.apply(last, version))
 }

@@ -78,6 +78,7 @@ fn Quadtree.offer_from(self, node: Node, edit shortlist: Shortlist) {
   for step in 0..4 {
     quarter = nearest ^ u32(step)
     if node.square.quarter(quarter).squared_gap(shortlist.center) <= shortlist.reach {
+      // allow(may-not-terminate): each level halves the side, so there are at most 31.
       @offer_from(@node(first + quarter), edit shortlist)
     }
   }
