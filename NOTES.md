@@ -15,3 +15,16 @@
 4. A rider is never held by two dispatchers.
 5. An old entry is removed only after every search that could need it has ended.
 6. No call locks the whole map.
+
+## Other rules
+- A map's points run from 0 up to its width and height, leaving those out. A position or a search's
+  center anywhere else is refused.
+- A rider exactly at the radius is inside it. Of two who are equally near, the lower id is first.
+- A rider who moves during a search is listed at any one of the places where they were.
+- `claim_nearest` picks by where riders were during its search, so the claim's position can be
+  outside the radius if they've moved since.
+- A claimed rider can't be removed, and a claim never expires. If one is lost, `look_up` returns it,
+  so that it can be released.
+- A sighting or a claim from before a rider was removed doesn't work after they're added again.
+- A call whose task is stopped partway, as by a limit on its time, may still take effect later, and
+  can leave a few dozen bytes behind. A stopped search holds no old entries back.

@@ -1,3 +1,107 @@
 # rider_grid
 
-A spatial grid in which threads move riders, search for the nearest and claim them.
+A map of riders that many threads share. Some threads report where the riders are, while others
+search for the nearest free one and claim them. Each call locks one cell at a time, and a search
+never misses a rider who crosses from one cell to another while it runs.
+
+## Using it
+Add the package with `stet add PATH taxi/rider_grid`, and write `may use Clock` under its entry in
+your package.stet.
+
+```stet
+import cores
+import taxi/rider_grid { Grid, Layout, Point }
+
+fn main() {
+  city = Layout { width: 20_000, height: 20_000, cell_side: 250 }  // in meters, say
+  with rider_grid.Stripes = rider_grid.new(city) {
+    Grid.open().add(7, Point { x: 990, y: 1000 })
+
+    cores.each(2, thread => {
+      grid = Grid.open()  // one for each thread
+      if thread == 0 {
+        grid.move(7, Point { x: 1010, y: 1000 })
+      } else if grid.claim_nearest(Point { x: 1000, y: 1000 }, 500) is some(ride) {
+        Console.print("rider {ride.rider} is on the way")
+        grid.release(ride)
+      }
+    })
+  }
+}
+```
+
+| Call | What it does |
+|-|-|
+| `add(rider, position)` | Puts a free rider on the map. Any Int will do as an id. |
+| `move(rider, position)` | Reports a new position, from any thread, for a free or a claimed rider. |
+| `remove(rider)` | Takes a free rider off the map. |
+| `look_up(rider)` | Says where a rider is, and whether they're claimed. |
+| `nearest(center, count, radius)` | Lists up to `count` free riders within the radius, nearest first. |
+| `within(center, radius)` | Lists all of them. |
+| `claim(sighting)` | Claims a listed rider, unless they've been claimed or removed since. |
+| `claim_nearest(center, radius)` | Searches and claims, and tries again if another dispatcher wins. |
+| `release(claim)` | Makes the rider free again. |
+| `sweep()` | Removes the old entries that no search needs. Moves do that too, so it's optional. |
+
+Positions are whole numbers on a flat map, whose sides can be up to 2^30. A call that's refused fails
+with a `Refusal`, and changes nothing. A `with` provides one map, so code for a second city needs a
+`with` and a `Grid` of its own.
+
+demo/main.stet is a whole program, with 5,000 riders and four threads. Build it with
+`stet build demo/main.stet -o tmp/demo`, and run `tmp/demo`.
+
+## How it works
+- **Locks.** The state is a list of stripes, each locked by itself: one for each cell, 64 that record
+  which cell each rider is in, and 16 that record the searches under way (stripes.stet). Searches
+  share a cell's lock. In a list of over 128, Stet's runtime may give two stripes the same lock.
+- **Moves.** A move inside a cell takes only that cell's lock. A move to another cell is a few steps
+  that any thread can finish, so a thread that stalls between them holds nobody up (trips.stet).
+- **Old entries.** Such a move leaves an old entry, marked with the time, until every search that
+  began by then has ended (old_entries.stet, searches.stet). A search that comes across one looks
+  up where the rider is now.
+- **Searches** widen ring by ring until no cell could have a nearer rider (tiles.stet), and keep one
+  entry for each rider (shortlist.stet). A crowded cell has a quadtree, so they read only a little
+  of it (quadtree.stet).
+- **Claims** check and raise the rider's version under the lock of their cell (rider.stet).
+
+## Speed
+These are microseconds a call, from bench/main.stet on a shared machine with four cores. The city is
+20 km wide with cells of 250 m, and the district is 1 km wide. A search is for 8 riders, and a
+dispatch is `claim_nearest` and `release`. Where there are two figures, the first is for one thread.
+The second is for four that call without a pause: two move, one searches and one dispatches.
+
+| Riders | Move | Search | Dispatch |
+|-|-|-|-|
+| 10,000 all over the city | 0.13, 0.2 | 0.9, 2.4 | 0.6, 1.4 |
+| 10,000 in one district | 0.12, 0.6 | 0.8, 1.6 | 0.5, 1.8 |
+| 10,000 in one cell | 0.12, 0.9 | 0.7, 6 | 0.5, 22 |
+| 100,000 all over the city | 0.22, 0.4 | 0.7, 1.9 | 0.9, 1.8 |
+| 100,000 in one district | 0.5, 0.9 | 0.9, 1.7 | 1.2, 2.8 |
+| 100,000 in one cell | 0.6, 3.7 | 0.9, 6.5 | 1.4, 25 |
+
+Choose cells so that your busiest district covers a dozen or more, since threads in one cell compete
+for its lock. Don't make them much smaller than that: each takes about 370 bytes even when it's empty,
+and a search that finds too few riders locks every cell in its radius in turn. Riders at exactly the
+same point can't be told apart by the quadtree, so a search that reaches them reads them all.
+
+## What's proved and what's tested
+The proofs are of single steps, and of their order:
+- A claim or a release changes a rider's record exactly when it has their current version and they
+  are free or claimed, respectively. A claimed record then refuses everything but that claim's
+  release, and a version that has been used never works on that record again.
+- A sweep of a cell removes exactly the old entries from before the time that it's given. A lane of
+  searches never reports a time later than the start of one that it has.
+- A search joins its lane before it reads a cell, and reads none after it has left. An old entry's
+  time is read after its rider has been sent to the new cell, and a sweep's before it asks any lane.
+- A ticket that lets a rider into a cell works once.
+
+That those steps add up to the rules in NOTES.md is only tested:
+- That a search lists a moving rider exactly once, that no rider has two dispatchers, and that sweeps
+  spare what a search needs, by simulating many orders of threads (tests/races.tests), and on real
+  threads with 5,000 riders (test/stress.stet).
+- That racing calls about one rider act as if they came one at a time, even if the rider is removed
+  and added again (tests/histories.tests).
+- That searches find the right riders in the right order, against a plain table (tests/model.tests).
+
+All of this relies on the monotonic clock never going backward, from one thread to another too.
+Indexes and sums are checked at run time, as is that a `Grid` is used on a map of its own layout.
