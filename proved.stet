@@ -25,11 +25,7 @@ pub fn use_version_twice(edit rider: Rider, between: [Attempt], last: Change) ->
 
   version = rider.version
   has_worked = rider.apply(if rider.is_claimed { :release } else { :claim }, version)
-  for attempt in between {
-    invariant rider.version > version
-
-    _ = rider.apply(attempt.change, attempt.seen_version)
-  }
+  for attempt in between { _ = rider.apply(attempt.change, attempt.seen_version) }
 
   (has_worked, rider.apply(last, version))
 }
