@@ -109,6 +109,9 @@ pub fn Grid.look_up(self, rider: Int) -> Status? uses Stripes, Clock {
 
 // Returns the `count` free riders who are nearest to `center`, or as many as there are within
 // `radius` of it. The nearest is first, and of two that are equally near, the lower id.
+//
+// However riders move meanwhile, none is listed twice. One who stays free and within `radius`
+// throughout is listed, unless `count` others were seen at least as near as their farthest point.
 pub fn Grid.nearest(self, center: Point, count: Size, radius: Size) -> List<Sighting> fails Refusal
     uses Stripes, Clock {
   claim before Stripes.read_cell(_, _) {
