@@ -133,25 +133,33 @@ fn Dispatcher.note(edit self, sightings: [Sighting]) {
   }
 }
 
-fn on_four_threads(reporters: [Reporter]) {
-  start = Clock.monotonic()
-  times = cores.map([0, 1, 2, 3], thread => {
-    if thread < 2 {
-      var reporter = copy reporters[thread]
-      reporter.grid = Grid.open()
-      reporter.report(rush_hours * reports_each)
-    } else {
-      for hour in 0..rush_hours {
+fn on_four_threads(edit reporters: [Reporter]) {
+  var whole = 0s, times = [0s; 4]
+  for hour in 0..rush_hours {
+    start = Clock.monotonic()
+    results = cores.map([0, 1, 2, 3], thread => {
+      var reporter: Reporter? = none
+      if thread < 2 {
+        var own = copy reporters[thread]
+        own.report(reports_each)
+        reporter = own
+      } else {
         var dispatcher = Dispatcher(2 * hour + thread)
         dispatcher.serve(passengers_each)
       }
+
+      (reporter, Clock.monotonic() - start)
+    })
+
+    whole += Clock.monotonic() - start
+    for thread, (reporter, time) in take results {
+      if take reporter is some(own) { reporters[thread] = own }
+      times[thread] += time
     }
+  }
 
-    (Clock.monotonic() - start).ms() / rush_hours
-  })
-
-  whole = (Clock.monotonic() - start).ms() / rush_hours
-  Console.print("{whole} ms a rush hour: reporters {times[..2]}, dispatchers {times[2..]}")
+  means = times.map(time => time.ms() / rush_hours)
+  Console.print("{whole.ms() / rush_hours} ms: reporters {means[..2]}, dispatchers {means[2..]}")
 }
 
 fn in_turns(edit reporters: [Reporter]) {
@@ -172,6 +180,10 @@ fn in_turns(edit reporters: [Reporter]) {
 fn main() {
   with rider_grid.Stripes = rider_grid.new(city) {
     var reporters = [Reporter(0), Reporter(1)]
-    if Env.args() is ["in-turns"] { in_turns(edit reporters) } else { on_four_threads(reporters) }
+    if Env.args() is ["in-turns"] {
+      in_turns(edit reporters)
+    } else {
+      on_four_threads(edit reporters)
+    }
   }
 }
