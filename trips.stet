@@ -4,6 +4,7 @@
 // finish it: the rider arrives, their address is changed, and the trip is closed. Each step takes
 // effect once, however often and however late it's repeated. So a thread that needs a rider who is
 // on a trip finishes the trip itself, and never waits for the thread that began it.
+import ./id_table { IdTable }
 import ./rider { Rider }
 import ./tiles { Spot }
 
@@ -53,38 +54,43 @@ pub fn Gate.close(edit self, trip: Trip) -> Bool {
   true
 }
 
-// Where to look for a rider: the stripe that the trip with this serial took them to.
-type Address { stripe: Int, serial: Int }
+// An address is a stripe, and the serial of the trip that took the rider there.
+const stripe_column = 0
+const serial_column = 1
 
 // The addresses of some of the riders. Each stripe that's named has the rider, or their next trip.
 pub type AddressBook {
-  addresses: Map<Int, Address>,
+  addresses: IdTable<2>,
   // A new rider's serials and versions start here, above any that a removed rider had. So nothing
   // that's left over from an id's last time on the map can be mistaken for this one's.
   fresh: Int,
 }
 
-pub fn AddressBook.new() -> AddressBook { AddressBook { addresses: Map(), fresh: 0 } }
+pub fn AddressBook.new() -> AddressBook { AddressBook { addresses: IdTable(), fresh: 0 } }
 
-pub fn AddressBook.stripe_of(self, id: Int) -> Int? { @addresses.get(id)?.stripe }
+pub fn AddressBook.stripe_of(self, id: Int) -> Int? {
+  @addresses.prefetch(id)
+  @addresses.value(stripe_column, try @addresses.find(id))
+}
 
 // Gives a new rider an address, and returns the number that their serials and versions start from.
 // Returns none if the id has one already.
 pub fn AddressBook.register(edit self, id: Int, stripe: Int) -> Int? {
-  if @addresses.has(id) { return none }
-  @addresses[id] = Address { stripe, serial: @fresh }
+  if @addresses.find(id) is not none { return none }
+  @addresses.add(id, [stripe, @fresh])
   @fresh
 }
 
 // Records where a trip has taken its rider, unless this trip or a later one has been recorded.
 pub fn AddressBook.record(edit self, trip: Trip) {
-  edit address = @addresses.get(trip.id) else return
-  if address.serial >= trip.rider.serial { return }
+  slot = @addresses.find(trip.id) else return
+  if @addresses.value(serial_column, slot) >= trip.rider.serial { return }
 
   if trip.ticket is some(ticket) {
-    address = Address { stripe: ticket.cell, serial: trip.rider.serial }
+    @addresses.value(stripe_column, slot) = ticket.cell
+    @addresses.value(serial_column, slot) = trip.rider.serial
   } else {
-    @addresses.swap_remove(trip.id)
+    @addresses.remove(slot)
     @fresh = max(@fresh, max(trip.rider.serial, trip.rider.version) + 1)
   }
 }
