@@ -1,58 +1,121 @@
 // The riders who are in one cell of the map. Nothing here knows about locks or about other cells.
-import ./quadtree { Quadtree, Slot }
+import ./crowd { Crowd }
+import ./id_table { IdTable }
+import ./places { is_hidden, place_of, spot_of }
 import ./rider { Change, Rider }
-import ./shortlist { Shortlist }
+import ./shortlist { Entry, Shortlist }
 import ./tiles { Extent, Spot }
 
-// `slot` is where a free rider's entry is in the cell's tree. A claimed rider has none, so searches
-// spend no time on them.
-type Resident { rider: Rider, slot: Slot? = none }
+const place_column = 0
+const version_column = 1
+const serial_column = 2
 
-pub type Cell { residents: Map<Int, Resident>, entries: Quadtree }
+// Scanning this many slots takes about a microsecond, and a search of a quadtree is then quicker.
+const most_slots_scanned = 4096
+
+pub type Cell { residents: IdTable<3>, crowd: Box<Crowd>? }
 
 // The rider has been claimed or released since the caller saw them.
 pub data OutOfDate {}
 
-pub fn Cell.new(corner: Spot, side: Extent) -> Cell {
-  Cell { residents: Map(), entries: Quadtree(corner, side) }
-}
+pub fn Cell.new() -> Cell { Cell { residents: IdTable(), crowd: none } }
 
-pub fn Cell.get(self, id: Int) -> Rider? { @residents.get(id)?.rider }
+pub fn Cell.get(self, id: Int) -> Rider? { @rider_in(try @residents.find(id)) }
 
 pub fn Cell.admit(edit self, id: Int, rider: Rider) {
-  require not @residents.has(id)
-
-  @residents[id] = Resident { rider }
-  if rider.entry(id) is some(entry) {
-    @entries.insert(entry, (moved, to) => { @residents[moved].slot = to })
-  }
+  @residents.add(id, [place_of(rider.spot, rider.is_claimed), rider.version, rider.serial])
+  if edit @crowd is some(crowd) and rider.entry(id) is some(entry) { crowd.add(entry) }
 }
 
 pub fn Cell.evict(edit self, id: Int) -> Rider? {
-  resident = try @residents.swap_remove(id)
-  if resident.slot is some(slot) {
-    _ = @entries.remove(slot, (moved, to) => { @residents[moved].slot = to })
+  @residents.prefetch(id)
+  slot = try @residents.find(id)
+  rider = @rider_in(slot)
+  @residents.remove(slot)
+  if edit @crowd is some(crowd) {
+    if not rider.is_claimed { crowd.remove(id) }
+    if @places().size <= most_slots_scanned { @crowd = none }
   }
 
-  resident.rider
+  rider
 }
 
 // Moves a rider to another spot in this cell. Returns false if they aren't here.
-pub fn Cell.shift(edit self, id: Int, spot: Spot) -> Bool {
-  edit resident = @residents.get(id) else return false
-  resident.rider.spot = spot
-  slot = resident.slot else return true
-  @entries.shift(slot, spot, (moved, to) => { @residents[moved].slot = to })
+pub inline fn Cell.shift(edit self, id: Int, spot: Spot) -> Bool {
+  @residents.prefetch_value(place_column, id)
+  slot = @residents.find(id) else {
+    @residents.prefetch(id)  // They're probably about to be admitted.
+    return false
+  }
+
+  is_claimed = is_hidden(@residents.value(place_column, slot))
+  @residents.value(place_column, slot) = place_of(spot, is_claimed)
+  if edit @crowd is some(crowd) and not is_claimed { crowd.shift(id, spot) }
   true
 }
 
 // Claims or releases a rider, and returns them as they then are, or none if they aren't here.
 pub fn Cell.apply(edit self, id: Int, change: Change, seen_version: Int) -> Rider? fails OutOfDate {
-  var rider = try @get(id)
+  slot = try @residents.find(id)
+  var rider = @rider_in(slot)
   if not rider.apply(change, seen_version) { fail OutOfDate {} }
-  _ = @evict(id)
-  @admit(id, rider)
+
+  @residents.value(place_column, slot) = place_of(rider.spot, rider.is_claimed)
+  @residents.value(version_column, slot) = rider.version
+  if edit @crowd is some(crowd) {
+    if rider.entry(id) is some(entry) { crowd.add(entry) } else { crowd.remove(id) }
+  }
+
   rider
 }
 
-pub fn Cell.offer_riders(self, edit shortlist: Shortlist) { @entries.offer_entries(edit shortlist) }
+pub fn Cell.needs_index(self) -> Bool { @crowd is none and @places().size > most_slots_scanned }
+
+// Has searches use a quadtree of the cell's square, until most of its riders have left.
+pub fn Cell.index(edit self, corner: Spot, side: Extent) {
+  var crowd = Crowd(corner, side)
+  for slot, place in @places() {
+    if not is_hidden(place) { crowd.add(@entry_in(slot)) }
+  }
+
+  @crowd = Box.of(crowd)
+}
+
+pub fn Cell.offer_riders(self, edit shortlist: Shortlist) {
+  if @crowd is some(crowd) { return crowd.offer_riders(edit shortlist) }
+
+  all = @places()
+  var reach = shortlist.reach
+  if all.size >= 2 * places.lanes and shortlist.limit <= places.lanes and not shortlist.is_full() {
+    reach = min(reach, places.reach_for(all, shortlist.center, shortlist.limit))
+  }
+
+  var slots: [Size; 64] = [0; 64], start: Size = 0
+  while start < all.size {
+    (count, next) =
+      places.pick(all, start, shortlist.center, min(reach, shortlist.reach), edit slots)
+    for slot in slots[..count] { @residents.column(version_column).prefetch(slot) }
+    for slot in slots[..count] { shortlist.offer(@entry_in(slot)) }
+    start = next
+  }
+}
+
+inline fn Cell.places(self) -> [Int] { @residents.column(place_column) }
+
+inline fn Cell.entry_in(self, slot: Size) -> Entry {
+  Entry {
+    spot: spot_of(@residents.value(place_column, slot)),
+    rider: @residents.ids()[slot],
+    version: @residents.value(version_column, slot),
+  }
+}
+
+inline fn Cell.rider_in(self, slot: Size) -> Rider {
+  place = @residents.value(place_column, slot)
+  Rider {
+    spot: spot_of(place),
+    version: @residents.value(version_column, slot),
+    is_claimed: is_hidden(place),
+    serial: @residents.value(serial_column, slot),
+  }
+}

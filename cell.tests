@@ -1,3 +1,5 @@
+import random
+
 type Id = Int where 0 <= it < 4
 type Step = admit(Id, u8, u8) | evict(Id) | shift(Id, u8, u8) | toggle_claim(Id)
 
@@ -13,7 +15,7 @@ fn offered(cell: Cell) -> Map<Int, Rider> {
 }
 
 test "a cell agrees with a plain map of riders" (steps: List<Step>) {
-  var cell = Cell(spot(0, 0), 256), model = Map<Int, Rider>()
+  var cell = Cell(), model = Map<Int, Rider>()
   for version, step in steps {
     match step {
       :admit(id, x, y) => if not model.has(id) {
@@ -36,4 +38,42 @@ test "a cell agrees with a plain map of riders" (steps: List<Step>) {
     expect offered(cell) == model.filter((_, rider) => not rider.is_claimed)
     for id in 0..4 { expect cell.get(id) == model.get(id) }
   }
+}
+
+test "a crowd is found before, while and after it has a quadtree" {
+  var rng = random.new(1), cell = Cell(), model = Map<Int, Rider>()
+  for turn in 0..8000 {
+    id = turn % 4000
+    if turn < 4000 {
+      model[id] = Rider { spot: spot(rng.below(99), rng.below(99)), version: 0 }
+      cell.admit(id, model[id])
+      if cell.needs_index() { cell.index(spot(0, 0), 99) }
+    } else {
+      expect cell.evict(id) == model.swap_remove(id)
+    }
+
+    other = rng.below(4000)
+    if edit model.get(other) is some(rider) {
+      rider.spot = spot(rng.below(99), rng.below(99))
+      expect cell.shift(other, rider.spot)
+      change: Change = if rider.is_claimed { :release } else { :claim }
+      rider = Rider { ..rider, version: rider.version + 1, is_claimed: not rider.is_claimed }
+      expect cell.apply(other, change, rider.version - 1) == rider
+    }
+
+    if turn == 4000 { expect cell.crowd is not none }
+    if turn % 200 == 0 {
+      expect_nearest(cell, model, spot(rng.below(120), rng.below(120)))
+    }
+  }
+
+  expect cell.crowd is none
+}
+
+fn expect_nearest(cell: Cell, model: Map<Int, Rider>, center: Spot) {
+  var shortlist = Shortlist(center, Int.max_value(), 8)
+  cell.offer_riders(edit shortlist)
+  free = model.filter_map((id, rider) => rider.entry(id))
+  expected = free.sorted_by(entry => (entry.spot.squared_distance(center), entry.rider))
+  expect shortlist.finish().map(found => found.entry) == expected.first_items(8)
 }

@@ -43,6 +43,10 @@ pub inline fn IdTable.prefetch(self, id: Int) {
   @words.prefetch(@words.size - 1)
 }
 
+pub inline fn IdTable.prefetch_value(self, column: Size, id: Int) {
+  @words.prefetch((column + 1) * @slots + @first_choice(id))
+}
+
 pub fn IdTable.add(edit self, id: Int, row: [Int; n]) {
   if id == @vacant { @change_vacant() }
   size = @size() + 1

@@ -1,5 +1,5 @@
 // The nearest riders that one search has come across so far, with none of them twice.
-import ./tiles { Spot }
+import ./tiles { Spot, max_extent }
 
 // Up to this many riders are kept in order as they come. More are gathered, and sorted in batches.
 const most_kept_in_order = 32
@@ -14,7 +14,7 @@ pub type Shortlist {
   // No rider whose squared distance is over this can make the list. It never grows, so a search can
   // pass over what's farther for good.
   pub readonly reach: Int,
-  limit: Int,
+  pub readonly limit: Int,
   candidates: List<Candidate>,
 } where limit >= 1
 
@@ -23,10 +23,12 @@ pub fn Shortlist.new(center: Spot, reach: Int, limit: Int) -> Shortlist {
 
   var candidates = List<Candidate>()
   candidates.reserve(min(limit, most_kept_in_order))
-  Shortlist { center, reach, limit, candidates }
+  Shortlist { center, reach: min(reach, 2 * max_extent * max_extent), limit, candidates }
 }
 
 pub fn Shortlist.reaches(self, spot: Spot) -> Bool { spot.squared_distance(@center) <= @reach }
+
+pub fn Shortlist.is_full(self) -> Bool { @candidates.size >= @limit }
 
 pub inline fn Shortlist.offer(edit self, entry: Entry) {
   squared_distance = entry.spot.squared_distance(@center)
@@ -48,15 +50,17 @@ pub fn Shortlist.finish(take self) -> List<Candidate> {
   rest.candidates
 }
 
-// A rider who is on the list keeps their entry, here and in `sort_batch`. Swapping in a farther one
-// could open a place for somebody who has already been passed over.
+// A rider who is offered twice keeps the nearer entry, here and in `sort_batch`. With the farther
+// one, the list could reach past somebody who has already been passed over.
 fn Shortlist.insert_in_order(edit self, candidate: Candidate) {
-  is_full = @candidates.size == @limit
-  if is_full and not candidate.comes_before(@candidates[@limit - 1]) { return }
-  if @candidates.any(other => other.entry.rider == candidate.entry.rider) { return }
+  var at = @candidates.find_where(other => other.entry.rider == candidate.entry.rider)
+    else min(@candidates.size, @limit - 1)
+  if at == @candidates.size {
+    @candidates.push(candidate)
+  } else if not candidate.comes_before(@candidates[at]) {
+    return
+  }
 
-  if not is_full { @candidates.push(candidate) }
-  var at = @candidates.size - 1
   while at > 0 and candidate.comes_before(@candidates[at - 1]) {
     @candidates[at] = @candidates[at - 1]
     at -= 1
@@ -67,7 +71,8 @@ fn Shortlist.insert_in_order(edit self, candidate: Candidate) {
 }
 
 fn Shortlist.sort_batch(edit self) {
-  // The sorts are stable, so each rider's first entry is kept, and ties stay in order of id.
+  // The sorts are stable, so each rider's nearest entry is kept, and ties stay in order of id.
+  @candidates.sort_by_int(candidate => candidate.squared_distance)
   @candidates.sort_by_int(candidate => candidate.entry.rider)
   @candidates.dedup_by(candidate => candidate.entry.rider)
   @candidates.sort_by_int(candidate => candidate.squared_distance)

@@ -12,13 +12,22 @@ fn listed(offers: [(Int, Int)], radius: Int, limit: Int) -> List<(Int, Int)> {
   shortlist.finish().map(found => (found.entry.rider, Int(found.entry.spot.x)))
 }
 
+fn plainly_listed(offers: [(Int, Int)], radius: Int, limit: Int) -> List<(Int, Int)> {
+  var seen = Set<Int>(), found = List<(Int, Int)>()
+  for (rider, x) in offers.sorted_by(offer => (offer.1, offer.0)) {
+    if x <= radius and found.size < limit and seen.add(rider) { found.push((rider, x)) }
+  }
+
+  found
+}
+
 test "the radius is inclusive, and ties go to the lower id" {
   expect listed([(9, 5), (4, 6), (2, 5), (-1, 0)], 5, each(4, 100)) == [(-1, 0), (2, 5), (9, 5)]
   expect listed([(9, 5), (2, 5), (3, 5)], 5, 1) == [(2, 5)]
 }
 
-test "a rider who is offered twice takes one place" {
-  expect listed([(1, 3), (1, 1), (2, 4), (1, 9)], 10, each(2, 100)) == [(1, 3), (2, 4)]
+test "a rider who is offered twice takes one place, the nearer" {
+  expect listed([(1, 3), (1, 1), (2, 4), (1, 9)], 10, each(2, 100)) == [(1, 1), (2, 4)]
 }
 
 test "whoever was only offered nearer than the last on the list is on it, once" (seed: u32) {
@@ -37,4 +46,6 @@ test "whoever was only offered nearer than the last on the list is on it, once" 
       expect found.any(offer => offer.0 == rider)
     }
   }
+
+  expect found == plainly_listed(offers, 50, limit)
 }

@@ -64,7 +64,7 @@ fn Search.note_old_entry(edit self, rider: Int, spot: Spot) {
 // A list has one type of item, so a stripe has the fields of every role, and uses those of its own.
 locked type Stripe {
   layout: Layout,
-  cell: Cell,
+  cell: Cell = Cell(),
   old_entries: OldEntries = OldEntries(),
   gate: Gate = Gate(),
   address_book: AddressBook = AddressBook(),
@@ -75,10 +75,7 @@ locked type Stripe {
 // Returns the state of an empty map. Provide it around the code that starts your threads.
 pub fn new(layout: Layout) -> List<Stripe> {
   tiling = layout.tiling()
-  List.filled_by(first_cell + tiling.count(), key => {
-    corner = if key < first_cell { tiling.corner } else { tiling.corner_of(key - first_cell) }
-    Stripe { layout, cell: Cell(corner, tiling.side) }
-  })
+  List.filled_by(first_cell + tiling.count(), _ => Stripe { layout })
 }
 
 pub Stripe is Stripes {
@@ -164,9 +161,12 @@ pub Stripe is Stripes {
 
   fn open_trip(self, _stripe: Int, id: Int) -> Trip? { @gate.latest_trip(id) }
 
-  fn arrive(edit self, _cell: Int, trip: Trip) {
+  fn arrive(edit self, cell: Int, trip: Trip) {
     if trip.ticket is some(ticket) and @gate.use_ticket(ticket.number) {
       @cell.admit(trip.id, trip.rider)
+      if @cell.needs_index() {
+        @cell.index(@layout.tiling().corner_of(cell - first_cell), @layout.cell_side)
+      }
     }
   }
 
