@@ -59,7 +59,7 @@ pub type Grid { pub readonly layout: Layout, cells: Tiling, lane: Int }
 
 // Open one for each thread, and keep it. Threads can share a handle, but their searches then
 // compete for a lock.
-pub fn Grid.open() -> Grid uses Stripes { Stripes.open_grid(0) }
+pub fn Grid.open() -> Grid uses Stripes { Stripes.open_grid(first_lane) }
 
 // Puts a rider on the map, free. Any Int will do as an id.
 pub fn Grid.add(self, rider: Int, position: Point) fails Refusal uses Stripes, Clock {

@@ -3,10 +3,16 @@
 
 pub data Running { number: Int, began: MonotonicTime }
 
-pub type Lane { searches_begun: Int, pub readonly running: List<Running> }
+pub type Lane { handles: Int = 0, searches_begun: Int, pub readonly running: List<Running> }
   claim every search in @running { search.number < @searches_begun }
 
 pub fn Lane.new() -> Lane { Lane { searches_begun: 0, running: [] } }
+
+// The first lane counts the map's handles, so that each can be given the next lane.
+pub fn Lane.count_handle(edit self) -> Int {
+  @handles += 1
+  @handles
+}
 
 // Returns a number that no other search in this lane has.
 pub fn Lane.begin(edit self, began: MonotonicTime) -> Int {

@@ -19,7 +19,7 @@ fn cell_key(tile: Int) -> Int { first_cell + tile }
 // Each operation locks just the stripe that its first argument picks. The port is private, so other
 // packages can name it in a `with` but can't call it.
 port Stripes {
-  open_grid(stripe: Int) -> Grid
+  open_grid(lane: Int) -> Grid
 
   // Keeping track of searches, and of the old entries that they may need.
   begin_search(lane: Int, layout: Layout, began: MonotonicTime) -> Int
@@ -61,58 +61,87 @@ fn Search.note_old_entry(edit self, rider: Int, spot: Spot) {
   if @shortlist.reaches(spot) { @moved.add(rider) }
 }
 
-// A list has one type of item, so a stripe has the fields of every role, and uses those of its own.
-locked type Stripe {
-  layout: Layout,
-  cell: Cell = Cell(),
-  old_entries: OldEntries = OldEntries(),
-  gate: Gate = Gate(),
-  address_book: AddressBook = AddressBook(),
-  lane: Lane = Lane(),
-  next_lane: Int = 0,
+// The fields here seldom change, so each core keeps the whole list in its cache. Whatever changes
+// often is in a box. A list has one type of item, so a home or a lane has an empty `cell`.
+locked type Stripe { layout: PackedLayout, role: Role, cell: Cell = Cell() }
+
+type Role = unused_cell | cell(Box<Traffic>) | home(Box<Home>) | lane(Box<Padded<Lane>>)
+
+// Keeps a value out of the cache lines of its neighbors in memory, which other threads write.
+data Padded<T: Owned> { before: [u8; 64] = [0; 64], inside: T, after: [u8; 64] = [0; 64] }
+
+type Home { address_book: Padded<AddressBook>, gate: Gate = Gate() }
+
+// What a cell needs for riders to come and go.
+type Traffic { gate: Gate = Gate(), old_entries: OldEntries = OldEntries() }
+
+data PackedLayout { width: u32, height: u32, cell_side: u32 }
+
+fn Layout.packed(self) -> PackedLayout {
+  PackedLayout { width: u32(@width), height: u32(@height), cell_side: u32(@cell_side) }
+}
+
+fn PackedLayout.unpacked(self) -> Layout {
+  Layout { width: @width, height: @height, cell_side: @cell_side }
 }
 
 // Returns the state of an empty map. Provide it around the code that starts your threads.
 pub fn new(layout: Layout) -> List<Stripe> {
-  tiling = layout.tiling()
-  List.filled_by(first_cell + tiling.count(), _ => Stripe { layout })
+  List.filled_by(first_cell + layout.tiling().count(), key => {
+    Stripe { layout: layout.packed(), role: role_of(key) }
+  })
+}
+
+fn role_of(key: Int) -> Role {
+  if key < first_lane {
+    return :home(Box.of(Home { address_book: Padded { inside: AddressBook() } }))
+  }
+
+  if key < first_cell { return :lane(Box.of(Padded { inside: Lane() })) }
+  :unused_cell
 }
 
 pub Stripe is Stripes {
-  fn open_grid(edit self, _stripe: Int) -> Grid {
-    @next_lane = (@next_lane + 1) % lane_count
-    Grid { layout: @layout, cells: @layout.tiling(), lane: first_lane + @next_lane }
+  fn open_grid(edit self, _lane: Int) -> Grid {
+    layout = @layout.unpacked()
+    Grid {
+      layout,
+      cells: layout.tiling(),
+      lane: first_lane + @role.searches().count_handle() % lane_count,
+    }
   }
 
   fn begin_search(edit self, _lane: Int, layout: Layout, began: MonotonicTime) -> Int {
     @check_layout(layout)
-    @lane.begin(began)
+    @role.searches().begin(began)
   }
 
-  fn end_search(edit self, _lane: Int, number: Int) { @lane.end(number) }
+  fn end_search(edit self, _lane: Int, number: Int) { @role.searches().end(number) }
 
   fn earliest_search(self, _lane: Int, limit: MonotonicTime) -> MonotonicTime {
-    @lane.earliest(limit)
+    @role.searches().earliest(limit)
   }
 
   fn sweep(edit self, _cell: Int, horizon: MonotonicTime) -> Size {
-    @old_entries.sweep(horizon)
-    @old_entries.entries.size
+    :cell(traffic) = edit @role else return 0
+    traffic.old_entries.sweep(horizon)
+    traffic.old_entries.entries.size
   }
 
-  fn address(self, _home: Int, id: Int) -> Int? { @address_book.stripe_of(id) }
+  fn address(self, _home: Int, id: Int) -> Int? { @role.address_book().stripe_of(id) }
 
   fn get(self, _cell: Int, id: Int) -> Rider? { @cell.get(id) }
 
   fn read_cell(self, _cell: Int, edit search: Search) {
+    :cell(traffic) = @role else return
     @cell.offer_riders(edit search.shortlist)
 
     // Until a trip is closed, the trip itself is the rider's old entry.
-    for trip in @gate.open_trips {
+    for trip in traffic.gate.open_trips {
       if trip.old_spot is some(spot) { search.note_old_entry(trip.id, spot) }
     }
 
-    for entry in @old_entries.needed_by(search.began) {
+    for entry in traffic.old_entries.needed_by(search.began) {
       search.note_old_entry(entry.rider, entry.spot)
     }
   }
@@ -120,7 +149,7 @@ pub Stripe is Stripes {
   fn shift(edit self, cell: Int, layout: Layout, id: Int, spot: Spot) -> Ticket? {
     @check_layout(layout)
     if @cell.shift(id, spot) { return none }
-    Ticket { cell, number: @gate.issue_ticket() }
+    @new_ticket(cell)
   }
 
   fn apply(edit self, _cell: Int, id: Int, change: Change, seen_version: Int) -> Rider?
@@ -130,16 +159,18 @@ pub Stripe is Stripes {
 
   fn issue_ticket(edit self, cell: Int, layout: Layout) -> Ticket {
     @check_layout(layout)
-    Ticket { cell, number: @gate.issue_ticket() }
+    @new_ticket(cell)
   }
 
-  fn cancel_ticket(edit self, _cell: Int, ticket: Ticket) { _ = @gate.use_ticket(ticket.number) }
+  fn cancel_ticket(edit self, _cell: Int, ticket: Ticket) {
+    _ = @role.gate().use_ticket(ticket.number)
+  }
 
   // A new rider's first trip is from their home.
   fn begin_adding(edit self, home: Int, id: Int, spot: Spot, ticket: Ticket) -> Trip? {
-    start = try @address_book.register(id, home)
+    start = try @role.address_book().register(id, home)
     trip = Trip { id, from: home, ticket, rider: Rider { spot, version: start, serial: start + 1 } }
-    @gate.open(trip)
+    @role.gate().open(trip)
     trip
   }
 
@@ -147,7 +178,7 @@ pub Stripe is Stripes {
     before = try @cell.evict(id)
     rider = Rider { ..before, spot, serial: before.serial + 1 }
     trip = Trip { id, from: cell, ticket, rider, old_spot: before.entry(id)?.spot }
-    @gate.open(trip)
+    @role.gate().open(trip)
     trip
   }
 
@@ -155,32 +186,59 @@ pub Stripe is Stripes {
     if (try @cell.get(id)).is_claimed { fail Refusal.claimed(id) }
     rider = try @cell.evict(id)
     trip = Trip { id, from: cell, ticket: none, rider: Rider { ..rider, serial: rider.serial + 1 } }
-    @gate.open(trip)
+    @role.gate().open(trip)
     trip
   }
 
-  fn open_trip(self, _stripe: Int, id: Int) -> Trip? { @gate.latest_trip(id) }
+  fn open_trip(self, _stripe: Int, id: Int) -> Trip? { @role.gate().latest_trip(id) }
 
   fn arrive(edit self, cell: Int, trip: Trip) {
-    if trip.ticket is some(ticket) and @gate.use_ticket(ticket.number) {
+    if trip.ticket is some(ticket) and @role.gate().use_ticket(ticket.number) {
       @cell.admit(trip.id, trip.rider)
       if @cell.needs_index() {
-        @cell.index(@layout.tiling().corner_of(cell - first_cell), @layout.cell_side)
+        tiling = @layout.unpacked().tiling()
+        @cell.index(tiling.corner_of(cell - first_cell), tiling.side)
       }
     }
   }
 
-  fn record(edit self, _home: Int, trip: Trip) { @address_book.record(trip) }
+  fn record(edit self, _home: Int, trip: Trip) { @role.address_book().record(trip) }
 
   fn close(edit self, _stripe: Int, trip: Trip, now: MonotonicTime) -> Stripes.close {
-    if @gate.close(trip) and trip.old_spot is some(spot) { @old_entries.add(trip.id, spot, now) }
-    if @old_entries.is_due_for_sweep() { :sweep_is_due } else { :done }
+    was_open = @role.gate().close(trip)
+    :cell(traffic) = edit @role else return :done
+    if was_open and trip.old_spot is some(spot) { traffic.old_entries.add(trip.id, spot, now) }
+
+    if traffic.old_entries.is_due_for_sweep() { :sweep_is_due } else { :done }
   }
 }
 
 // A Grid works out keys by its own layout, so on another map it would pick the wrong cells.
 fn Stripe.check_layout(self, layout: Layout) {
-  if layout != @layout { panic("this Grid was opened on another map") }
+  if layout.packed() != @layout { panic("this Grid was opened on another map") }
+}
+
+inline fn Stripe.new_ticket(edit self, cell: Int) -> Ticket {
+  if @role is :unused_cell { @role = :cell(Box.of(Traffic {})) }
+  Ticket { cell, number: @role.gate().issue_ticket() }
+}
+
+inline fn Role.address_book(self) -> edit AddressBook {
+  :home(home) = edit self else panic("this key is a home's")
+  home.address_book.inside
+}
+
+inline fn Role.searches(self) -> edit Lane {
+  :lane(padded) = edit self else panic("this key is a lane's")
+  padded.inside
+}
+
+inline fn Role.gate(self) -> edit Gate {
+  match edit self {
+    :cell(traffic) => traffic.gate
+    :home(home) => home.gate
+    else => panic("a ticket or a trip came from here")
+  }
 }
 
 // Any thread may call this, any number of times. The trip is closed last, since until the address
