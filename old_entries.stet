@@ -4,25 +4,30 @@
 // search would find them in neither, were it not for the old entry in the first.
 import ./tiles { Spot }
 
-// Finding out what can be removed takes a lock on each lane in turn, so it's done for a batch.
-const least_batch = 32
+// Unless all of a cell's entries can go, they're removed a batch at a time.
+const least_batch = 16
 
 // By the time `until`, the rider who was at `spot` could be found in their next cell. So the entry
 // is needed only by searches that began at that time or earlier.
 pub data OldEntry { rider: Int, spot: Spot, until: MonotonicTime }
 
-pub type OldEntries { pub readonly entries: List<OldEntry>, sweep_at: Int }
+// `newest` lets most calls do without reading the list, which is often in another core's cache.
+pub type OldEntries { pub readonly entries: List<OldEntry>, newest: MonotonicTime, sweep_at: Int }
+  claim every entry in @entries { entry.until <= @newest }
   claim every i in 0..@entries.size {
     every j in 0..i { @entries[j].until <= @entries[i].until }
   }
 
-pub fn OldEntries.new() -> OldEntries { OldEntries { entries: [], sweep_at: least_batch } }
+pub fn OldEntries.new() -> OldEntries {
+  OldEntries { entries: [], newest: MonotonicTime.distant_past(), sweep_at: least_batch }
+}
 
 // Threads can get here in another order than they read the clock. An entry then takes the time of
 // the one before it, which keeps it a little longer and keeps the list in order.
 pub fn OldEntries.add(edit self, rider: Int, spot: Spot, now: MonotonicTime) {
-  until = if @entries.last() is some(last) { max(last.until, now) } else { now }
-  @entries.push(OldEntry { rider, spot, until })
+  @newest = max(@newest, now)
+  if @entries.is_empty() { @entries.reserve_exact(1) }  // A quiet cell never has a second.
+  @entries.push(OldEntry { rider, spot, until: @newest })
 }
 
 // Returns the entries that a search which began at this time could need. It doesn't read the
@@ -32,11 +37,14 @@ pub fn OldEntries.needed_by(self, began: MonotonicTime) -> [OldEntry] {
   claim every i, entry in @entries { (entry.until >= began) == (i >= @entries.size - result.size) }
 
   var first = @entries.size
+  if @newest < began { return @entries[first..] }
   while first > 0 and @entries[first - 1].until >= began { first -= 1 }
   @entries[first..]
 }
 
-pub fn OldEntries.is_due_for_sweep(self) -> Bool { @entries.size >= @sweep_at }
+pub fn OldEntries.is_due_for_sweep(self, horizon: MonotonicTime) -> Bool {
+  @newest < horizon or @entries.size >= @sweep_at
+}
 
 // Removes the entries that no search needs, given that none which is under way began before
 // `horizon`.

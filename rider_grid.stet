@@ -67,11 +67,11 @@ pub fn Grid.add(self, rider: Int, position: Point) fails Refusal uses Stripes, C
   ticket = Stripes.issue_ticket(cell_key(@cells.tile_of(spot)), @layout)
   loop {
     if Stripes.begin_adding(home_key(rider), rider, spot, ticket) is some(trip) {
-      return finish(trip)
+      return finish(trip, @lane)
     }
 
     // The id has an address, but it may be that of a rider who is on their way off the map.
-    if find_rider(rider) is not none {
+    if @find_rider(rider) is not none {
       Stripes.cancel_ticket(ticket.cell, ticket)
       fail :already_added(rider)
     }
@@ -82,24 +82,24 @@ pub fn Grid.add(self, rider: Int, position: Point) fails Refusal uses Stripes, C
 pub fn Grid.move(self, rider: Int, position: Point) fails Refusal uses Stripes, Clock {
   spot = @spot_at(position)
   ticket = Stripes.shift(cell_key(@cells.tile_of(spot)), @layout, rider, spot) else return
-  trip = in_cell_of(rider, cell => Stripes.begin_moving(cell, rider, spot, ticket)) else {
+  trip = @in_cell_of(rider, cell => Stripes.begin_moving(cell, rider, spot, ticket)) else {
     Stripes.cancel_ticket(ticket.cell, ticket)
     fail :unknown_rider(rider)
   }
 
-  finish(trip)
+  finish(trip, @lane)
 }
 
 // Takes a free rider off the map. A claimed one has to be released first, or they could be added
 // again and claimed by a second dispatcher.
 pub fn Grid.remove(self, rider: Int) fails Refusal uses Stripes, Clock {
-  trip = in_cell_of(rider, cell => Stripes.begin_removing(cell, rider))
-  finish(trip else fail :unknown_rider(rider))
+  trip = @in_cell_of(rider, cell => Stripes.begin_removing(cell, rider))
+  finish((trip else fail :unknown_rider(rider)), @lane)
 }
 
 // Returns where a rider is now, or none if they aren't on the map.
 pub fn Grid.look_up(self, rider: Int) -> Status? uses Stripes, Clock {
-  found = try find_rider(rider)
+  found = try @find_rider(rider)
   if found.entry(rider) is some(entry) {
     :free(sighting_of(entry))
   } else {
@@ -135,7 +135,7 @@ pub fn Grid.nearest(self, center: Point, count: Size, radius: Size) -> List<Sigh
   // An old entry only says whom to look for. It may be from just before the search, within the same
   // tick of the clock, and so can't be trusted for where they are.
   for id in search.moved {
-    if find_rider(id) is some(rider) and rider.entry(id) is some(entry) {
+    if @find_rider(id) is some(rider) and rider.entry(id) is some(entry) {
       search.shortlist.offer(entry)
     }
   }
@@ -152,7 +152,7 @@ pub fn Grid.within(self, center: Point, radius: Size) -> List<Sighting> fails Re
 // Claims a rider, wherever they've moved since the sighting. Returns none if anyone has claimed or
 // removed them since then, even if they're free again.
 pub fn Grid.claim(self, sighting: Sighting) -> Claim? uses Stripes, Clock {
-  claim_on(sighting.rider, try apply(sighting.rider, :claim, sighting.version))
+  claim_on(sighting.rider, try @apply(sighting.rider, :claim, sighting.version))
 }
 
 // Claims the nearest rider that no other dispatcher gets first. Returns none only after a search
@@ -174,11 +174,11 @@ pub fn Grid.claim_nearest(self, center: Point, radius: Size) -> Claim? fails Ref
 // Makes a claimed rider free again. A claim can be released once, so a repeat can't free a rider
 // whom another dispatcher has claimed since.
 pub fn Grid.release(self, held: Claim) fails Refusal uses Stripes, Clock {
-  if apply(held.rider, :release, held.version) is none { fail :already_released(held.rider) }
+  if @apply(held.rider, :release, held.version) is none { fail :already_released(held.rider) }
 }
 
 // Removes every old entry that no search needs, and returns how many are left. Moves already do
-// that for a cell that has a few dozen, so a program never has to call this.
+// that for the cells that they leave, so a program never has to call this.
 pub fn Grid.sweep(self) -> Int uses Stripes, Clock {
   horizon = find_horizon()
   var left = 0

@@ -184,7 +184,7 @@ test "a move that stalls at any step holds nobody up, and changes nothing when i
     held = try grid.claim_nearest(at(0, 0), 100)
     grid.move(1, at(6, 6))
 
-    finish(trip)
+    finish(trip, grid.lane)
     expect grid.within(at(0, 0), 100).is_empty()
     grid.release(held)
     expect grid.within(at(0, 0), 100).map(sighting => sighting.position) == [at(6, 6)]

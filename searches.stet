@@ -1,9 +1,19 @@
 // The searches that are under way in one lane. Threads are dealt out over several lanes, so that
 // they don't all take one lock to begin and end a search.
 
+// Finding a horizon locks each lane in turn, so a lane goes on using one for this long.
+const horizon_life = 200us
+
 pub data Running { number: Int, began: MonotonicTime }
 
-pub type Lane { handles: Int = 0, searches_begun: Int, pub readonly running: List<Running> }
+pub type Lane {
+  handles: Int = 0,
+  searches_begun: Int,
+  pub readonly running: List<Running>,
+  // No search of any lane, now or later, needs an old entry from before this time.
+  horizon: MonotonicTime = MonotonicTime.distant_past(),
+  renew_at: MonotonicTime = MonotonicTime.distant_past(),
+}
   claim every search in @running { search.number < @searches_begun }
 
 pub fn Lane.new() -> Lane { Lane { searches_begun: 0, running: [] } }
@@ -40,4 +50,13 @@ pub fn Lane.earliest(self, limit: MonotonicTime) -> MonotonicTime {
   var earliest = limit
   for search in @running { earliest = min(earliest, search.began) }
   earliest
+}
+
+pub fn Lane.recent_horizon(self, now: MonotonicTime) -> MonotonicTime? {
+  if now < @renew_at { @horizon } else { none }
+}
+
+pub fn Lane.keep_horizon(edit self, horizon: MonotonicTime, now: MonotonicTime) {
+  @horizon = horizon
+  @renew_at = now + horizon_life
 }

@@ -25,6 +25,8 @@ port Stripes {
   begin_search(lane: Int, layout: Layout, began: MonotonicTime) -> Int
   end_search(lane: Int, number: Int)
   earliest_search(lane: Int, limit: MonotonicTime) -> MonotonicTime
+  recent_horizon(lane: Int, now: MonotonicTime) -> MonotonicTime?
+  keep_horizon(lane: Int, horizon: MonotonicTime, now: MonotonicTime)
   sweep(cell: Int, horizon: MonotonicTime) -> Size
 
   // Reading riders.
@@ -43,11 +45,12 @@ port Stripes {
   begin_moving(cell: Int, id: Int, spot: Spot, ticket: Ticket) -> Trip?
   begin_removing(cell: Int, id: Int) -> Trip? fails Refusal
 
-  // Finishing one.
+  // Finishing one. A free rider's move is closed by `leave_old_entry`, and any other by `close`.
   open_trip(stripe: Int, id: Int) -> Trip?
   arrive(cell: Int, trip: Trip)
   record(home: Int, trip: Trip)
-  close(stripe: Int, trip: Trip, now: MonotonicTime) -> done | sweep_is_due
+  close(stripe: Int, trip: Trip)
+  leave_old_entry(cell: Int, trip: Trip, now: MonotonicTime, horizon: MonotonicTime)
 }
 
 // Keeps a search in its lane. The cleanup runs even if a limit stops the search's task, which would
@@ -120,6 +123,14 @@ pub Stripe is Stripes {
 
   fn earliest_search(self, _lane: Int, limit: MonotonicTime) -> MonotonicTime {
     @role.searches().earliest(limit)
+  }
+
+  fn recent_horizon(edit self, _lane: Int, now: MonotonicTime) -> MonotonicTime? {
+    @role.searches().recent_horizon(now)
+  }
+
+  fn keep_horizon(edit self, _lane: Int, horizon: MonotonicTime, now: MonotonicTime) {
+    @role.searches().keep_horizon(horizon, now)
   }
 
   fn sweep(edit self, _cell: Int, horizon: MonotonicTime) -> Size {
@@ -204,12 +215,20 @@ pub Stripe is Stripes {
 
   fn record(edit self, _home: Int, trip: Trip) { @role.address_book().record(trip) }
 
-  fn close(edit self, _stripe: Int, trip: Trip, now: MonotonicTime) -> Stripes.close {
-    was_open = @role.gate().close(trip)
-    :cell(traffic) = edit @role else return :done
-    if was_open and trip.old_spot is some(spot) { traffic.old_entries.add(trip.id, spot, now) }
+  fn close(edit self, _stripe: Int, trip: Trip) { _ = @role.gate().close(trip) }
 
-    if traffic.old_entries.is_due_for_sweep() { :sweep_is_due } else { :done }
+  fn leave_old_entry(
+    edit self,
+    _cell: Int,
+    trip: Trip,
+    now: MonotonicTime,
+    horizon: MonotonicTime,
+  ) {
+    if not @role.gate().close(trip) { return }
+    spot = trip.old_spot else return
+    :cell(traffic) = edit @role else panic("only a trip from a cell leaves an old entry")
+    if traffic.old_entries.is_due_for_sweep(horizon) { traffic.old_entries.sweep(horizon) }
+    traffic.old_entries.add(trip.id, spot, now)
   }
 }
 
@@ -243,18 +262,26 @@ inline fn Role.gate(self) -> edit Gate {
 
 // Any thread may call this, any number of times. The trip is closed last, since until the address
 // has changed it's the only way to find the rider.
-fn finish(trip: Trip) {
+fn finish(trip: Trip, lane: Int) {
   // A search that begins after the old entry's time has to find the new entry.
   claim before Clock.monotonic() { trip.ticket is none or Stripes.arrive returned _ }
-  claim before Stripes.close(_, _, now) {
+  claim before Stripes.close(_, _) { Stripes.record returned _ and trip.old_spot is none }
+  claim before Stripes.leave_old_entry(_, _, now, _) {
     Clock.monotonic returned now and Stripes.record returned _
   }
 
   if trip.ticket is some(ticket) { Stripes.arrive(ticket.cell, trip) }
   Stripes.record(home_key(trip.id), trip)
-  if Stripes.close(trip.from, trip, Clock.monotonic()) is :sweep_is_due {
-    _ = Stripes.sweep(trip.from, find_horizon())
+  if trip.old_spot is none { return Stripes.close(trip.from, trip) }
+
+  now = Clock.monotonic()
+  horizon = Stripes.recent_horizon(lane, now) else {
+    found = find_horizon()
+    Stripes.keep_horizon(lane, found, now)
+    found
   }
+
+  Stripes.leave_old_entry(trip.from, trip, now, horizon)
 }
 
 // Returns a time such that no search, now or later, needs an old entry from before it.
@@ -271,17 +298,17 @@ fn find_horizon() -> MonotonicTime {
 
 // Calls `act` with the key of the rider's cell, and returns its answer, or none if the rider isn't
 // on the map. `act` returns none if they've left that cell, and is then called with their next one.
-fn in_cell_of<T: Owned, E>(id: Int, act: fn(Int) -> T? fails E) -> T? fails E {
+fn Grid.in_cell_of<T: Owned, E>(self, id: Int, act: fn(Int) -> T? fails E) -> T? fails E {
   loop {
     stripe = try Stripes.address(home_key(id), id)
     if act(stripe) is some(answer) { return answer }
-    if Stripes.open_trip(stripe, id) is some(trip) { finish(trip) }
+    if Stripes.open_trip(stripe, id) is some(trip) { finish(trip, @lane) }
   }
 }
 
-fn find_rider(id: Int) -> Rider? { in_cell_of(id, cell => Stripes.get(cell, id)) }
+fn Grid.find_rider(self, id: Int) -> Rider? { @in_cell_of(id, cell => Stripes.get(cell, id)) }
 
 // Claims or releases a rider. Returns none if they've changed since that version, or have gone.
-fn apply(id: Int, change: Change, seen_version: Int) -> Rider? {
-  in_cell_of(id, cell => Stripes.apply(cell, id, change, seen_version)) catch OutOfDate(_) { none }
+fn Grid.apply(self, id: Int, change: Change, seen_version: Int) -> Rider? {
+  @in_cell_of(id, cell => Stripes.apply(cell, id, change, seen_version)) catch OutOfDate(_) { none }
 }

@@ -1,15 +1,19 @@
 import cores
 
-// Moves on by a microsecond at every `readings_per_tick` readings. The simulator's own clock stands
+// Moves on by a `tick` at every `readings_per_tick` readings. The simulator's own clock stands
 // still while threads work, and then no old entry would ever be out of date.
-pub locked type TickingClock { pub readings_per_tick: Int, pub readings: Int = 0 }
+pub locked type TickingClock {
+  pub readings_per_tick: Int,
+  pub tick: Duration = 1us,
+  pub readings: Int = 0,
+}
 
 pub TickingClock is Clock {
   fn now(self) -> Moment { Moment.epoch() }
 
   fn monotonic(edit self) -> MonotonicTime {
     @readings += 1
-    MonotonicTime.distant_past() + 1us * (@readings / @readings_per_tick)
+    MonotonicTime.distant_past() + @tick * (@readings / @readings_per_tick)
   }
 
   fn monotonic_micros(self) -> Int { panic("the grid doesn't call this") }

@@ -79,6 +79,19 @@ test "sweeps don't take an old entry from a search that needs it" {
   }
 }
 
+test "nor do the sweeps that moves make, with a horizon that's new or was kept" {
+  clock = TickingClock { readings_per_tick: 1, tick: each(70us, 1ms) }
+  with rider_grid.Stripes = rider_grid.new(street), Clock = take clock {
+    for rider in 1..=2 { Grid.open().add(rider, at(25)) }
+    _ = race(3, thread => {
+      grid = Grid.open()
+      for x in [5, 25, 5] {
+        if thread == 0 { expect grid.within(at(0), 29).size == 2 } else { grid.move(thread, at(x)) }
+      }
+    })
+  }
+}
+
 test "of dispatchers who saw the same moving rider, exactly one gets them" {
   with rider_grid.Stripes = rider_grid.new(street) {
     Grid.open().add(1, at(5))
