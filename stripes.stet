@@ -148,9 +148,9 @@ pub Stripe is Stripes {
     @cell.offer_riders(edit search.shortlist)
 
     // Until a trip is closed, the trip itself is the rider's old entry.
-    for trip in traffic.gate.open_trips {
+    traffic.gate.each_open_trip(trip => {
       if trip.old_spot is some(spot) { search.note_old_entry(trip.id, spot) }
-    }
+    })
 
     for entry in traffic.old_entries.needed_by(search.began) {
       search.note_old_entry(entry.rider, entry.spot)

@@ -15,43 +15,105 @@ pub data Ticket { cell: Int, number: Int }
 // `old_spot` is where they leave an old entry, if they do.
 pub data Trip { id: Int, from: Int, ticket: Ticket?, rider: Rider, old_spot: Spot? = none }
 
-// The trips that are under way to and from one stripe. There are about as many as there are threads
-// at most, so lists will do.
-pub type Gate { tickets_issued: Int, expected: List<Int>, pub readonly open_trips: List<Trip> }
-  claim every number in @expected { number < @tickets_issued }
+// The trips that are under way to and from one stripe. There's seldom more than one each way, so
+// the latest ticket and the latest trip are kept here, where reading them takes no second fetch.
+pub type Gate {
+  tickets_issued: Int = 0,
+  is_latest_expected: Bool = false,
+  latest: Trip? = none,
+  backlog: Box<Backlog>? = none,
+}
+  claim @backlog is none
+    or @backlog is some(backlog)
+      and every number in backlog.expected { number < @tickets_issued - 1 }
 
-pub fn Gate.new() -> Gate { Gate { tickets_issued: 0, expected: [], open_trips: [] } }
+// The earlier ones. There are about as many as there are threads at most, so lists will do.
+type Backlog { expected: List<Int> = [], open_trips: List<Trip> = [] }
 
-pub fn Gate.issue_ticket(edit self) -> Int {
-  claim result == old @tickets_issued and @tickets_issued == result + 1
-  claim @expected == old @expected + [result]
+pub fn Gate.new() -> Gate { Gate {} }
+
+// Whether this ticket has been issued, and not used.
+spec fn Gate.expects(self, number: Int) -> Bool {
+  (@is_latest_expected and number == @tickets_issued - 1)
+    or (@backlog is some(backlog) and backlog.expected.has(number))
+}
+
+pub inline fn Gate.issue_ticket(edit self) -> Int {
+  tested claim result == old @tickets_issued and @tickets_issued == result + 1
+  claim every number: Int {
+    @expects(number) == ((old self).expects(number) or number == result)
+  }
+
+  number = @tickets_issued
+  if @is_latest_expected {
+    var backlog = @backlog.take() else Box.of(Backlog {})
+    backlog.expected.push(number - 1)
+    @backlog = backlog
+  }
 
   @tickets_issued += 1
-  @expected.push(@tickets_issued - 1)
-  @tickets_issued - 1
+  @is_latest_expected = true
+  number
 }
 
 // Returns true the first time that it's given a ticket, and false from then on.
 pub fn Gate.use_ticket(edit self, number: Int) -> Bool {
-  claim result == (old @expected).has(number)
-  claim not @expected.has(number) and @tickets_issued == old @tickets_issued
+  tested claim result == (old self).expects(number)
+  tested claim not @expects(number) and @tickets_issued == old @tickets_issued
 
-  if not @expected.has(number) { return false }
-  @expected.retain(other => other != number)
+  if number == @tickets_issued - 1 { return replace(edit @is_latest_expected, false) }
+
+  edit backlog = @backlog else return false
+  if not backlog.expected.has(number) { return false }
+  backlog.expected.retain(other => other != number)
+  if backlog.is_empty() { @backlog = none }
   true
 }
 
-pub fn Gate.open(edit self, trip: Trip) { @open_trips.push(trip) }
+pub inline fn Gate.open(edit self, trip: Trip) {
+  if @latest is some(earlier) {
+    var backlog = @backlog.take() else Box.of(Backlog {})
+    backlog.open_trips.push(earlier)
+    @backlog = backlog
+  }
+
+  @latest = trip
+}
+
+// Visits them in the order that they were opened.
+pub inline fn Gate.each_open_trip(self, visit: fn(Trip)) {
+  if @backlog is some(backlog) {
+    for trip in backlog.open_trips { visit(trip) }
+  }
+
+  if @latest is some(trip) { visit(trip) }
+}
 
 // A rider can come back and leave again while an earlier trip of theirs has yet to be closed.
-pub fn Gate.latest_trip(self, id: Int) -> Trip? { @open_trips.last_where(trip => trip.id == id) }
+pub fn Gate.latest_trip(self, id: Int) -> Trip? {
+  var latest: Trip? = none
+  @each_open_trip(trip => if trip.id == id { latest = trip })
+  latest
+}
 
 // Returns false if the trip had already been closed.
-pub fn Gate.close(edit self, trip: Trip) -> Bool {
-  at = @open_trips.find_where(open => open.id == trip.id and open.rider.serial == trip.rider.serial)
-    else return false
-  _ = @open_trips.remove(at)
+pub inline fn Gate.close(edit self, trip: Trip) -> Bool {
+  if @latest is some(latest) and latest.is_same(trip) {
+    @latest = none
+    return true
+  }
+
+  edit backlog = @backlog else return false
+  at = backlog.open_trips.find_where(open => open.is_same(trip)) else return false
+  backlog.open_trips.remove(at)
+  if backlog.is_empty() { @backlog = none }
   true
+}
+
+fn Backlog.is_empty(self) -> Bool { @expected.is_empty() and @open_trips.is_empty() }
+
+fn Trip.is_same(self, other: Trip) -> Bool {
+  @id == other.id and @rider.serial == other.rider.serial
 }
 
 // An address is a stripe, and the serial of the trip that took the rider there.

@@ -3,6 +3,12 @@ fn trip(serial: Int, to: Int?, version: Int = 0) -> Trip {
   Trip { id: 7, from: 0, ticket: to.map(cell => Ticket { cell, number: 0 }), rider }
 }
 
+fn open_trips(gate: Gate) -> List<Trip> {
+  var trips = List<Trip>()
+  gate.each_open_trip(open => trips.push(open))
+  trips
+}
+
 test "a ticket works once" {
   var gate = Gate()
   first = gate.issue_ticket()
@@ -19,7 +25,34 @@ test "closing a trip again leaves the same rider's next trip open" {
   gate.open(trip(3, 70))
   expect gate.close(trip(1, 70))
   expect not gate.close(trip(1, 70))
-  expect gate.open_trips == [trip(3, 70)]
+  expect open_trips(gate) == [trip(3, 70)]
+}
+
+type Few = Int where 0 <= it < 5
+type Step = issue | use(Few) | open | close(Few)
+
+test "a gate agrees with a list of tickets and a list of trips" (steps: List<Step>) {
+  var gate = Gate(), tickets = List<Int>(), trips = List<Trip>(), serial = 0
+  for step in steps {
+    match step {
+      :issue => tickets.push(gate.issue_ticket())
+      :use(number) => {
+        expect gate.use_ticket(number) == tickets.has(number)
+        tickets.retain(other => other != number)
+      }
+      :open => {
+        gate.open(trip(serial, 70))
+        trips.push(trip(serial, 70))
+        serial += 1
+      }
+      :close(number) => {
+        expect gate.close(trip(number, 70)) == trips.has(trip(number, 70))
+        trips.retain(other => other != trip(number, 70))
+      }
+    }
+
+    expect open_trips(gate) == trips and gate.latest_trip(7) == trips.last()
+  }
 }
 
 test "a trip that's recorded late doesn't undo a later one" {
