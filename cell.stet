@@ -56,6 +56,8 @@ pub inline fn Cell.shift(edit self, id: Int, spot: Spot) -> Bool {
 
 // Claims or releases a rider, and returns them as they then are, or none if they aren't here.
 pub fn Cell.apply(edit self, id: Int, change: Change, seen_version: Int) -> Rider? fails OutOfDate {
+  @residents.prefetch_value(place_column, id)
+  @residents.prefetch_value(version_column, id)
   slot = try @residents.find(id)
   var rider = @rider_in(slot)
   if not rider.apply(change, seen_version) { fail OutOfDate {} }

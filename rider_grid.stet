@@ -63,8 +63,8 @@ pub fn Grid.open() -> Grid uses Stripes { Stripes.open_grid(first_lane) }
 
 // Puts a rider on the map, free. Any Int will do as an id.
 pub fn Grid.add(self, rider: Int, position: Point) fails Refusal uses Stripes, Clock {
-  spot = @spot_at(position)
-  ticket = Stripes.issue_ticket(cell_key(@cells.tile_of(spot)), @layout)
+  spot = @spot_at(position) else fail :off_map(position)
+  ticket = Stripes.issue_ticket(@cell_of(spot), @layout)
   loop {
     if Stripes.begin_adding(home_key(rider), rider, spot, ticket) is some(trip) {
       return finish(trip, @lane)
@@ -80,8 +80,8 @@ pub fn Grid.add(self, rider: Int, position: Point) fails Refusal uses Stripes, C
 
 // Reports a rider's new position. Within a cell, that takes only the cell's lock.
 pub fn Grid.move(self, rider: Int, position: Point) fails Refusal uses Stripes, Clock {
-  spot = @spot_at(position)
-  ticket = Stripes.shift(cell_key(@cells.tile_of(spot)), @layout, rider, spot) else return
+  spot = @spot_at(position) else fail :off_map(position)
+  ticket = Stripes.shift(@cell_of(spot), @layout, rider, spot) else return
   trip = @in_cell_of(rider, cell => Stripes.begin_moving(cell, rider, spot, ticket)) else {
     Stripes.cancel_ticket(ticket.cell, ticket)
     fail :unknown_rider(rider)
@@ -118,7 +118,7 @@ pub fn Grid.nearest(self, center: Point, count: Size, radius: Size) -> List<Sigh
     Stripes.begin_search returned _ and Stripes.end_search never called
   }
 
-  spot = @spot_at(center)
+  spot = @spot_at(center) else fail :off_map(center)
   if count == 0 { return [] }
 
   // A radius of twice the longest side already covers any map, and its square fits in an Int.
@@ -152,7 +152,7 @@ pub fn Grid.within(self, center: Point, radius: Size) -> List<Sighting> fails Re
 // Claims a rider, wherever they've moved since the sighting. Returns none if anyone has claimed or
 // removed them since then, even if they're free again.
 pub fn Grid.claim(self, sighting: Sighting) -> Claim? uses Stripes, Clock {
-  claim_on(sighting.rider, try @apply(sighting.rider, :claim, sighting.version))
+  claim_on(sighting.rider, try @apply(sighting.rider, sighting.position, :claim, sighting.version))
 }
 
 // Claims the nearest rider that no other dispatcher gets first. Returns none only after a search
@@ -174,7 +174,9 @@ pub fn Grid.claim_nearest(self, center: Point, radius: Size) -> Claim? fails Ref
 // Makes a claimed rider free again. A claim can be released once, so a repeat can't free a rider
 // whom another dispatcher has claimed since.
 pub fn Grid.release(self, held: Claim) fails Refusal uses Stripes, Clock {
-  if @apply(held.rider, :release, held.version) is none { fail :already_released(held.rider) }
+  if @apply(held.rider, held.position, :release, held.version) is none {
+    fail :already_released(held.rider)
+  }
 }
 
 // Removes every old entry that no search needs, and returns how many are left. Moves already do
@@ -186,10 +188,12 @@ pub fn Grid.sweep(self) -> Int uses Stripes, Clock {
   left
 }
 
-fn Grid.spot_at(self, point: Point) -> Spot fails Refusal {
-  if not (0 <= point.x < @layout.width and 0 <= point.y < @layout.height) { fail :off_map(point) }
+inline fn Grid.spot_at(self, point: Point) -> Spot? {
+  if not (0 <= point.x < @layout.width and 0 <= point.y < @layout.height) { return none }
   Spot { x: i32(point.x), y: i32(point.y) }
 }
+
+inline fn Grid.cell_of(self, spot: Spot) -> Int { cell_key(@cells.tile_of(spot)) }
 
 fn sighting_of(entry: Entry) -> Sighting {
   Sighting { rider: entry.rider, position: entry.spot.point(), version: entry.version }

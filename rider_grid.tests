@@ -74,6 +74,17 @@ test "a claim follows its rider, who is hidden until they're released" with Stri
   expect ids(grid.within(at(35, 5), 0)) == [1]
 }
 
+test "a claim and a release work whatever position they carry" with Stripes = new(town) {
+  grid = Grid.open()
+  grid.add(1, at(5, 5))
+  position = each(at(5, 5), at(44, 39), at(-1, 0), at(Int.max_value(), Int.min_value()))
+  sighting = grid.within(at(5, 5), 0)[0]
+  held = try grid.claim(Sighting { ..sighting, position })
+  expect held.position == at(5, 5)
+  grid.release(Claim { ..held, position })
+  expect ids(grid.within(at(5, 5), 0)) == [1]
+}
+
 test "an old sighting or claim does nothing to the rider's next dispatcher"
     with Stripes = new(town) {
   grid = Grid.open()

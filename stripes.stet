@@ -309,6 +309,16 @@ fn Grid.in_cell_of<T: Owned, E>(self, id: Int, act: fn(Int) -> T? fails E) -> T?
 fn Grid.find_rider(self, id: Int) -> Rider? { @in_cell_of(id, cell => Stripes.get(cell, id)) }
 
 // Claims or releases a rider. Returns none if they've changed since that version, or have gone.
-fn Grid.apply(self, id: Int, change: Change, seen_version: Int) -> Rider? {
-  @in_cell_of(id, cell => Stripes.apply(cell, id, change, seen_version)) catch OutOfDate(_) { none }
+// They're usually still in the cell where they were `last_seen`, which saves asking their home.
+fn Grid.apply(self, id: Int, last_seen: Point, change: Change, seen_version: Int) -> Rider? {
+  {
+    if @spot_at(last_seen) is some(spot)
+        and Stripes.apply(@cell_of(spot), id, change, seen_version) is some(rider) {
+      return rider
+    }
+
+    @in_cell_of(id, cell => Stripes.apply(cell, id, change, seen_version))
+  } catch OutOfDate(_) {
+    none
+  }
 }
