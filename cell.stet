@@ -71,6 +71,9 @@ pub fn Cell.apply(edit self, id: Int, change: Change, seen_version: Int) -> Ride
   rider
 }
 
+// A cell with a crowd would take too long to check, so it never counts as empty.
+pub fn Cell.is_empty_of_free_riders(self) -> Bool { @crowd is none and @places().all(is_hidden) }
+
 pub fn Cell.needs_index(self) -> Bool { @crowd is none and @places().size > most_slots_scanned }
 
 // Has searches use a quadtree of the cell's square, until most of its riders have left.

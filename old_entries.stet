@@ -12,7 +12,11 @@ const least_batch = 16
 pub data OldEntry { rider: Int, spot: Spot, until: MonotonicTime }
 
 // `newest` lets most calls do without reading the list, which is often in another core's cache.
-pub type OldEntries { pub readonly entries: List<OldEntry>, newest: MonotonicTime, sweep_at: Int }
+pub type OldEntries {
+  pub readonly entries: List<OldEntry>,
+  pub readonly newest: MonotonicTime,
+  sweep_at: Int,
+}
   claim every entry in @entries { entry.until <= @newest }
   claim every i in 0..@entries.size {
     every j in 0..i { @entries[j].until <= @entries[i].until }

@@ -6,6 +6,7 @@ pub module
 part stripes
 
 import ./cell { Cell, OutOfDate }
+import ./marks { Bit, Block, Mark, Notice, bit_of, block_side }
 import ./old_entries { OldEntries }
 import ./rider { Change, Rider }
 import ./searches { Lane }
@@ -118,6 +119,8 @@ pub fn Grid.nearest(self, center: Point, count: Size, radius: Size) -> List<Sigh
     Stripes.begin_search returned _ and Stripes.end_search never called
   }
 
+  claim before Stripes.read_block(_, _) { Stripes.begin_search returned _ }
+
   spot = @spot_at(center) else fail :off_map(center)
   if count == 0 { return [] }
 
@@ -125,8 +128,19 @@ pub fn Grid.nearest(self, center: Point, count: Size, radius: Size) -> List<Sigh
   reach = min(radius, 2 * max_extent).pow(2)
   var search = Search { began: Clock.monotonic(), shortlist: Shortlist(spot, reach, count) }
   pin = Pin { lane: @lane, number: Stripes.begin_search(@lane, @layout, search.began) }
-  @cells.walk_rings(spot, reach, tile => {
-    Stripes.read_cell(cell_key(tile), edit search)
+  var blocks = BlocksRead {}, is_first = true
+  @cells.walk_rings(spot, reach, (column, row) => {
+    // Asking a block only pays when it could save reading several cells.
+    is_near =
+      replace(edit is_first, false) or search.shortlist.reach < @cells.side * @cells.side / 4
+    if is_near or blocks.is_worth_reading(@cells, column, row, search.began) {
+      cell = cell_key(row * @cells.columns + column)
+      if Stripes.read_cell(cell, edit search) is :is_empty
+          and Stripes.unmark(cell) is some(notice) {
+        Stripes.post(block_key(@cells, column, row), bit_of(column, row), notice)
+      }
+    }
+
     search.shortlist.reach
   })
 

@@ -155,6 +155,21 @@ test "moves clear old entries away by themselves" with Stripes = new(town) {
   expect Stripes.sweep(cell_key(0), MonotonicTime.distant_past()) <= 32
 }
 
+test "a search reads only its own cell and those that have had a free rider"
+    with Stripes = new(town) {
+  grid = Grid.open()
+  grid.add(1, at(44, 39))
+  held = try grid.claim_nearest(at(0, 0), 100)
+  expect Stripes.read_cell.calls.size == 2
+
+  // The first search finds the rider's cell empty, and the second passes over it.
+  for _ in 0..2 { expect grid.within(at(0, 0), 100).is_empty() }
+  expect Stripes.read_cell.calls.size == 5
+
+  grid.release(held)
+  expect ids(grid.within(at(0, 0), 100)) == [1]
+}
+
 test "a Grid can't be used on a map with another layout" {
   grid = with Stripes = new(Layout { ..town, cell_side: 20 }) { Grid.open() }
   call = each(0..3)
@@ -188,7 +203,7 @@ test "a move that stalls at any step holds nobody up, and changes nothing when i
     ticket = Stripes.issue_ticket(cell_key(1), town)
     trip = try Stripes.begin_moving(cell_key(0), 1, Spot { x: 15, y: 5 }, ticket)
     steps_done = each(0..3)
-    if steps_done >= 1 { Stripes.arrive(ticket.cell, trip) }
+    if steps_done >= 1 { arrive_in(ticket.cell, trip) }
     if steps_done >= 2 { Stripes.record(home_key(1), trip) }
 
     expect grid.within(at(0, 0), 100).map(sighting => sighting.position) == [at(15, 5)]

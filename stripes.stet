@@ -1,7 +1,7 @@
 // The state that threads share, as a list of stripes that are locked separately.
 //
 // The first stripes are homes, each with the addresses of some of the riders. Then come the lanes,
-// and then the cells, in the order of their tiles.
+// the cells, in the order of their tiles, and last the blocks.
 part of rider_grid
 
 const home_bits = 6
@@ -15,6 +15,11 @@ fn home_key(id: Int) -> Int {
 }
 
 fn cell_key(tile: Int) -> Int { first_cell + tile }
+
+fn block_key(cells: Tiling, column: Size, row: Size) -> Int {
+  blocks_across = cells.columns.ceil_div(block_side)
+  first_cell + cells.count() + row / block_side * blocks_across + column / block_side
+}
 
 // Each operation locks just the stripe that its first argument picks. The port is private, so other
 // packages can name it in a `with` but can't call it.
@@ -32,11 +37,19 @@ port Stripes {
   // Reading riders.
   address(home: Int, id: Int) -> Int?
   get(cell: Int, id: Int) -> Rider?
-  read_cell(cell: Int, edit search: Search)
+  read_cell(cell: Int, edit search: Search) -> done | is_empty
+
+  // Marking the cells that are worth reading. `posted`, below, is a stamp that the cell's block has
+  // been sent, or 0.
+  read_block(block: Int, began: MonotonicTime) -> u64
+  post(block: Int, bit: Bit, notice: Notice)
+  unmark(cell: Int) -> Notice?
 
   // Changing a rider where they are. If they aren't in this cell, `shift` issues a ticket to it.
   shift(cell: Int, layout: Layout, id: Int, spot: Spot) -> Ticket?
-  apply(cell: Int, id: Int, change: Change, seen_version: Int) -> Rider? fails OutOfDate
+
+  apply(cell: Int, id: Int, change: Change, seen_version: Int, posted: Size) -> Rider?
+    fails OutOfDate | Unmarked
 
   // Beginning a trip.
   issue_ticket(cell: Int, layout: Layout) -> Ticket
@@ -47,11 +60,14 @@ port Stripes {
 
   // Finishing one. A free rider's move is closed by `leave_old_entry`, and any other by `close`.
   open_trip(stripe: Int, id: Int) -> Trip?
-  arrive(cell: Int, trip: Trip)
+  arrive(cell: Int, trip: Trip, posted: Size) fails Unmarked
   record(home: Int, trip: Trip)
   close(stripe: Int, trip: Trip)
   leave_old_entry(cell: Int, trip: Trip, now: MonotonicTime, horizon: MonotonicTime)
 }
+
+// A cell can't take a free rider until its block has been sent this stamp.
+data Unmarked { block: Int, bit: Bit, stamp: Size }
 
 // Keeps a search in its lane. The cleanup runs even if a limit stops the search's task, which would
 // otherwise hold back every old entry for good.
@@ -64,11 +80,37 @@ fn Search.note_old_entry(edit self, rider: Int, spot: Spot) {
   if @shortlist.reaches(spot) { @moved.add(rider) }
 }
 
+// What a search has heard from the last few blocks. Passing over a cell is as good as having read
+// it when its block was asked, so an answer lasts for the whole search.
+type BlocksRead { keys: [Int; 16] = [0; 16], answers: [u64; 16] = [0; 16] }
+
+inline fn BlocksRead.is_worth_reading(
+  edit self,
+  cells: Tiling,
+  column: Size,
+  row: Size,
+  began: MonotonicTime,
+) -> Bool {
+  key = block_key(cells, column, row)
+  at = row / block_side % 4 * 4 + column / block_side % 4
+  if @keys[at] != key {
+    @keys[at] = key
+    @answers[at] = Stripes.read_block(key, began)
+  }
+
+  (@answers[at] >> bit_of(column, row)) & 1 != 0
+}
+
 // The fields here seldom change, so each core keeps the whole list in its cache. Whatever changes
-// often is in a box. A list has one type of item, so a home or a lane has an empty `cell`.
+// often is in a box. A list has one type of item, so the other roles have an empty `cell`.
 locked type Stripe { layout: PackedLayout, role: Role, cell: Cell = Cell() }
 
-type Role = unused_cell | cell(Box<Traffic>) | home(Box<Home>) | lane(Box<Padded<Lane>>)
+type Role =
+  | unused_cell
+  | cell(Box<Traffic>)
+  | home(Box<Home>)
+  | lane(Box<Padded<Lane>>)
+  | block(Box<Block>)
 
 // Keeps a value out of the cache lines of its neighbors in memory, which other threads write.
 data Padded<T: Owned> { before: [u8; 64] = [0; 64], inside: T, after: [u8; 64] = [0; 64] }
@@ -76,7 +118,7 @@ data Padded<T: Owned> { before: [u8; 64] = [0; 64], inside: T, after: [u8; 64] =
 type Home { address_book: Padded<AddressBook>, gate: Gate = Gate() }
 
 // What a cell needs for riders to come and go.
-type Traffic { gate: Gate = Gate(), old_entries: OldEntries = OldEntries() }
+type Traffic { mark: Mark = Mark(), gate: Gate = Gate(), old_entries: OldEntries = OldEntries() }
 
 data PackedLayout { width: u32, height: u32, cell_side: u32 }
 
@@ -90,18 +132,19 @@ fn PackedLayout.unpacked(self) -> Layout {
 
 // Returns the state of an empty map. Provide it around the code that starts your threads.
 pub fn new(layout: Layout) -> List<Stripe> {
-  List.filled_by(first_cell + layout.tiling().count(), key => {
-    Stripe { layout: layout.packed(), role: role_of(key) }
+  cells = layout.tiling()
+  List.filled_by(block_key(cells, cells.columns - 1, cells.rows - 1) + 1, key => {
+    Stripe { layout: layout.packed(), role: role_of(key, cells) }
   })
 }
 
-fn role_of(key: Int) -> Role {
+fn role_of(key: Int, cells: Tiling) -> Role {
   if key < first_lane {
     return :home(Box.of(Home { address_book: Padded { inside: AddressBook() } }))
   }
 
   if key < first_cell { return :lane(Box.of(Padded { inside: Lane() })) }
-  :unused_cell
+  if key < first_cell + cells.count() { :unused_cell } else { :block(Box.of(Block())) }
 }
 
 pub Stripe is Stripes {
@@ -143,8 +186,8 @@ pub Stripe is Stripes {
 
   fn get(self, _cell: Int, id: Int) -> Rider? { @cell.get(id) }
 
-  fn read_cell(self, _cell: Int, edit search: Search) {
-    :cell(traffic) = @role else return
+  fn read_cell(self, _cell: Int, edit search: Search) -> Stripes.read_cell {
+    :cell(traffic) = @role else return :done
     @cell.offer_riders(edit search.shortlist)
 
     // Until a trip is closed, the trip itself is the rider's old entry.
@@ -155,6 +198,22 @@ pub Stripe is Stripes {
     for entry in traffic.old_entries.needed_by(search.began) {
       search.note_old_entry(entry.rider, entry.spot)
     }
+
+    is_quiet = traffic.mark.is_on() and traffic.old_entries.newest < search.began
+    if is_quiet and @cell.is_empty_of_free_riders() { :is_empty } else { :done }
+  }
+
+  fn read_block(self, _block: Int, began: MonotonicTime) -> u64 {
+    @role.marks().worth_reading(began)
+  }
+
+  fn post(edit self, _block: Int, bit: Bit, notice: Notice) { @role.marks().post(bit, notice) }
+
+  fn unmark(edit self, _cell: Int) -> Notice? {
+    :cell(traffic) = edit @role else return none
+    if not (traffic.gate.is_idle() and @cell.is_empty_of_free_riders()) { return none }
+    traffic.mark.take_off()
+    Notice { stamp: traffic.mark.stamp, newest: traffic.old_entries.newest }
   }
 
   fn shift(edit self, cell: Int, layout: Layout, id: Int, spot: Spot) -> Ticket? {
@@ -163,8 +222,9 @@ pub Stripe is Stripes {
     @new_ticket(cell)
   }
 
-  fn apply(edit self, _cell: Int, id: Int, change: Change, seen_version: Int) -> Rider?
-      fails OutOfDate {
+  fn apply(edit self, cell: Int, id: Int, change: Change, seen_version: Int, posted: Size) -> Rider?
+      fails OutOfDate | Unmarked {
+    if change is :release and @cell.get(id) is not none { @check_mark(cell, posted) }
     @cell.apply(id, change, seen_version)
   }
 
@@ -203,7 +263,8 @@ pub Stripe is Stripes {
 
   fn open_trip(self, _stripe: Int, id: Int) -> Trip? { @role.gate().latest_trip(id) }
 
-  fn arrive(edit self, cell: Int, trip: Trip) {
+  fn arrive(edit self, cell: Int, trip: Trip, posted: Size) fails Unmarked {
+    if not trip.rider.is_claimed { @check_mark(cell, posted) }
     if trip.ticket is some(ticket) and @role.gate().use_ticket(ticket.number) {
       @cell.admit(trip.id, trip.rider)
       if @cell.needs_index() {
@@ -237,6 +298,21 @@ fn Stripe.check_layout(self, layout: Layout) {
   if layout.packed() != @layout { panic("this Grid was opened on another map") }
 }
 
+inline fn Stripe.check_mark(edit self, cell: Int, posted: Size) fails Unmarked {
+  :cell(traffic) = edit @role else panic("a rider or a ticket is from here")
+  if traffic.mark.is_on() { return }
+  traffic.mark.confirm(posted)
+  if traffic.mark.is_on() { return }
+
+  cells = @layout.unpacked().tiling()
+  (column, row) = ((cell - first_cell) % cells.columns, (cell - first_cell) / cells.columns)
+  fail Unmarked {
+    block: block_key(cells, column, row),
+    bit: bit_of(column, row),
+    stamp: traffic.mark.stamp + 1,
+  }
+}
+
 inline fn Stripe.new_ticket(edit self, cell: Int) -> Ticket {
   if @role is :unused_cell { @role = :cell(Box.of(Traffic {})) }
   Ticket { cell, number: @role.gate().issue_ticket() }
@@ -250,6 +326,11 @@ inline fn Role.address_book(self) -> edit AddressBook {
 inline fn Role.searches(self) -> edit Lane {
   :lane(padded) = edit self else panic("this key is a lane's")
   padded.inside
+}
+
+inline fn Role.marks(self) -> edit Block {
+  :block(block) = edit self else panic("this key is a block's")
+  block.value
 }
 
 inline fn Role.gate(self) -> edit Gate {
@@ -270,7 +351,7 @@ fn finish(trip: Trip, lane: Int) {
     Clock.monotonic returned now and Stripes.record returned _
   }
 
-  if trip.ticket is some(ticket) { Stripes.arrive(ticket.cell, trip) }
+  if trip.ticket is some(ticket) { arrive_in(ticket.cell, trip) }
   Stripes.record(home_key(trip.id), trip)
   if trip.old_spot is none { return Stripes.close(trip.from, trip) }
 
@@ -282,6 +363,33 @@ fn finish(trip: Trip, lane: Int) {
   }
 
   Stripes.leave_old_entry(trip.from, trip, now, horizon)
+}
+
+// This and `apply_in` mark the cell if they have to, and then try again.
+inline fn arrive_in(cell: Int, trip: Trip) {
+  var posted: Size = 0
+  loop {
+    return Stripes.arrive(cell, trip, posted) catch Unmarked(unmarked) {
+      posted = unmarked.post()
+      continue
+    }
+  }
+}
+
+inline fn apply_in(cell: Int, id: Int, change: Change, seen_version: Int) -> Rider?
+    fails OutOfDate {
+  var posted: Size = 0
+  loop {
+    return Stripes.apply(cell, id, change, seen_version, posted) catch Unmarked(unmarked) {
+      posted = unmarked.post()
+      continue
+    }
+  }
+}
+
+fn Unmarked.post(self) -> Size {
+  Stripes.post(@block, @bit, Notice { stamp: @stamp })
+  @stamp
 }
 
 // Returns a time such that no search, now or later, needs an old entry from before it.
@@ -313,11 +421,11 @@ fn Grid.find_rider(self, id: Int) -> Rider? { @in_cell_of(id, cell => Stripes.ge
 fn Grid.apply(self, id: Int, last_seen: Point, change: Change, seen_version: Int) -> Rider? {
   {
     if @spot_at(last_seen) is some(spot)
-        and Stripes.apply(@cell_of(spot), id, change, seen_version) is some(rider) {
+        and apply_in(@cell_of(spot), id, change, seen_version) is some(rider) {
       return rider
     }
 
-    @in_cell_of(id, cell => Stripes.apply(cell, id, change, seen_version))
+    @in_cell_of(id, cell => apply_in(cell, id, change, seen_version))
   } catch OutOfDate(_) {
     none
   }

@@ -48,8 +48,9 @@ pub fn Tiling.corner_of(self, tile: Int) -> Spot {
 
 // Visits, once each, the tiles that have a point within reach of `center`, which may be outside
 // them all. It starts at the nearest tile and widens ring by ring. A reach is a squared distance,
-// and each visit returns the reach to go on with, which mustn't be larger than the last.
-pub fn Tiling.walk_rings(self, center: Spot, first_reach: Int, visit: fn(Int) -> Int) {
+// and each visit, given a column and a row, returns the reach to go on with, which mustn't be
+// larger than the last.
+pub fn Tiling.walk_rings(self, center: Spot, first_reach: Int, visit: fn(Size, Size) -> Int) {
   x = Int(center.x) - @corner.x
   y = Int(center.y) - @corner.y
   first_column = (x / @side).clamp(0, @columns - 1)
@@ -75,7 +76,7 @@ pub fn Tiling.walk_rings(self, center: Spot, first_reach: Int, visit: fn(Int) ->
       while column <= min(right, @columns - 1) {
         if row_gap + squared_gap(x, column * @side, @side) <= reach {
           is_in_reach = true
-          reach = visit(row * @columns + column)
+          reach = visit(column, row)
         }
 
         column += if is_whole { 1 } else { 2 * ring }

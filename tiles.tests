@@ -5,8 +5,8 @@ fn spot(x: Int, y: Int) -> Spot { Spot { x: i32(x), y: i32(y) } }
 
 fn visited(tiling: Tiling, center: Spot, reach: Int) -> List<Int> {
   var tiles = List<Int>()
-  tiling.walk_rings(center, reach, tile => {
-    tiles.push(tile)
+  tiling.walk_rings(center, reach, (column, row) => {
+    tiles.push(row * tiling.columns + column)
     reach
   })
 
@@ -30,8 +30,8 @@ test "a walk widens ring by ring" {
 
 test "a walk stops when a visit shortens its reach" {
   var tiles = List<Int>()
-  Tiling.covering(spot(0, 0), 90, 90, 10).walk_rings(spot(41, 45), 10_000, tile => {
-    tiles.push(tile)
+  Tiling.covering(spot(0, 0), 90, 90, 10).walk_rings(spot(41, 45), 10_000, (column, row) => {
+    tiles.push(row * 9 + column)
     4
   })
 

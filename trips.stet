@@ -80,6 +80,10 @@ pub inline fn Gate.open(edit self, trip: Trip) {
   @latest = trip
 }
 
+pub fn Gate.is_idle(self) -> Bool {
+  not @is_latest_expected and @latest is none and @backlog is none
+}
+
 // Visits them in the order that they were opened.
 pub inline fn Gate.each_open_trip(self, visit: fn(Trip)) {
   if @backlog is some(backlog) {

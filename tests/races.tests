@@ -92,6 +92,33 @@ test "nor do the sweeps that moves make, with a horizon that's new or was kept" 
   }
 }
 
+test "a search that finds a cell empty doesn't hide its last rider or its next from another" {
+  route = routes[each(0..routes.size)]
+  with rider_grid.Stripes = rider_grid.new(street), Clock = TickingClock { readings_per_tick: 1 } {
+    Grid.open().add(1, at(route[0]))
+    _ = race(3, thread => {
+      grid = Grid.open()
+      for x in route[1..] {
+        if thread == 0 { grid.move(1, at(x)) }
+        expect grid.within(at(14 * thread), 29).size == 1
+      }
+    })
+  }
+}
+
+test "nor when the rider crosses from one block of cells to another" {
+  narrow_cells = Layout { ..street, cell_side: 2 }
+  with rider_grid.Stripes = rider_grid.new(narrow_cells),
+      Clock = TickingClock { readings_per_tick: 1 } {
+    Grid.open().add(1, at(25))
+    _ = race(2, thread => {
+      grid = Grid.open()
+      if thread == 1 { grid.move(1, at(5)) }
+      expect grid.within(at(25 * thread), 29).size == 1
+    })
+  }
+}
+
 test "of dispatchers who saw the same moving rider, exactly one gets them" {
   with rider_grid.Stripes = rider_grid.new(street) {
     Grid.open().add(1, at(5))
