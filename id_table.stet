@@ -129,7 +129,7 @@ fn IdTable.change_vacant(edit self) {
 }
 
 // Spreads ids evenly, even those that were picked for one home by another hash.
-inline fn mix(id: Int) -> u64 {
+pub inline fn mix(id: Int) -> u64 {
   once = u64.wrap(id) *% 0xbf58_476d_1ce4_e5b9
   (once ^ (once >> 32)) *% 0x94d0_49bb_1331_11eb
 }

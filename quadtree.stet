@@ -70,7 +70,7 @@ pub fn Quadtree.offer_entries(self, edit shortlist: Shortlist) {
 fn Quadtree.offer_from(self, node: Node, edit shortlist: Shortlist) {
   first = node.quarters else {
     for entry in node.entries { shortlist.offer(entry) }
-    return
+    return shortlist.tidy()
   }
 
   // The nearest quarter comes first, so that the reach is short by the time of the others.

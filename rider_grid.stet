@@ -141,6 +141,7 @@ pub fn Grid.nearest(self, center: Point, count: Size, radius: Size) -> List<Sigh
       }
     }
 
+    search.shortlist.tidy()
     search.shortlist.reach
   })
 

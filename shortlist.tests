@@ -7,6 +7,7 @@ fn listed(offers: [(Int, Int)], radius: Int, limit: Int) -> List<(Int, Int)> {
   var shortlist = Shortlist(origin, radius * radius, limit)
   for (rider, x) in offers {
     shortlist.offer(Entry { spot: Spot { x: i32(x), y: 0 }, rider, version: 0 })
+    if (rider + x) % 3 == 0 { shortlist.tidy() }
   }
 
   shortlist.finish().map(found => (found.entry.rider, Int(found.entry.spot.x)))
