@@ -1,7 +1,7 @@
 // The riders who are in one cell of the map. Nothing here knows about locks or about other cells.
 import ./crowd { Crowd }
 import ./id_table { IdTable }
-import ./places { is_hidden, place_of, spot_of }
+import ./places { is_hidden, most_picked, place_of, spot_of }
 import ./rider { Change, Rider }
 import ./shortlist { Entry, Shortlist }
 import ./tiles { Extent, Spot }
@@ -89,19 +89,27 @@ pub fn Cell.index(edit self, corner: Spot, side: Extent) {
 pub fn Cell.offer_riders(self, edit shortlist: Shortlist) {
   if @crowd is some(crowd) { return crowd.offer_riders(edit shortlist) }
 
+  if @places().size >= 2 * places.lanes { return @scan(edit shortlist) }
+  for slot, place in @places() {
+    if places.squared_distance(place, shortlist.center) <= shortlist.reach {
+      shortlist.offer(@entry_in(slot))
+    }
+  }
+}
+
+fn Cell.scan(self, edit shortlist: Shortlist) {
   all = @places()
   var reach = shortlist.reach
-  if all.size >= 2 * places.lanes and shortlist.limit <= places.lanes and not shortlist.is_full() {
+  if shortlist.limit <= places.lanes and not shortlist.is_full() {
     reach = min(reach, places.reach_for(all, shortlist.center, shortlist.limit))
   }
 
-  var slots: [Size; 64] = [0; 64], start: Size = 0
-  while start < all.size {
-    (count, next) =
-      places.pick(all, start, shortlist.center, min(reach, shortlist.reach), edit slots)
-    for slot in slots[..count] { @residents.column(version_column).prefetch(slot) }
-    for slot in slots[..count] { shortlist.offer(@entry_in(slot)) }
-    start = next
+  var picked = [u16(0); most_picked]
+  for start in 0..all.size by most_picked {
+    part = all[start..min(start + most_picked, all.size)]
+    count = places.pick(part, shortlist.center, min(reach, shortlist.reach), edit picked)
+    for index in picked[..count] { shortlist.offer(@entry_in(start + index)) }
+    if count > 2 * places.lanes { shortlist.tidy() }
   }
 }
 

@@ -76,7 +76,7 @@ pub fn IdTable.remove(edit self, slot: Size) {
   @set(hole, copy @vacant, [blank; n])
   size = @size() - 1
   @words[@words.size - 1] = size
-  if @slots > fewest_slots and 4 * size < @slots { @resize(size) }
+  if @slots > fewest_slots and 8 * size < 3 * (@slots - fewest_slots) { @resize(size) }
 }
 
 // Returns the slot that has this id, or else the one where it would go.
@@ -101,9 +101,10 @@ inline fn IdTable.set(edit self, slot: Size, id: Int, row: [Int; n]) {
   for column in 0..n { @value(column, slot) = row[column] }
 }
 
-// Makes the table a little over half full once it has `size` rows.
+// Makes the table about three fifths full once it has `size` rows.
 fn IdTable.resize(edit self, size: Int) {
-  slots = max(fewest_slots, size * 7 / 4)
+  // Vector code reads a column eight slots at a time.
+  slots = if size < fewest_slots { fewest_slots } else { (size * 8 / 5).round_up(8) }
   var words = List.filled((n + 1) * slots + 1, blank)
   words[..slots].fill(@vacant)
   words[words.size - 1] = size

@@ -3,15 +3,21 @@
 import masks
 import ./tiles { Spot, max_extent }
 
-const y_shift = 30
+// Each coordinate has a spare bit above it, which a subtraction sets if that coordinate goes
+// negative.
+const y_shift = 31
+const borrows = max_extent | (max_extent << y_shift)
 const coordinate_mask = max_extent - 1
 
 // This bit is set for a claimed rider, and in a table's unused slots. It's also more than the
 // square of any distance on a map, so adding it to one puts the place out of every search's reach.
 pub const hidden = 1 << 62
 
-// How many places are read at once.
+// How many places `reach_for` and `pick` read at once.
 pub const lanes = 16
+const pick_lanes = 8
+
+pub const most_picked = 64 * pick_lanes
 
 pub inline fn place_of(spot: Spot, is_claimed: Bool) -> Int {
   Int(spot.x) | (Int(spot.y) << y_shift) | (Int(is_claimed) * hidden)
@@ -23,7 +29,7 @@ pub inline fn spot_of(place: Int) -> Spot {
 
 pub inline fn is_hidden(place: Int) -> Bool { place & hidden != 0 }
 
-inline fn squared_distance(place: Int, center: Spot) -> Int {
+pub inline fn squared_distance(place: Int, center: Spot) -> Int {
   across = (place & coordinate_mask) - Int(center.x)
   down = ((place >> y_shift) & coordinate_mask) - Int(center.y)
   (across * across + down * down) | (place & hidden)
@@ -55,37 +61,46 @@ pub simd fn reach_for(places: [Int], center: Spot, count: Int) -> Int {
   reach
 }
 
-// Writes the index of each free rider's place that's within reach, from `start` on, until `picked`
-// is nearly full. Returns how many it wrote, and where to go on from.
-pub simd fn pick(
-  places: [Int],
-  start: Size,
-  center: Spot,
-  reach: Int,
-  edit picked: [Size; 64],
-) -> (Size, Size) {
-  require reach < hidden
+// Writes the index of each free rider's place that's within reach, in no particular order, and
+// returns how many there are.
+pub simd fn pick(places: [Int], center: Spot, reach: Int, edit picked: [u16; most_picked]) -> Size {
+  require places.size <= most_picked, 0 <= reach < hidden
 
-  var count: Size = 0, at = start
-  while at + lanes <= places.size {
-    var found = u64(masks.bitmask_x16(k => squared_distance(places[at + k], center) <= reach))
+  // The square around the circle is far quicker to test, and rules out nearly as many.
+  radius = reach.isqrt()
+  low = max(center.x - radius, 0) | (max(center.y - radius, 0) << y_shift)
+  high =
+    min(center.x + radius, coordinate_mask) | (min(center.y + radius, coordinate_mask) << y_shift)
 
-    // Most rows have one or none, so the first is written without a branch that's hard to predict.
-    loop {
-      picked[count] = at + masks.first_set_bit(found)
-      count += Int(found != 0)
-      found = masks.clear_first_set_bit(found)
-      if found == 0 { break }
+  // Each lane has a bit for each of its own places, which is set if it's in the square.
+  var in_square = [u64(0); pick_lanes], bit: u64 = 1, at: Size = 0
+  while at + pick_lanes <= places.size {
+    for k in 0..pick_lanes {
+      outside = ((places[at + k] -% low) | (high -% places[at + k])) & (borrows | hidden)
+      in_square[k] |= if outside == 0 { bit } else { 0 }
     }
 
-    at += lanes
-    if count + lanes > picked.size { return (count, at) }
+    bit = bit <<% 1
+    at += pick_lanes
   }
 
-  for last in at..places.size {
-    picked[count] = last
-    count += Int(squared_distance(places[last], center) <= reach)
+  // Every index is written, and the count decides whether it stays, since a branch would be hard to
+  // predict.
+  var count: Size = 0
+  for k in 0..pick_lanes {
+    var rest = in_square[k]
+    while rest != 0 {
+      index = masks.first_set_bit(rest) * pick_lanes + k
+      picked[count] = u16(index)
+      count += Int(squared_distance(places[index], center) <= reach)
+      rest = masks.clear_first_set_bit(rest)
+    }
   }
 
-  (count, places.size)
+  for index in at..places.size {
+    picked[count] = u16(index)
+    count += Int(squared_distance(places[index], center) <= reach)
+  }
+
+  count
 }

@@ -1,4 +1,5 @@
 import random
+import ./id_table { blank }
 
 fn any_spot(edit rng: random.Rng, side: Int) -> Spot {
   Spot { x: i32(max_extent - 1 - rng.below(side)), y: i32(rng.below(side)) }
@@ -9,8 +10,10 @@ test "the vector scans agree with reading one rider at a time" (seed: u32) {
   side = [1, 20, max_extent][rng.below(3)]
   center = any_spot(edit rng, side)
   share_claimed = rng.float()
-  riders =
-    List.filled_by(rng.below(300), _ => (any_spot(edit rng, side), rng.chance(share_claimed)))
+  riders = List.filled_by(
+    min(rng.below(600), most_picked),
+    _ => (any_spot(edit rng, side), rng.chance(share_claimed)),
+  )
   all = riders.map(((spot, is_claimed)) => place_of(spot, is_claimed))
   expect all.map(place => (spot_of(place), is_hidden(place))) == riders
 
@@ -23,12 +26,13 @@ test "the vector scans agree with reading one rider at a time" (seed: u32) {
 
   expect reach == hidden or expected.size >= wanted
 
-  var found = List<Int>(), picked: [Size; 64] = [0; 64], start: Size = 0
-  while start < all.size {
-    (count, next) = pick(all, start, center, min(reach, hidden - 1), edit picked)
-    for index in picked[..count] { found.push(index) }
-    start = next
-  }
+  var picked = [u16(0); most_picked]
+  count = pick(all, center, min(reach, hidden - 1), edit picked)
+  expect picked[..count].map(index => Int(index)).sorted() == expected
+}
 
-  expect found == expected
+test "an unused slot is never picked" {
+  var picked = [u16(0); most_picked]
+  center = Spot { x: i32(each(0, 9, max_extent - 1)), y: i32(each(0, 9, max_extent - 1)) }
+  expect pick([blank; 20], center, each(0, 100, hidden - 1), edit picked) == 0
 }
