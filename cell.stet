@@ -98,7 +98,10 @@ pub fn Cell.offer_riders(self, edit shortlist: Shortlist) {
 }
 
 fn Cell.scan(self, edit shortlist: Shortlist) {
+  // Other cores have written some of these, so every cache line is asked for at once.
   all = @places()
+  for slot in 0..all.size by 8 { all.prefetch(slot) }
+
   var reach = shortlist.reach
   if shortlist.limit <= places.lanes and not shortlist.is_full() {
     reach = min(reach, places.reach_for(all, shortlist.center, shortlist.limit))

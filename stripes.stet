@@ -82,7 +82,7 @@ fn Search.note_old_entry(edit self, rider: Int, spot: Spot) {
 
 // What a search has heard from the last few blocks. Passing over a cell is as good as having read
 // it when its block was asked, so an answer lasts for the whole search.
-type BlocksRead { keys: [Int; 16] = [0; 16], answers: [u64; 16] = [0; 16] }
+type BlocksRead { names: [Int; 16] = [0; 16], answers: [u64; 16] = [0; 16] }
 
 inline fn BlocksRead.is_worth_reading(
   edit self,
@@ -91,11 +91,11 @@ inline fn BlocksRead.is_worth_reading(
   row: Size,
   began: MonotonicTime,
 ) -> Bool {
-  key = block_key(cells, column, row)
+  name = 1 + row / block_side * max_extent + column / block_side
   at = row / block_side % 4 * 4 + column / block_side % 4
-  if @keys[at] != key {
-    @keys[at] = key
-    @answers[at] = Stripes.read_block(key, began)
+  if @names[at] != name {
+    @names[at] = name
+    @answers[at] = Stripes.read_block(block_key(cells, column, row), began)
   }
 
   (@answers[at] >> bit_of(column, row)) & 1 != 0
@@ -188,7 +188,14 @@ pub Stripe is Stripes {
 
   fn read_cell(self, _cell: Int, edit search: Search) -> Stripes.read_cell {
     :cell(traffic) = @role else return :done
+
+    // This is read first so that it's on its way from another core during the scan.
+    is_quiet = traffic.gate.is_idle() & (traffic.old_entries.newest < search.began)
+    is_marked = traffic.mark.is_on()
     @cell.offer_riders(edit search.shortlist)
+    if is_quiet {
+      return if is_marked and @cell.is_empty_of_free_riders() { :is_empty } else { :done }
+    }
 
     // Until a trip is closed, the trip itself is the rider's old entry.
     traffic.gate.each_open_trip(trip => {
@@ -199,8 +206,7 @@ pub Stripe is Stripes {
       search.note_old_entry(entry.rider, entry.spot)
     }
 
-    is_quiet = traffic.mark.is_on() and traffic.old_entries.newest < search.began
-    if is_quiet and @cell.is_empty_of_free_riders() { :is_empty } else { :done }
+    :done
   }
 
   fn read_block(self, _block: Int, began: MonotonicTime) -> u64 {

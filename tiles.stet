@@ -34,10 +34,11 @@ pub fn Tiling.covers(self, spot: Spot) -> Bool {
   0 <= Int(spot.x) - @corner.x < @columns * @side and 0 <= Int(spot.y) - @corner.y < @rows * @side
 }
 
-pub fn Tiling.tile_of(self, spot: Spot) -> Int {
+pub inline fn Tiling.tile_of(self, spot: Spot) -> Int {
   require @covers(spot)
 
-  (Int(spot.y) - @corner.y) / @side * @columns + (Int(spot.x) - @corner.x) / @side
+  // Dividing in 32 bits is quicker.
+  Int(u32(spot.y - @corner.y) / u32(@side)) * @columns + Int(u32(spot.x - @corner.x) / u32(@side))
 }
 
 pub fn Tiling.corner_of(self, tile: Int) -> Spot {
@@ -50,7 +51,12 @@ pub fn Tiling.corner_of(self, tile: Int) -> Spot {
 // them all. It starts at the nearest tile and widens ring by ring. A reach is a squared distance,
 // and each visit, given a column and a row, returns the reach to go on with, which mustn't be
 // larger than the last.
-pub fn Tiling.walk_rings(self, center: Spot, first_reach: Int, visit: fn(Size, Size) -> Int) {
+pub inline fn Tiling.walk_rings(
+  self,
+  center: Spot,
+  first_reach: Int,
+  visit: fn(Size, Size) -> Int,
+) {
   x = Int(center.x) - @corner.x
   y = Int(center.y) - @corner.y
   first_column = (x / @side).clamp(0, @columns - 1)

@@ -39,7 +39,7 @@ spec fn Gate.expects(self, number: Int) -> Bool {
 }
 
 pub inline fn Gate.issue_ticket(edit self) -> Int {
-  tested claim result == old @tickets_issued and @tickets_issued == result + 1
+  claim result == old @tickets_issued and @tickets_issued == result + 1
   claim every number: Int {
     @expects(number) == ((old self).expects(number) or number == result)
   }
@@ -58,8 +58,8 @@ pub inline fn Gate.issue_ticket(edit self) -> Int {
 
 // Returns true the first time that it's given a ticket, and false from then on.
 pub fn Gate.use_ticket(edit self, number: Int) -> Bool {
-  tested claim result == (old self).expects(number)
-  tested claim not @expects(number) and @tickets_issued == old @tickets_issued
+  claim result == (old self).expects(number)
+  claim not @expects(number) and @tickets_issued == old @tickets_issued
 
   if number == @tickets_issued - 1 { return replace(edit @is_latest_expected, false) }
 
