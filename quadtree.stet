@@ -69,8 +69,13 @@ pub fn Quadtree.offer_entries(self, edit shortlist: Shortlist) {
 
 fn Quadtree.offer_from(self, node: Node, edit shortlist: Shortlist) {
   first = node.quarters else {
-    for entry in node.entries { shortlist.offer(entry) }
-    return shortlist.tidy()
+    // A leaf can have any number of riders, if they're all at one point.
+    for batch in node.entries.chunks(2 * most_in_leaf) {
+      for entry in batch { shortlist.offer(entry) }
+      shortlist.tidy()
+    }
+
+    return
   }
 
   // The nearest quarter comes first, so that the reach is short by the time of the others.

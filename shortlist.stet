@@ -36,7 +36,11 @@ pub fn Shortlist.is_full(self) -> Bool { @candidates.size >= @limit }
 // This only gathers the rider, since its caller holds a lock. `tidy` does the rest afterward.
 pub inline fn Shortlist.offer(edit self, entry: Entry) {
   squared_distance = entry.spot.squared_distance(@center)
-  if squared_distance <= @reach { @candidates.push(Candidate { squared_distance, entry }) }
+  if squared_distance > @reach { return }
+
+  // Among many riders at one point, only their ids can rule them out.
+  candidate = Candidate { squared_distance, entry }
+  if squared_distance < @reach or @has_room_for(candidate) { @candidates.push(candidate) }
 }
 
 // Shortens the reach, if enough riders have been offered since the last time to make that pay.
@@ -66,7 +70,12 @@ fn Shortlist.settle(edit self) {
   if @settled == @limit { @reach = @candidates[@limit - 1].squared_distance }
 }
 
+inline fn Shortlist.has_room_for(self, candidate: Candidate) -> Bool {
+  @settled < @limit or candidate.comes_before(@candidates[@limit - 1])
+}
+
 inline fn Shortlist.insert_in_order(edit self, candidate: Candidate) {
+  if not @has_room_for(candidate) { return }
   var at = @candidates[..@settled].find_where(other => other.entry.rider == candidate.entry.rider)
     else min(@settled, @limit - 1)
   if at == @settled { @settled += 1 } else if not candidate.comes_before(@candidates[at]) { return }
