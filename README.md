@@ -52,37 +52,36 @@ demo/main.stet is a whole program, with 5,000 riders and four threads. Build it 
 
 ## How it works
 - **Locks.** The state is a list of stripes, each locked by itself: one for each cell, 64 that record
-  which cell each rider is in, and 16 that record the searches under way (stripes.stet). Searches
-  share a cell's lock. In a list of over 128, Stet's runtime may give two stripes the same lock.
+  which cell each rider is in, 16 that record the searches under way, and one for each block of 64
+  cells (stripes.stet). Searches share a cell's lock. In a list of over 128, Stet's runtime may
+  give two stripes the same lock.
 - **Moves.** A move inside a cell takes only that cell's lock. A move to another cell is a few steps
   that any thread can finish, so a thread that stalls between them holds nobody up (trips.stet).
 - **Old entries.** Such a move leaves an old entry, marked with the time, until every search that
   began by then has ended (old_entries.stet, searches.stet). A search that comes across one looks
   up where the rider is now.
 - **Searches** widen ring by ring until no cell could have a nearer rider (tiles.stet), and keep one
-  entry for each rider (shortlist.stet). A crowded cell has a quadtree, so they read only a little
-  of it (quadtree.stet).
+  entry for each rider (shortlist.stet). They pass over the cells that a block says are empty
+  (marks.stet).
+- **Cells** keep their riders in a flat table, which a search scans with vector instructions
+  (id_table.stet, places.stet). One with over about 3,000 riders also has a quadtree (crowd.stet).
 - **Claims** check and raise the rider's version under the lock of their cell (rider.stet).
 
 ## Speed
-These are microseconds a call, from bench/main.stet on a shared machine with four cores. The city is
-20 km wide with cells of 250 m, and the district is 1 km wide. A search is for 8 riders, and a
-dispatch is `claim_nearest` and `release`. Where there are two figures, the first is for one thread.
-The second is for four that call without a pause: two move, one searches and one dispatches.
+bench/rush_hour.stet is a rush hour with 20,000 riders, most of them in three districts. Two threads
+report 20 million positions while two others serve 2 million passengers. On a shared machine with
+four cores that takes about 4 s and 12 MB, of which the benchmark's own lists are 2.5 MB. Most of the
+time goes to passing locks and memory between cores, so it varies with where the threads run. The
+best short runs went at a rate of 1.5 s.
 
-| Riders | Move | Search | Dispatch |
-|-|-|-|-|
-| 10,000 all over the city | 0.13, 0.2 | 0.9, 2.4 | 0.6, 1.4 |
-| 10,000 in one district | 0.12, 0.6 | 0.8, 1.6 | 0.5, 1.8 |
-| 10,000 in one cell | 0.12, 0.9 | 0.7, 6 | 0.5, 22 |
-| 100,000 all over the city | 0.22, 0.4 | 0.7, 1.9 | 0.9, 1.8 |
-| 100,000 in one district | 0.5, 0.9 | 0.9, 1.7 | 1.2, 2.8 |
-| 100,000 in one cell | 0.6, 3.7 | 0.9, 6.5 | 1.4, 25 |
+bench/main.stet times single calls, with 10,000 or 100,000 riders all over a city, in one district or
+in one cell. On one thread a move takes 0.05 to 0.7 us, a search for 8 riders about 1 us, and a
+`claim_nearest` with its release 0.4 to 0.9 us.
 
 Choose cells so that your busiest district covers a dozen or more, since threads in one cell compete
-for its lock. Don't make them much smaller than that: each takes about 370 bytes even when it's empty,
-and a search that finds too few riders locks every cell in its radius in turn. Riders at exactly the
-same point can't be told apart by the quadtree, so a search that reaches them reads them all.
+for its lock. Don't make them much smaller than that: each takes about 80 bytes, and about 400 once
+riders have passed through it, and a move to another cell costs several times as much as one inside
+it. A search that reaches many riders at exactly the same point reads them all.
 
 ## What's proved and what's tested
 The proofs are of single steps, and of their order:
@@ -101,6 +100,7 @@ That those steps add up to the rules in NOTES.md is only tested:
   threads with 5,000 riders (test/stress.stet).
 - That racing calls about one rider act as if they came one at a time, even if the rider is removed
   and added again (tests/histories.tests).
+- That a block never hides a cell that a search needs (marks.tests, tests/races.tests).
 - That searches find the right riders in the right order, against a plain table (tests/model.tests).
 
 All of this relies on the monotonic clock never going backward, from one thread to another too.
