@@ -1,5 +1,6 @@
 import sim
 import tasks
+import ./tests/helpers { TickingClock }
 
 // Five cells by four, of which the last column overhangs the map.
 const town = Layout { width: 45, height: 40, cell_side: 10 }
@@ -153,6 +154,17 @@ test "moves clear old entries away by themselves" with Stripes = new(town) {
 
   // A sweep with this horizon only counts them.
   expect Stripes.sweep(cell_key(0), MonotonicTime.distant_past()) <= 32
+}
+
+test "the sweeps that moves make spare a search's entries, with a horizon that's new or was kept" {
+  clock = TickingClock { readings_per_tick: 1, tick: each(1us, 30us, 1ms) }
+  with Stripes = new(town), Clock = take clock {
+    grid = Grid.open()
+    grid.add(1, at(5, 5))
+    _search = stalled_search(if each(true, false) { grid } else { Grid.open() })
+    for turn in 0..500 { grid.move(1, at(15 - turn % 2 * 10, 5)) }
+    expect grid.sweep() == 500
+  }
 }
 
 test "a search reads only its own cell and those that have had a free rider"

@@ -1,4 +1,5 @@
 import cores
+import rider_grid { Point, Sighting }
 
 // Moves on by a `tick` at every `readings_per_tick` readings. The simulator's own clock stands
 // still while threads work, and then no old entry would ever be out of date.
@@ -23,4 +24,26 @@ pub TickingClock is Clock {
 pub fn race<T: Copy + Owned, E: Copy>(threads: Int, f: concurrent fn(Int) -> T fails E) -> List<T>
     fails E {
   simulate(only: [], () => cores.map(List.filled_by(threads, i => i), f))
+}
+
+pub data PlainRider { position: Point, is_claimed: Bool = false }
+
+// What a search should find, by reading every rider.
+pub fn plain_nearest(
+  riders: Map<Int, PlainRider>,
+  center: Point,
+  count: Int,
+  radius: Int,
+) -> List<(Int, Point)> {
+  var found = List<(Int, Int)>()
+  for id, rider in riders {
+    squared = (rider.position.x - center.x).pow(2) + (rider.position.y - center.y).pow(2)
+    if not rider.is_claimed and squared <= radius * radius { found.push((squared, id)) }
+  }
+
+  found.sorted().first_items(count).map(((_, id)) => (id, riders[id].position))
+}
+
+pub fn places(sightings: [Sighting]) -> List<(Int, Point)> {
+  sightings.map(sighting => (sighting.rider, sighting.position))
 }

@@ -1,28 +1,7 @@
 // The grid against a plain table of riders, which each search reads from end to end.
 import random
-import rider_grid { Claim, Grid, Layout, Point, Sighting }
-import ./helpers { TickingClock }
-
-data PlainRider { position: Point, is_claimed: Bool = false }
-
-fn plain_nearest(
-  riders: Map<Int, PlainRider>,
-  center: Point,
-  count: Int,
-  radius: Int,
-) -> List<(Int, Point)> {
-  var found = List<(Int, Int)>()
-  for id, rider in riders {
-    squared = (rider.position.x - center.x).pow(2) + (rider.position.y - center.y).pow(2)
-    if not rider.is_claimed and squared <= radius * radius { found.push((squared, id)) }
-  }
-
-  found.sorted().first_items(count).map(((_, id)) => (id, riders[id].position))
-}
-
-fn places(sightings: [Sighting]) -> List<(Int, Point)> {
-  sightings.map(sighting => (sighting.rider, sighting.position))
-}
+import rider_grid { Claim, Grid, Layout, Point }
+import ./helpers { PlainRider, TickingClock, places, plain_nearest }
 
 type Length = Int where 1 <= it <= 60
 
