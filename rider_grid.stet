@@ -7,12 +7,17 @@ part stripes
 
 import ./cell { Cell, OutOfDate }
 import ./marks { Bit, Block, Mark, Notice, bit_of, block_side }
-import ./old_entries { OldEntries }
+import ./old_entries { OldEntries, OldEntry }
 import ./rider { Change, Rider }
-import ./searches { Lane }
+import ./searches { Lane, Running }
 import ./shortlist { Entry, Shortlist }
 import ./tiles { Spot, Tiling, max_extent }
 import ./trips { AddressBook, Gate, Ticket, Trip }
+
+// The claims on these two functions say where each horizon comes from, so no others may pass one.
+claim never uses Stripes.sweep except [Grid.sweep]
+claim never uses Stripes.keep_horizon except [finish]
+claim never uses Stripes.leave_old_entry except [finish]
 
 // How many riders `claim_nearest` asks for once it has lost one to another dispatcher.
 const runners_up = 8
@@ -57,6 +62,7 @@ Refusal is Shown {
 
 // A handle on the map that's provided. Use it only inside the `with` that it was opened in.
 pub type Grid { pub readonly layout: Layout, cells: Tiling, lane: Int }
+  claim first_lane <= @lane < first_lane + lane_count
 
 // Open one for each thread, and keep it. Threads can share a handle, but their searches then
 // compete for a lock.
@@ -120,6 +126,22 @@ pub fn Grid.nearest(self, center: Point, count: Size, radius: Size) -> List<Sigh
   }
 
   claim before Stripes.read_block(_, _) { Stripes.begin_search returned _ }
+
+  // Its lane, the cells and the blocks are all given one time, from before it read any of them.
+  claim before Stripes.begin_search(lane, _, began) {
+    lane == @lane and Clock.monotonic returned began
+  }
+
+  claim before Stripes.read_cell(_, reader) { Stripes.begin_search(began: reader.began) called }
+  claim before Stripes.read_block(_, began) { Stripes.begin_search(began: began) called }
+
+  // It ends its own search, and no other.
+  claim if succeeds {
+    Stripes.end_search.calls.size == Stripes.begin_search.calls.size <= 1
+      and after Stripes.begin_search(lane, _, _) returned number {
+        Stripes.end_search(lane, number) called
+      }
+  }
 
   spot = @spot_at(center) else fail :off_map(center)
   if count == 0 { return [] }
@@ -197,6 +219,8 @@ pub fn Grid.release(self, held: Claim) fails Refusal uses Stripes, Clock {
 // Removes every old entry that no search needs, and returns how many are left. Moves already do
 // that for the cells that they leave, so a program never has to call this.
 pub fn Grid.sweep(self) -> Int uses Stripes, Clock {
+  claim before Stripes.sweep(_, given) { find_horizon returned given }
+
   horizon = find_horizon()
   var left = 0
   for tile in 0..@cells.count() { left += Stripes.sweep(cell_key(tile), horizon) }

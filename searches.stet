@@ -7,19 +7,25 @@ const horizon_life = 200us
 pub data Running { number: Int, began: MonotonicTime }
 
 pub type Lane {
-  handles: Int = 0,
+  handles: Size = 0,
   searches_begun: Int,
   pub readonly running: List<Running>,
   // No search of any lane, now or later, needs an old entry from before this time.
-  horizon: MonotonicTime = MonotonicTime.distant_past(),
+  pub readonly horizon: MonotonicTime = MonotonicTime.distant_past(),
   renew_at: MonotonicTime = MonotonicTime.distant_past(),
 }
   claim every search in @running { search.number < @searches_begun }
+  claim every method except [keep_horizon] { @horizon == old @horizon }
+  claim every method except [begin, end] { @running == old @running }
 
-pub fn Lane.new() -> Lane { Lane { searches_begun: 0, running: [] } }
+pub fn Lane.new() -> Lane {
+  claim result.running.is_empty() and result.horizon == MonotonicTime.distant_past()
+
+  Lane { searches_begun: 0, running: [] }
+}
 
 // The first lane counts the map's handles, so that each can be given the next lane.
-pub fn Lane.count_handle(edit self) -> Int {
+pub fn Lane.count_handle(edit self) -> Size {
   @handles += 1
   @handles
 }
@@ -53,10 +59,14 @@ pub fn Lane.earliest(self, limit: MonotonicTime) -> MonotonicTime {
 }
 
 pub fn Lane.recent_horizon(self, now: MonotonicTime) -> MonotonicTime? {
+  claim result is none or result == @horizon
+
   if now < @renew_at { @horizon } else { none }
 }
 
 pub fn Lane.keep_horizon(edit self, horizon: MonotonicTime, now: MonotonicTime) {
+  claim @horizon == horizon
+
   @horizon = horizon
   @renew_at = now + horizon_life
 }

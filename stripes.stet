@@ -29,7 +29,10 @@ port Stripes {
   // Keeping track of searches, and of the old entries that they may need.
   begin_search(lane: Int, layout: Layout, began: MonotonicTime) -> Int
   end_search(lane: Int, number: Int)
+
   earliest_search(lane: Int, limit: MonotonicTime) -> MonotonicTime
+    claim result <= limit
+
   recent_horizon(lane: Int, now: MonotonicTime) -> MonotonicTime?
   keep_horizon(lane: Int, horizon: MonotonicTime, now: MonotonicTime)
   sweep(cell: Int, horizon: MonotonicTime) -> Size
@@ -37,7 +40,9 @@ port Stripes {
   // Reading riders.
   address(home: Int, id: Int) -> Int?
   get(cell: Int, id: Int) -> Rider?
+
   read_cell(cell: Int, edit search: Search) -> done | is_empty
+    claim search.began == old search.began
 
   // Marking the cells that are worth reading. `posted`, below, is a stamp that the cell's block has
   // been sent, or 0.
@@ -104,6 +109,22 @@ inline fn BlocksRead.is_worth_reading(
 // The fields here seldom change, so each core keeps the whole list in its cache. Whatever changes
 // often is in a box. A list has one type of item, so the other roles have an empty `cell`.
 locked type Stripe { layout: PackedLayout, role: Role, cell: Cell = Cell() }
+  // Only a sweep removes old entries, and a search stays in its lane until it's ended.
+  claim every method except [sweep, leave_old_entry] { @old_entries() == (old self).old_entries() }
+  claim every method except [begin_search, end_search] { @running() == (old self).running() }
+
+spec fn Stripe.old_entries(self) -> [OldEntry] {
+  if @role is :cell(traffic) { traffic.old_entries.entries } else { [] }
+}
+
+spec fn Stripe.running(self) -> [Running] {
+  if @role is :lane(padded) { padded.inside.running } else { [] }
+}
+
+// Whether it still has each of these old entries that isn't from before the horizon.
+spec fn Stripe.has_spared(self, entries: [OldEntry], horizon: MonotonicTime) -> Bool {
+  every entry in entries { entry.until < horizon or @old_entries().has(entry) }
+}
 
 type Role =
   | unused_cell
@@ -158,25 +179,39 @@ pub Stripe is Stripes {
   }
 
   fn begin_search(edit self, _lane: Int, layout: Layout, began: MonotonicTime) -> Int {
+    claim @running() == (old self).running() + [Running { number: result, began }]
+
     @check_layout(layout)
     @role.searches().begin(began)
   }
 
-  fn end_search(edit self, _lane: Int, number: Int) { @role.searches().end(number) }
+  fn end_search(edit self, _lane: Int, number: Int) {
+    claim @running() == (old self).running().filter(search => search.number != number)
+
+    @role.searches().end(number)
+  }
 
   fn earliest_search(self, _lane: Int, limit: MonotonicTime) -> MonotonicTime {
+    claim every search in @running() { result <= search.began }
+
     @role.searches().earliest(limit)
   }
 
   fn recent_horizon(edit self, _lane: Int, now: MonotonicTime) -> MonotonicTime? {
+    claim result is none or (@role is :lane(padded) and result == padded.inside.horizon)
+
     @role.searches().recent_horizon(now)
   }
 
   fn keep_horizon(edit self, _lane: Int, horizon: MonotonicTime, now: MonotonicTime) {
+    claim @role is :lane(padded) and padded.inside.horizon == horizon
+
     @role.searches().keep_horizon(horizon, now)
   }
 
   fn sweep(edit self, _cell: Int, horizon: MonotonicTime) -> Size {
+    claim @has_spared((old self).old_entries(), horizon)
+
     :cell(traffic) = edit @role else return 0
     traffic.old_entries.sweep(horizon)
     traffic.old_entries.entries.size
@@ -291,6 +326,8 @@ pub Stripe is Stripes {
     now: MonotonicTime,
     horizon: MonotonicTime,
   ) {
+    claim @has_spared((old self).old_entries(), horizon)
+
     if not @role.gate().close(trip) { return }
     spot = trip.old_spot else return
     :cell(traffic) = edit @role else panic("only a trip from a cell leaves an old entry")
@@ -357,6 +394,12 @@ fn finish(trip: Trip, lane: Int) {
     Clock.monotonic returned now and Stripes.record returned _
   }
 
+  // A horizon is good for ever, but only one that `find_horizon` found.
+  claim before Stripes.keep_horizon(_, kept, _) { find_horizon returned kept }
+  claim before Stripes.leave_old_entry(_, _, _, given) {
+    find_horizon returned given or Stripes.recent_horizon returned some(given)
+  }
+
   if trip.ticket is some(ticket) { arrive_in(ticket.cell, trip) }
   Stripes.record(home_key(trip.id), trip)
   if trip.old_spot is none { return Stripes.close(trip.from, trip) }
@@ -404,6 +447,10 @@ fn Unmarked.post(self) -> Size {
 // reads every cell after that time, when those entries' riders had all arrived.
 fn find_horizon() -> MonotonicTime {
   claim before Clock.monotonic() { Stripes.earliest_search never called }
+  claim any Clock.monotonic() returned now { result <= now }
+  claim every key in first_lane..first_lane + lane_count {
+    any Stripes.earliest_search(asked, _) returned earliest { asked == key and result <= earliest }
+  }
 
   var horizon = Clock.monotonic()
   for lane in first_lane..first_cell { horizon = Stripes.earliest_search(lane, horizon) }
