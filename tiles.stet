@@ -15,6 +15,9 @@ pub data Spot { x: i32, y: i32 } where 0 <= x < max_extent and 0 <= y < max_exte
 pub fn Spot.point(self) -> Point { Point { x: @x, y: @y } }
 
 pub fn Spot.squared_distance(self, other: Spot) -> Int {
+  claim result == (@x - other.x) * (@x - other.x) + (@y - other.y) * (@y - other.y)
+  claim 0 <= result < 2 * max_extent * max_extent
+
   across = Int(@x) - Int(other.x)
   down = Int(@y) - Int(other.y)
   across * across + down * down
