@@ -14,6 +14,7 @@ const serial_column = 2
 const most_slots_scanned = 4096
 
 pub type Cell { residents: IdTable<3>, crowd: Box<Crowd>? }
+  claim @residents.is_valid()
 
 // The rider has been claimed or released since the caller saw them.
 pub data OutOfDate {}
@@ -49,7 +50,7 @@ pub inline fn Cell.shift(edit self, id: Int, spot: Spot) -> Bool {
   }
 
   is_claimed = is_hidden(@residents.value(place_column, slot))
-  @residents.value(place_column, slot) = place_of(spot, is_claimed)
+  @residents.set_value(place_column, slot, place_of(spot, is_claimed))
   if edit @crowd is some(crowd) and not is_claimed { crowd.shift(id, spot) }
   true
 }
@@ -62,8 +63,8 @@ pub fn Cell.apply(edit self, id: Int, change: Change, seen_version: Int) -> Ride
   var rider = @rider_in(slot)
   if not rider.apply(change, seen_version) { fail OutOfDate {} }
 
-  @residents.value(place_column, slot) = place_of(rider.spot, rider.is_claimed)
-  @residents.value(version_column, slot) = rider.version
+  @residents.set_value(place_column, slot, place_of(rider.spot, rider.is_claimed))
+  @residents.set_value(version_column, slot, rider.version)
   if edit @crowd is some(crowd) {
     if rider.entry(id) is some(entry) { crowd.add(entry) } else { crowd.remove(id) }
   }

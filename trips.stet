@@ -131,6 +131,7 @@ pub type AddressBook {
   // that's left over from an id's last time on the map can be mistaken for this one's.
   fresh: Int,
 }
+  claim @addresses.is_valid()
 
 pub fn AddressBook.new() -> AddressBook { AddressBook { addresses: IdTable(), fresh: 0 } }
 
@@ -153,8 +154,8 @@ pub fn AddressBook.record(edit self, trip: Trip) {
   if @addresses.value(serial_column, slot) >= trip.rider.serial { return }
 
   if trip.ticket is some(ticket) {
-    @addresses.value(stripe_column, slot) = ticket.cell
-    @addresses.value(serial_column, slot) = trip.rider.serial
+    @addresses.set_value(stripe_column, slot, ticket.cell)
+    @addresses.set_value(serial_column, slot, trip.rider.serial)
   } else {
     @addresses.remove(slot)
     @fresh = max(@fresh, max(trip.rider.serial, trip.rider.version) + 1)
