@@ -15,20 +15,57 @@ const most_slots_scanned = 4096
 
 pub type Cell { residents: IdTable<3>, crowd: Box<Crowd>? }
   claim @residents.is_valid()
+  claim every _, row in @residents.rows { places.is_place(row[place_column]) }
+
+// The claims describe a cell by this, as if it were a plain map of riders.
+pub spec fn Cell.rider(self, id: Int) -> Rider? {
+  row = try @residents.rows.get(id)
+  Rider {
+    spot: spot_of(row[place_column]),
+    version: row[version_column],
+    is_claimed: is_hidden(row[place_column]),
+    serial: row[serial_column],
+  }
+}
+
+pub spec fn Cell.has_same_riders(self, before: Cell) -> Bool {
+  every id: Int { @rider(id) == before.rider(id) }
+}
+
+pub spec fn Cell.has_same_others(self, before: Cell, id: Int) -> Bool {
+  every other: Int { other == id or @rider(other) == before.rider(other) }
+}
+
+pub spec fn Cell.has_no_free_rider(self) -> Bool {
+  every id: Int { @rider(id)?.is_claimed else true }
+}
 
 // The rider has been claimed or released since the caller saw them.
 pub data OutOfDate {}
 
-pub fn Cell.new() -> Cell { Cell { residents: IdTable(), crowd: none } }
+pub fn Cell.new() -> Cell {
+  claim every id: Int { result.rider(id) is none }
 
-pub fn Cell.get(self, id: Int) -> Rider? { @rider_in(try @residents.find(id)) }
+  Cell { residents: IdTable(), crowd: none }
+}
+
+pub fn Cell.get(self, id: Int) -> Rider? {
+  claim result == @rider(id)
+
+  @rider_in(try @residents.find(id))
+}
 
 pub fn Cell.admit(edit self, id: Int, rider: Rider) {
+  claim @rider(id) == rider and @has_same_others(old self, id)
+
   @residents.add(id, [place_of(rider.spot, rider.is_claimed), rider.version, rider.serial])
   if edit @crowd is some(crowd) and rider.entry(id) is some(entry) { crowd.add(entry) }
 }
 
 pub fn Cell.evict(edit self, id: Int) -> Rider? {
+  claim result == (old self).rider(id)
+  claim @rider(id) is none and @has_same_others(old self, id)
+
   @residents.prefetch(id)
   slot = try @residents.find(id)
   rider = @rider_in(slot)
@@ -43,6 +80,10 @@ pub fn Cell.evict(edit self, id: Int) -> Rider? {
 
 // Moves a rider to another spot in this cell. Returns false if they aren't here.
 pub inline fn Cell.shift(edit self, id: Int, spot: Spot) -> Bool {
+  claim result == ((old self).rider(id) is not none)
+  claim @rider(id) == (old self).rider(id).map(rider => Rider { ..rider, spot })
+  claim @has_same_others(old self, id)
+
   @residents.prefetch_value(place_column, id)
   slot = @residents.find(id) else {
     @residents.prefetch(id)  // They're probably about to be admitted.
@@ -57,6 +98,18 @@ pub inline fn Cell.shift(edit self, id: Int, spot: Spot) -> Bool {
 
 // Claims or releases a rider, and returns them as they then are, or none if they aren't here.
 pub fn Cell.apply(edit self, id: Int, change: Change, seen_version: Int) -> Rider? fails OutOfDate {
+  spec before = (old self).rider(id)
+
+  claim fails == (before is some(rider) and not rider.accepts(change, seen_version))
+  claim if succeeds and before is some(rider) {
+    @rider(id) is some(changed) and changed.follows(rider)
+  } else {
+    @rider(id) == before
+  }
+
+  claim if succeeds { result == @rider(id) }
+  claim @has_same_others(old self, id)
+
   @residents.prefetch_value(place_column, id)
   @residents.prefetch_value(version_column, id)
   slot = try @residents.find(id)
@@ -73,12 +126,18 @@ pub fn Cell.apply(edit self, id: Int, change: Change, seen_version: Int) -> Ride
 }
 
 // A cell with a crowd would take too long to check, so it never counts as empty.
-pub fn Cell.is_empty_of_free_riders(self) -> Bool { @crowd is none and @places().all(is_hidden) }
+pub fn Cell.is_empty_of_free_riders(self) -> Bool {
+  claim if result { @has_no_free_rider() }
+
+  @crowd is none and @places().all(is_hidden)
+}
 
 pub fn Cell.needs_index(self) -> Bool { @crowd is none and @places().size > most_slots_scanned }
 
 // Has searches use a quadtree of the cell's square, until most of its riders have left.
 pub fn Cell.index(edit self, corner: Spot, side: Extent) {
+  claim @has_same_riders(old self)
+
   var crowd = Crowd(corner, side)
   for slot, place in @places() {
     if not is_hidden(place) { crowd.add(@entry_in(slot)) }

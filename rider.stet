@@ -8,6 +8,19 @@ pub data Rider { spot: Spot, version: Int, is_claimed: Bool = false, serial: Int
 
 pub type Change = claim | release
 
+// Whether the rider is as the caller saw them, and free for a claim or claimed for a release.
+pub spec fn Rider.accepts(self, change: Change, seen_version: Int) -> Bool {
+  @version == seen_version and @is_claimed == (change is :release)
+}
+
+// Whether this is the rider after one claim or release.
+pub spec fn Rider.follows(self, before: Rider) -> Bool {
+  @version == before.version + 1
+    and @is_claimed != before.is_claimed
+    and @spot == before.spot
+    and @serial == before.serial
+}
+
 // Claims a free rider or releases a claimed one, if their version is the one that the caller saw.
 // Returns false, and changes nothing, if not.
 pub fn Rider.apply(edit self, change: Change, seen_version: Int) -> Bool {
