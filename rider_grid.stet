@@ -3,7 +3,7 @@
 
 pub module
 
-part stripes
+part stripes, proofs/versions
 
 import ./cell { Cell, OutOfDate }
 import ./marks { Bit, Block, Mark, Notice, bit_of, block_side }
@@ -189,6 +189,15 @@ pub fn Grid.within(self, center: Point, radius: Size) -> List<Sighting> fails Re
 // Claims a rider, wherever they've moved since the sighting. Returns none if anyone has claimed or
 // removed them since then, even if they're free again.
 pub fn Grid.claim(self, sighting: Sighting) -> Claim? uses Stripes, Clock {
+  claim before Stripes.apply(_, id, change, seen, _) {
+    id == sighting.rider and change is :claim and seen == sighting.version
+  }
+
+  claim if result is some(won) {
+    won.rider == sighting.rider
+      and any Stripes.apply(_, _, _, _, _) returned some(rider) { won.version == rider.version }
+  }
+
   claim_on(sighting.rider, try @apply(sighting.rider, sighting.position, :claim, sighting.version))
 }
 
@@ -196,6 +205,8 @@ pub fn Grid.claim(self, sighting: Sighting) -> Claim? uses Stripes, Clock {
 // that found nobody free within `radius`.
 pub fn Grid.claim_nearest(self, center: Point, radius: Size) -> Claim? fails Refusal
     uses Stripes, Clock {
+  claim if succeeds and result is some(won) { Grid.claim returned some(won) }
+
   var count = 1
   loop {
     sightings = @nearest(center, count, radius)
@@ -211,6 +222,10 @@ pub fn Grid.claim_nearest(self, center: Point, radius: Size) -> Claim? fails Ref
 // Makes a claimed rider free again. A claim can be released once, so a repeat can't free a rider
 // whom another dispatcher has claimed since.
 pub fn Grid.release(self, held: Claim) fails Refusal uses Stripes, Clock {
+  claim before Stripes.apply(_, id, change, seen, _) {
+    id == held.rider and change is :release and seen == held.version
+  }
+
   if @apply(held.rider, held.position, :release, held.version) is none {
     fail :already_released(held.rider)
   }

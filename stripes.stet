@@ -112,6 +112,35 @@ locked type Stripe { layout: PackedLayout, role: Role, cell: Cell = Cell() }
   // Only a sweep removes old entries, and a search stays in its lane until it's ended.
   claim every method except [sweep, leave_old_entry] { @old_entries() == (old self).old_entries() }
   claim every method except [begin_search, end_search] { @running() == (old self).running() }
+  // No other step changes a rider, and none lets a removed rider's versions be used again.
+  claim every method except [shift, apply, begin_moving, begin_removing, arrive] {
+    @cell.has_same_riders(old @cell)
+  }
+  claim every method { @first_version() >= (old self).first_version() }
+
+spec fn Stripe.first_version(self) -> Int {
+  if @role is :home(home) { home.address_book.inside.fresh } else { 0 }
+}
+
+spec fn Stripe.has_address(self, id: Int) -> Bool {
+  @role is :home(home) and home.address_book.inside.address(id) is not none
+}
+
+spec fn Stripe.gate(self) -> Gate? {
+  match @role {
+    :cell(traffic) => traffic.gate
+    :home(home) => home.gate
+    else => none
+  }
+}
+
+spec fn Stripe.open_trips(self) -> [Trip] {
+  if @gate() is some(gate) { gate.open_trips() } else { [] }
+}
+
+spec fn Stripe.expects(self, ticket: Ticket?) -> Bool {
+  ticket is some(issued) and @gate() is some(gate) and gate.expects(issued.number)
+}
 
 spec fn Stripe.old_entries(self) -> [OldEntry] {
   if @role is :cell(traffic) { traffic.old_entries.entries } else { [] }
@@ -258,6 +287,10 @@ pub Stripe is Stripes {
   }
 
   fn shift(edit self, cell: Int, layout: Layout, id: Int, spot: Spot) -> Ticket? {
+    claim @cell.rider(id) == (old @cell).rider(id).map(rider => Rider { ..rider, spot })
+    claim @cell.has_same_others(old @cell, id)
+    claim (result is none) == ((old @cell).rider(id) is not none)
+
     @check_layout(layout)
     if @cell.shift(id, spot) { return none }
     @new_ticket(cell)
@@ -265,11 +298,29 @@ pub Stripe is Stripes {
 
   fn apply(edit self, cell: Int, id: Int, change: Change, seen_version: Int, posted: Size) -> Rider?
       fails OutOfDate | Unmarked {
+    spec before = (old @cell).rider(id)
+
+    claim @cell.has_same_others(old @cell, id)
+    claim if succeeds and before is some(rider) {
+      rider.accepts(change, seen_version) and result is some(changed) and changed.follows(rider)
+    } else {
+      @cell.rider(id) == before
+    }
+
+    claim if succeeds { result == @cell.rider(id) }
+    claim if fails OutOfDate(_) {
+      before is some(rider) and not rider.accepts(change, seen_version)
+    }
+
+    claim if fails Unmarked(_) { change is :release }
+
     if change is :release and @cell.get(id) is not none { @check_mark(cell, posted) }
     @cell.apply(id, change, seen_version)
   }
 
   fn issue_ticket(edit self, cell: Int, layout: Layout) -> Ticket {
+    claim result.cell == cell and @expects(result)
+
     @check_layout(layout)
     @new_ticket(cell)
   }
@@ -280,6 +331,15 @@ pub Stripe is Stripes {
 
   // A new rider's first trip is from their home.
   fn begin_adding(edit self, home: Int, id: Int, spot: Spot, ticket: Ticket) -> Trip? {
+    claim (result is none) == (old self).has_address(id) and @has_address(id)
+    claim if result is some(trip) {
+      trip.rider == Rider { spot, version: (old self).first_version(), serial: trip.rider.serial }
+        and trip.id == id
+        and trip.from == home
+        and trip.ticket == ticket
+        and @open_trips().has(trip)
+    }
+
     start = try @role.address_book().register(id, home)
     trip = Trip { id, from: home, ticket, rider: Rider { spot, version: start, serial: start + 1 } }
     @role.gate().open(trip)
@@ -287,6 +347,20 @@ pub Stripe is Stripes {
   }
 
   fn begin_moving(edit self, cell: Int, id: Int, spot: Spot, ticket: Ticket) -> Trip? {
+    claim @cell.rider(id) is none and @cell.has_same_others(old @cell, id)
+    claim if (old @cell).rider(id) is some(rider) {
+      result is some(trip)
+        and trip.id == id
+        and trip.from == cell
+        and trip.ticket == ticket
+        and trip.rider == Rider { ..rider, spot, serial: trip.rider.serial }
+        and trip.rider.serial > rider.serial
+        and (rider.is_claimed or trip.old_spot == rider.spot)
+        and @open_trips().has(trip)
+    } else {
+      result is none
+    }
+
     before = try @cell.evict(id)
     rider = Rider { ..before, spot, serial: before.serial + 1 }
     trip = Trip { id, from: cell, ticket, rider, old_spot: before.entry(id)?.spot }
@@ -295,6 +369,13 @@ pub Stripe is Stripes {
   }
 
   fn begin_removing(edit self, cell: Int, id: Int) -> Trip? fails Refusal {
+    spec before = (old @cell).rider(id)
+
+    claim @cell.has_same_others(old @cell, id)
+    claim fails == (before?.is_claimed else false)
+    claim @cell.rider(id) == if fails { before } else { none }
+    claim if succeeds { result?.rider.version == before?.version }
+
     if (try @cell.get(id)).is_claimed { fail Refusal.claimed(id) }
     rider = try @cell.evict(id)
     trip = Trip { id, from: cell, ticket: none, rider: Rider { ..rider, serial: rider.serial + 1 } }
@@ -305,6 +386,13 @@ pub Stripe is Stripes {
   fn open_trip(self, _stripe: Int, id: Int) -> Trip? { @role.gate().latest_trip(id) }
 
   fn arrive(edit self, cell: Int, trip: Trip, posted: Size) fails Unmarked {
+    claim @cell.has_same_others(old @cell, trip.id)
+    claim if succeeds and (old self).expects(trip.ticket) {
+      @cell.rider(trip.id) == trip.rider and not @expects(trip.ticket)
+    } else {
+      @cell.rider(trip.id) == (old @cell).rider(trip.id)
+    }
+
     if not trip.rider.is_claimed { @check_mark(cell, posted) }
     if trip.ticket is some(ticket) and @role.gate().use_ticket(ticket.number) {
       @cell.admit(trip.id, trip.rider)
@@ -315,7 +403,19 @@ pub Stripe is Stripes {
     }
   }
 
-  fn record(edit self, _home: Int, trip: Trip) { @role.address_book().record(trip) }
+  fn record(edit self, _home: Int, trip: Trip) {
+    claim every id: Int {
+      if @has_address(id) { (old self).has_address(id) }
+    }
+
+    claim every id: Int {
+      if (old self).has_address(id) and not @has_address(id) {
+        trip.id == id and trip.ticket is none and @first_version() > trip.rider.version
+      }
+    }
+
+    @role.address_book().record(trip)
+  }
 
   fn close(edit self, _stripe: Int, trip: Trip) { _ = @role.gate().close(trip) }
 
@@ -393,6 +493,8 @@ fn finish(trip: Trip, lane: Int) {
   claim before Stripes.leave_old_entry(_, _, now, _) {
     Clock.monotonic returned now and Stripes.record returned _
   }
+
+  claim before Stripes.arrive(cell, arriving, _) { arriving == trip and trip.ticket?.cell == cell }
 
   // A horizon is good for ever, but only one that `find_horizon` found.
   claim before Stripes.keep_horizon(_, kept, _) { find_horizon returned kept }

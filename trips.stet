@@ -26,14 +26,24 @@ pub type Gate {
   claim @backlog is none
     or @backlog is some(backlog)
       and every number in backlog.expected { number < @tickets_issued - 1 }
+  claim every method except [open, close] { @open_trips() == (old self).open_trips() }
+  claim every method except [issue_ticket, use_ticket] {
+    @tickets_issued == old @tickets_issued
+      and every number: Int { @expects(number) == (old self).expects(number) }
+  }
 
 // The earlier ones. There are about as many as there are threads at most, so lists will do.
 type Backlog { expected: List<Int> = [], open_trips: List<Trip> = [] }
 
 pub fn Gate.new() -> Gate { Gate {} }
 
+pub spec fn Gate.open_trips(self) -> [Trip] {
+  earlier: [Trip] = if @backlog is some(backlog) { backlog.open_trips } else { [] }
+  if @latest is some(trip) { earlier + [trip] } else { earlier }
+}
+
 // Whether this ticket has been issued, and not used.
-spec fn Gate.expects(self, number: Int) -> Bool {
+pub spec fn Gate.expects(self, number: Int) -> Bool {
   (@is_latest_expected and number == @tickets_issued - 1)
     or (@backlog is some(backlog) and backlog.expected.has(number))
 }
@@ -60,6 +70,9 @@ pub inline fn Gate.issue_ticket(edit self) -> Int {
 pub fn Gate.use_ticket(edit self, number: Int) -> Bool {
   claim result == (old self).expects(number)
   claim not @expects(number) and @tickets_issued == old @tickets_issued
+  claim every other: Int {
+    other == number or @expects(other) == (old self).expects(other)
+  }
 
   if number == @tickets_issued - 1 { return replace(edit @is_latest_expected, false) }
 
@@ -71,6 +84,8 @@ pub fn Gate.use_ticket(edit self, number: Int) -> Bool {
 }
 
 pub inline fn Gate.open(edit self, trip: Trip) {
+  claim @open_trips() == (old self).open_trips() + [trip]
+
   if @latest is some(earlier) {
     var backlog = @backlog.take() else Box.of(Backlog {})
     backlog.open_trips.push(earlier)
@@ -81,6 +96,8 @@ pub inline fn Gate.open(edit self, trip: Trip) {
 }
 
 pub fn Gate.is_idle(self) -> Bool {
+  claim if result { @open_trips().is_empty() }
+
   not @is_latest_expected and @latest is none and @backlog is none
 }
 
@@ -95,6 +112,12 @@ pub inline fn Gate.each_open_trip(self, visit: fn(Trip)) {
 
 // A rider can come back and leave again while an earlier trip of theirs has yet to be closed.
 pub fn Gate.latest_trip(self, id: Int) -> Trip? {
+  claim if result is some(trip) {
+    trip.id == id and @open_trips().has(trip)
+  } else {
+    every trip in @open_trips() { trip.id != id }
+  }
+
   var latest: Trip? = none
   @each_open_trip(trip => if trip.id == id { latest = trip })
   latest
@@ -102,6 +125,10 @@ pub fn Gate.latest_trip(self, id: Int) -> Trip? {
 
 // Returns false if the trip had already been closed.
 pub inline fn Gate.close(edit self, trip: Trip) -> Bool {
+  claim result == (old self).open_trips().any(open => open.is_same(trip))
+  claim every open in (old self).open_trips() { open.is_same(trip) or @open_trips().has(open) }
+  claim every open in @open_trips() { (old self).open_trips().has(open) }
+
   if @latest is some(latest) and latest.is_same(trip) {
     @latest = none
     return true
@@ -116,7 +143,7 @@ pub inline fn Gate.close(edit self, trip: Trip) -> Bool {
 
 fn Backlog.is_empty(self) -> Bool { @expected.is_empty() and @open_trips.is_empty() }
 
-fn Trip.is_same(self, other: Trip) -> Bool {
+pub fn Trip.is_same(self, other: Trip) -> Bool {
   @id == other.id and @rider.serial == other.rider.serial
 }
 
@@ -129,13 +156,32 @@ pub type AddressBook {
   addresses: IdTable<2>,
   // A new rider's serials and versions start here, above any that a removed rider had. So nothing
   // that's left over from an id's last time on the map can be mistaken for this one's.
-  fresh: Int,
+  pub readonly fresh: Int,
 }
   claim @addresses.is_valid()
+  claim every method { @fresh >= old @fresh }
+
+pub spec data Address { stripe: Int, serial: Int }
+
+pub spec fn AddressBook.address(self, id: Int) -> Address? {
+  row = try @addresses.rows.get(id)
+  Address { stripe: row[stripe_column], serial: row[serial_column] }
+}
+
+spec fn AddressBook.has_same_others(self, before: AddressBook, id: Int) -> Bool {
+  every other: Int { other == id or @address(other) == before.address(other) }
+}
+
+// Whether the rider has an address from before this trip.
+pub spec fn AddressBook.awaits(self, trip: Trip) -> Bool {
+  @address(trip.id) is some(address) and address.serial < trip.rider.serial
+}
 
 pub fn AddressBook.new() -> AddressBook { AddressBook { addresses: IdTable(), fresh: 0 } }
 
 pub fn AddressBook.stripe_of(self, id: Int) -> Int? {
+  claim result == @address(id)?.stripe
+
   @addresses.prefetch(id)
   @addresses.value(stripe_column, try @addresses.find(id))
 }
@@ -143,6 +189,13 @@ pub fn AddressBook.stripe_of(self, id: Int) -> Int? {
 // Gives a new rider an address, and returns the number that their serials and versions start from.
 // Returns none if the id has one already.
 pub fn AddressBook.register(edit self, id: Int, stripe: Int) -> Int? {
+  claim @has_same_others(old self, id)
+  claim if (old self).address(id) is some(address) {
+    result is none and @address(id) == address
+  } else {
+    result == old @fresh and @address(id) == Address { stripe, serial: old @fresh }
+  }
+
   if @addresses.find(id) is not none { return none }
   @addresses.add(id, [stripe, @fresh])
   @fresh
@@ -150,6 +203,15 @@ pub fn AddressBook.register(edit self, id: Int, stripe: Int) -> Int? {
 
 // Records where a trip has taken its rider, unless this trip or a later one has been recorded.
 pub fn AddressBook.record(edit self, trip: Trip) {
+  claim @has_same_others(old self, trip.id)
+  claim if not (old self).awaits(trip) {
+    @address(trip.id) == (old self).address(trip.id)
+  } else if trip.ticket is some(ticket) {
+    @address(trip.id) == Address { stripe: ticket.cell, serial: trip.rider.serial }
+  } else {
+    @address(trip.id) is none and @fresh > max(trip.rider.version, trip.rider.serial)
+  }
+
   slot = @addresses.find(trip.id) else return
   if @addresses.value(serial_column, slot) >= trip.rider.serial { return }
 
