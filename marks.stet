@@ -28,26 +28,32 @@ pub fn Mark.is_on(self) -> Bool { @stamp % 2 == 1 }
 // Puts the mark on, if `posted` is the stamp for that and so the block already has it.
 pub fn Mark.confirm(edit self, posted: Size) {
   claim @stamp == old @stamp or (@stamp == posted and @is_on())
+  claim (@stamp != old @stamp) == (old @stamp % 2 == 0 and posted == old @stamp + 1)
 
   if not @is_on() and posted == @stamp + 1 { @stamp = posted }
 }
 
 pub fn Mark.take_off(edit self) {
   claim not @is_on()
+  claim @stamp == old @stamp + old @stamp % 2
 
   if @is_on() { @stamp += 1 }
 }
 
 pub type Block {
   marked: u64 = 0,
-  newest: MonotonicTime = MonotonicTime.distant_past(),
-  stamps: [Size; block_side * block_side] = [0; block_side * block_side],
+  pub readonly newest: MonotonicTime = MonotonicTime.distant_past(),
+  pub readonly stamps: [Size; block_side * block_side] = [0; block_side * block_side],
 }
+  claim every bit in 0..block_side * block_side { has_bit(@marked, bit) == (@stamps[bit] % 2 == 1) }
 
 pub fn Block.new() -> Block { Block {} }
 
 // Notices may come late, twice or out of order.
 pub fn Block.post(edit self, bit: Bit, notice: Notice) {
+  claim @stamps == (old @stamps).with_item_at(bit, max(old @stamps[bit], notice.stamp))
+  claim @newest >= old @newest and (notice.stamp <= old @stamps[bit] or @newest >= notice.newest)
+
   if notice.stamp <= @stamps[bit] { return }
   @stamps[bit] = notice.stamp
   @marked = (@marked & ~(u64(1) << bit)) | (u64(notice.stamp % 2) << bit)
@@ -57,5 +63,9 @@ pub fn Block.post(edit self, bit: Bit, notice: Notice) {
 // Returns a bit for each cell that a search which began at this time has to read. That's all of
 // them if one that has lost its mark may have an old entry for the search.
 pub fn Block.worth_reading(self, began: MonotonicTime) -> u64 {
+  claim every bit in 0..block_side * block_side {
+    has_bit(result, bit) == (@stamps[bit] % 2 == 1 or @newest >= began)
+  }
+
   if @newest >= began { u64.max_value() } else { @marked }
 }

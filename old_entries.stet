@@ -29,6 +29,8 @@ pub fn OldEntries.new() -> OldEntries {
 // Threads can get here in another order than they read the clock. An entry then takes the time of
 // the one before it, which keeps it a little longer and keeps the list in order.
 pub fn OldEntries.add(edit self, rider: Int, spot: Spot, now: MonotonicTime) {
+  claim @newest >= now and @entries == old @entries + [OldEntry { rider, spot, until: @newest }]
+
   @newest = max(@newest, now)
   if @entries.is_empty() { @entries.reserve_exact(1) }  // A quiet cell never has a second.
   @entries.push(OldEntry { rider, spot, until: @newest })

@@ -3,7 +3,7 @@
 
 pub module
 
-part stripes, proofs/versions
+part stripes, proofs/blocks, proofs/versions
 
 import ./cell { Cell, OutOfDate }
 import ./marks { Bit, Block, Mark, Notice, bit_of, block_side }
@@ -134,6 +134,20 @@ pub fn Grid.nearest(self, center: Point, count: Size, radius: Size) -> List<Sigh
 
   claim before Stripes.read_cell(_, reader) { Stripes.begin_search(began: reader.began) called }
   claim before Stripes.read_block(_, began) { Stripes.begin_search(began: began) called }
+
+  // A cell's block is told that it has lost its mark only by a notice from that cell.
+  claim before Stripes.post(block, bit, notice) {
+    notice.stamp % 2 == 1
+      or any Stripes.unmark(cell) returned some(given) {
+        given == notice and any row in 0..@cells.rows {
+          any column in 0..@cells.columns {
+            cell == cell_key(row * @cells.columns + column)
+              and block == block_key(@cells, column, row)
+              and bit == bit_of(column, row)
+          }
+        }
+      }
+  }
 
   // It ends its own search, and no other.
   claim if succeeds {

@@ -72,7 +72,8 @@ port Stripes {
 }
 
 // A cell can't take a free rider until its block has been sent this stamp.
-data Unmarked { block: Int, bit: Bit, stamp: Size }
+type Unmarked { block: Int, bit: Bit, stamp: Size }
+  claim @stamp % 2 == 1
 
 // Keeps a search in its lane. The cleanup runs even if a limit stops the search's task, which would
 // otherwise hold back every old entry for good.
@@ -81,8 +82,35 @@ unique type Pin { lane: Int, number: Int } cleanup Stripes.end_search(lane, numb
 // A search that's under way. `moved` has the riders whose old entries it has come across.
 type Search { began: MonotonicTime, shortlist: Shortlist, moved: Set<Int> = Set() }
 
+spec fn Search.has_noted(self, rider: Int, spot: Spot) -> Bool {
+  @moved.has(rider) or spot.squared_distance(@shortlist.center) > @shortlist.reach
+}
+
 fn Search.note_old_entry(edit self, rider: Int, spot: Spot) {
   if @shortlist.reaches(spot) { @moved.add(rider) }
+}
+
+// Until a trip is closed, the trip itself is the rider's old entry.
+inline fn Search.note_open_trips(edit self, gate: Gate) {
+  claim @has_only_added_notes(old self)
+  claim every trip in gate.open_trips() {
+    if trip.old_spot is some(spot) { @has_noted(trip.id, spot) }
+  }
+
+  gate.each_open_trip(trip => {
+    if trip.old_spot is some(spot) { @note_old_entry(trip.id, spot) }
+  })
+}
+
+inline fn Search.note_old_entries(edit self, entries: [OldEntry]) {
+  claim @has_only_added_notes(old self)
+  claim every entry in entries { @has_noted(entry.rider, entry.spot) }
+
+  for entry in entries { @note_old_entry(entry.rider, entry.spot) }
+}
+
+spec fn Search.has_only_added_notes(self, before: Search) -> Bool {
+  @began == before.began and @shortlist == before.shortlist and @moved.has_all(before.moved)
 }
 
 // What a search has heard from the last few blocks. Passing over a cell is as good as having read
@@ -117,6 +145,29 @@ locked type Stripe { layout: PackedLayout, role: Role, cell: Cell = Cell() }
     @cell.has_same_riders(old @cell)
   }
   claim every method { @first_version() >= (old self).first_version() }
+  // A cell is marked while it has a free rider, or one's trip out of it is open.
+  claim @is_marked()
+    or (@cell.has_no_free_rider() and every trip in @open_trips() { trip.old_spot is none })
+  claim every method except [apply, arrive, check_mark, unmark] { @stamp() == (old self).stamp() }
+  claim every method { (old self).is_marked() or @newest() == (old self).newest() }
+  claim every method except [begin_adding, begin_moving, begin_removing, close, leave_old_entry] {
+    @open_trips() == (old self).open_trips()
+  }
+
+spec fn Stripe.stamp(self) -> Int {
+  if @role is :cell(traffic) { traffic.mark.stamp } else { 0 }
+}
+
+spec fn Stripe.is_marked(self) -> Bool { @stamp() % 2 == 1 }
+
+// Whether the mark is as it was, or has been put on with the stamp that the block was sent.
+spec fn Stripe.is_marked_only_by(self, before: Stripe, posted: Size) -> Bool {
+  @stamp() == before.stamp() or (@is_marked() and @stamp() == posted == before.stamp() + 1)
+}
+
+spec fn Stripe.newest(self) -> MonotonicTime {
+  if @role is :cell(traffic) { traffic.old_entries.newest } else { MonotonicTime.distant_past() }
+}
 
 spec fn Stripe.first_version(self) -> Int {
   if @role is :home(home) { home.address_book.inside.fresh } else { 0 }
@@ -251,6 +302,16 @@ pub Stripe is Stripes {
   fn get(self, _cell: Int, id: Int) -> Rider? { @cell.get(id) }
 
   fn read_cell(self, _cell: Int, edit search: Search) -> Stripes.read_cell {
+    claim every trip in @open_trips() {
+      if @role is :cell(_) and trip.old_spot is some(spot) { search.has_noted(trip.id, spot) }
+    }
+
+    claim every entry in @old_entries() {
+      entry.until < search.began or search.has_noted(entry.rider, entry.spot)
+    }
+
+    claim search.moved.has_all(old search.moved)
+
     :cell(traffic) = @role else return :done
 
     // This is read first so that it's on its way from another core during the scan.
@@ -261,15 +322,8 @@ pub Stripe is Stripes {
       return if is_marked and @cell.is_empty_of_free_riders() { :is_empty } else { :done }
     }
 
-    // Until a trip is closed, the trip itself is the rider's old entry.
-    traffic.gate.each_open_trip(trip => {
-      if trip.old_spot is some(spot) { search.note_old_entry(trip.id, spot) }
-    })
-
-    for entry in traffic.old_entries.needed_by(search.began) {
-      search.note_old_entry(entry.rider, entry.spot)
-    }
-
+    search.note_open_trips(traffic.gate)
+    search.note_old_entries(traffic.old_entries.needed_by(search.began))
     :done
   }
 
@@ -280,6 +334,15 @@ pub Stripe is Stripes {
   fn post(edit self, _block: Int, bit: Bit, notice: Notice) { @role.marks().post(bit, notice) }
 
   fn unmark(edit self, _cell: Int) -> Notice? {
+    claim if result is some(notice) {
+      not @is_marked()
+        and notice.stamp == @stamp()
+        and notice.newest == @newest()
+        and @stamp() == (old self).stamp() + Int((old self).is_marked())
+    } else {
+      @stamp() == (old self).stamp()
+    }
+
     :cell(traffic) = edit @role else return none
     if not (traffic.gate.is_idle() and @cell.is_empty_of_free_riders()) { return none }
     traffic.mark.take_off()
@@ -312,7 +375,11 @@ pub Stripe is Stripes {
       before is some(rider) and not rider.accepts(change, seen_version)
     }
 
-    claim if fails Unmarked(_) { change is :release }
+    claim if fails Unmarked(asked) {
+      change is :release and not @is_marked() and asked.stamp == @stamp() + 1
+    }
+
+    claim @is_marked_only_by(old self, posted)
 
     if change is :release and @cell.get(id) is not none { @check_mark(cell, posted) }
     @cell.apply(id, change, seen_version)
@@ -393,6 +460,9 @@ pub Stripe is Stripes {
       @cell.rider(trip.id) == (old @cell).rider(trip.id)
     }
 
+    claim if fails Unmarked(asked) { not @is_marked() and asked.stamp == @stamp() + 1 }
+    claim @is_marked_only_by(old self, posted)
+
     if not trip.rider.is_claimed { @check_mark(cell, posted) }
     if trip.ticket is some(ticket) and @role.gate().use_ticket(ticket.number) {
       @cell.admit(trip.id, trip.rider)
@@ -427,6 +497,12 @@ pub Stripe is Stripes {
     horizon: MonotonicTime,
   ) {
     claim @has_spared((old self).old_entries(), horizon)
+    claim if (old self).open_trips().has(trip) and trip.old_spot is some(spot) {
+      @old_entries().last() is some(entry)
+        and entry.rider == trip.id
+        and entry.spot == spot
+        and entry.until >= now
+    }
 
     if not @role.gate().close(trip) { return }
     spot = trip.old_spot else return
@@ -442,6 +518,18 @@ fn Stripe.check_layout(self, layout: Layout) {
 }
 
 inline fn Stripe.check_mark(edit self, cell: Int, posted: Size) fails Unmarked {
+  // It names the block and the bit that a search asks about this cell.
+  claim if fails Unmarked(asked) {
+    tiling = @layout.unpacked().tiling()
+    every row in 0..tiling.rows {
+      every column in 0..tiling.columns {
+        if cell == cell_key(row * tiling.columns + column) {
+          asked.block == block_key(tiling, column, row) and asked.bit == bit_of(column, row)
+        }
+      }
+    }
+  }
+
   :cell(traffic) = edit @role else panic("a rider or a ticket is from here")
   if traffic.mark.is_on() { return }
   traffic.mark.confirm(posted)
@@ -518,6 +606,10 @@ fn finish(trip: Trip, lane: Int) {
 
 // This and `apply_in` mark the cell if they have to, and then try again.
 inline fn arrive_in(cell: Int, trip: Trip) {
+  claim before Stripes.arrive(_, _, posted) {
+    posted == 0 or any Stripes.arrive(_, _, _) failed asked { was_posted(asked, posted) }
+  }
+
   var posted: Size = 0
   loop {
     return Stripes.arrive(cell, trip, posted) catch Unmarked(unmarked) {
@@ -529,6 +621,11 @@ inline fn arrive_in(cell: Int, trip: Trip) {
 
 inline fn apply_in(cell: Int, id: Int, change: Change, seen_version: Int) -> Rider?
     fails OutOfDate {
+  claim before Stripes.apply(_, _, _, _, posted) {
+    posted == 0
+      or any Stripes.apply(_, _, _, _, _) failed Unmarked(asked) { was_posted(asked, posted) }
+  }
+
   var posted: Size = 0
   loop {
     return Stripes.apply(cell, id, change, seen_version, posted) catch Unmarked(unmarked) {
@@ -536,6 +633,10 @@ inline fn apply_in(cell: Int, id: Int, change: Change, seen_version: Int) -> Rid
       continue
     }
   }
+}
+
+spec fn was_posted(asked: Unmarked, stamp: Size) -> Bool {
+  stamp == asked.stamp and Stripes.post(asked.block, asked.bit, Notice { stamp }) returned _
 }
 
 fn Unmarked.post(self) -> Size {

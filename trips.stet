@@ -125,27 +125,23 @@ pub fn Gate.latest_trip(self, id: Int) -> Trip? {
 
 // Returns false if the trip had already been closed.
 pub inline fn Gate.close(edit self, trip: Trip) -> Bool {
-  claim result == (old self).open_trips().any(open => open.is_same(trip))
-  claim every open in (old self).open_trips() { open.is_same(trip) or @open_trips().has(open) }
+  claim result == (old self).open_trips().has(trip)
+  claim every open in (old self).open_trips() { open == trip or @open_trips().has(open) }
   claim every open in @open_trips() { (old self).open_trips().has(open) }
 
-  if @latest is some(latest) and latest.is_same(trip) {
+  if @latest == trip {
     @latest = none
     return true
   }
 
   edit backlog = @backlog else return false
-  at = backlog.open_trips.find_where(open => open.is_same(trip)) else return false
+  at = backlog.open_trips.find(trip) else return false
   backlog.open_trips.remove(at)
   if backlog.is_empty() { @backlog = none }
   true
 }
 
 fn Backlog.is_empty(self) -> Bool { @expected.is_empty() and @open_trips.is_empty() }
-
-pub fn Trip.is_same(self, other: Trip) -> Bool {
-  @id == other.id and @rider.serial == other.rider.serial
-}
 
 // An address is a stripe, and the serial of the trip that took the rider there.
 const stripe_column = 0
