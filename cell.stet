@@ -147,6 +147,8 @@ pub fn Cell.index(edit self, corner: Spot, side: Extent) {
 }
 
 pub fn Cell.offer_riders(self, edit shortlist: Shortlist) {
+  claim shortlist.carries_on(old shortlist)
+
   if @crowd is some(crowd) { return crowd.offer_riders(edit shortlist) }
 
   if @places().size >= 2 * places.lanes { return @scan(edit shortlist) }
@@ -158,6 +160,8 @@ pub fn Cell.offer_riders(self, edit shortlist: Shortlist) {
 }
 
 fn Cell.scan(self, edit shortlist: Shortlist) {
+  claim shortlist.carries_on(old shortlist)
+
   // Other cores have written some of these, so every cache line is asked for at once.
   all = @places()
   for slot in 0..all.size by 8 { all.prefetch(slot) }

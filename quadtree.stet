@@ -68,6 +68,8 @@ pub fn Quadtree.offer_entries(self, edit shortlist: Shortlist) {
 }
 
 fn Quadtree.offer_from(self, node: Node, edit shortlist: Shortlist) {
+  claim shortlist.carries_on(old shortlist)
+
   first = node.quarters else {
     // A leaf can have any number of riders, if they're all at one point.
     for batch in node.entries.chunks(2 * most_in_leaf) {

@@ -121,6 +121,13 @@ pub fn Grid.look_up(self, rider: Int) -> Status? uses Stripes, Clock {
 // throughout is listed, unless `count` others were seen at least as near as their farthest point.
 pub fn Grid.nearest(self, center: Point, count: Size, radius: Size) -> List<Sighting> fails Refusal
     uses Stripes, Clock {
+  // Whatever the cells hold, and whatever other threads do.
+  claim if succeeds {
+    result.size <= count and is_listed_in_order(result, center, radius)
+  }
+
+  claim fails == not (0 <= center.x < @layout.width and 0 <= center.y < @layout.height)
+
   claim before Stripes.read_cell(_, _) {
     Stripes.begin_search returned _ and Stripes.end_search never called
   }
@@ -166,6 +173,8 @@ pub fn Grid.nearest(self, center: Point, count: Size, radius: Size) -> List<Sigh
   pin = Pin { lane: @lane, number: Stripes.begin_search(@lane, @layout, search.began) }
   var blocks = BlocksRead {}, is_first = true
   @cells.walk_rings(spot, reach, (column, row) => {
+    invariant search.is_for(spot, count, reach)
+
     // Asking a block only pays when it could save reading several cells.
     is_near =
       replace(edit is_first, false) or search.shortlist.reach < @cells.side * @cells.side / 4
@@ -186,12 +195,30 @@ pub fn Grid.nearest(self, center: Point, count: Size, radius: Size) -> List<Sigh
   // An old entry only says whom to look for. It may be from just before the search, within the same
   // tick of the clock, and so can't be trusted for where they are.
   for id in search.moved {
+    invariant search.is_for(spot, count, reach)
+
     if @find_rider(id) is some(rider) and rider.entry(id) is some(entry) {
       search.shortlist.offer(entry)
     }
   }
 
-  search.shortlist.finish().map(found => sighting_of(found.entry))
+  sightings_from(search.shortlist, proof_only(radius))
+}
+
+// No rider is listed twice or outside the radius, and each is ahead of those who come later.
+spec fn is_listed_in_order(sightings: [Sighting], center: Point, radius: Int) -> Bool {
+  every j, later in sightings {
+    squared_distance(later.position, center) <= radius * radius
+      and every earlier in sightings[..j] {
+        earlier.rider != later.rider
+          and (squared_distance(earlier.position, center), earlier.rider)
+            < (squared_distance(later.position, center), later.rider)
+      }
+  }
+}
+
+spec fn squared_distance(a: Point, b: Point) -> Int {
+  (a.x - b.x) * (a.x - b.x) + (a.y - b.y) * (a.y - b.y)
 }
 
 // Returns all the free riders within `radius` of `center`, in the same order as `nearest`.
@@ -262,6 +289,14 @@ inline fn Grid.spot_at(self, point: Point) -> Spot? {
 }
 
 inline fn Grid.cell_of(self, spot: Spot) -> Int { cell_key(@cells.tile_of(spot)) }
+
+inline fn sightings_from(take shortlist: Shortlist, radius: ProofOnly<Size>) -> List<Sighting> {
+  proved require shortlist.first_reach <= radius * radius
+  claim result.size <= shortlist.limit
+  claim is_listed_in_order(result, shortlist.center.point(), radius)
+
+  shortlist.finish().map(found => sighting_of(found.entry))
+}
 
 fn sighting_of(entry: Entry) -> Sighting {
   Sighting { rider: entry.rider, position: entry.spot.point(), version: entry.version }

@@ -42,7 +42,7 @@ port Stripes {
   get(cell: Int, id: Int) -> Rider?
 
   read_cell(cell: Int, edit search: Search) -> done | is_empty
-    claim search.began == old search.began
+    claim search.began == old search.began and search.shortlist.carries_on(old search.shortlist)
 
   // Marking the cells that are worth reading. `posted`, below, is a stamp that the cell's block has
   // been sent, or 0.
@@ -81,6 +81,12 @@ unique type Pin { lane: Int, number: Int } cleanup Stripes.end_search(lane, numb
 
 // A search that's under way. `moved` has the riders whose old entries it has come across.
 type Search { began: MonotonicTime, shortlist: Shortlist, moved: Set<Int> = Set() }
+
+spec fn Search.is_for(self, center: Spot, count: Int, reach: Int) -> Bool {
+  @shortlist.center == center
+    and @shortlist.limit == count
+    and @shortlist.first_reach == min(reach, 2 * max_extent * max_extent)
+}
 
 spec fn Search.has_noted(self, rider: Int, spot: Spot) -> Bool {
   @moved.has(rider) or spot.squared_distance(@shortlist.center) > @shortlist.reach

@@ -1,0 +1,198 @@
+// Why a shortlist ends up with the nearest riders, by either way of settling it.
+part of shortlist
+
+spec fn Shortlist.is_same_search(self, before: Shortlist) -> Bool {
+  @center == before.center
+    and @limit == before.limit
+    and @first_reach == before.first_reach
+    and @reach == before.reach
+}
+
+spec fn is_best_of(list: [Candidate], limit: Int, offers: [Candidate]) -> Bool {
+  is_ranked(list)
+    and list.size <= limit
+    and (every candidate in list { offers.has(candidate) })
+    and every offer in offers { is_fair_to(list, limit, offer) }
+}
+
+// One insertion, which may push out the rider's farther entry or the last rider.
+spec fn is_inserted(before: [Candidate], list: [Candidate], limit: Int, new: Candidate) -> Bool {
+  is_ranked(list)
+    and list.size <= limit
+    and is_fair_to(list, limit, new)
+    and (every candidate in list { candidate == new or before.has(candidate) })
+    and (every candidate in before { is_fair_to(list, limit, candidate) })
+    and is_no_longer(list, before, limit)
+}
+
+// A full list stays full, and ends no farther back.
+spec fn is_no_longer(list: [Candidate], before: [Candidate], limit: Int) -> Bool {
+  before.size != limit
+    or limit < 1
+    or (list.size == limit and not before[limit - 1].is_ahead_of(list[limit - 1]))
+}
+
+proof fn shift_inserts(
+  before: [Candidate],
+  list: [Candidate],
+  limit: Int,
+  new: Candidate,
+  at: Int,
+  gap: Int,
+) {
+  require is_ranked(before), 0 <= at <= gap <= before.size, gap < limit, before.size <= limit
+  require list.size == max(before.size, gap + 1)
+  require every i in 0..list.size {
+    list[i]
+      == if i == at {
+        new
+      } else {
+        before[if at < i <= gap { i - 1 } else { i }]
+      }
+  }
+
+  require every i in at..min(gap + 1, before.size) { new.is_ahead_of(before[i]) }
+  require at == 0 or not new.is_ahead_of(before[at - 1])
+  require every i in 0..before.size { i == gap or before[i].entry.rider != new.entry.rider }
+  require gap == before.size or gap == limit - 1 or before[gap].entry.rider == new.entry.rider
+  claim is_inserted(before, list, limit, new)
+
+  prove is_ranked(list)
+  prove list[at] == new
+  prove every i in 0..before.size {
+    i == gap or list[if at <= i < gap { i + 1 } else { i }] == before[i]
+  }
+}
+
+proof fn fairness_is_kept(
+  before: [Candidate],
+  list: [Candidate],
+  limit: Int,
+  candidate: Candidate,
+) {
+  require every other in before { is_fair_to(list, limit, other) }
+  require is_no_longer(list, before, limit), is_fair_to(before, limit, candidate)
+  claim is_fair_to(list, limit, candidate)
+}
+
+proof fn one_more_is_inserted(
+  before: [Candidate],
+  list: [Candidate],
+  limit: Int,
+  offers: [Candidate],
+  at: Int,
+) {
+  require 0 <= at < offers.size, is_best_of(before, limit, offers[..at])
+  require is_inserted(before, list, limit, offers[at])
+  claim is_best_of(list, limit, offers[..at + 1])
+
+  prove every i in 0..at { is_fair_to(list, limit, offers[i]) } by {
+    fairness_is_kept(before, list, limit, offers[i])
+  }
+}
+
+// The best of the offers is fair to whoever they were, and to whoever their settled part was.
+proof fn best_is_as_fair(list: [Candidate], limit: Int, offers: [Candidate], settled: Int) {
+  require 0 <= settled <= offers.size, settled <= limit, is_ranked(offers[..settled])
+  require is_best_of(list, limit, offers)
+  claim is_no_longer(list, offers[..settled], limit)
+  claim every candidate: Candidate {
+    if has_as_near(offers, candidate) or is_fair_to(offers[..settled], limit, candidate) {
+      is_fair_to(list, limit, candidate)
+    }
+  }
+
+  if settled == limit > 0 { full_list_stays_full(list, offers[..settled]) }
+}
+
+// If it ended farther back, it would have all the earlier riders before its last place.
+proof fn full_list_stays_full(list: [Candidate], before: [Candidate]) {
+  require before.size > 0, is_ranked(before), is_ranked(list), list.size <= before.size
+  require every candidate in before { is_fair_to(list, before.size, candidate) }
+  claim is_no_longer(list, before, before.size)
+
+  if not is_no_longer(list, before, before.size) {
+    ahead = list[..min(list.size, before.size - 1)]
+    prove every candidate in before { has_as_near(ahead, candidate) }
+    pigeonhole(
+      before,
+      candidate => candidate.entry.rider,
+      ahead.map(candidate => candidate.entry.rider),
+    )
+  }
+}
+
+spec fn is_in_order(list: [Candidate]) -> Bool {
+  every j in 0..list.size {
+    every i in 0..j { not list[j].is_ahead_of(list[i]) }
+  }
+}
+
+// It's in the order of distances, and the ties before `end`, where a run begins, are in order too.
+spec fn is_in_order_up_to(list: [Candidate], end: Int) -> Bool {
+  every j in 0..list.size {
+    every i in 0..j {
+      list[i].squared_distance <= list[j].squared_distance
+        and (i >= end
+          or list[i].squared_distance < list[j].squared_distance
+          or (j < end and list[i].entry.rider <= list[j].entry.rider))
+    }
+  }
+}
+
+proof fn run_is_sorted(before: [Candidate], list: [Candidate], start: Int, end: Int) {
+  require 0 <= start < end <= before.size,
+    list.size == before.size,
+    is_in_order_up_to(before, start)
+  require every i in start..end { before[i].squared_distance == before[start].squared_distance }
+  require end == before.size or before[end].squared_distance != before[start].squared_distance
+  require list[..start] == before[..start], list[end..] == before[end..]
+  require is_permutation(list[start..end], before[start..end])
+  require every j in start..end {
+    every i in start..j { list[i].entry.rider <= list[j].entry.rider }
+  }
+
+  claim is_in_order_up_to(list, end) and is_permutation(list, before)
+
+  prove every i in 0..list.size { list[i].squared_distance == before[i].squared_distance }
+  prove list == list[..start] + list[start..end] + list[end..]
+  prove before == before[..start] + before[start..end] + before[end..]
+}
+
+spec fn has_each_nearest(list: [Candidate], offers: [Candidate]) -> Bool {
+  is_ranked(list)
+    and (every candidate in list { offers.has(candidate) })
+    and every offer in offers { has_as_near(list, offer) }
+}
+
+proof fn first_are_best(list: [Candidate], limit: Int, offers: [Candidate]) {
+  require limit >= 1, has_each_nearest(list, offers)
+  claim is_best_of(list[..min(list.size, limit)], limit, offers)
+}
+
+// Where `drop_repeats` keeps a rider's bit. All that matters is that it depends on nothing else.
+spec fn word_of(rider: Int, words: Size) -> Int {
+  opaque
+
+  Int(mix(rider).mul_high(u64(words)))
+}
+
+spec fn bit_of(rider: Int) -> Int {
+  opaque
+
+  claim 0 <= result < 64
+
+  Int((mix(rider) >> 24) & 63)
+}
+
+spec fn has_bit_of(words: [u64], rider: Int) -> Bool {
+  words.get(word_of(rider, words.size)) is some(word) and has_bit(word, bit_of(rider))
+}
+
+spec fn has_repeats_of(words: [u64], list: [Candidate]) -> Bool {
+  every j in 0..list.size {
+    every i in 0..j {
+      list[i].entry.rider != list[j].entry.rider or has_bit_of(words, list[j].entry.rider)
+    }
+  }
+}
