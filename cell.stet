@@ -1,4 +1,7 @@
 // The riders who are in one cell of the map. Nothing here knows about locks or about other cells.
+
+part proofs/cell
+
 import ./crowd { Crowd }
 import ./id_table { IdTable }
 import ./places { is_hidden, most_picked, place_of, spot_of }
@@ -146,24 +149,59 @@ pub fn Cell.index(edit self, corner: Spot, side: Extent) {
   @crowd = Box.of(crowd)
 }
 
-pub fn Cell.offer_riders(self, edit shortlist: Shortlist) {
-  claim shortlist.carries_on(old shortlist)
+// What a quadtree offers is only tested.
+pub spec fn Cell.has_quadtree(self) -> Bool { @crowd is not none }
 
-  if @crowd is some(crowd) { return crowd.offer_riders(edit shortlist) }
-
-  if @places().size >= 2 * places.lanes { return @scan(edit shortlist) }
-  for slot, place in @places() {
-    if places.squared_distance(place, shortlist.center) <= shortlist.reach {
-      shortlist.offer(@entry_in(slot))
+// The shortlist has each free rider who could make it, and has gained nothing else.
+pub spec fn Cell.has_offered(self, shortlist: Shortlist, before: Shortlist) -> Bool {
+  @has_added_only_its_own(shortlist, before) and every id: Int {
+    if @rider(id)?.entry(id) is some(entry) {
+      shortlist.accounts_for(entry) or @has_enough_nearer(entry, shortlist)
     }
   }
 }
 
-fn Cell.scan(self, edit shortlist: Shortlist) {
+spec fn Cell.has_added_only_its_own(self, shortlist: Shortlist, before: Shortlist) -> Bool {
+  every entry: Entry {
+    if shortlist.holds(entry) {
+      before.holds(entry) or @rider(entry.rider)?.entry(entry.rider) == entry
+    }
+  }
+}
+
+// Whether the list could be filled with free riders of this cell who are nearer.
+spec fn Cell.has_enough_nearer(self, entry: Entry, shortlist: Shortlist) -> Bool {
+  nearer = entry.spot.squared_distance(shortlist.center) - 1
+  places.count_within(@places(), shortlist.center, nearer) >= shortlist.limit
+}
+
+pub fn Cell.offer_riders(self, edit shortlist: Shortlist) {
   claim shortlist.carries_on(old shortlist)
+  claim @has_quadtree() or @has_offered(shortlist, old shortlist)
+
+  if @crowd is some(crowd) { return crowd.offer_riders(edit shortlist) }
+
+  if @places().size >= 2 * places.lanes { return @scan(edit shortlist) }
+  proof slots_are_the_riders(self)
+  for slot, place in @places() {
+    invariant shortlist.carries_on(old shortlist)
+      and @has_added_only_its_own(shortlist, old shortlist)
+    invariant every earlier in 0..slot { @has_offered_slot(earlier, shortlist) }
+
+    if places.squared_distance(place, shortlist.center) <= shortlist.reach {
+      shortlist.offer(@entry_in(slot))
+    }
+  }
+
+  proof all_are_offered(self, shortlist)
+}
+
+fn Cell.scan(self, edit shortlist: Shortlist) {
+  claim shortlist.carries_on(old shortlist) and @has_offered(shortlist, old shortlist)
 
   // Other cores have written some of these, so every cache line is asked for at once.
   all = @places()
+  proof slots_are_the_riders(self)
   for slot in 0..all.size by 8 { all.prefetch(slot) }
 
   var reach = shortlist.reach
@@ -173,11 +211,32 @@ fn Cell.scan(self, edit shortlist: Shortlist) {
 
   var picked = [u16(0); most_picked]
   for start in 0..all.size by most_picked {
+    invariant shortlist.carries_on(old shortlist)
+      and @has_added_only_its_own(shortlist, old shortlist)
+    invariant every earlier in 0..min(start, all.size) { @has_offered_slot(earlier, shortlist) }
+
     part = all[start..min(start + most_picked, all.size)]
     count = places.pick(part, shortlist.center, min(reach, shortlist.reach), edit picked)
-    for index in picked[..count] { shortlist.offer(@entry_in(start + index)) }
+    spec before = shortlist
+    for at, index in picked[..count] {
+      invariant shortlist.carries_on(before) and @has_added_only_its_own(shortlist, old shortlist)
+      invariant every done in picked[..at] { shortlist.accounts_for(@entry_in(start + done)) }
+
+      shortlist.offer(@entry_in(start + index))
+    }
+
+    prove every slot in start..start + part.size { @has_offered_slot(slot, shortlist) } by {
+      if places.is_wanted(part[slot - start], before.center, min(reach, before.reach)) {
+        prove picked[..count].has(u16(slot - start))
+      } else {
+        is_rightly_left_out(self, slot, before, reach)
+      }
+    }
+
     if count > 2 * places.lanes { shortlist.tidy() }
   }
+
+  proof all_are_offered(self, shortlist)
 }
 
 inline fn Cell.places(self) -> [Int] { @residents.column(place_column) }

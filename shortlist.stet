@@ -29,7 +29,8 @@ pub type Shortlist {
   claim every candidate in @candidates {
     candidate.squared_distance == candidate.entry.spot.squared_distance(@center) <= @reach
   }
-  claim @reach <= @first_reach and (@reach == @first_reach or @settled == @limit)
+  claim @reach <= @first_reach <= 2 * max_extent * max_extent
+  claim @reach == @first_reach or @settled == @limit
   claim every method except [insert_in_order] { @carries_on(old self) }
 
 // Nearest first, with ties in the order of their ids, and no rider twice.

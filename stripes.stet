@@ -317,6 +317,9 @@ pub Stripe is Stripes {
     }
 
     claim search.moved.has_all(old search.moved)
+    claim if @role is :cell(_) and not @cell.has_quadtree() {
+      @cell.has_offered(search.shortlist, old search.shortlist)
+    }
 
     :cell(traffic) = @role else return :done
 
