@@ -134,6 +134,17 @@ pub fn Grid.nearest(self, center: Point, count: Size, radius: Size) -> List<Sigh
 
   claim before Stripes.read_block(_, _) { Stripes.begin_search returned _ }
 
+  // It walks the whole radius, and then looks up the riders whose old entries it came across.
+  claim before Tiling.walk_rings(cells, from, first_reach, _) {
+    cells == @cells
+      and from.point() == center
+      and first_reach == min(radius, 2 * max_extent).power(2)
+  }
+
+  claim if succeeds and count > 0 {
+    Tiling.walk_rings called and after Tiling.walk_rings returned _ { Grid.look_up_moved called }
+  }
+
   // Its lane, the cells and the blocks are all given one time, from before it read any of them.
   claim before Stripes.begin_search(lane, _, began) {
     lane == @lane and Clock.monotonic returned began
@@ -141,20 +152,6 @@ pub fn Grid.nearest(self, center: Point, count: Size, radius: Size) -> List<Sigh
 
   claim before Stripes.read_cell(_, reader) { Stripes.begin_search(began: reader.began) called }
   claim before Stripes.read_block(_, began) { Stripes.begin_search(began: began) called }
-
-  // A cell's block is told that it has lost its mark only by a notice from that cell.
-  claim before Stripes.post(block, bit, notice) {
-    notice.stamp % 2 == 1
-      or any Stripes.unmark(cell) returned some(given) {
-        given == notice and any row in 0..@cells.rows {
-          any column in 0..@cells.columns {
-            cell == cell_key(row * @cells.columns + column)
-              and block == block_key(@cells, column, row)
-              and bit == bit_of(column, row)
-          }
-        }
-      }
-  }
 
   // It ends its own search, and no other.
   claim if succeeds {
@@ -171,37 +168,10 @@ pub fn Grid.nearest(self, center: Point, count: Size, radius: Size) -> List<Sigh
   reach = min(radius, 2 * max_extent).pow(2)
   var search = Search { began: Clock.monotonic(), shortlist: Shortlist(spot, reach, count) }
   pin = Pin { lane: @lane, number: Stripes.begin_search(@lane, @layout, search.began) }
-  var blocks = BlocksRead {}, is_first = true
-  @cells.walk_rings(spot, reach, (column, row) => {
-    invariant search.is_for(spot, count, reach)
-
-    // Asking a block only pays when it could save reading several cells.
-    is_near =
-      replace(edit is_first, false) or search.shortlist.reach < @cells.side * @cells.side / 4
-    if is_near or blocks.is_worth_reading(@cells, column, row, search.began) {
-      cell = cell_key(row * @cells.columns + column)
-      if Stripes.read_cell(cell, edit search) is :is_empty
-          and Stripes.unmark(cell) is some(notice) {
-        Stripes.post(block_key(@cells, column, row), bit_of(column, row), notice)
-      }
-    }
-
-    search.shortlist.tidy()
-    search.shortlist.reach
-  })
-
+  @visit_cells(edit search, reach)
   _ = take pin
 
-  // An old entry only says whom to look for. It may be from just before the search, within the same
-  // tick of the clock, and so can't be trusted for where they are.
-  for id in search.moved {
-    invariant search.is_for(spot, count, reach)
-
-    if @find_rider(id) is some(rider) and rider.entry(id) is some(entry) {
-      search.shortlist.offer(entry)
-    }
-  }
-
+  @look_up_moved(edit search)
   sightings_from(search.shortlist, proof_only(radius))
 }
 
@@ -281,6 +251,67 @@ pub fn Grid.sweep(self) -> Int uses Stripes, Clock {
   var left = 0
   for tile in 0..@cells.count() { left += Stripes.sweep(cell_key(tile), horizon) }
   left
+}
+
+inline fn Grid.visit_cells(self, edit search: Search, reach: Int) {
+  claim search.began == old search.began and search.shortlist.carries_on(old search.shortlist)
+
+  var blocks = BlocksRead {}, is_first = true
+  @cells.walk_rings(copy search.shortlist.center, reach, (column, row) => {
+    claim Grid.visit(column: column, row: row) called and result == search.shortlist.reach
+
+    @visit(edit search, edit blocks, column, row, replace(edit is_first, false))
+    search.shortlist.reach
+  })
+}
+
+// Reads a cell, unless its block has said that there's nothing in it.
+inline fn Grid.visit(
+  self,
+  edit search: Search,
+  edit blocks: BlocksRead,
+  column: Size,
+  row: Size,
+  is_first: Bool,
+) {
+  claim search.began == old search.began and search.shortlist.carries_on(old search.shortlist)
+  claim Stripes.read_cell(cell_key(row * @cells.columns + column)) called
+    or (blocks.answer_about(column, row) is some(answer)
+      and not has_bit(answer, bit_of(column, row)))
+
+  // A block is told that a cell has lost its mark only by that cell's own notice.
+  claim before Stripes.post(block, bit, notice) {
+    block == block_key(@cells, column, row)
+      and bit == bit_of(column, row)
+      and Stripes.unmark(cell_key(row * @cells.columns + column)) returned some(notice)
+  }
+
+  // Asking a block only pays when it could save reading several cells.
+  is_near = is_first or search.shortlist.reach < @cells.side * @cells.side / 4
+  if is_near or blocks.is_worth_reading(@cells, column, row, search.began) {
+    cell = cell_key(row * @cells.columns + column)
+    if Stripes.read_cell(cell, edit search) is :is_empty and Stripes.unmark(cell) is some(notice) {
+      Stripes.post(block_key(@cells, column, row), bit_of(column, row), notice)
+    }
+  }
+
+  search.shortlist.tidy()
+}
+
+// An old entry only says whom to look for. It may be from just before the search, within the same
+// tick of the clock, and so can't be trusted for where they are.
+inline fn Grid.look_up_moved(self, edit search: Search) {
+  claim search.shortlist.carries_on(old search.shortlist)
+  claim every id in old search.moved { Grid.find_rider(_, id) called }
+  claim every Grid.find_rider(_, id) returned found {
+    if found?.entry(id) is some(entry) { search.shortlist.accounts_for(entry) }
+  }
+
+  for id in search.moved {
+    if @find_rider(id) is some(rider) and rider.entry(id) is some(entry) {
+      search.shortlist.offer(entry)
+    }
+  }
 }
 
 inline fn Grid.spot_at(self, point: Point) -> Spot? {

@@ -82,12 +82,6 @@ unique type Pin { lane: Int, number: Int } cleanup Stripes.end_search(lane, numb
 // A search that's under way. `moved` has the riders whose old entries it has come across.
 type Search { began: MonotonicTime, shortlist: Shortlist, moved: Set<Int> = Set() }
 
-spec fn Search.is_for(self, center: Spot, count: Int, reach: Int) -> Bool {
-  @shortlist.center == center
-    and @shortlist.limit == count
-    and @shortlist.first_reach == min(reach, 2 * max_extent * max_extent)
-}
-
 spec fn Search.has_noted(self, rider: Int, spot: Spot) -> Bool {
   @moved.has(rider) or spot.squared_distance(@shortlist.center) > @shortlist.reach
 }
@@ -123,6 +117,15 @@ spec fn Search.has_only_added_notes(self, before: Search) -> Bool {
 // it when its block was asked, so an answer lasts for the whole search.
 type BlocksRead { names: [Int; 16] = [0; 16], answers: [u64; 16] = [0; 16] }
 
+spec fn BlocksRead.answer_about(self, column: Size, row: Size) -> u64? {
+  at = row / block_side % 4 * 4 + column / block_side % 4
+  if @names[at] == 1 + row / block_side * max_extent + column / block_side {
+    @answers[at]
+  } else {
+    none
+  }
+}
+
 inline fn BlocksRead.is_worth_reading(
   edit self,
   cells: Tiling,
@@ -130,6 +133,19 @@ inline fn BlocksRead.is_worth_reading(
   row: Size,
   began: MonotonicTime,
 ) -> Bool {
+  claim @answer_about(column, row) is some(answer)
+    and result == has_bit(answer, bit_of(column, row))
+
+  // An answer about any cell is one that it had already, or has just come from that cell's block.
+  claim every other_row in 0..cells.rows {
+    every other_column in 0..cells.columns {
+      if column < cells.columns and @answer_about(other_column, other_row) is some(answer) {
+        (old self).answer_about(other_column, other_row) == answer
+          or Stripes.read_block(block_key(cells, other_column, other_row)) returned answer
+      }
+    }
+  }
+
   name = 1 + row / block_side * max_extent + column / block_side
   at = row / block_side % 4 * 4 + column / block_side % 4
   if @names[at] != name {
