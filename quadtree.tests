@@ -49,5 +49,6 @@ test "no leaf holds much of a crowd, even one in a corner of a large cell" {
     tree.insert(Entry { spot: spot(id % 50, id / 50), rider: id, version: 0 }, (_, _) => {})
   }
 
+  expect tree.root.entries.is_empty()
   expect tree.branches.all(node => node.entries.size <= 2 * most_in_leaf)
 }

@@ -134,6 +134,10 @@ test "an old entry stays just while a search from before it runs" with Stripes =
   expect grid.sweep() == 0
 }
 
+test "handles are dealt out over all the lanes" with Stripes = new(town) {
+  expect Set.of(List.filled_by(lane_count, _ => Grid.open().lane)).size == lane_count
+}
+
 test "a search in any lane holds old entries back" with Stripes = new(town) {
   grid = Grid.open()
   grid.add(1, at(5, 5))
@@ -157,13 +161,15 @@ test "moves clear old entries away by themselves" with Stripes = new(town) {
 }
 
 test "the sweeps that moves make spare a search's entries, with a horizon that's new or was kept" {
-  clock = TickingClock { readings_per_tick: 1, tick: each(1us, 30us, 1ms) }
+  tick = each(1us, 30us, 1ms)
+  clock = TickingClock { readings_per_tick: 1, tick }
   with Stripes = new(town), Clock = take clock {
     grid = Grid.open()
     grid.add(1, at(5, 5))
     _search = stalled_search(if each(true, false) { grid } else { Grid.open() })
     for turn in 0..500 { grid.move(1, at(15 - turn % 2 * 10, 5)) }
     expect grid.sweep() == 500
+    expect Stripes.recent_horizon.calls.any(call => call.result is some(some(_))) == (tick < 1ms)
   }
 }
 
@@ -219,6 +225,24 @@ test "a cell that loses its mark still gives its old entry to a search from befo
   expect search.moved.keys() == [1]
 }
 
+test "a refused call leaves no ticket behind to keep a cell marked" with Stripes = new(town) {
+  grid = Grid.open()
+  grid.add(1, at(5, 5))
+  expect grid.add(1, at(25, 5)) fails :already_added(1)
+  expect grid.move(2, at(25, 5)) fails :unknown_rider(2)
+  expect Stripes.unmark(cell_key(2)) is not none
+}
+
+test "a cell is given its quadtree as a crowd arrives" {
+  key = cell_key(13)
+  var stripe = copy new(town)[key]
+  for id in 0..4000 {
+    rider = Rider { spot: Spot { x: i32(30 + id % 10), y: i32(20 + id / 10 % 10) }, version: 0 }
+    stripe.arrive(key, Trip { id, from: 0, ticket: stripe.issue_ticket(key, town), rider }, 1)
+    expect not stripe.cell.needs_index()
+  }
+}
+
 test "a Grid can't be used on a map with another layout" {
   grid = with Stripes = new(Layout { ..town, cell_side: 20 }) { Grid.open() }
   call = each(0..3)
@@ -264,4 +288,18 @@ test "a move that stalls at any step holds nobody up, and changes nothing when i
     grid.release(held)
     expect grid.within(at(0, 0), 100).map(sighting => sighting.position) == [at(6, 6)]
   }
+}
+
+test "nor does a removal or an add that stalls" with Stripes = new(town) {
+  grid = Grid.open()
+  ticket = Stripes.issue_ticket(cell_key(0), town)
+  adding = try Stripes.begin_adding(home_key(1), 1, Spot { x: 5, y: 5 }, ticket)
+  expect grid.look_up(1) is some(:free(_))
+
+  removal = try Stripes.begin_removing(cell_key(0), 1)
+  expect grid.look_up(1) is none
+
+  grid.add(1, at(6, 6))
+  for trip in [adding, removal] { finish(trip, grid.lane) }
+  expect grid.within(at(0, 0), 100).map(sighting => sighting.position) == [at(6, 6)]
 }

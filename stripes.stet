@@ -467,6 +467,7 @@ pub Stripe is Stripes {
     claim fails == (before?.is_claimed else false)
     claim @cell.rider(id) == if fails { before } else { none }
     claim if succeeds { result?.rider.version == before?.version }
+    claim if succeeds and result is some(trip) { trip.ticket is none and @open_trips().has(trip) }
 
     if (try @cell.get(id)).is_claimed { fail Refusal.claimed(id) }
     rider = try @cell.evict(id)

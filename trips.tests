@@ -28,6 +28,18 @@ test "closing a trip again leaves the same rider's next trip open" {
   expect open_trips(gate) == [trip(3, 70)]
 }
 
+test "a gate is idle again once its backlog has gone" {
+  var gate = Gate()
+  if each(false, true) {
+    for number in [gate.issue_ticket(), gate.issue_ticket()] { expect gate.use_ticket(number) }
+  } else {
+    for serial in 0..2 { gate.open(trip(serial, 70)) }
+    for serial in 0..2 { expect gate.close(trip(serial, 70)) }
+  }
+
+  expect gate.is_idle()
+}
+
 type Few = Int where 0 <= it < 5
 type Step = issue | use(Few) | open | close(Few)
 
@@ -52,6 +64,7 @@ test "a gate agrees with a list of tickets and a list of trips" (steps: List<Ste
     }
 
     expect open_trips(gate) == trips and gate.latest_trip(7) == trips.last()
+    expect gate.is_idle() == (tickets.is_empty() and trips.is_empty())
   }
 }
 
