@@ -49,10 +49,16 @@ pub type Block {
 
 pub fn Block.new() -> Block { Block {} }
 
+// Whether the block has taken this notice in, or has ignored it for a later one.
+pub spec fn Block.has_heard(self, before: Block, bit: Bit, notice: Notice) -> Bool {
+  @stamps == before.stamps.with_item_at(bit, max(before.stamps[bit], notice.stamp))
+    and @newest >= before.newest
+    and (notice.stamp <= before.stamps[bit] or @newest >= notice.newest)
+}
+
 // Notices may come late, twice or out of order.
 pub fn Block.post(edit self, bit: Bit, notice: Notice) {
-  claim @stamps == (old @stamps).with_item_at(bit, max(old @stamps[bit], notice.stamp))
-  claim @newest >= old @newest and (notice.stamp <= old @stamps[bit] or @newest >= notice.newest)
+  claim @has_heard(old self, bit, notice)
 
   if notice.stamp <= @stamps[bit] { return }
   @stamps[bit] = notice.stamp

@@ -62,6 +62,7 @@ Refusal is Shown {
 
 // A handle on the map that's provided. Use it only inside the `with` that it was opened in.
 pub type Grid { pub readonly layout: Layout, cells: Tiling, lane: Int }
+  claim @cells == @layout.tiling()
   claim first_lane <= @lane < first_lane + lane_count
 
 // Open one for each thread, and keep it. Threads can share a handle, but their searches then
@@ -194,6 +195,8 @@ spec fn squared_distance(a: Point, b: Point) -> Int {
 // Returns all the free riders within `radius` of `center`, in the same order as `nearest`.
 pub fn Grid.within(self, center: Point, radius: Size) -> List<Sighting> fails Refusal
     uses Stripes, Clock {
+  claim if succeeds { is_listed_in_order(result, center, radius) }
+
   @nearest(center, Size.largest(), radius)
 }
 

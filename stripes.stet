@@ -167,6 +167,7 @@ locked type Stripe { layout: PackedLayout, role: Role, cell: Cell = Cell() }
     @cell.has_same_riders(old @cell)
   }
   claim every method { @first_version() >= (old self).first_version() }
+  claim every method { @layout == old @layout }
   // A cell is marked while it has a free rider, or one's trip out of it is open.
   claim @is_marked()
     or (@cell.has_no_free_rider() and every trip in @open_trips() { trip.old_spot is none })
@@ -321,7 +322,11 @@ pub Stripe is Stripes {
 
   fn address(self, _home: Int, id: Int) -> Int? { @role.address_book().stripe_of(id) }
 
-  fn get(self, _cell: Int, id: Int) -> Rider? { @cell.get(id) }
+  fn get(self, _cell: Int, id: Int) -> Rider? {
+    claim result == @cell.rider(id)
+
+    @cell.get(id)
+  }
 
   fn read_cell(self, _cell: Int, edit search: Search) -> Stripes.read_cell {
     claim every trip in @open_trips() {
@@ -353,10 +358,18 @@ pub Stripe is Stripes {
   }
 
   fn read_block(self, _block: Int, began: MonotonicTime) -> u64 {
+    claim @role is :block(block) and result == block.value.worth_reading(began)
+
     @role.marks().worth_reading(began)
   }
 
-  fn post(edit self, _block: Int, bit: Bit, notice: Notice) { @role.marks().post(bit, notice) }
+  fn post(edit self, _block: Int, bit: Bit, notice: Notice) {
+    claim @role is :block(block)
+      and old @role is :block(before)
+      and block.value.has_heard(before.value, bit, notice)
+
+    @role.marks().post(bit, notice)
+  }
 
   fn unmark(edit self, _cell: Int) -> Notice? {
     claim if result is some(notice) {
