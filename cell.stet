@@ -184,8 +184,6 @@ pub fn Cell.offer_riders(self, edit shortlist: Shortlist) {
   if @places().size >= 2 * places.lanes { return @scan(edit shortlist) }
   proof slots_are_the_riders(self)
   for slot, place in @places() {
-    invariant shortlist.carries_on(old shortlist)
-      and @has_added_only_its_own(shortlist, old shortlist)
     invariant every earlier in 0..slot { @has_offered_slot(earlier, shortlist) }
 
     if places.squared_distance(place, shortlist.center) <= shortlist.reach {
@@ -211,8 +209,6 @@ fn Cell.scan(self, edit shortlist: Shortlist) {
 
   var picked = [u16(0); most_picked]
   for start in 0..all.size by most_picked {
-    invariant shortlist.carries_on(old shortlist)
-      and @has_added_only_its_own(shortlist, old shortlist)
     invariant every earlier in 0..min(start, all.size) { @has_offered_slot(earlier, shortlist) }
 
     part = all[start..min(start + most_picked, all.size)]
@@ -226,9 +222,7 @@ fn Cell.scan(self, edit shortlist: Shortlist) {
     }
 
     prove every slot in start..start + part.size { @has_offered_slot(slot, shortlist) } by {
-      if places.is_wanted(part[slot - start], before.center, min(reach, before.reach)) {
-        prove picked[..count].has(u16(slot - start))
-      } else {
+      if not places.is_wanted(part[slot - start], before.center, min(reach, before.reach)) {
         is_rightly_left_out(self, slot, before, reach)
       }
     }

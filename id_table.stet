@@ -106,7 +106,6 @@ pub fn IdTable.remove(edit self, slot: Size) {
   while @words[at] != @vacant {
     invariant @has_hole(hole, at, stop) and @slots == old @slots
     invariant @used() == (old self).used() and @size() == (old self).size()
-    invariant identical(@rows, (old @rows).without((old self).ids()[slot]))
 
     if steps(first_choice(@words[at], @slots), at, @slots) >= steps(hole, at, @slots) {
       spec before = self
@@ -133,11 +132,7 @@ inline fn IdTable.probe(self, id: Int) -> Size {
   claim @leads_to(result, id)
 
   var slot = first_choice(id, @slots)
-  while @words[slot] != id and @words[slot] != @vacant {
-    invariant slot < @slots and @leads_to(slot, id)
-
-    slot = @next(slot)
-  }
+  while @words[slot] != id and @words[slot] != @vacant { slot = @next(slot) }
 
   slot
 }

@@ -65,12 +65,11 @@ pub simd fn reach_for(places: [Int], center: Spot, count: Int) -> Int {
   var nearest = [hidden; lanes], at: Size = 0
   while at + lanes <= places.size {
     invariant at <= places.size and every k in 0..lanes { 0 <= nearest[k] <= hidden }
+
+    // This is why a lane's rank counts riders.
     invariant are_of_different_riders(nearest, places[..at], center)
 
     for k in 0..lanes {
-      invariant every j in 0..lanes { 0 <= nearest[j] <= hidden }
-      invariant are_of_different_riders(nearest, places[..at + k], center)
-
       proof one_more_place(nearest, k, places, at + k, center)
       nearest[k] = min(nearest[k], squared_distance(places[at + k], center))
     }
@@ -82,14 +81,7 @@ pub simd fn reach_for(places: [Int], center: Spot, count: Int) -> Int {
   for other in 0..lanes {
     invariant every j in 0..lanes { ranks[j] == count_up_to(nearest[..other], nearest[j]) }
 
-    for k in 0..lanes {
-      invariant every j in 0..lanes {
-        ranks[j]
-          == count_up_to(nearest[..other], nearest[j]) + Int(j < k and nearest[other] <= nearest[j])
-      }
-
-      ranks[k] += Int(nearest[other] <= nearest[k])
-    }
+    for k in 0..lanes { ranks[k] += Int(nearest[other] <= nearest[k]) }
   }
 
   var reach = hidden
@@ -138,9 +130,6 @@ pub simd fn pick(places: [Int], center: Spot, reach: Int, edit picked: [u16; mos
     invariant has_bits_before(in_square, at, places, low, high)
 
     for k in 0..pick_lanes {
-      invariant has_bits_before(in_square, at + k, places, low, high)
-
-      proof set_bit_if(in_square[k], at / pick_lanes, is_between(places[at + k], low, high))
       in_square[k] |= if is_between(places[at + k], low, high) { bit } else { 0 }
     }
 
@@ -175,11 +164,6 @@ pub simd fn pick(places: [Int], center: Spot, reach: Int, edit picked: [u16; mos
   }
 
   for index in at..places.size {
-    invariant count <= most_picked and are_in_reach(picked[..count], places, center, reach)
-    invariant every i in 0..index {
-      if is_wanted(places[i], center, reach) { picked[..count].has(u16(i)) }
-    }
-
     picked[count] = u16(index)
     count += Int(squared_distance(places[index], center) <= reach)
   }

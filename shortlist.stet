@@ -158,22 +158,15 @@ fn Shortlist.settle(edit self) {
       invariant @is_same_search(old self)
         and @settled <= at
         and @candidates[at..] == (old @candidates)[at..]
-      invariant @candidates.size == old @candidates.size
       invariant is_best_of(@candidates[..@settled], @limit, (old @candidates)[..at])
 
-      spec before = @candidates[..@settled]
       @insert_in_order(copy @candidates[at])
-      proof one_more_is_inserted(before, @candidates[..@settled], @limit, old @candidates, at)
     }
   } else {
     sort(edit @candidates)
-    spec sorted = @candidates
-    kept = drop_repeats(edit @candidates)
-    @settled = min(kept, @limit)
-    proof first_are_best(@candidates[..kept], @limit, old @candidates)
+    @settled = min(drop_repeats(edit @candidates), @limit)
   }
 
-  prove is_best_of(@candidates[..@settled], @limit, old @candidates)
   proof best_is_as_fair(@candidates[..@settled], @limit, old @candidates, old @settled)
 
   @candidates.truncate(@settled)
@@ -198,13 +191,6 @@ inline fn Shortlist.insert_in_order(edit self, candidate: Candidate) {
 
   spec gap = at
   while at > 0 and candidate.comes_before(@candidates[at - 1]) {
-    invariant 0 <= at <= gap and @candidates.size == old @candidates.size
-    invariant every i in 0..@candidates.size {
-      @candidates[i] == (old @candidates)[if at < i <= gap { i - 1 } else { i }]
-    }
-
-    invariant every i in at..gap { candidate.is_ahead_of((old @candidates)[i]) }
-
     @candidates[at] = @candidates[at - 1]
     at -= 1
   }
@@ -226,24 +212,20 @@ fn sort(edit candidates: [Candidate]) {
   candidates.sort_by_int(candidate => candidate.squared_distance)
   var start = 0
   while start < candidates.size {
-    invariant 0 <= start <= candidates.size and is_permutation(candidates, old candidates)
     invariant is_in_order_up_to(candidates, start)
 
     var end = start + 1
     distance = candidates[start].squared_distance
     while end < candidates.size and candidates[end].squared_distance == distance {
-      invariant start < end <= candidates.size
       invariant every i in start..end { candidates[i].squared_distance == distance }
 
       end += 1
     }
 
-    spec before = candidates
     if end - start > 1 {
       candidates[start..end].sort_by(candidate => candidate.entry.rider)
     }
 
-    proof run_is_sorted(before, candidates, start, end)
     start = end
   }
 }

@@ -163,7 +163,6 @@ pub proof fn gap_is_no_more_than_distance(tiling: Tiling, center: Spot, spot: Sp
   column = (spot.x - tiling.corner.x) / tiling.side
   row = (spot.y - tiling.corner.y) / tiling.side
   prove 0 <= column < tiling.columns and tile == row * tiling.columns + column
-  prove tile % tiling.columns == column and tile / tiling.columns == row
   gap_is_least(center.x - tiling.corner.x, spot.x - tiling.corner.x, tiling.side)
   gap_is_least(center.y - tiling.corner.y, spot.y - tiling.corner.y, tiling.side)
 }

@@ -18,8 +18,6 @@ proof fn slots_are_the_riders(cell: Cell) {
     entry = cell.entry_in(slot)
     is_hidden(place)
       or (entry.spot == spot_of(place) and cell.rider(entry.rider)?.entry(entry.rider) == entry)
-  } by {
-    slot_is_a_rider(cell, slot)
   }
 }
 

@@ -171,14 +171,22 @@ proof fn row_moves_in<n>(
   require now.differs_at(partial, to),
     now.has_copy(to, before, from),
     identical(now.rows, partial.rows)
-  claim now.has_moved_in(before, from + 1) by {
-    id = before.words[from]
-    prove not before.words[..from].has(id)
-    prove partial.words[to] == partial.vacant
-    prove now.words[..now.slots] == partial.words[..now.slots].with_item_at(to, id)
-    prove now.used() == partial.used() + 1
-    prove before.words[..from + 1] == before.words[..from] + [id]
+  claim now.has_moved_in(before, from + 1)
+
+  id_moves_in(before.words[..from + 1], partial.ids(), now.ids(), now.vacant, to)
+}
+
+proof fn id_moves_in(moved: [Int], partial: [Int], now: [Int], vacant: Int, to: Int) {
+  require moved.size > 0, moved[moved.size - 1] != vacant
+  require 0 <= to < partial.size, partial[to] == vacant, now.size == partial.size
+  require every slot, id in now {
+    id == if slot == to { moved[moved.size - 1] } else { partial[slot] }
   }
+
+  claim now.count(id => id != vacant) == partial.count(id => id != vacant) + 1
+  claim moved.count(id => id != vacant) == moved[..moved.size - 1].count(id => id != vacant) + 1
+
+  prove now == partial.with_item_at(to, moved[moved.size - 1])
 }
 
 proof fn vacant_is_changed<n>(before: IdTable<n>, now: IdTable<n>) {

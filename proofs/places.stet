@@ -32,7 +32,6 @@ proof fn square_has_circle(place: Int, center: Spot, reach: Int, radius: Int, lo
   claim is_between(place, low, high)
 
   spot = spot_of(place)
-  prove not is_hidden(place)
   prove center.x - radius <= spot.x <= center.x + radius
   prove center.y - radius <= spot.y <= center.y + radius
   borrows_nothing(

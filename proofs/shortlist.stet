@@ -57,37 +57,8 @@ proof fn shift_inserts(
   require gap == before.size or gap == limit - 1 or before[gap].entry.rider == new.entry.rider
   claim is_inserted(before, list, limit, new)
 
-  prove is_ranked(list)
-  prove list[at] == new
   prove every i in 0..before.size {
     i == gap or list[if at <= i < gap { i + 1 } else { i }] == before[i]
-  }
-}
-
-proof fn fairness_is_kept(
-  before: [Candidate],
-  list: [Candidate],
-  limit: Int,
-  candidate: Candidate,
-) {
-  require every other in before { is_fair_to(list, limit, other) }
-  require is_no_longer(list, before, limit), is_fair_to(before, limit, candidate)
-  claim is_fair_to(list, limit, candidate)
-}
-
-proof fn one_more_is_inserted(
-  before: [Candidate],
-  list: [Candidate],
-  limit: Int,
-  offers: [Candidate],
-  at: Int,
-) {
-  require 0 <= at < offers.size, is_best_of(before, limit, offers[..at])
-  require is_inserted(before, list, limit, offers[at])
-  claim is_best_of(list, limit, offers[..at + 1])
-
-  prove every i in 0..at { is_fair_to(list, limit, offers[i]) } by {
-    fairness_is_kept(before, list, limit, offers[i])
   }
 }
 
@@ -113,7 +84,6 @@ proof fn full_list_stays_full(list: [Candidate], before: [Candidate]) {
 
   if not is_no_longer(list, before, before.size) {
     ahead = list[..min(list.size, before.size - 1)]
-    prove every candidate in before { has_as_near(ahead, candidate) }
     pigeonhole(
       before,
       candidate => candidate.entry.rider,
@@ -140,34 +110,10 @@ spec fn is_in_order_up_to(list: [Candidate], end: Int) -> Bool {
   }
 }
 
-proof fn run_is_sorted(before: [Candidate], list: [Candidate], start: Int, end: Int) {
-  require 0 <= start < end <= before.size,
-    list.size == before.size,
-    is_in_order_up_to(before, start)
-  require every i in start..end { before[i].squared_distance == before[start].squared_distance }
-  require end == before.size or before[end].squared_distance != before[start].squared_distance
-  require list[..start] == before[..start], list[end..] == before[end..]
-  require is_permutation(list[start..end], before[start..end])
-  require every j in start..end {
-    every i in start..j { list[i].entry.rider <= list[j].entry.rider }
-  }
-
-  claim is_in_order_up_to(list, end) and is_permutation(list, before)
-
-  prove every i in 0..list.size { list[i].squared_distance == before[i].squared_distance }
-  prove list == list[..start] + list[start..end] + list[end..]
-  prove before == before[..start] + before[start..end] + before[end..]
-}
-
 spec fn has_each_nearest(list: [Candidate], offers: [Candidate]) -> Bool {
   is_ranked(list)
     and (every candidate in list { offers.has(candidate) })
     and every offer in offers { has_as_near(list, offer) }
-}
-
-proof fn first_are_best(list: [Candidate], limit: Int, offers: [Candidate]) {
-  require limit >= 1, has_each_nearest(list, offers)
-  claim is_best_of(list[..min(list.size, limit)], limit, offers)
 }
 
 // Where `drop_repeats` keeps a rider's bit. All that matters is that it depends on nothing else.
