@@ -329,6 +329,14 @@ inline fn sightings_from(take shortlist: Shortlist, radius: ProofOnly<Size>) -> 
   claim result.size <= shortlist.limit
   claim is_listed_in_order(result, shortlist.center.point(), radius)
 
+  // Whoever was offered within reach is listed, or else the list is full.
+  claim every entry: Entry {
+    if shortlist.accounts_for(entry)
+        and entry.spot.squared_distance(shortlist.center) <= shortlist.first_reach {
+      result.size == shortlist.limit or any sighting in result { sighting.rider == entry.rider }
+    }
+  }
+
   shortlist.finish().map(found => sighting_of(found.entry))
 }
 
