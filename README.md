@@ -84,24 +84,66 @@ riders have passed through it, and a move to another cell costs several times as
 it. A search that reaches many riders at exactly the same point reads them all.
 
 ## What's proved and what's tested
-The proofs are of single steps, and of their order:
-- A claim or a release changes a rider's record exactly when it has their current version and they
-  are free or claimed, respectively. A claimed record then refuses everything but that claim's
-  release, and a version that has been used never works on that record again.
-- A sweep of a cell removes exactly the old entries from before the time that it's given. A lane of
-  searches never reports a time later than the start of one that it has.
-- A search joins its lane before it reads a cell, and reads none after it has left. An old entry's
-  time is read after its rider has been sent to the new cell, and a sweep's before it asks any lane.
-- A ticket that lets a rider into a cell works once.
+The rules are in NOTES.md. Claims are beside the code, and the longer arguments are in proofs/.
 
-That those steps add up to the rules in NOTES.md is only tested:
-- That a search lists a moving rider exactly once, that no rider has two dispatchers, and that sweeps
-  spare what a search needs, by simulating many orders of threads (tests/races.tests), and on real
-  threads with 5,000 riders (test/stress.stet).
-- That racing calls about one rider act as if they came one at a time, even if the rider is removed
-  and added again (tests/histories.tests).
-- That a block never hides a cell that a search needs (marks.tests, tests/races.tests).
-- That searches find the right riders in the right order, against a plain table (tests/model.tests).
+### Proved of a whole search
+Whatever other threads do, a search lists no rider twice, none outside its radius, and no more than
+were asked for. They're nearest first, with ties by id. It's refused just when its center is off the
+map.
 
-All of this relies on the monotonic clock never going backward, from one thread to another too.
-Indexes and sums are checked at run time, as is that a `Grid` is used on a map of its own layout.
+### Proved of single steps, and of their order
+**Finding riders**
+- A walk visits every cell that's still within reach, and none twice. No rider in a cell is nearer
+  than the walk takes that cell to be.
+- A visit reads the cell, unless that cell's own block has said not to.
+- A block never says that of a cell which has a free rider, a free rider's open trip out of it, or an
+  old entry that the search could need, however late or often its notices come. The law is about one
+  cell and its block (proofs/blocks.stet), and no two cells share a bit.
+- Reading a cell offers only its free riders, and each of them who's in reach, unless the cell has
+  enough nearer ones to fill the list. That covers the vector scans, but **not a cell with a
+  quadtree**.
+- Reading a cell also notes each open trip and needed old entry that's in reach, and the riders who
+  were noted are looked up and offered after the walk.
+- A rider who was offered within the radius is on the final shortlist, unless it's full of riders who
+  rank ahead of them. Nobody is on it who wasn't offered.
+
+**Claiming them**
+- A claim or a release changes a rider only if it has their current version and they are free or
+  claimed, respectively, and is refused only if not. A claimed record then refuses everything but
+  that claim's release, and a version that has been used never works on that record again.
+- The cells and the address books store what a plain map would, through every change of their tables.
+- No other step changes the version of a rider in a cell. A trip carries the version and the claim
+  unchanged, and its ticket lets the rider in once.
+- A claimed rider can't be removed. One who's added again starts above the version that they left
+  with (proofs/versions.stet).
+
+**Old entries**
+- Only a sweep removes old entries, and only those from before the horizon that it's given.
+- Every such horizon was found by reading the clock and then asking all 16 lanes, either just then or
+  before a lane kept it. It's no later than that reading, or the start of any search that a lane had.
+- A search joins its lane before it reads a cell or a block, and reads no cell after it has left,
+  except to look up a rider. It stays there until it's ended, and one that returns has ended no other.
+- An old entry's time is read after its rider has been sent to the new cell.
+
+### Only tested
+A proof here sees one stripe, or one thread's calls. That the steps of several threads add up to the
+rules is tested:
+- That a search misses no moving rider, that no rider has two dispatchers, and that sweeps spare what
+  a search needs. tests/races.tests simulates many orders of threads, and rider_grid.tests holds calls
+  up at chosen steps. On real threads, test/stress.stet has 5,000 riders in a few cells, and
+  test/quiet_street.stet has two in cells that keep emptying.
+- That a rider is in one cell at a time and can be found by their address, that a search lists them
+  only where they were, and that racing calls about one rider act as if they came one at a time, even
+  if the rider is removed and added again (tests/histories.tests).
+- That `add` and `move` put a rider in the right cell, and that whole calls give a plain table's
+  answers (tests/model.tests).
+- Quadtrees, by themselves (quadtree.tests, cell.tests) and through a `Grid` (tests/crowds.tests).
+- That calls end, and don't panic.
+
+### Checked at run time, or assumed
+Most indexes and sums are proved, and the rest are checked as they run. So is that a `Grid` is used on
+a map of its own layout, that a key names the right kind of stripe, and that no cell has an id twice.
+
+All of this relies on the monotonic clock never going backward, from one thread to another too. That
+no call locks the whole map has no claim or test: each operation locks one stripe, and no code has an
+`atomic` block.
