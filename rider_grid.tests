@@ -256,6 +256,20 @@ test "a Grid can't be used on a map with another layout" {
   }) fails tasks.StopReport(_)
 }
 
+test "a ride that ends in one city doesn't free the rider with that id in another" {
+  sim.allow_panics(1)
+  expect tasks.isolated(() => with Stripes = new(Layout { ..town, width: 90 }) {
+    grid = Grid.open()
+    grid.add(1, at(5, 5))
+    ride = grid.claim_nearest(at(5, 5), 0) else return
+    with Stripes = new(town) {
+      Grid.open().add(1, at(5, 5))
+      _ = Grid.open().claim_nearest(at(5, 5), 0)
+      grid.release(ride)
+    }
+  }) fails tasks.StopReport(_)
+}
+
 test "a search whose task is stopped holds nothing back" with Stripes = new(town) {
   grid = Grid.open()
   grid.add(1, at(5, 5))
