@@ -243,17 +243,55 @@ test "a cell is given its quadtree as a crowd arrives" {
   }
 }
 
-test "a Grid can't be used on a map with another layout" {
-  grid = with Stripes = new(Layout { ..town, cell_side: 20 }) { Grid.open() }
-  call = each(0..3)
-  sim.allow_panics(1)
-  expect tasks.isolated(() => with Stripes = new(town) {
+type Call =
+  | add
+  | move
+  | remove
+  | look_up
+  | nearest
+  | within
+  | claim
+  | claim_nearest
+  | release
+  | sweep
+
+// Makes a call that a Grid of the town's own would answer. `position` is for a sighting or a claim.
+fn call_on_town(grid: Grid, call: Call, position: Point) {
+  with Stripes = new(town) {
+    own = Grid.open()
+    for rider in 1..=2 { own.add(rider, at(5, 5)) }
+    held = own.claim_nearest(at(5, 5), 0) else panic("both riders are free")
+
     match call {
-      0 => grid.add(1, at(5, 5))
-      1 => grid.move(1, at(5, 5))
-      else => _ = grid.within(at(5, 5), 5)
+      :add => grid.add(3, at(5, 5))
+      :move => grid.move(2, at(5, 5))
+      :remove => grid.remove(2)
+      :look_up => _ = grid.look_up(2)
+      :nearest => _ = grid.nearest(at(5, 5), 1, 5)
+      :within => _ = grid.within(at(5, 5), 5)
+      :claim => _ = grid.claim(Sighting { rider: 2, position, version: 0 })
+      :claim_nearest => _ = grid.claim_nearest(at(5, 5), 5)
+      :release => grid.release(Claim { ..held, position })
+      :sweep => _ = grid.sweep()
     }
-  }) fails tasks.StopReport(_)
+  }
+}
+
+test "a Grid can't be used on a map with another layout" {
+  call = each(Call.all)
+
+  // A position that's off the map sends a claim or a release by way of the rider's home.
+  position = each(at(5, 5), at(-1, -1))
+  call_on_town(with Stripes = new(town) { Grid.open() }, call, position)
+
+  layout = each(
+    Layout { ..town, width: 46 },
+    Layout { ..town, height: 9 },
+    Layout { ..town, cell_side: 20 },
+  )
+  grid = with Stripes = new(layout) { Grid.open() }
+  sim.allow_panics(1)
+  expect tasks.isolated(() => call_on_town(grid, call, position)) fails tasks.StopReport(_)
 }
 
 test "a ride that ends in one city doesn't free the rider with that id in another" {
