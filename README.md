@@ -45,7 +45,8 @@ fn main() {
 
 Positions are whole numbers on a flat map, whose sides can be up to 2^30. A call that's refused fails
 with a `Refusal`, and changes nothing. A `with` provides one map, so code for a second city needs a
-`with` and a `Grid` of its own.
+`with` and a `Grid` of its own. A `Grid` acts on the map of the nearest `with`, and panics if that has
+another layout than its own. It can't tell two maps with the same layout apart.
 
 demo/main.stet is a whole program, with 5,000 riders and four threads. Build it with
 `stet build demo/main.stet -o tmp/demo`, and run `tmp/demo`.

@@ -203,13 +203,13 @@ pub fn Grid.within(self, center: Point, radius: Size) -> List<Sighting> fails Re
 // Claims a rider, wherever they've moved since the sighting. Returns none if anyone has claimed or
 // removed them since then, even if they're free again.
 pub fn Grid.claim(self, sighting: Sighting) -> Claim? uses Stripes, Clock {
-  claim before Stripes.apply(_, id, change, seen, _) {
+  claim before Stripes.apply(_, _, id, change, seen, _) {
     id == sighting.rider and change is :claim and seen == sighting.version
   }
 
   claim if result is some(won) {
     won.rider == sighting.rider
-      and any Stripes.apply(_, _, _, _, _) returned some(rider) { won.version == rider.version }
+      and any Stripes.apply(_, _, _, _, _, _) returned some(rider) { won.version == rider.version }
   }
 
   claim_on(sighting.rider, try @apply(sighting.rider, sighting.position, :claim, sighting.version))
@@ -236,7 +236,7 @@ pub fn Grid.claim_nearest(self, center: Point, radius: Size) -> Claim? fails Ref
 // Makes a claimed rider free again. A claim can be released once, so a repeat can't free a rider
 // whom another dispatcher has claimed since.
 pub fn Grid.release(self, held: Claim) fails Refusal uses Stripes, Clock {
-  claim before Stripes.apply(_, id, change, seen, _) {
+  claim before Stripes.apply(_, _, id, change, seen, _) {
     id == held.rider and change is :release and seen == held.version
   }
 
@@ -248,11 +248,11 @@ pub fn Grid.release(self, held: Claim) fails Refusal uses Stripes, Clock {
 // Removes every old entry that no search needs, and returns how many are left. Moves already do
 // that for the cells that they leave, so a program never has to call this.
 pub fn Grid.sweep(self) -> Int uses Stripes, Clock {
-  claim before Stripes.sweep(_, given) { find_horizon returned given }
+  claim before Stripes.sweep(_, _, given) { find_horizon returned given }
 
   horizon = find_horizon()
   var left = 0
-  for tile in 0..@cells.count() { left += Stripes.sweep(cell_key(tile), horizon) }
+  for tile in 0..@cells.count() { left += Stripes.sweep(cell_key(tile), @layout, horizon) }
   left
 }
 

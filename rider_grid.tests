@@ -157,7 +157,7 @@ test "moves clear old entries away by themselves" with Stripes = new(town) {
   }
 
   // A sweep with this horizon only counts them.
-  expect Stripes.sweep(cell_key(0), MonotonicTime.distant_past()) <= 32
+  expect Stripes.sweep(cell_key(0), town, MonotonicTime.distant_past()) <= 32
 }
 
 test "the sweeps that moves make spare a search's entries, with a horizon that's new or was kept" {

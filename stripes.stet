@@ -22,7 +22,8 @@ fn block_key(cells: Tiling, column: Size, row: Size) -> Int {
 }
 
 // Each operation locks just the stripe that its first argument picks. The port is private, so other
-// packages can name it in a `with` but can't call it.
+// packages can name it in a `with` but can't call it. An operation that a Grid's call can begin
+// with takes that Grid's layout, and panics if it isn't the map's.
 port Stripes {
   open_grid(lane: Int) -> Grid
 
@@ -35,10 +36,10 @@ port Stripes {
 
   recent_horizon(lane: Int, now: MonotonicTime) -> MonotonicTime?
   keep_horizon(lane: Int, horizon: MonotonicTime, now: MonotonicTime)
-  sweep(cell: Int, horizon: MonotonicTime) -> Size
+  sweep(cell: Int, layout: Layout, horizon: MonotonicTime) -> Size
 
   // Reading riders.
-  address(home: Int, id: Int) -> Int?
+  address(home: Int, layout: Layout, id: Int) -> Int?
   get(cell: Int, id: Int) -> Rider?
 
   read_cell(cell: Int, edit search: Search) -> done | is_empty
@@ -53,8 +54,14 @@ port Stripes {
   // Changing a rider where they are. If they aren't in this cell, `shift` issues a ticket to it.
   shift(cell: Int, layout: Layout, id: Int, spot: Spot) -> Ticket?
 
-  apply(cell: Int, id: Int, change: Change, seen_version: Int, posted: Size) -> Rider?
-    fails OutOfDate | Unmarked
+  apply(
+    cell: Int,
+    layout: Layout,
+    id: Int,
+    change: Change,
+    seen_version: Int,
+    posted: Size,
+  ) -> Rider? fails OutOfDate | Unmarked
 
   // Beginning a trip.
   issue_ticket(cell: Int, layout: Layout) -> Ticket
@@ -312,15 +319,19 @@ pub Stripe is Stripes {
     @role.searches().keep_horizon(horizon, now)
   }
 
-  fn sweep(edit self, _cell: Int, horizon: MonotonicTime) -> Size {
+  fn sweep(edit self, _cell: Int, layout: Layout, horizon: MonotonicTime) -> Size {
     claim @has_spared((old self).old_entries(), horizon)
 
+    @check_layout(layout)
     :cell(traffic) = edit @role else return 0
     traffic.old_entries.sweep(horizon)
     traffic.old_entries.entries.size
   }
 
-  fn address(self, _home: Int, id: Int) -> Int? { @role.address_book().stripe_of(id) }
+  fn address(self, _home: Int, layout: Layout, id: Int) -> Int? {
+    @check_layout(layout)
+    @role.address_book().stripe_of(id)
+  }
 
   fn get(self, _cell: Int, id: Int) -> Rider? {
     claim result == @cell.rider(id)
@@ -397,8 +408,15 @@ pub Stripe is Stripes {
     @new_ticket(cell)
   }
 
-  fn apply(edit self, cell: Int, id: Int, change: Change, seen_version: Int, posted: Size) -> Rider?
-      fails OutOfDate | Unmarked {
+  fn apply(
+    edit self,
+    cell: Int,
+    layout: Layout,
+    id: Int,
+    change: Change,
+    seen_version: Int,
+    posted: Size,
+  ) -> Rider? fails OutOfDate | Unmarked {
     spec before = (old @cell).rider(id)
 
     claim @cell.has_same_others(old @cell, id)
@@ -419,6 +437,7 @@ pub Stripe is Stripes {
 
     claim @is_marked_only_by(old self, posted)
 
+    @check_layout(layout)
     if change is :release and @cell.get(id) is not none { @check_mark(cell, posted) }
     @cell.apply(id, change, seen_version)
   }
@@ -551,7 +570,7 @@ pub Stripe is Stripes {
   }
 }
 
-// A Grid works out keys by its own layout, so on another map it would pick the wrong cells.
+// On another map, a Grid would pick the wrong cells, or act on that map's rider of the same id.
 fn Stripe.check_layout(self, layout: Layout) {
   if layout.packed() != @layout { panic("this Grid was opened on another map") }
 }
@@ -643,7 +662,7 @@ fn finish(trip: Trip, lane: Int) {
   Stripes.leave_old_entry(trip.from, trip, now, horizon)
 }
 
-// This and `apply_in` mark the cell if they have to, and then try again.
+// This and `Grid.apply_in` mark the cell if they have to, and then try again.
 inline fn arrive_in(cell: Int, trip: Trip) {
   claim before Stripes.arrive(_, _, posted) {
     posted == 0 or any Stripes.arrive(_, _, _) failed asked { was_posted(asked, posted) }
@@ -658,16 +677,16 @@ inline fn arrive_in(cell: Int, trip: Trip) {
   }
 }
 
-inline fn apply_in(cell: Int, id: Int, change: Change, seen_version: Int) -> Rider?
+inline fn Grid.apply_in(self, cell: Int, id: Int, change: Change, seen_version: Int) -> Rider?
     fails OutOfDate {
-  claim before Stripes.apply(_, _, _, _, posted) {
+  claim before Stripes.apply(_, _, _, _, _, posted) {
     posted == 0
-      or any Stripes.apply(_, _, _, _, _) failed Unmarked(asked) { was_posted(asked, posted) }
+      or any Stripes.apply(_, _, _, _, _, _) failed Unmarked(asked) { was_posted(asked, posted) }
   }
 
   var posted: Size = 0
   loop {
-    return Stripes.apply(cell, id, change, seen_version, posted) catch Unmarked(unmarked) {
+    return Stripes.apply(cell, @layout, id, change, seen_version, posted) catch Unmarked(unmarked) {
       posted = unmarked.post()
       continue
     }
@@ -703,7 +722,7 @@ fn find_horizon() -> MonotonicTime {
 // on the map. `act` returns none if they've left that cell, and is then called with their next one.
 fn Grid.in_cell_of<T: Owned, E>(self, id: Int, act: fn(Int) -> T? fails E) -> T? fails E {
   loop {
-    stripe = try Stripes.address(home_key(id), id)
+    stripe = try Stripes.address(home_key(id), @layout, id)
     if act(stripe) is some(answer) { return answer }
     if Stripes.open_trip(stripe, id) is some(trip) { finish(trip, @lane) }
   }
@@ -716,11 +735,11 @@ fn Grid.find_rider(self, id: Int) -> Rider? { @in_cell_of(id, cell => Stripes.ge
 fn Grid.apply(self, id: Int, last_seen: Point, change: Change, seen_version: Int) -> Rider? {
   {
     if @spot_at(last_seen) is some(spot)
-        and apply_in(@cell_of(spot), id, change, seen_version) is some(rider) {
+        and @apply_in(@cell_of(spot), id, change, seen_version) is some(rider) {
       return rider
     }
 
-    @in_cell_of(id, cell => apply_in(cell, id, change, seen_version))
+    @in_cell_of(id, cell => @apply_in(cell, id, change, seen_version))
   } catch OutOfDate(_) {
     none
   }

@@ -44,6 +44,7 @@ fn block_hides_nothing(
       }
       :apply(id, change, seen, pick) => _ = cell.apply(
         first_cell,
+        layout,
         id,
         change,
         seen,

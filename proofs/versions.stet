@@ -7,7 +7,7 @@ part of rider_grid
 fn cross_while_claimed(edit from: Stripe, edit to: Stripe, id: Int, spot: Spot, seen: Int) -> Bool {
   claim if succeeds { result }
 
-  held = from.apply(first_cell, id, :claim, seen, 0) else return true
+  held = from.apply(first_cell, from.layout.unpacked(), id, :claim, seen, 0) else return true
   ticket = to.issue_ticket(first_cell + 1, to.layout.unpacked())
   trip = from.begin_moving(first_cell, id, spot, ticket) else return false
   for _ in 0..2 { to.arrive(first_cell + 1, trip, 0) }
@@ -33,7 +33,7 @@ fn remove_and_add(
   before = cell.get(first_cell, id) else return true
   removal = cell.begin_removing(first_cell, id) else return false
   home.record(0, removal)
-  if home.address(0, id) is not none { return true }
+  if home.address(0, home.layout.unpacked(), id) is not none { return true }
 
   for trip in between {
     invariant not home.has_address(id) and home.first_version() > before.version
