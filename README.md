@@ -65,7 +65,8 @@ demo/main.stet is a whole program, with 5,000 riders and four threads. Build it 
   entry for each rider (shortlist.stet). They pass over the cells that a block says are empty
   (marks.stet).
 - **Cells** keep their riders in a flat table, which a search scans with vector instructions
-  (id_table.stet, places.stet). One with over about 3,000 riders also has a quadtree (crowd.stet).
+  (id_table.stet, places.stet). One with over about 3,000 riders also has a quadtree (crowd.stet),
+  which divides the riders at a crowded point by id.
 - **Claims** check and raise the rider's version under the lock of their cell (rider.stet).
 
 ## Speed
@@ -82,7 +83,8 @@ in one cell. On one thread a move takes 0.05 to 0.7 us, a search for 8 riders ab
 Choose cells so that your busiest district covers a dozen or more, since threads in one cell compete
 for its lock. Don't make them much smaller than that: each takes about 80 bytes, and about 400 once
 riders have passed through it, and a move to another cell costs several times as much as one inside
-it. A search that reaches many riders at exactly the same point reads them all.
+it. In a cell with no quadtree, a search that reaches many riders at one point reads them all, which
+can take about 10 us.
 
 ## What's proved and what's tested
 The rules are in NOTES.md. Claims are beside the code, and the longer arguments are in proofs/.
@@ -139,6 +141,7 @@ rules is tested:
 - That `add` and `move` put a rider in the right cell, and that whole calls give a plain table's
   answers (tests/model.tests).
 - Quadtrees, by themselves (quadtree.tests, cell.tests) and through a `Grid` (tests/crowds.tests).
+- That calls stay quick in a crowd of 60,000, even at one point (test/crowd_speed.stet).
 - That calls end, and don't panic.
 
 ### Checked at run time, or assumed

@@ -1,5 +1,8 @@
 // The entries of one cell, indexed so that a crowd doesn't slow searches down. A square with too
 // many is split into quarters, so a search reads only the few dozen that are near its center.
+//
+// A single point with too many is split too, into four ranges of ids. Ties go to the lower id, so a
+// search reads only the first few dozen there.
 import ./shortlist { Entry, Shortlist }
 import ./tiles { Extent, Spot, squared_gap }
 
@@ -15,7 +18,14 @@ pub data Slot { leaf: u32, at: u32 }
 data Square { x: i32, y: i32, side: i32 }
 
 // A node that has been split has no entries, and its four quarters are in a row from `quarters`.
-type Node { square: Square, parent: u32, quarters: u32? = none, entries: List<Entry> = [] }
+// Its riders' ids differ only in their low `id_bits`.
+type Node {
+  square: Square,
+  id_bits: u8 = 64,
+  parent: u32,
+  quarters: u32? = none,
+  entries: List<Entry> = [],
+}
 
 // The root is node 0. It's stored inline, since most cells have no others. `spare` has the start of
 // each row of four nodes that a merge has freed.
@@ -31,12 +41,10 @@ pub fn Quadtree.insert(edit self, entry: Entry, moved: fn(Int, Slot)) {
   require @root.square.has(entry.spot)
 
   var leaf: u32 = 0
-  while @node(leaf).quarters is some(first) {
-    leaf = first + @node(leaf).square.nearest_quarter(entry.spot)
-  }
+  while @node(leaf).quarters is some(first) { leaf = first + @node(leaf).quarter_for(entry) }
 
   moved(entry.rider, @push(leaf, entry))
-  if @node(leaf).entries.size > most_in_leaf and @node(leaf).square.side > 1 { @split(leaf, moved) }
+  if @node(leaf).entries.size > most_in_leaf { @split(leaf, moved) }
 }
 
 pub fn Quadtree.remove(edit self, slot: Slot, moved: fn(Int, Slot)) -> Entry {
@@ -62,7 +70,7 @@ pub fn Quadtree.shift(edit self, slot: Slot, spot: Spot, moved: fn(Int, Slot)) {
   }
 }
 
-// Offers every entry that's within the shortlist's reach, and some that aren't.
+// Offers every entry that could make the shortlist, and some that can't.
 pub fn Quadtree.offer_entries(self, edit shortlist: Shortlist) {
   @offer_from(@root, edit shortlist)
 }
@@ -70,13 +78,9 @@ pub fn Quadtree.offer_entries(self, edit shortlist: Shortlist) {
 fn Quadtree.offer_from(self, node: Node, edit shortlist: Shortlist) {
   claim shortlist.carries_on(old shortlist)
 
-  first = node.quarters else {
-    // A leaf can have any number of riders, if they're all at one point.
-    for batch in node.entries.chunks(2 * most_in_leaf) {
-      for entry in batch { shortlist.offer(entry) }
-      shortlist.tidy()
-    }
-
+  first = node.quarters else return node.offer_own_entries(edit shortlist)
+  if node.square.is_point() {
+    _ = @offer_lowest_ids(node, copy shortlist.limit, edit shortlist)
     return
   }
 
@@ -91,6 +95,26 @@ fn Quadtree.offer_from(self, node: Node, edit shortlist: Shortlist) {
   }
 }
 
+// Offers the `wanted` lowest ids of a node that's one point, and the rest of their leaves. Returns
+// how many it offered.
+fn Quadtree.offer_lowest_ids(self, node: Node, wanted: Int, edit shortlist: Shortlist) -> Int {
+  claim shortlist.carries_on(old shortlist)
+
+  first = node.quarters else {
+    node.offer_own_entries(edit shortlist)
+    return node.entries.size
+  }
+
+  var offered = 0
+  for quarter in first..first + 4 {
+    // allow(may-not-terminate): each level uses two bits of the ids, so there are at most 32.
+    offered += @offer_lowest_ids(@node(quarter), wanted - offered, edit shortlist)
+    if offered >= wanted { break }
+  }
+
+  offered
+}
+
 fn Quadtree.node(self, number: u32) -> edit Node {
   if number == 0 { @root } else { @branches[number - 1] }
 }
@@ -103,19 +127,18 @@ fn Quadtree.push(edit self, leaf: u32, entry: Entry) -> Slot {
 
 // A quarter may be left with too many, in which case its next entry splits it.
 fn Quadtree.split(edit self, leaf: u32, moved: fn(Int, Slot)) {
-  square = @node(leaf).square
   first = @spare.pop() else {
-    @branches.grow_by(4, Node { square, parent: leaf })
+    @branches.grow_by(4, Node { square: @root.square, parent: leaf })
     u32(@branches.size - 3)
   }
 
   for quarter in u32(0)..4 {
-    @node(first + quarter) = Node { square: square.quarter(quarter), parent: leaf }
+    @node(first + quarter) = @node(leaf).empty_quarter(quarter, leaf)
   }
 
   @node(leaf).quarters = first
   for entry in replace(edit @node(leaf).entries, []) {
-    moved(entry.rider, @push(first + square.nearest_quarter(entry.spot), entry))
+    moved(entry.rider, @push(first + @node(leaf).quarter_for(entry), entry))
   }
 }
 
@@ -134,6 +157,31 @@ fn Quadtree.merge(edit self, parent: u32, moved: fn(Int, Slot)) -> Bool {
   @spare.push(first)
   true
 }
+
+fn Node.offer_own_entries(self, edit shortlist: Shortlist) {
+  claim shortlist.carries_on(old shortlist)
+
+  for entry in @entries { shortlist.offer(entry) }
+  shortlist.tidy()
+}
+
+fn Node.empty_quarter(self, quarter: u32, parent: u32) -> Node {
+  if @square.is_point() {
+    Node { square: @square, id_bits: @id_bits - 2, parent }
+  } else {
+    Node { square: @square.quarter(quarter), parent }
+  }
+}
+
+fn Node.quarter_for(self, entry: Entry) -> u32 {
+  if not @square.is_point() { return @square.nearest_quarter(entry.spot) }
+
+  // With the sign bit flipped, negative ids come first.
+  rank = u64.wrap(entry.rider) ^ (1 << 63)
+  u32((rank >> (@id_bits - 2)) & 3)
+}
+
+fn Square.is_point(self) -> Bool { @side == 1 }
 
 fn Square.has(self, spot: Spot) -> Bool {
   0 <= Int(spot.x) - @x < @side and 0 <= Int(spot.y) - @y < @side

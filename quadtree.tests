@@ -43,6 +43,39 @@ test "a crowd can gather, move and leave, and is always found" (seed: u32) {
   expect tree.root.quarters is none and tree.spare.size * 4 == tree.branches.size
 }
 
+test "ties at a crowded point go to the lowest ids, whatever they are" (seed: u32) {
+  var rng = random.new(seed)
+  first_id = [0, -100, Int.max_value() - 100][rng.below(3)]
+  step = [1, -1, 1 << 56, 0x2545_f491_4f6c_dd1d][rng.below(4)]
+  side = 1 + rng.below(2)
+  var tree = Quadtree(spot(5, 5), side), slots = Map<Int, Slot>(), spots = Map<Int, Spot>()
+
+  for turn in 0..600 {
+    id = first_id +% rng.below(256) *% step
+    place = spot(5 + rng.below(side), 5)
+    if not spots.has(id) {
+      tree.insert(Entry { spot: place, rider: id, version: 0 }, (rider, to) => {
+        slots[rider] = to
+      })
+
+      spots[id] = place
+    } else if rng.chance(0.7) {
+      tree.shift(copy slots[id], place, (rider, to) => { slots[rider] = to })
+      spots[id] = place
+    } else {
+      entry = tree.remove(copy slots[id], (rider, to) => { slots[rider] = to })
+      expect entry.rider == id and entry.spot == spots.swap_remove(id)
+    }
+
+    if turn % 20 == 0 {
+      center = spot(rng.below(12), 5)
+      count = 1 + rng.below([4, 40, 300][rng.below(3)])
+      by_distance = spots.map((rider, at) => (at.squared_distance(center), rider)).sorted()
+      expect nearest_ids(tree, center, count) == by_distance.first_items(count).map(pair => pair.1)
+    }
+  }
+}
+
 test "no leaf holds much of a crowd, even one in a corner of a large cell" {
   var tree = Quadtree(spot(0, 0), 1_000_000)
   for id in 0..2500 {
