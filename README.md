@@ -114,6 +114,8 @@ map.
 - A claim or a release changes a rider only if it has their current version and they are free or
   claimed, respectively, and is refused only if not. A claimed record then refuses everything but
   that claim's release, and a version that has been used never works on that record again.
+- `claim_nearest` only tries riders whom its latest search listed, keeps to its center and radius,
+  and gives up only when that search listed nobody.
 - The cells and the address books store what a plain map would, through every change of their tables.
 - No other step changes the version of a rider in a cell. A trip carries the version and the claim
   unchanged, and its ticket lets the rider in once.

@@ -220,6 +220,14 @@ pub fn Grid.claim(self, sighting: Sighting) -> Claim? uses Stripes, Clock {
 pub fn Grid.claim_nearest(self, center: Point, radius: Size) -> Claim? fails Refusal
     uses Stripes, Clock {
   claim if succeeds and result is some(won) { Grid.claim returned some(won) }
+  claim if succeeds and result is none { last Grid.nearest returned found and found.is_empty() }
+
+  // It keeps to its radius, however often it has to try.
+  claim before Grid.nearest(_, from, wanted, distance) {
+    from == center and wanted > 0 and distance == radius
+  }
+
+  claim before Grid.claim(_, tried) { last Grid.nearest returned found and found.has(tried) }
 
   var count = 1
   loop {
