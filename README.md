@@ -105,10 +105,11 @@ map.
 - Reading a cell offers only its free riders, and each of them who's in reach, unless the cell has
   enough nearer ones to fill the list. That covers the vector scans, but **not a cell with a
   quadtree**.
-- Reading a cell also notes each open trip and needed old entry that's in reach, and the riders who
-  were noted are looked up and offered after the walk.
+- Reading a cell also notes each open trip and needed old entry that's in reach. No visit forgets a
+  note, and the riders who were noted are looked up and offered after the walk.
 - A rider who was offered within the radius is on the final shortlist, unless it's full of riders who
-  rank ahead of them. Nobody is on it who wasn't offered.
+  rank ahead of them. Nobody is on it who wasn't offered. It has room for as many as were asked for,
+  and it's the search's answer.
 
 **Claiming them**
 - A claim or a release changes a rider only if it has their current version and they are free or
@@ -128,6 +129,7 @@ map.
   before a lane kept it. It's no later than that reading, or the start of any search that a lane had.
 - A search joins its lane before it reads a cell or a block, and reads no cell after it has left,
   except to look up a rider. It stays there until it's ended, and one that returns has ended no other.
+- A free rider's trip to another cell is only closed by leaving an old entry.
 - An old entry's time is read after its rider has been sent to the new cell.
 
 ### Only tested

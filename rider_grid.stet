@@ -19,6 +19,9 @@ claim never uses Stripes.sweep except [Grid.sweep]
 claim never uses Stripes.keep_horizon except [finish]
 claim never uses Stripes.leave_old_entry except [finish]
 
+// An open trip is its rider's old entry, and only this function is proved not to close one early.
+claim never uses Stripes.close except [finish]
+
 // How many riders `claim_nearest` asks for once it has lost one to another dispatcher.
 const runners_up = 8
 
@@ -146,6 +149,18 @@ pub fn Grid.nearest(self, center: Point, count: Size, radius: Size) -> List<Sigh
     Tiling.walk_rings called and after Tiling.walk_rings returned _ { Grid.look_up_moved called }
   }
 
+  // One search, with room for `count`, is handed from each step to the next.
+  claim before Grid.look_up_moved(_, given) {
+    given.shortlist.limit == count
+      and any Grid.visit_cells(_, walked, _) returned _ { identical(given, walked) }
+  }
+
+  claim before sightings_from(given, _) {
+    any Grid.look_up_moved(_, done) returned _ { identical(given, done.shortlist) }
+  }
+
+  claim if succeeds and count > 0 { sightings_from returned result }
+
   // Its lane, the cells and the blocks are all given one time, from before it read any of them.
   claim before Stripes.begin_search(lane, _, began) {
     lane == @lane and Clock.monotonic returned began
@@ -196,6 +211,9 @@ spec fn squared_distance(a: Point, b: Point) -> Int {
 pub fn Grid.within(self, center: Point, radius: Size) -> List<Sighting> fails Refusal
     uses Stripes, Clock {
   claim if succeeds { is_listed_in_order(result, center, radius) }
+  claim if succeeds {
+    Grid.nearest(self, center, Size.largest(), radius) returned result
+  }
 
   @nearest(center, Size.largest(), radius)
 }
@@ -265,11 +283,12 @@ pub fn Grid.sweep(self) -> Int uses Stripes, Clock {
 }
 
 inline fn Grid.visit_cells(self, edit search: Search, reach: Int) {
-  claim search.began == old search.began and search.shortlist.carries_on(old search.shortlist)
+  claim search.carries_on(old search)
 
   var blocks = BlocksRead {}, is_first = true
   @cells.walk_rings(copy search.shortlist.center, reach, (column, row) => {
     claim Grid.visit(column: column, row: row) called and result == search.shortlist.reach
+    claim search.carries_on(old search) and search.has_every_note()
 
     @visit(edit search, edit blocks, column, row, replace(edit is_first, false))
     search.shortlist.reach
@@ -285,7 +304,7 @@ inline fn Grid.visit(
   row: Size,
   is_first: Bool,
 ) {
-  claim search.began == old search.began and search.shortlist.carries_on(old search.shortlist)
+  claim search.carries_on(old search)
   claim Stripes.read_cell(cell_key(row * @cells.columns + column)) called
     or (blocks.answer_about(column, row) is some(answer)
       and not has_bit(answer, bit_of(column, row)))

@@ -43,7 +43,7 @@ port Stripes {
   get(cell: Int, id: Int) -> Rider?
 
   read_cell(cell: Int, edit search: Search) -> done | is_empty
-    claim search.began == old search.began and search.shortlist.carries_on(old search.shortlist)
+    claim search.carries_on(old search)
 
   // Marking the cells that are worth reading. `posted`, below, is a stamp that the cell's block has
   // been sent, or 0.
@@ -88,6 +88,18 @@ unique type Pin { lane: Int, number: Int } cleanup Stripes.end_search(lane, numb
 
 // A search that's under way. `moved` has the riders whose old entries it has come across.
 type Search { began: MonotonicTime, shortlist: Shortlist, moved: Set<Int> = Set() }
+
+// Whether it's the same search, further on, and has forgotten nobody.
+spec fn Search.carries_on(self, before: Search) -> Bool {
+  @began == before.began
+    and @shortlist.carries_on(before.shortlist)
+    and @moved.has_all(before.moved)
+}
+
+// Whether it has everyone whom the cells that were read so far have noted.
+spec fn Search.has_every_note(self) -> Bool {
+  every Stripes.read_cell(_, reader) returned _ { @moved.has_all(reader.moved) }
+}
 
 spec fn Search.has_noted(self, rider: Int, spot: Spot) -> Bool {
   @moved.has(rider) or spot.squared_distance(@shortlist.center) > @shortlist.reach
@@ -348,7 +360,6 @@ pub Stripe is Stripes {
       entry.until < search.began or search.has_noted(entry.rider, entry.spot)
     }
 
-    claim search.moved.has_all(old search.moved)
     claim if @role is :cell(_) and not @cell.has_quadtree() {
       @cell.has_offered(search.shortlist, old search.shortlist)
     }
