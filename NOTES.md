@@ -6,6 +6,12 @@
   dispatcher who finds that too far can release them.
 - **What is "the searched area" of a search for the nearest few?** Here it's the circle that reaches
   the last rider listed, or the whole radius if fewer were found than were asked for.
+- **May cells share a lock?** SPEC.md asks for one for each cell. Each has its own stripe, but Stet's
+  runtime spreads the stripes over 256 locks, so a long search of one cell holds up moves in every
+  256th. Separate locks would mean writing our own, in place of Stet's locked values.
+- **Who may release a claim?** Here it's anyone who has it, and `look_up` gives it to anyone. Nothing
+  tells a lost claim from one that's in use, so releasing a wrong one lets a second dispatcher take a
+  rider who is on a ride. The alternative is a claim that names its dispatcher, or that expires.
 
 ## Rules that must always hold
 1. A free rider who stays inside the searched area throughout a search is listed, however often

@@ -55,7 +55,7 @@ demo/main.stet is a whole program, with 5,000 riders and four threads. Build it 
 - **Locks.** The state is a list of stripes, each locked by itself: one for each cell, 64 that record
   which cell each rider is in, 16 that record the searches under way, and one for each block of 64
   cells (stripes.stet). Searches share a cell's lock. In a list of over 128, Stet's runtime may
-  give two stripes the same lock.
+  give several stripes the same lock. Today it does that for those that are 256 apart.
 - **Moves.** A move inside a cell takes only that cell's lock. A move to another cell is a few steps
   that any thread can finish, so a thread that stalls between them holds nobody up (trips.stet).
 - **Old entries.** Such a move leaves an old entry, marked with the time, until every search that
@@ -83,8 +83,15 @@ in one cell. On one thread a move takes 0.05 to 0.7 us, a search for 8 riders ab
 Choose cells so that your busiest district covers a dozen or more, since threads in one cell compete
 for its lock. Don't make them much smaller than that: each takes about 80 bytes, and about 400 once
 riders have passed through it, and a move to another cell costs several times as much as one inside
-it. In a cell with no quadtree, a search that reaches many riders at one point reads them all, which
-can take about 10 us.
+it. `new` makes every cell at once, and the program ends if they don't fit in memory.
+
+Three things are slower than you might expect:
+- In a cell with no quadtree, a search that reaches many riders at one point reads them all, which
+  can take about 10 us.
+- If a row has a multiple of 128 cells, those in a column share one or two locks. Threads that worked
+  in different cells of one column were five times slower.
+- Old entries only go once the clock has moved on. While it stands still, as it does in a Stet test
+  until something sleeps, they pile up and every search reads them.
 
 ## What's proved and what's tested
 The rules are in NOTES.md. Claims are beside the code, and the longer arguments are in proofs/.
