@@ -355,3 +355,101 @@ test "nor does a removal or an add that stalls" with Stripes = new(town) {
   for trip in [adding, removal] { finish(trip, grid.lane) }
   expect grid.within(at(0, 0), 100).map(sighting => sighting.position) == [at(6, 6)]
 }
+
+const city = Layout { width: 20_000, height: 20_000, cell_side: 250 }
+
+// Stands between a dispatch and the map, and makes some moves just before its first try at a claim.
+type Meanwhile { grid: Grid, moves: List<(Int, Point)> }
+
+Meanwhile is Stripes {
+  fn apply(
+    edit self,
+    cell: Int,
+    layout: Layout,
+    id: Int,
+    change: Change,
+    seen_version: Int,
+    posted: Size,
+  ) -> Rider? fails OutOfDate | Unmarked {
+    for (rider, position) in replace(edit @moves, []) {
+      @grid.move(rider, position) catch refusal { panic("{refusal}") }
+    }
+
+    Stripes.apply(cell, layout, id, change, seen_version, posted)
+  }
+
+  forward open_grid,
+    begin_search,
+    end_search,
+    earliest_search,
+    recent_horizon,
+    keep_horizon,
+    sweep,
+    address,
+    get,
+    read_cell,
+    read_block,
+    post,
+    unmark,
+    shift,
+    issue_ticket,
+    cancel_ticket,
+    begin_adding,
+    begin_moving,
+    begin_removing,
+    open_trip,
+    arrive,
+    record,
+    close,
+    leave_old_entry
+}
+
+// Dispatches within 500 of (1000, 1000), with these moves between its first search and its claim.
+fn dispatch(grid: Grid, take moves: List<(Int, Point)>) -> (Int, Point)? {
+  with Stripes = Meanwhile { grid, moves } {
+    grid.claim_nearest(at(1000, 1000), 500).map(won => (won.rider, won.position))
+  }
+}
+
+test "a dispatch passes over a rider who has left its radius, and leaves them as they were"
+    with Stripes = new(city) {
+  grid = Grid.open()
+  grid.add(1, at(1010, 1000))
+  sighting = grid.within(at(1010, 1000), 0)[0]
+  has_second = each(true, false)
+  if has_second { grid.add(2, at(1000, 1500)) }
+
+  won = dispatch(grid, [(1, at(15_000, 15_000))])
+  expect if has_second { won == (2, at(1000, 1500)) } else { won is none }
+  expect grid.within(at(15_000, 15_000), 0)
+    == [Sighting { ..sighting, position: at(15_000, 15_000) }]
+  expect grid.claim(sighting)?.position == at(15_000, 15_000)
+}
+
+test "one step over the radius is outside it, even in the same cell" with Stripes = new(city) {
+  grid = Grid.open()
+  grid.add(1, at(1300, 1400))
+  expect dispatch(grid, [(1, at(1301, 1400))]) is none
+
+  grid.move(1, at(1300, 1400))
+  expect dispatch(grid, []) == (1, at(1300, 1400))
+}
+
+test "a rider who has moved inside the radius is dispatched, though another is now nearer"
+    with Stripes = new(city) {
+  grid = Grid.open()
+  grid.add(1, at(1010, 1000))
+  grid.add(2, at(1000, 1100))
+  expect dispatch(grid, [(1, at(1300, 1400))]) == (1, at(1300, 1400))
+}
+
+test "a claim of a sighting isn't bound by the radius of its search" with Stripes = new(city) {
+  grid = Grid.open()
+  grid.add(1, at(1010, 1000))
+  sightings = grid.nearest(at(1000, 1000), 1, 500)
+  expect ids(sightings) == [1]
+
+  grid.move(1, at(15_000, 15_000))
+  won = try grid.claim(sightings[0])
+  expect won.rider == 1 and won.position == at(15_000, 15_000)
+}
