@@ -237,6 +237,17 @@ pub fn Grid.claim(self, sighting: Sighting) -> Claim? uses Stripes, Clock {
 // that found nobody free within `radius`.
 pub fn Grid.claim_nearest(self, center: Point, radius: Size) -> Claim? fails Refusal
     uses Stripes, Clock {
+  // Whatever other threads do, the passenger's rider is inside the radius.
+  claim if succeeds and result is some(won) {
+    squared_distance(won.position, center) <= radius * radius
+  }
+
+  // That's the rider as their cell had them when it claimed them. Nobody else is claimed, even for
+  // a moment.
+  claim every Stripes.apply(_, _, id, _, _, _) returned answer {
+    if answer is some(rider) { succeeds and result == claim_on(id, rider) }
+  }
+
   claim if succeeds and result is some(won) { Grid.claim returned some(won) }
   claim if succeeds and result is none { last Grid.nearest returned found and found.is_empty() }
 

@@ -6,7 +6,8 @@ import ./helpers { TickingClock, race }
 
 const street = Layout { width: 30, height: 10, cell_side: 10 }
 
-type Call = add(Int) | move(Int) | remove | look_up | search | claim | release
+// A claim has a radius around the street's far end.
+type Call = add(Int) | move(Int) | remove | look_up | search | claim(Size) | release
 type State = absent | free(Int) | claimed(Int)
 type Answer = done | refused | state(State) | found(List<Int>)
 
@@ -19,8 +20,8 @@ fn plain_answer(edit state: State, call: Call) -> Answer {
     (:remove, :free(_)) => (:absent, :done)
     (:look_up, _) => (state, :state(state))
     (:search, :free(x)) => (state, :found([x]))
-    (:claim, :free(x)) => (:claimed(x), :found([x]))
-    (:search, _) | (:claim, _) => (state, :found([]))
+    (:claim(radius), :free(x)) if 29 - x <= radius => (:claimed(x), :found([x]))
+    (:search, _) | (:claim(_), _) => (state, :found([]))
     (:release, :claimed(x)) => (:free(x), :done)
     else => (state, :refused)
   }
@@ -38,8 +39,8 @@ fn real_answer(grid: Grid, edit held: Claim?, call: Call) -> Answer {
     :remove => grid.remove(1)
     :release => grid.release(held.take() else panic("only a holder releases"))
     :search => return :found(grid.within(at(0), 29).map(sighting => sighting.position.x))
-    :claim => {
-      held = grid.claim_nearest(at(29), 29)
+    :claim(radius) => {
+      held = grid.claim_nearest(at(29), radius)
       return :found(if held is some(won) { [won.position.x] } else { [] })
     }
     :look_up => return match grid.look_up(1) {
@@ -79,7 +80,7 @@ fn make_calls(calls: [Call]) -> List<Record> {
   grid = Grid.open()
   var held: Claim? = none, records = List<Record>()
   for planned in calls {
-    call: Call = if planned is :claim and held is not none { :release } else { planned }
+    call: Call = if planned is :claim(_) and held is not none { :release } else { planned }
     start = Order.next()
     answer = real_answer(grid, edit held, call) catch _ { :refused }
     records.push(Record { call, answer, start, end: Order.next() })
@@ -100,7 +101,7 @@ fn check_history(plans: [List<Call>], readings_per_tick: Int) {
 }
 
 test "a rider who leaves and returns while others call" {
-  others: List<Call> = [:move(15), :add(25), :remove, :claim, :search]
+  others: List<Call> = [:move(15), :add(25), :remove, :claim(29), :search]
   other = others[each(0..others.size)]
   check_history([[:remove, :add(12), :move(3)], [other, other, :search], [:move(21), :look_up]], 2)
 }
@@ -111,7 +112,16 @@ test "any calls from three threads" (seed: u32) {
     var plan = List<Call>()
     for _ in 0..4 {
       x = rng.below(30)
-      calls: List<Call> = [:add(x), :move(x), :move(x), :remove, :look_up, :search, :claim, :claim]
+      calls: List<Call> = [
+        :add(x),
+        :move(x),
+        :move(x),
+        :remove,
+        :look_up,
+        :search,
+        :claim(29),
+        :claim(29),
+      ]
       plan.push(calls[rng.below(calls.size)])
     }
 
@@ -119,4 +129,16 @@ test "any calls from three threads" (seed: u32) {
   }
 
   check_history(plans, 1 + rng.below(4))
+}
+
+test "a rider crosses in and out of the radius while two threads dispatch" (seed: u32) {
+  var rng = random.new(seed)
+  radius = rng.below(29)
+  edge = 29 - radius
+
+  // The edge and the point just outside it are usually in one cell.
+  places = [edge, edge - 1, edge + rng.below(radius + 1), rng.below(edge)]
+  moves = List.filled_by(4, _ => Call.move(places[rng.below(places.size)]))
+  dispatches: List<Call> = [:claim(radius), :look_up, :claim(radius), :search]
+  check_history([[Call.move(edge)] + moves, dispatches, dispatches], 1 + rng.below(4))
 }
