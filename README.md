@@ -38,8 +38,8 @@ fn main() {
 | `look_up(rider)` | Says where a rider is, and whether they're claimed. |
 | `nearest(center, count, radius)` | Lists up to `count` free riders within the radius, nearest first. |
 | `within(center, radius)` | Lists all of them. |
-| `claim(sighting)` | Claims a listed rider, unless they've been claimed or removed since. |
-| `claim_nearest(center, radius)` | Searches and claims, and tries again if another dispatcher wins. |
+| `claim(sighting)` | Claims a listed rider wherever they are now, unless they've been claimed or removed since. |
+| `claim_nearest(center, radius)` | Searches, and claims a rider who is within the radius at that moment. It goes on to others if one has left it, or another dispatcher wins. |
 | `release(claim)` | Makes the rider free again. |
 | `sweep()` | Removes the old entries that no search needs. Moves do that too, so it's optional. |
 
@@ -68,6 +68,7 @@ demo/main.stet is a whole program, with 5,000 riders and four threads. Build it 
   (id_table.stet, places.stet). One with over about 3,000 riders also has a quadtree (crowd.stet),
   which divides the riders at a crowded point by id.
 - **Claims** check and raise the rider's version under the lock of their cell (rider.stet).
+  `claim_nearest` checks its radius in that same step.
 
 ## Speed
 bench/rush_hour.stet is a rush hour with 20,000 riders, most of them in three districts. Two threads
@@ -101,6 +102,10 @@ Whatever other threads do, a search lists no rider twice, none outside its radiu
 were asked for. They're nearest first, with ties by id. It's refused just when its center is off the
 map.
 
+### Proved of a whole dispatch
+Whatever other threads do, the rider whom `claim_nearest` returns was within its radius at the moment
+of the claim, and the claim has that position. It claims nobody else, even for a moment.
+
 ### Proved of single steps, and of their order
 **Finding riders**
 - A walk visits every cell that's still within reach, and none twice. No rider in a cell is nearer
@@ -120,8 +125,9 @@ map.
 
 **Claiming them**
 - A claim or a release changes a rider only if it has their current version and they are free or
-  claimed, respectively, and is refused only if not. A claimed record then refuses everything but
-  that claim's release, and a version that has been used never works on that record again.
+  claimed, respectively, and for `claim_nearest`, within its radius. It's refused only if not. A
+  claimed record then refuses everything but that claim's release, and a version that has been used
+  never works on that record again.
 - `claim_nearest` only tries riders whom its latest search listed, keeps to its center and radius,
   and gives up only when that search listed nobody.
 - The cells and the address books store what a plain map would, through every change of their tables.
@@ -149,6 +155,8 @@ rules is tested:
 - That a rider is in one cell at a time and can be found by their address, that a search lists them
   only where they were, and that racing calls about one rider act as if they came one at a time, even
   if the rider is removed and added again (tests/histories.tests).
+- That `claim_nearest` tries the nearest first, follows a rider who has moved inside its radius, and
+  goes on to others when one has left it (rider_grid.tests, and on real threads test/bad_fix.stet).
 - That `add` and `move` put a rider in the right cell, and that whole calls give a plain table's
   answers (tests/model.tests).
 - Quadtrees, by themselves (quadtree.tests, cell.tests) and through a `Grid` (tests/crowds.tests).

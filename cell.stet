@@ -43,7 +43,7 @@ pub spec fn Cell.has_no_free_rider(self) -> Bool {
   every id: Int { @rider(id)?.is_claimed else true }
 }
 
-// The rider has been claimed or released since the caller saw them.
+// Since the caller saw them, the rider has been claimed or released, or has left the claim's reach.
 pub data OutOfDate {}
 
 pub fn Cell.new() -> Cell {

@@ -6,11 +6,17 @@ import ./tiles { Spot }
 // each claim and release, and `serial` with each trip to another cell.
 pub data Rider { spot: Spot, version: Int, is_claimed: Bool = false, serial: Int = 0 }
 
-pub type Change = claim | release
+// `claim_within` is a claim that needs the rider to be within reach, a squared distance, of a spot.
+pub type Change = claim | claim_within(Spot, Int) | release
 
-// Whether the rider is as the caller saw them, and free for a claim or claimed for a release.
+pub spec fn Change.is_allowed_at(self, spot: Spot) -> Bool {
+  if self is :claim_within(center, reach) { spot.squared_distance(center) <= reach } else { true }
+}
+
+// Whether the rider is as the caller saw them, free for a claim or claimed for a release, and
+// within any reach that the claim has.
 pub spec fn Rider.accepts(self, change: Change, seen_version: Int) -> Bool {
-  @version == seen_version and @is_claimed == (change is :release)
+  @version == seen_version and @is_claimed == (change is :release) and change.is_allowed_at(@spot)
 }
 
 // Whether this is the rider after one claim or release.
@@ -21,18 +27,22 @@ pub spec fn Rider.follows(self, before: Rider) -> Bool {
     and @serial == before.serial
 }
 
-// Claims a free rider or releases a claimed one, if their version is the one that the caller saw.
-// Returns false, and changes nothing, if not.
+// Claims a free rider or releases a claimed one, if their version is the one that the caller saw
+// and they're within any reach that the claim has. Returns false, and changes nothing, if not.
 pub fn Rider.apply(edit self, change: Change, seen_version: Int) -> Bool {
-  claim result == (old @version == seen_version and old @is_claimed == (change is :release))
+  claim result == (old self).accepts(change, seen_version)
   claim self
     == if result {
-      Rider { ..old self, version: old @version + 1, is_claimed: change is :claim }
+      Rider { ..old self, version: old @version + 1, is_claimed: change is not :release }
     } else {
       old self
     }
 
   if @version != seen_version or @is_claimed != (change is :release) { return false }
+  if change is :claim_within(center, reach) and @spot.squared_distance(center) > reach {
+    return false
+  }
+
   @is_claimed = not @is_claimed
   @version += 1
   true

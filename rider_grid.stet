@@ -22,7 +22,7 @@ claim never uses Stripes.leave_old_entry except [finish]
 // An open trip is its rider's old entry, and only this function is proved not to close one early.
 claim never uses Stripes.close except [finish]
 
-// How many riders `claim_nearest` asks for once it has lost one to another dispatcher.
+// How many riders `claim_nearest` asks for once it has failed to claim one.
 const runners_up = 8
 
 pub type Extent = tiles.Extent
@@ -180,8 +180,7 @@ pub fn Grid.nearest(self, center: Point, count: Size, radius: Size) -> List<Sigh
   spot = @spot_at(center) else fail :off_map(center)
   if count == 0 { return [] }
 
-  // A radius of twice the longest side already covers any map, and its square fits in an Int.
-  reach = min(radius, 2 * max_extent).pow(2)
+  reach = reach_of(radius)
   var search = Search { began: Clock.monotonic(), shortlist: Shortlist(spot, reach, count) }
   pin = Pin { lane: @lane, number: Stripes.begin_search(@lane, @layout, search.began) }
   @visit_cells(edit search, reach)
@@ -190,6 +189,9 @@ pub fn Grid.nearest(self, center: Point, count: Size, radius: Size) -> List<Sigh
   @look_up_moved(edit search)
   sightings_from(search.shortlist, proof_only(radius))
 }
+
+// A radius of twice the longest side already covers any map, and its square fits in an Int.
+inline fn reach_of(radius: Size) -> Int { min(radius, 2 * max_extent).pow(2) }
 
 // No rider is listed twice or outside the radius, and each is ahead of those who come later.
 spec fn is_listed_in_order(sightings: [Sighting], center: Point, radius: Int) -> Bool {
@@ -233,8 +235,8 @@ pub fn Grid.claim(self, sighting: Sighting) -> Claim? uses Stripes, Clock {
   claim_on(sighting.rider, try @apply(sighting.rider, sighting.position, :claim, sighting.version))
 }
 
-// Claims the nearest rider that no other dispatcher gets first. Returns none only after a search
-// that found nobody free within `radius`.
+// Claims the nearest rider that no other dispatcher gets first, and who is still within `radius` at
+// that moment. Returns none only after a search that found nobody free within `radius`.
 pub fn Grid.claim_nearest(self, center: Point, radius: Size) -> Claim? fails Refusal
     uses Stripes, Clock {
   // Whatever other threads do, the passenger's rider is inside the radius.
@@ -248,7 +250,10 @@ pub fn Grid.claim_nearest(self, center: Point, radius: Size) -> Claim? fails Ref
     if answer is some(rider) { succeeds and result == claim_on(id, rider) }
   }
 
-  claim if succeeds and result is some(won) { Grid.claim returned some(won) }
+  claim if succeeds and result is some(won) {
+    any Stripes.apply(_, _, id, _, _, _) returned some(rider) { won == claim_on(id, rider) }
+  }
+
   claim if succeeds and result is none { last Grid.nearest returned found and found.is_empty() }
 
   // It keeps to its radius, however often it has to try.
@@ -256,14 +261,28 @@ pub fn Grid.claim_nearest(self, center: Point, radius: Size) -> Claim? fails Ref
     from == center and wanted > 0 and distance == radius
   }
 
-  claim before Grid.claim(_, tried) { last Grid.nearest returned found and found.has(tried) }
+  // It only tries riders whom its latest search listed, and takes them anywhere in the radius.
+  claim before Stripes.apply(_, _, id, _, seen, _) {
+    last Grid.nearest returned found
+      and any tried in found { tried.rider == id and tried.version == seen }
+  }
 
+  claim before Stripes.apply(_, _, _, change, _, _) {
+    change is :claim_within(from, reach)
+      and from.point() == center
+      and reach == min(radius, 2 * max_extent).power(2)
+  }
+
+  spot = @spot_at(center) else fail :off_map(center)
+  change: Change = :claim_within(spot, reach_of(radius))
   var count = 1
   loop {
     sightings = @nearest(center, count, radius)
     if sightings.is_empty() { return none }
     for sighting in sightings {
-      if @claim(sighting) is some(won) { return won }
+      if @apply(sighting.rider, sighting.position, change, sighting.version) is some(rider) {
+        return claim_on(sighting.rider, rider)
+      }
     }
 
     count = runners_up

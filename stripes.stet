@@ -62,6 +62,7 @@ port Stripes {
     seen_version: Int,
     posted: Size,
   ) -> Rider? fails OutOfDate | Unmarked
+    claim if succeeds and result is some(rider) { change.is_allowed_at(rider.spot) }
 
   // Beginning a trip.
   issue_ticket(cell: Int, layout: Layout) -> Ticket
@@ -741,9 +742,15 @@ fn Grid.in_cell_of<T: Owned, E>(self, id: Int, act: fn(Int) -> T? fails E) -> T?
 
 fn Grid.find_rider(self, id: Int) -> Rider? { @in_cell_of(id, cell => Stripes.get(cell, id)) }
 
-// Claims or releases a rider. Returns none if they've changed since that version, or have gone.
-// They're usually still in the cell where they were `last_seen`, which saves asking their home.
+// Claims or releases a rider. Returns none if they've changed since that version, have gone, or are
+// out of the claim's reach. They're usually still in the cell where they were `last_seen`, which
+// saves asking their home.
 fn Grid.apply(self, id: Int, last_seen: Point, change: Change, seen_version: Int) -> Rider? {
+  claim if result is some(rider) { Stripes.apply(id: id) returned some(rider) }
+  claim every Stripes.apply(_, _, tried, _, _, _) returned answer {
+    answer is none or (tried == id and answer == result)
+  }
+
   {
     if @spot_at(last_seen) is some(spot)
         and @apply_in(@cell_of(spot), id, change, seen_version) is some(rider) {
