@@ -160,6 +160,9 @@ rules is tested:
 - That `add` and `move` put a rider in the right cell, and that whole calls give a plain table's
   answers (tests/model.tests).
 - Quadtrees, by themselves (quadtree.tests, cell.tests) and through a `Grid` (tests/crowds.tests).
+- That no call locks the whole map. stripes.tests stops each kind of call before every step, until
+  another thread has made a move. test/as_a_package.sh adds the package to a new project, which the
+  compiler refuses if there's an `atomic` block anywhere in it. Neither depends on timing.
 - That calls stay quick in a crowd of 60,000, even at one point (test/crowd_speed.stet).
 - That calls end, and don't panic.
 
@@ -167,6 +170,4 @@ rules is tested:
 Most indexes and sums are proved, and the rest are checked as they run. So is that a `Grid` is used on
 a map of its own layout, that a key names the right kind of stripe, and that no cell has an id twice.
 
-All of this relies on the monotonic clock never going backward, from one thread to another too. That
-no call locks the whole map has no claim or test: each operation locks one stripe, and no code has an
-`atomic` block.
+All of this relies on the monotonic clock never going backward, from one thread to another too.

@@ -1,0 +1,196 @@
+// No call locks the whole map. One thread's calls are stopped before each of their steps, and only
+// go on once another thread has made a whole move. So a hold from one step to the next fails in
+// every run: an `atomic` block doesn't compile around such a stop, and any other lock deadlocks.
+import cores
+
+const wide_city = Layout { width: 20_000, height: 20_000, cell_side: 250 }
+
+type Turns { asked: Int = 0, moved: Int = 0, is_over: Bool = false }
+
+fn Turns.ask(edit self) { @asked += 1 }
+
+fn Turns.is_waiting(self) -> Bool { @asked > @moved }
+
+fn Turns.count_move(edit self) { @moved += 1 }
+
+fn Turns.moves(self) -> Int { @moved }
+
+fn Turns.end(edit self) { @is_over = true }
+
+fn Turns.has_ended(self) -> Bool { @is_over }
+
+locked port Handshake = Turns { ask, is_waiting, count_move, moves, end, has_ended }
+
+unique type Calling {} cleanup Handshake.end()
+
+// Moves rider 2 to the next point of the route, whenever the other thread is waiting for that.
+fn move_when_asked(route: [Point]) {
+  grid = Grid.open()
+  while not Handshake.has_ended() {
+    if Handshake.is_waiting() {
+      grid.move(2, route[Handshake.moves() % route.size])
+      Handshake.count_move()
+    }
+  }
+}
+
+with Stripes = new(wide_city), Handshake = Turns {}
+
+test "a move waits for neither a search nor a sweep to end" {
+  passenger = Point { x: 1000, y: 1000 }
+  grid = Grid.open()
+  grid.add(1, passenger)
+  grid.add(2, Point { x: 19_900, y: 19_900 })
+  cores.each(2, thread => {
+    if thread == 1 { return move_when_asked([Point { x: 19_901, y: 19_900 }]) }
+
+    _calling = Calling {}
+    with Stripes = StepByStep {} {
+      expect grid.within(passenger, 100).map(sighting => sighting.rider) == [1]
+      expect Handshake.moves() > 0
+      expect grid.sweep() == 0
+      expect Handshake.moves() > lane_count + grid.cells.count()
+    }
+  })
+
+  expect grid.look_up(2) is some(:free(moved)) and moved.position == Point { x: 19_901, y: 19_900 }
+}
+
+test "nor does a move to another cell wait for any other call" {
+  (here, there) = (Point { x: 1000, y: 1000 }, Point { x: 1300, y: 1000 })
+  route = [Point { x: 19_000, y: 19_900 }, Point { x: 19_900, y: 19_900 }]
+  Grid.open().add(2, route[1])
+  cores.each(2, thread => {
+    if thread == 1 { return move_when_asked(route) }
+
+    _calling = Calling {}
+    with Stripes = StepByStep {} {
+      grid = Grid.open()
+      grid.add(1, here)
+      expect grid.add(1, there) fails :already_added(1)
+      sighting = grid.nearest(here, 1, 500)[0]
+      grid.move(1, there)
+      grid.release(grid.claim(sighting) else panic("rider 1 is free"))
+      grid.release(grid.claim_nearest(here, 500) else panic("rider 1 is free again"))
+      expect grid.look_up(1) is some(:free(_))
+      grid.remove(1)
+
+      // This stops short of rider 2. It would follow them for as long as they cross at every step.
+      expect grid.within(here, 10_000).is_empty()
+    }
+  })
+}
+
+// Nor may one step hold the whole map. Keys with gaps between them could all be given one lock.
+test "each cell has a stripe of its own, next to the last one's" {
+  stripes = new(wide_city)
+  expect stripes.count(stripe => stripe.role is :unused_cell) == 80 * 80
+  for tile in 0..80 * 80 {
+    expect cell_key(tile) == first_cell + tile and stripes[cell_key(tile)].role is :unused_cell
+  }
+}
+
+// Returns a step's key, once the other thread has made a move.
+fn after_a_move(key: Int) -> Int {
+  Handshake.ask()
+  while Handshake.is_waiting() {}
+  key
+}
+
+type StepByStep {}
+
+StepByStep is Stripes {
+  fn open_grid(self, lane: Int) -> Grid { Stripes.open_grid(after_a_move(lane)) }
+
+  fn begin_search(self, lane: Int, layout: Layout, began: MonotonicTime) -> Int {
+    Stripes.begin_search(after_a_move(lane), layout, began)
+  }
+
+  fn end_search(self, lane: Int, number: Int) { Stripes.end_search(after_a_move(lane), number) }
+
+  fn earliest_search(self, lane: Int, limit: MonotonicTime) -> MonotonicTime {
+    Stripes.earliest_search(after_a_move(lane), limit)
+  }
+
+  fn recent_horizon(self, lane: Int, now: MonotonicTime) -> MonotonicTime? {
+    Stripes.recent_horizon(after_a_move(lane), now)
+  }
+
+  fn keep_horizon(self, lane: Int, horizon: MonotonicTime, now: MonotonicTime) {
+    Stripes.keep_horizon(after_a_move(lane), horizon, now)
+  }
+
+  fn sweep(self, cell: Int, layout: Layout, horizon: MonotonicTime) -> Size {
+    Stripes.sweep(after_a_move(cell), layout, horizon)
+  }
+
+  fn address(self, home: Int, layout: Layout, id: Int) -> Int? {
+    Stripes.address(after_a_move(home), layout, id)
+  }
+
+  fn get(self, cell: Int, id: Int) -> Rider? { Stripes.get(after_a_move(cell), id) }
+
+  fn read_cell(self, cell: Int, edit search: Search) -> Stripes.read_cell {
+    Stripes.read_cell(after_a_move(cell), edit search)
+  }
+
+  fn read_block(self, block: Int, began: MonotonicTime) -> u64 {
+    Stripes.read_block(after_a_move(block), began)
+  }
+
+  fn post(self, block: Int, bit: Bit, notice: Notice) {
+    Stripes.post(after_a_move(block), bit, notice)
+  }
+
+  fn unmark(self, cell: Int) -> Notice? { Stripes.unmark(after_a_move(cell)) }
+
+  fn shift(self, cell: Int, layout: Layout, id: Int, spot: Spot) -> Ticket? {
+    Stripes.shift(after_a_move(cell), layout, id, spot)
+  }
+
+  fn apply(
+    self,
+    cell: Int,
+    layout: Layout,
+    id: Int,
+    change: Change,
+    seen_version: Int,
+    posted: Size,
+  ) -> Rider? fails OutOfDate | Unmarked {
+    Stripes.apply(after_a_move(cell), layout, id, change, seen_version, posted)
+  }
+
+  fn issue_ticket(self, cell: Int, layout: Layout) -> Ticket {
+    Stripes.issue_ticket(after_a_move(cell), layout)
+  }
+
+  fn cancel_ticket(self, cell: Int, ticket: Ticket) {
+    Stripes.cancel_ticket(after_a_move(cell), ticket)
+  }
+
+  fn begin_adding(self, home: Int, id: Int, spot: Spot, ticket: Ticket) -> Trip? {
+    Stripes.begin_adding(after_a_move(home), id, spot, ticket)
+  }
+
+  fn begin_moving(self, cell: Int, id: Int, spot: Spot, ticket: Ticket) -> Trip? {
+    Stripes.begin_moving(after_a_move(cell), id, spot, ticket)
+  }
+
+  fn begin_removing(self, cell: Int, id: Int) -> Trip? fails Refusal {
+    Stripes.begin_removing(after_a_move(cell), id)
+  }
+
+  fn open_trip(self, stripe: Int, id: Int) -> Trip? { Stripes.open_trip(after_a_move(stripe), id) }
+
+  fn arrive(self, cell: Int, trip: Trip, posted: Size) fails Unmarked {
+    Stripes.arrive(after_a_move(cell), trip, posted)
+  }
+
+  fn record(self, home: Int, trip: Trip) { Stripes.record(after_a_move(home), trip) }
+
+  fn close(self, stripe: Int, trip: Trip) { Stripes.close(after_a_move(stripe), trip) }
+
+  fn leave_old_entry(self, cell: Int, trip: Trip, now: MonotonicTime, horizon: MonotonicTime) {
+    Stripes.leave_old_entry(after_a_move(cell), trip, now, horizon)
+  }
+}
