@@ -35,7 +35,7 @@ fn main() {
 | `add(rider, position)` | Puts a free rider on the map. Any Int will do as an id. |
 | `move(rider, position)` | Reports a new position, from any thread, for a free or a claimed rider. |
 | `remove(rider)` | Takes a free rider off the map. |
-| `look_up(rider)` | Says where a rider is, and whether they're claimed. |
+| `look_up(rider)` | Says where a rider is, with their claim if they're claimed. |
 | `nearest(center, count, radius)` | Lists up to `count` free riders within the radius, nearest first. |
 | `within(center, radius)` | Lists all of them. |
 | `claim(sighting)` | Claims a listed rider wherever they are now, unless they've been claimed or removed since. |
@@ -44,9 +44,12 @@ fn main() {
 | `sweep()` | Removes the old entries that no search needs. Moves do that too, so it's optional. |
 
 Positions are whole numbers on a flat map, whose sides can be up to 2^30. A call that's refused fails
-with a `Refusal`, and changes nothing. A `with` provides one map, so code for a second city needs a
-`with` and a `Grid` of its own. A `Grid` acts on the map of the nearest `with`, and panics if that has
-another layout than its own. It can't tell two maps with the same layout apart.
+with a `Refusal`, and changes nothing.
+
+A `with` provides one map, and calls act on the map of the nearest `with`. **A `Grid`, a sighting or a
+claim is good only on the map that it came from, and you have to see to that.** A `Grid` panics on a
+map with another layout, but nothing else is checked: two maps with the same layout can't be told
+apart, and another map's sighting or claim may act on this map's rider of that id.
 
 demo/main.stet is a whole program, with 5,000 riders and four threads. Build it with
 `stet build demo/main.stet -o tmp/demo`, and run `tmp/demo`.
@@ -55,7 +58,8 @@ demo/main.stet is a whole program, with 5,000 riders and four threads. Build it 
 - **Locks.** The state is a list of stripes, each locked by itself: one for each cell, 64 that record
   which cell each rider is in, 16 that record the searches under way, and one for each block of 64
   cells (stripes.stet). Searches share a cell's lock. In a list of over 128, Stet's runtime may
-  give several stripes the same lock. Today it does that for those that are 256 apart.
+  give several stripes the same lock. Today it does that for those that are 256 apart. The package
+  leaves that to the runtime, and is to have no locks of its own.
 - **Moves.** A move inside a cell takes only that cell's lock. A move to another cell is a few steps
   that any thread can finish, so a thread that stalls between them holds nobody up (trips.stet).
 - **Old entries.** Such a move leaves an old entry, marked with the time, until every search that

@@ -86,6 +86,18 @@ test "a claim and a release work whatever position they carry" with Stripes = ne
   expect ids(grid.within(at(5, 5), 0)) == [1]
 }
 
+test "anyone may release a claim from look_up, which ends the first dispatcher's hold"
+    with Stripes = new(town) {
+  grid = Grid.open()
+  grid.add(1, at(5, 5))
+  first = try grid.claim_nearest(at(5, 5), 0)
+  other = Grid.open()
+  some(:claimed(found)) = other.look_up(1) else panic("the rider is claimed")
+  other.release(found)
+  expect ids(grid.within(at(5, 5), 0)) == [1]
+  expect grid.release(first) fails :already_released(1)
+}
+
 test "an old sighting or claim does nothing to the rider's next dispatcher"
     with Stripes = new(town) {
   grid = Grid.open()
