@@ -56,6 +56,8 @@ test "the largest radius reaches across the largest map" {
     grid = Grid.open()
     grid.add(1, at(max_extent - 1, max_extent - 1))
     expect ids(grid.within(at(0, 0), Size.largest())) == [1]
+    expect grid.claim_nearest(at(0, 0), max_extent) is none
+    expect grid.claim_nearest(at(0, 0), Size.largest())?.rider == 1
   }
 }
 
