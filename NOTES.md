@@ -8,11 +8,17 @@ None.
    they move.
 2. No search lists a rider twice.
 3. A search lists a rider only at a place where they were, and were free, while it ran.
-4. A rider is never held by two dispatchers.
+4. A rider never has two holders, whether by offers, by claims or by one of each.
 5. An old entry is removed only after every search that could need it has ended.
 6. No call locks the whole map.
-7. `claim_nearest` never returns a rider who is outside its radius when they're claimed.
-8. A rider whom `claim_nearest` passes over is never claimed by it, even for a moment.
+7. `claim_nearest` and `offer_nearest` never return a rider who is outside the radius when they're
+   taken.
+8. A rider whom one of those passes over is never taken by it, even for a moment. That includes
+   everyone whom `offer_nearest` was asked to leave out.
+9. An offer ends once, in one way: it's accepted, it's declined or it lapses.
+10. From an offer's deadline on, its rider is free to every call that begins, with no other call
+    needed first. So one whose offer lapsed before a search began is covered by rules 1 and 2.
+11. Once any call has found that an offer has lapsed, it can't be accepted.
 
 ## Other rules
 - A map's points run from 0 up to its width and height, leaving those out. A position or a search's
@@ -26,9 +32,24 @@ None.
   the radius is claimed, even if another is now nearer, and the claim has their position at that
   moment. One who has left it is passed over: they stay free, and earlier sightings of them still
   work. It returns none only after a search that found nobody free within the radius.
-- A claimed rider can't be removed, and a claim never expires.
+- `offer_nearest` chooses in the same way, and returns none only after a search that found nobody
+  free within the radius but those left out. Its list may have any length, repeats and unknown ids.
+- An offer to a sighting succeeds just when a claim of it would.
+- An offer's time is over zero and at most 24 hours. Any other is refused, before the rider or the
+  center is looked at. The time runs from just before the rider is taken, so after any search.
+- A rider who is on offer isn't listed, and can't be claimed or made another offer. A move changes
+  neither the offer nor its deadline.
+- Accepting an offer gives an ordinary claim, wherever the rider is, and they're never free in
+  between. Declining one frees them at once.
+- Whoever has an offer may accept or decline it, also one from `look_up`. Once it has ended, both are
+  refused as `already_ended`. The deadline that counts is the map's, and not the one in their copy.
+- A call that's under way at a deadline may take the offer as open or as lapsed.
+- A rider who is claimed or on offer can't be removed, and either is refused as `claimed`. A claim
+  never expires.
 - Whoever has a claim may release it, also one from `look_up`. That ends the first dispatcher's hold,
   and their own release is then refused.
-- A sighting or a claim from before a rider was removed doesn't work after they're added again.
+- A sighting from before an offer no longer works, however the offer ends.
+- A sighting, a claim or an offer from before a rider was removed doesn't work after they're added
+  again.
 - A call whose task is stopped partway, as by a limit on its time, may still take effect later, and
   can leave a few dozen bytes behind. A stopped search holds no old entries back.
