@@ -26,7 +26,7 @@ pub spec fn Cell.rider(self, id: Int) -> Rider? {
   Rider {
     spot: spot_of(row[place_column]),
     version: row[version_column],
-    is_claimed: is_hidden(row[place_column]),
+    hold: if is_hidden(row[place_column]) { :claimed } else { :free },
     serial: row[serial_column],
   }
 }
@@ -40,7 +40,7 @@ pub spec fn Cell.has_same_others(self, before: Cell, id: Int) -> Bool {
 }
 
 pub spec fn Cell.has_no_free_rider(self) -> Bool {
-  every id: Int { @rider(id)?.is_claimed else true }
+  every id: Int { (@rider(id)?.hold else :claimed) is :claimed }
 }
 
 // Since the caller saw them, the rider has been claimed or released, or has left the claim's reach.
@@ -61,7 +61,7 @@ pub fn Cell.get(self, id: Int) -> Rider? {
 pub fn Cell.admit(edit self, id: Int, rider: Rider) {
   claim @rider(id) == rider and @has_same_others(old self, id)
 
-  @residents.add(id, [place_of(rider.spot, rider.is_claimed), rider.version, rider.serial])
+  @residents.add(id, [place_of(rider.spot, rider.hold is not :free), rider.version, rider.serial])
   if edit @crowd is some(crowd) and rider.entry(id) is some(entry) { crowd.add(entry) }
 }
 
@@ -74,7 +74,7 @@ pub fn Cell.evict(edit self, id: Int) -> Rider? {
   rider = @rider_in(slot)
   @residents.remove(slot)
   if edit @crowd is some(crowd) {
-    if not rider.is_claimed { crowd.remove(id) }
+    if rider.hold is :free { crowd.remove(id) }
     if @places().size <= most_slots_scanned { @crowd = none }
   }
 
@@ -105,7 +105,7 @@ pub fn Cell.apply(edit self, id: Int, change: Change, seen_version: Int) -> Ride
 
   claim fails == (before is some(rider) and not rider.accepts(change, seen_version))
   claim if succeeds and before is some(rider) {
-    @rider(id) is some(changed) and changed.follows(rider)
+    @rider(id) is some(changed) and changed.follows(rider, change)
   } else {
     @rider(id) == before
   }
@@ -119,7 +119,7 @@ pub fn Cell.apply(edit self, id: Int, change: Change, seen_version: Int) -> Ride
   var rider = @rider_in(slot)
   if not rider.apply(change, seen_version) { fail OutOfDate {} }
 
-  @residents.set_value(place_column, slot, place_of(rider.spot, rider.is_claimed))
+  @residents.set_value(place_column, slot, place_of(rider.spot, rider.hold is not :free))
   @residents.set_value(version_column, slot, rider.version)
   if edit @crowd is some(crowd) {
     if rider.entry(id) is some(entry) { crowd.add(entry) } else { crowd.remove(id) }
@@ -248,7 +248,7 @@ inline fn Cell.rider_in(self, slot: Size) -> Rider {
   Rider {
     spot: spot_of(place),
     version: @residents.value(version_column, slot),
-    is_claimed: is_hidden(place),
+    hold: if is_hidden(place) { :claimed } else { :free },
     serial: @residents.value(serial_column, slot),
   }
 }

@@ -28,14 +28,19 @@ test "a cell agrees with a plain map of riders" (steps: List<Step>) {
         if model.has(id) { model[id].spot = spot(x, y) }
       }
       :toggle_claim(id) => if edit model.get(id) is some(rider) {
-        change: Change = if rider.is_claimed { :release } else { :claim }
+        change: Change = if rider.hold is :claimed { :release } else { :claim }
         expect cell.apply(id, change, rider.version - 1) fails OutOfDate {}
-        rider = Rider { ..rider, version: rider.version + 1, is_claimed: not rider.is_claimed }
+        rider = Rider {
+          ..rider,
+          version: rider.version + 1,
+          hold: if change is :claim { :claimed } else { :free },
+        }
+
         expect cell.apply(id, change, rider.version - 1) == rider
       }
     }
 
-    expect offered(cell) == model.filter((_, rider) => not rider.is_claimed)
+    expect offered(cell) == model.filter((_, rider) => rider.hold is :free)
     for id in 0..4 { expect cell.get(id) == model.get(id) }
   }
 }
@@ -56,8 +61,13 @@ test "a crowd is found before, while and after it has a quadtree" {
     if edit model.get(other) is some(rider) {
       rider.spot = spot(rng.below(99), rng.below(99))
       expect cell.shift(other, rider.spot)
-      change: Change = if rider.is_claimed { :release } else { :claim }
-      rider = Rider { ..rider, version: rider.version + 1, is_claimed: not rider.is_claimed }
+      change: Change = if rider.hold is :claimed { :release } else { :claim }
+      rider = Rider {
+        ..rider,
+        version: rider.version + 1,
+        hold: if change is :claim { :claimed } else { :free },
+      }
+
       expect cell.apply(other, change, rider.version - 1) == rider
     }
 

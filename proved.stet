@@ -6,9 +6,9 @@ pub data Attempt { change: Change, seen_version: Int }
 // A free rider can be claimed. From then on nothing that anyone tries succeeds, short of a release
 // with that claim's own version. Returns how many calls succeeded.
 pub fn claim_then_try(edit rider: Rider, attempts: [Attempt]) -> Int {
-  require not rider.is_claimed
+  require rider.hold is :free
   require not attempts.has(Attempt { change: :release, seen_version: rider.version + 1 })
-  claim result == 1 and rider.is_claimed
+  claim result == 1 and rider.hold is :claimed
 
   var successes = Int(rider.apply(:claim, copy rider.version))
   for attempt in attempts {
@@ -24,7 +24,7 @@ pub fn use_version_twice(edit rider: Rider, between: [Attempt], last: Change) ->
   claim result == (true, false)
 
   version = rider.version
-  has_worked = rider.apply(if rider.is_claimed { :release } else { :claim }, version)
+  has_worked = rider.apply(if rider.hold is :claimed { :release } else { :claim }, version)
   for attempt in between { _ = rider.apply(attempt.change, attempt.seen_version) }
 
   (has_worked, rider.apply(last, version))

@@ -433,7 +433,9 @@ pub Stripe is Stripes {
 
     claim @cell.has_same_others(old @cell, id)
     claim if succeeds and before is some(rider) {
-      rider.accepts(change, seen_version) and result is some(changed) and changed.follows(rider)
+      rider.accepts(change, seen_version)
+        and result is some(changed)
+        and changed.follows(rider, change)
     } else {
       @cell.rider(id) == before
     }
@@ -491,7 +493,7 @@ pub Stripe is Stripes {
         and trip.ticket == ticket
         and trip.rider == Rider { ..rider, spot, serial: trip.rider.serial }
         and trip.rider.serial > rider.serial
-        and (rider.is_claimed or trip.old_spot == rider.spot)
+        and (rider.hold is :claimed or trip.old_spot == rider.spot)
         and @open_trips().has(trip)
     } else {
       result is none
@@ -508,12 +510,12 @@ pub Stripe is Stripes {
     spec before = (old @cell).rider(id)
 
     claim @cell.has_same_others(old @cell, id)
-    claim fails == (before?.is_claimed else false)
+    claim fails == (before is some(rider) and rider.hold is not :free)
     claim @cell.rider(id) == if fails { before } else { none }
     claim if succeeds { result?.rider.version == before?.version }
     claim if succeeds and result is some(trip) { trip.ticket is none and @open_trips().has(trip) }
 
-    if (try @cell.get(id)).is_claimed { fail Refusal.claimed(id) }
+    if (try @cell.get(id)).hold is not :free { fail Refusal.claimed(id) }
     rider = try @cell.evict(id)
     trip = Trip { id, from: cell, ticket: none, rider: Rider { ..rider, serial: rider.serial + 1 } }
     @role.gate().open(trip)
@@ -533,7 +535,7 @@ pub Stripe is Stripes {
     claim if fails Unmarked(asked) { not @is_marked() and asked.stamp == @stamp() + 1 }
     claim @is_marked_only_by(old self, posted)
 
-    if not trip.rider.is_claimed { @check_mark(cell, posted) }
+    if trip.rider.hold is :free { @check_mark(cell, posted) }
     if trip.ticket is some(ticket) and @role.gate().use_ticket(ticket.number) {
       @cell.admit(trip.id, trip.rider)
       if @cell.needs_index() {

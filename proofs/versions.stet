@@ -12,7 +12,7 @@ fn cross_while_claimed(edit from: Stripe, edit to: Stripe, id: Int, spot: Spot, 
   trip = from.begin_moving(first_cell, id, spot, ticket) else return false
   for _ in 0..2 { to.arrive(first_cell + 1, trip, 0) }
   to.get(first_cell + 1, id) is some(rider)
-    and rider.is_claimed
+    and rider.hold is :claimed
     and rider.version == held.version
     and from.get(first_cell, id) is none
 }
