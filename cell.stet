@@ -3,9 +3,10 @@
 part proofs/cell
 
 import ./crowd { Crowd }
+import ./deadlines { Deadlines }
 import ./id_table { IdTable }
 import ./places { is_hidden, most_picked, place_of, spot_of }
-import ./rider { Change, Rider }
+import ./rider { Change, Hold, Rider }
 import ./shortlist { Entry, Shortlist }
 import ./tiles { Extent, Spot }
 
@@ -16,9 +17,17 @@ const serial_column = 2
 // Scanning this many slots takes about a microsecond, and a search of a quadtree is then quicker.
 const most_slots_scanned = 4096
 
-pub type Cell { residents: IdTable<3>, crowd: Box<Crowd>? }
+// This many take about 20 us to lapse, after which other threads get a turn at the cell.
+const most_lapsed_at_once = 64
+
+// A rider who is on offer is hidden from searches as a claimed one is, and also has a deadline.
+pub type Cell { residents: IdTable<3>, crowd: Box<Crowd>?, deadlines: Deadlines }
   claim @residents.is_valid()
   claim every _, row in @residents.rows { places.is_place(row[place_column]) }
+  claim every id: Int {
+    @deadlines.of(id) is none
+      or (@residents.rows.get(id) is some(row) and is_hidden(row[place_column]))
+  }
 
 // The claims describe a cell by this, as if it were a plain map of riders.
 pub spec fn Cell.rider(self, id: Int) -> Rider? {
@@ -26,7 +35,7 @@ pub spec fn Cell.rider(self, id: Int) -> Rider? {
   Rider {
     spot: spot_of(row[place_column]),
     version: row[version_column],
-    hold: if is_hidden(row[place_column]) { :claimed } else { :free },
+    hold: hold_of(row[place_column], @deadlines, id),
     serial: row[serial_column],
   }
 }
@@ -39,17 +48,35 @@ pub spec fn Cell.has_same_others(self, before: Cell, id: Int) -> Bool {
   every other: Int { other == id or @rider(other) == before.rider(other) }
 }
 
-pub spec fn Cell.has_no_free_rider(self) -> Bool {
+// Whether nobody here is free, or could become so with no call.
+pub spec fn Cell.has_only_claimed_riders(self) -> Bool {
   every id: Int { (@rider(id)?.hold else :claimed) is :claimed }
 }
 
-// Since the caller saw them, the rider has been claimed or released, or has left the claim's reach.
+pub spec fn Cell.has_nobody_overdue(self, now: MonotonicTime) -> Bool {
+  every id: Int {
+    if @rider(id) is some(rider) { not rider.is_overdue(now) }
+  }
+}
+
+// Whether all that has changed is that some offers which were overdue have lapsed.
+pub spec fn Cell.has_only_lapsed(self, before: Cell, now: MonotonicTime) -> Bool {
+  every id: Int {
+    @rider(id) == before.rider(id)
+      or (before.rider(id) is some(earlier)
+        and @rider(id) is some(rider)
+        and rider.is_as_of(earlier, now))
+  }
+}
+
+// Since the caller saw them, the rider's hold has changed, they've left the change's reach, or
+// their deadline has come.
 pub data OutOfDate {}
 
 pub fn Cell.new() -> Cell {
   claim every id: Int { result.rider(id) is none }
 
-  Cell { residents: IdTable(), crowd: none }
+  Cell { residents: IdTable(), crowd: none, deadlines: Deadlines() }
 }
 
 pub fn Cell.get(self, id: Int) -> Rider? {
@@ -62,6 +89,7 @@ pub fn Cell.admit(edit self, id: Int, rider: Rider) {
   claim @rider(id) == rider and @has_same_others(old self, id)
 
   @residents.add(id, [place_of(rider.spot, rider.hold is not :free), rider.version, rider.serial])
+  if rider.hold is :offered(deadline) { @deadlines.add(id, deadline) }
   if edit @crowd is some(crowd) and rider.entry(id) is some(entry) { crowd.add(entry) }
 }
 
@@ -73,6 +101,7 @@ pub fn Cell.evict(edit self, id: Int) -> Rider? {
   slot = try @residents.find(id)
   rider = @rider_in(slot)
   @residents.remove(slot)
+  if rider.hold is :offered(_) { @deadlines.remove(id) }
   if edit @crowd is some(crowd) {
     if rider.hold is :free { crowd.remove(id) }
     if @places().size <= most_slots_scanned { @crowd = none }
@@ -93,13 +122,13 @@ pub inline fn Cell.shift(edit self, id: Int, spot: Spot) -> Bool {
     return false
   }
 
-  is_claimed = is_hidden(@residents.value(place_column, slot))
-  @residents.set_value(place_column, slot, place_of(spot, is_claimed))
-  if edit @crowd is some(crowd) and not is_claimed { crowd.shift(id, spot) }
+  is_held = is_hidden(@residents.value(place_column, slot))
+  @residents.set_value(place_column, slot, place_of(spot, is_held))
+  if edit @crowd is some(crowd) and not is_held { crowd.shift(id, spot) }
   true
 }
 
-// Claims or releases a rider, and returns them as they then are, or none if they aren't here.
+// Changes how a rider is held, and returns them as they then are, or none if they aren't here.
 pub fn Cell.apply(edit self, id: Int, change: Change, seen_version: Int) -> Rider? fails OutOfDate {
   spec before = (old self).rider(id)
 
@@ -117,22 +146,62 @@ pub fn Cell.apply(edit self, id: Int, change: Change, seen_version: Int) -> Ride
   @residents.prefetch_value(version_column, id)
   slot = try @residents.find(id)
   var rider = @rider_in(slot)
+  earlier = rider.hold
   if not rider.apply(change, seen_version) { fail OutOfDate {} }
 
+  if earlier is :offered(_) { @deadlines.remove(id) }
+  if rider.hold is :offered(deadline) { @deadlines.add(id, deadline) }
   @residents.set_value(place_column, slot, place_of(rider.spot, rider.hold is not :free))
   @residents.set_value(version_column, slot, rider.version)
   if edit @crowd is some(crowd) {
-    if rider.entry(id) is some(entry) { crowd.add(entry) } else { crowd.remove(id) }
+    if rider.entry(id) is some(entry) {
+      crowd.add(entry)
+    } else if earlier is :free {
+      crowd.remove(id)
+    }
   }
 
   rider
 }
 
-// A cell with a crowd would take too long to check, so it never counts as empty.
-pub fn Cell.is_empty_of_free_riders(self) -> Bool {
-  claim if result { @has_no_free_rider() }
+// Frees a rider whose offer is overdue. Returns them as they then are, or none if they aren't here.
+pub fn Cell.lapse(edit self, id: Int, now: MonotonicTime) -> Rider? {
+  claim if (old self).rider(id) is some(before) {
+    result is some(rider) and rider.is_as_of(before, now)
+  } else {
+    result is none
+  }
 
-  @crowd is none and @places().all(is_hidden)
+  claim result == @rider(id) and @has_same_others(old self, id)
+
+  rider = try @get(id)
+  @apply(id, :lapse(now), rider.version) catch OutOfDate(_) { rider }
+}
+
+pub inline fn Cell.has_overdue_offer(self, now: MonotonicTime) -> Bool {
+  claim result == not @has_nobody_overdue(now)
+
+  @deadlines.first_due(now) is not none
+}
+
+// Frees a batch of the riders whose offers are overdue.
+pub fn Cell.lapse_some(edit self, now: MonotonicTime) {
+  claim @has_only_lapsed(old self, now)
+
+  for _ in 0..most_lapsed_at_once {
+    invariant @has_only_lapsed(old self, now)
+
+    id = @deadlines.first_due(now) else return
+    _ = @lapse(id, now)
+  }
+}
+
+// Whether a search, now or later, can find nobody here until there's a release or an arrival. A
+// cell with a crowd would take too long to check, so it never counts as empty.
+pub fn Cell.is_empty_for_searches(self) -> Bool {
+  claim if result { @has_only_claimed_riders() }
+
+  @crowd is none and @deadlines.is_empty() and @places().all(is_hidden)
 }
 
 pub fn Cell.needs_index(self) -> Bool { @crowd is none and @places().size > most_slots_scanned }
@@ -248,7 +317,12 @@ inline fn Cell.rider_in(self, slot: Size) -> Rider {
   Rider {
     spot: spot_of(place),
     version: @residents.value(version_column, slot),
-    hold: if is_hidden(place) { :claimed } else { :free },
+    hold: hold_of(place, @deadlines, @residents.ids()[slot]),
     serial: @residents.value(serial_column, slot),
   }
+}
+
+inline fn hold_of(place: Int, deadlines: Deadlines, id: Int) -> Hold {
+  if not is_hidden(place) { return :free }
+  if deadlines.of(id) is some(deadline) { :offered(deadline) } else { :claimed }
 }

@@ -1,4 +1,4 @@
-// A *place* is a rider's spot, and whether they're claimed, in one number. A search reads all of a
+// A *place* is a rider's spot, and whether they're held, in one number. A search reads all of a
 // cell's places with vector instructions, which costs less than keeping them in any order would.
 
 part proofs/places
@@ -12,7 +12,7 @@ const y_shift = 31
 const borrows = max_extent | (max_extent << y_shift)
 const coordinate_mask = max_extent - 1
 
-// This bit is set for a claimed rider, and in a table's unused slots. It's also more than the
+// This bit is set for a rider who isn't free, and in a table's unused slots. It's more than the
 // square of any distance on a map, so adding it to one puts the place out of every search's reach.
 pub const hidden = 1 << 62
 
@@ -27,10 +27,10 @@ pub spec fn is_place(place: Int) -> Bool {
   is_hidden(place) or (place >= 0 and place & borrows == 0)
 }
 
-pub inline fn place_of(spot: Spot, is_claimed: Bool) -> Int {
-  claim spot_of(result) == spot and is_hidden(result) == is_claimed and is_place(result)
+pub inline fn place_of(spot: Spot, is_held: Bool) -> Int {
+  claim spot_of(result) == spot and is_hidden(result) == is_held and is_place(result)
 
-  Int(spot.x) | (Int(spot.y) << y_shift) | (Int(is_claimed) * hidden)
+  Int(spot.x) | (Int(spot.y) << y_shift) | (Int(is_held) * hidden)
 }
 
 pub inline fn spot_of(place: Int) -> Spot {

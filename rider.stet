@@ -1,32 +1,52 @@
-// One rider, and the rule for claiming them.
+// One rider, and the rules for claiming them and for their offers.
 import ./shortlist { Entry }
 import ./tiles { Spot }
 
-// Whether a dispatcher has the rider.
-pub type Hold = free | claimed
+// Whether a dispatcher has the rider. An offer has its deadline, and is kept past that until a call
+// comes across it and lapses it.
+pub type Hold = free | claimed | offered(MonotonicTime)
 
 // All that the grid knows of a rider. Only the cell that they're in has it. `version` goes up with
-// each claim and release, and `serial` with each trip to another cell.
+// each change of `hold`, and `serial` with each trip to another cell.
 pub data Rider { spot: Spot, version: Int, hold: Hold = :free, serial: Int = 0 }
 
-// `claim_within` is a claim that needs the rider to be within reach, a squared distance, of a spot.
-pub type Change = claim | claim_within(Spot, Int) | release
+// The `_within` changes need the rider to be within reach, a squared distance, of a spot. An offer
+// has its deadline, and each way of ending one has a time that the caller read from the clock.
+pub type Change =
+  | claim
+  | claim_within(Spot, Int)
+  | release
+  | offer(MonotonicTime)
+  | offer_within(Spot, Int, MonotonicTime)
+  | accept(MonotonicTime)
+  | decline(MonotonicTime)
+  | lapse(MonotonicTime)
 
 pub spec fn Change.is_allowed_at(self, spot: Spot) -> Bool {
-  if self is :claim_within(center, reach) { spot.squared_distance(center) <= reach } else { true }
+  match self {
+    :claim_within(center, reach) | :offer_within(center, reach, _) =>
+      spot.squared_distance(center) <= reach
+    else => true
+  }
 }
 
 pub spec fn Hold.allows(self, change: Change) -> Bool {
   match self {
-    :free => change is :claim | :claim_within(_, _)
+    :free => change is :claim | :claim_within(_, _) | :offer(_) | :offer_within(_, _, _)
     :claimed => change is :release
+    :offered(deadline) => match change {
+      :accept(now) | :decline(now) => now < deadline
+      :lapse(now) => deadline <= now
+      else => false
+    }
   }
 }
 
 pub fn Change.outcome(self) -> Hold {
   match self {
-    :claim | :claim_within(_, _) => :claimed
-    :release => :free
+    :claim | :claim_within(_, _) | :accept(_) => :claimed
+    :offer(deadline) | :offer_within(_, _, deadline) => :offered(deadline)
+    :release | :decline(_) | :lapse(_) => :free
   }
 }
 
@@ -44,8 +64,17 @@ pub spec fn Rider.follows(self, before: Rider, change: Change) -> Bool {
     and @serial == before.serial
 }
 
-// Claims a free rider or releases a claimed one, if their version is the one that the caller saw
-// and they're within any reach that the claim has. Returns false, and changes nothing, if not.
+pub spec fn Rider.is_overdue(self, now: MonotonicTime) -> Bool {
+  @hold is :offered(deadline) and deadline <= now
+}
+
+// The rider as a call at this time should find them.
+pub spec fn Rider.is_as_of(self, before: Rider, now: MonotonicTime) -> Bool {
+  if before.is_overdue(now) { @follows(before, :lapse(now)) } else { self == before }
+}
+
+// Changes how a rider is held, if their version is the one that the caller saw and the change is
+// allowed. Returns false, and changes nothing, if not.
 pub fn Rider.apply(edit self, change: Change, seen_version: Int) -> Bool {
   claim result == (old self).accepts(change, seen_version)
   claim self
@@ -56,9 +85,12 @@ pub fn Rider.apply(edit self, change: Change, seen_version: Int) -> Bool {
     }
 
   is_allowed = match change {
-    :claim => @hold is :free
-    :claim_within(center, reach) => @hold is :free and @spot.squared_distance(center) <= reach
+    :claim | :offer(_) => @hold is :free
+    :claim_within(center, reach) | :offer_within(center, reach, _) =>
+      @hold is :free and @spot.squared_distance(center) <= reach
     :release => @hold is :claimed
+    :accept(now) | :decline(now) => @hold is :offered(deadline) and now < deadline
+    :lapse(now) => @hold is :offered(deadline) and now >= deadline
   }
 
   if @version != seen_version or not is_allowed { return false }
@@ -67,7 +99,7 @@ pub fn Rider.apply(edit self, change: Change, seen_version: Int) -> Bool {
   true
 }
 
-// Returns what a search finds of the rider, which is nothing while they're claimed.
+// Returns what a search finds of the rider, which is nothing while they're held.
 pub fn Rider.entry(self, id: Int) -> Entry? {
   if @hold is :free { Entry { spot: @spot, rider: id, version: @version } } else { none }
 }

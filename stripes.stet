@@ -190,7 +190,7 @@ locked type Stripe { layout: PackedLayout, role: Role, cell: Cell = Cell() }
   claim every method { @layout == old @layout }
   // A cell is marked while it has a free rider, or one's trip out of it is open.
   claim @is_marked()
-    or (@cell.has_no_free_rider() and every trip in @open_trips() { trip.old_spot is none })
+    or (@cell.has_only_claimed_riders() and every trip in @open_trips() { trip.old_spot is none })
   claim every method except [apply, arrive, check_mark, unmark] { @stamp() == (old self).stamp() }
   claim every method { (old self).is_marked() or @newest() == (old self).newest() }
   claim every method except [begin_adding, begin_moving, begin_removing, close, leave_old_entry] {
@@ -372,7 +372,7 @@ pub Stripe is Stripes {
     is_marked = traffic.mark.is_on()
     @cell.offer_riders(edit search.shortlist)
     if is_quiet {
-      return if is_marked and @cell.is_empty_of_free_riders() { :is_empty } else { :done }
+      return if is_marked and @cell.is_empty_for_searches() { :is_empty } else { :done }
     }
 
     search.note_open_trips(traffic.gate)
@@ -405,7 +405,7 @@ pub Stripe is Stripes {
     }
 
     :cell(traffic) = edit @role else return none
-    if not (traffic.gate.is_idle() and @cell.is_empty_of_free_riders()) { return none }
+    if not (traffic.gate.is_idle() and @cell.is_empty_for_searches()) { return none }
     traffic.mark.take_off()
     Notice { stamp: traffic.mark.stamp, newest: traffic.old_entries.newest }
   }

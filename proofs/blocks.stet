@@ -68,7 +68,7 @@ fn block_hides_nothing(
 }
 
 spec fn Stripe.has_nothing_for(self, began: MonotonicTime) -> Bool {
-  @cell.has_no_free_rider()
+  @cell.has_only_claimed_riders()
     and (every trip in @open_trips() { trip.old_spot is none })
     and every entry in @old_entries() { entry.until < began }
 }
