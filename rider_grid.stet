@@ -1,9 +1,9 @@
-// A map of riders that many threads share. They move riders, search for the nearest free ones and
-// claim them, and no call locks the whole map.
+// A map of riders that many threads share. They move riders, search for the nearest free ones, and
+// claim them or offer them rides. No call locks the whole map.
 
 pub module
 
-part stripes, proofs/blocks, proofs/versions
+part offers, stripes, proofs/blocks, proofs/versions
 
 import ./cell { Cell, OutOfDate }
 import ./marks { Bit, Block, Mark, Notice, bit_of, block_side }
@@ -42,7 +42,10 @@ pub data Sighting { rider: Int, position: Point, version: Int }
 // A dispatcher's hold on a rider, with the rider's position when this was returned.
 pub data Claim { rider: Int, position: Point, version: Int }
 
-pub type Status = free(Sighting) | claimed(Claim)
+// A ride that a rider may take until the deadline, with their position when this was returned.
+pub data Offer { rider: Int, position: Point, deadline: MonotonicTime, version: Int }
+
+pub type Status = free(Sighting) | claimed(Claim) | offered(Offer)
 
 pub type Refusal =
   | off_map(Point)
@@ -50,6 +53,8 @@ pub type Refusal =
   | already_added(Int)
   | claimed(Int)
   | already_released(Int)
+  | bad_answer_time(Duration)
+  | already_ended(Int)
 
 Refusal is Shown {
   fn text(self) -> Text {
@@ -59,6 +64,8 @@ Refusal is Shown {
       :already_added(rider) => "rider {rider} is already on the map"
       :claimed(rider) => "rider {rider} can't be removed until they're released"
       :already_released(rider) => "this claim on rider {rider} has already ended"
+      :bad_answer_time(time) => "an offer has to last over 0s and at most 24 hours, and not {time}"
+      :already_ended(rider) => "this offer to rider {rider} has already ended"
     }
   }
 }
@@ -101,8 +108,8 @@ pub fn Grid.move(self, rider: Int, position: Point) fails Refusal uses Stripes, 
   finish(trip, @lane)
 }
 
-// Takes a free rider off the map. A claimed one has to be released first, or they could be added
-// again and claimed by a second dispatcher.
+// Takes a free rider off the map. One who is claimed or on offer is refused as `claimed`, or they
+// could be added again and taken by a second dispatcher.
 pub fn Grid.remove(self, rider: Int) fails Refusal uses Stripes, Clock {
   trip = @in_cell_of(rider, cell => Stripes.begin_removing(cell, rider))
   finish((trip else fail :unknown_rider(rider)), @lane)
@@ -111,10 +118,10 @@ pub fn Grid.remove(self, rider: Int) fails Refusal uses Stripes, Clock {
 // Returns where a rider is now, or none if they aren't on the map.
 pub fn Grid.look_up(self, rider: Int) -> Status? uses Stripes, Clock {
   found = try @find_rider(rider)
-  if found.entry(rider) is some(entry) {
-    :free(sighting_of(entry))
-  } else {
-    :claimed(claim_on(rider, found))
+  match found.hold {
+    :free => :free(Sighting { rider, position: found.spot.point(), version: found.version })
+    :claimed => :claimed(claim_on(rider, found))
+    :offered(deadline) => :offered(offer_to(rider, found, deadline))
   }
 }
 
@@ -220,8 +227,8 @@ pub fn Grid.within(self, center: Point, radius: Size) -> List<Sighting> fails Re
   @nearest(center, Size.largest(), radius)
 }
 
-// Claims a rider, wherever they've moved since the sighting. Returns none if anyone has claimed or
-// removed them since then, even if they're free again.
+// Claims a rider, wherever they've moved since the sighting. Returns none if anyone has claimed
+// them, made them an offer or removed them since then, even if they're free again.
 pub fn Grid.claim(self, sighting: Sighting) -> Claim? uses Stripes, Clock {
   claim before Stripes.apply(_, _, id, change, seen, _) {
     id == sighting.rider and change is :claim and seen == sighting.version

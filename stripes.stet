@@ -62,7 +62,9 @@ port Stripes {
     seen_version: Int,
     posted: Size,
   ) -> Rider? fails OutOfDate | Unmarked
-    claim if succeeds and result is some(rider) { change.is_allowed_at(rider.spot) }
+    claim if succeeds and result is some(rider) {
+      change.is_allowed_at(rider.spot) and rider.hold == change.outcome()
+    }
 
   // Beginning a trip.
   issue_ticket(cell: Int, layout: Layout) -> Ticket
@@ -744,8 +746,8 @@ fn Grid.in_cell_of<T: Owned, E>(self, id: Int, act: fn(Int) -> T? fails E) -> T?
 
 fn Grid.find_rider(self, id: Int) -> Rider? { @in_cell_of(id, cell => Stripes.get(cell, id)) }
 
-// Claims or releases a rider. Returns none if they've changed since that version, have gone, or are
-// out of the claim's reach. They're usually still in the cell where they were `last_seen`, which
+// Changes how a rider is held. Returns none if they've changed since that version, have gone, or
+// don't allow the change. They're usually still in the cell where they were `last_seen`, which
 // saves asking their home.
 fn Grid.apply(self, id: Int, last_seen: Point, change: Change, seen_version: Int) -> Rider? {
   claim if result is some(rider) { Stripes.apply(id: id) returned some(rider) }

@@ -47,6 +47,7 @@ fn real_answer(grid: Grid, edit held: Claim?, call: Call) -> Answer {
       none => :state(:absent)
       some(:free(sighting)) => :state(:free(sighting.position.x))
       some(:claimed(won)) => :state(:claimed(won.position.x))
+      some(:offered(_)) => panic("no call here makes an offer")
     }
   }
 

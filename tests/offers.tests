@@ -1,0 +1,89 @@
+// Offers, one call at a time. The clock only moves when a test sleeps.
+import rider_grid { Claim, Grid, Layout, Offer, Point, Sighting }
+import sim
+
+const city = Layout { width: 20_000, height: 20_000, cell_side: 250 }
+const passenger = Point { x: 1000, y: 1000 }
+const far_away = Point { x: 15_000, y: 15_000 }
+
+with rider_grid.Stripes = rider_grid.new(city)
+
+fn at(x: Int, y: Int) -> Point { Point { x, y } }
+
+// Rider 3 is exactly 500 from the passenger, and rider 4 is just beyond that.
+fn four_riders() -> Grid {
+  grid = Grid.open()
+  for index, point in [at(1010, 1000), at(1000, 1100), at(1300, 1400), at(1301, 1400)] {
+    grid.add(index + 1, point)
+  }
+
+  grid
+}
+
+fn listed(grid: Grid) -> List<Int> { grid.within(passenger, 500).map(sighting => sighting.rider) }
+
+fn sight(grid: Grid, rider: Int) -> Sighting {
+  some(:free(sighting)) = grid.look_up(rider) else panic("rider {rider} isn't free")
+  sighting
+}
+
+fn offer_to(grid: Grid, rider: Int) -> Offer {
+  grid.offer(sight(grid, rider), 15s) else panic("rider {rider} was just sighted")
+}
+
+fn expect_ended(grid: Grid, offer: Offer) {
+  expect grid.accept(offer) fails :already_ended(rider) and rider == offer.rider
+  expect grid.decline(offer) fails :already_ended(rider) and rider == offer.rider
+}
+
+test "an offer follows a rider who has moved since the sighting, and nobody else can take them" {
+  grid = four_riders()
+  sighting = sight(grid, 1)
+  grid.move(1, far_away)
+  offer = try grid.offer(sighting, 15s)
+  expect offer.position == far_away and offer.deadline == Clock.monotonic() + 15s
+  expect grid.within(far_away, 500).is_empty() and grid.claim_nearest(far_away, 500) is none
+
+  for version in [sighting.version, offer.version] {
+    expect grid.claim(Sighting { ..sighting, version }) is none
+    expect grid.offer(Sighting { ..sighting, version }, 15s) is none
+    expect grid.release(Claim { rider: 1, position: far_away, version }) fails :already_released(1)
+  }
+
+  expect grid.remove(1) fails :claimed(1)
+  expect grid.look_up(1) == :offered(offer)
+}
+
+test "anyone may answer an offer from look_up, which ends it and spoils earlier sightings" {
+  grid = four_riders()
+  before = sight(grid, 1)
+  offer = offer_to(grid, 1)
+  other = Grid.open()
+  some(:offered(found)) = other.look_up(1) else panic("the rider is on offer")
+  if each(true, false) { other.release(other.accept(found)) } else { other.decline(found) }
+
+  expect_ended(grid, offer)
+  expect listed(grid) == [1, 2, 3]
+  expect grid.claim(before) is none and grid.offer(before, 15s) is none
+  expect grid.claim(sight(grid, 1)) is not none
+}
+
+test "a claim can't be answered as if it were an offer" {
+  grid = four_riders()
+  offer = offer_to(grid, 1)
+  held = grid.accept(offer)
+  expect_ended(grid, Offer { ..offer, version: held.version })
+  expect grid.look_up(1) == :claimed(held)
+}
+
+test "an offer's time is over zero and at most 24 hours" {
+  grid = four_riders()
+  sighting = sight(grid, 1)
+  for time in [0s, -1s, 24h + 1us, forever] {
+    expect grid.offer(sighting, time) fails :bad_answer_time(_)
+  }
+
+  offer = try grid.offer(sighting, 24h)
+  sim.sleep(24h - 1s)
+  expect grid.accept(offer).rider == 1
+}
