@@ -1,7 +1,8 @@
 // Lets a search pass over cells that have nothing for it, without taking their locks.
 //
 // Each block of 8 cells by 8 has a stripe that says which of them are *marked*. A cell won't take a
-// free rider until it's marked there, and a search that finds it empty takes the mark off.
+// rider who is free or on offer until it's marked there, and a search that finds it has no such
+// rider takes the mark off.
 //
 // A thread holds one lock at a time, so a cell and its block can't change together. Instead each
 // change has a *stamp*, which is odd for a mark and even for its removal, and the block goes by the

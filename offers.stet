@@ -1,4 +1,7 @@
 // Offers: a hold on a rider that becomes a claim if they accept it in time.
+//
+// Nothing happens at a deadline. The offer is *overdue* from then on, and the first call to come
+// across it lapses it, under its cell's lock. An answer takes that lock too, so only one succeeds.
 part of rider_grid
 
 const longest_answer_time = 24h
@@ -24,7 +27,11 @@ pub fn Grid.decline(self, offer: Offer) fails Refusal uses Stripes, Clock {
 }
 
 fn Grid.answer(self, offer: Offer, change: Change) -> Rider fails Refusal {
-  @apply(offer.rider, offer.position, change, offer.version) else fail :already_ended(offer.rider)
+  @apply(offer.rider, offer.position, change, offer.version) else {
+    // If this answer was too late, the offer has to lapse before the caller is told that it has.
+    _ = @find_rider(offer.rider)
+    fail :already_ended(offer.rider)
+  }
 }
 
 fn check_answer_time(time: Duration) fails Refusal {

@@ -111,7 +111,13 @@ pub fn Grid.move(self, rider: Int, position: Point) fails Refusal uses Stripes, 
 // Takes a free rider off the map. One who is claimed or on offer is refused as `claimed`, or they
 // could be added again and taken by a second dispatcher.
 pub fn Grid.remove(self, rider: Int) fails Refusal uses Stripes, Clock {
-  trip = @in_cell_of(rider, cell => Stripes.begin_removing(cell, rider))
+  trip = @in_cell_of(rider, cell => Stripes.begin_removing(cell, rider) catch OnOffer(offer) {
+    now = Clock.monotonic()
+    if now < offer.deadline { fail Refusal.claimed(rider) }
+    _ = Stripes.lapse(cell, rider, now)
+    none  // So it's tried again.
+  })
+
   finish((trip else fail :unknown_rider(rider)), @lane)
 }
 
@@ -357,7 +363,13 @@ inline fn Grid.visit(
   is_near = is_first or search.shortlist.reach < @cells.side * @cells.side / 4
   if is_near or blocks.is_worth_reading(@cells, column, row, search.began) {
     cell = cell_key(row * @cells.columns + column)
-    if Stripes.read_cell(cell, edit search) is :is_empty and Stripes.unmark(cell) is some(notice) {
+    var answer = Stripes.read_cell(cell, edit search)
+    while answer is :has_overdue_offer {
+      Stripes.lapse_some(cell, search.began)
+      answer = Stripes.read_cell(cell, edit search)
+    }
+
+    if answer is :is_empty and Stripes.unmark(cell) is some(notice) {
       Stripes.post(block_key(@cells, column, row), bit_of(column, row), notice)
     }
   }

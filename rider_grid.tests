@@ -406,6 +406,8 @@ Meanwhile is Stripes {
     post,
     unmark,
     shift,
+    lapse,
+    lapse_some,
     issue_ticket,
     cancel_ticket,
     begin_adding,
@@ -466,4 +468,24 @@ test "a claim of a sighting isn't bound by the radius of its search" with Stripe
   grid.move(1, at(15_000, 15_000))
   won = try grid.claim(sightings[0])
   expect won.rider == 1 and won.position == at(15_000, 15_000)
+}
+
+test "an accept that read the clock in time is too late once any call has found the lapse"
+    with Stripes = new(city) {
+  grid = Grid.open()
+  grid.add(1, at(1010, 1000))
+  offer = try grid.offer(grid.within(at(1000, 1000), 500)[0], 15s)
+  in_time = Clock.monotonic()
+  sim.sleep(15s)
+  finder = each(0..5)
+  match finder {
+    0 => {}
+    1 => expect ids(grid.within(at(1000, 1000), 500)) == [1]
+    2 => expect grid.look_up(1) is some(:free(_))
+    3 => expect grid.accept(offer) fails :already_ended(1)
+    else => expect grid.decline(offer) fails :already_ended(1)
+  }
+
+  // This is the rest of that accept.
+  expect (grid.apply(1, offer.position, :accept(in_time), offer.version) is none) == (finder > 0)
 }

@@ -38,11 +38,11 @@ port Stripes {
   keep_horizon(lane: Int, horizon: MonotonicTime, now: MonotonicTime)
   sweep(cell: Int, layout: Layout, horizon: MonotonicTime) -> Size
 
-  // Reading riders.
+  // Reading riders. A cell isn't read while it has an offer that was overdue when the search began.
   address(home: Int, layout: Layout, id: Int) -> Int?
   get(cell: Int, id: Int) -> Rider?
 
-  read_cell(cell: Int, edit search: Search) -> done | is_empty
+  read_cell(cell: Int, edit search: Search) -> done | is_empty | has_overdue_offer
     claim search.carries_on(old search)
 
   // Marking the cells that are worth reading. `posted`, below, is a stamp that the cell's block has
@@ -66,14 +66,18 @@ port Stripes {
       change.is_allowed_at(rider.spot) and rider.hold == change.outcome()
     }
 
+  // Lapsing the offers that are overdue: one rider's, or a batch of the cell's.
+  lapse(cell: Int, id: Int, now: MonotonicTime) -> Rider?
+  lapse_some(cell: Int, now: MonotonicTime)
+
   // Beginning a trip.
   issue_ticket(cell: Int, layout: Layout) -> Ticket
   cancel_ticket(cell: Int, ticket: Ticket)
   begin_adding(home: Int, id: Int, spot: Spot, ticket: Ticket) -> Trip?
   begin_moving(cell: Int, id: Int, spot: Spot, ticket: Ticket) -> Trip?
-  begin_removing(cell: Int, id: Int) -> Trip? fails Refusal
+  begin_removing(cell: Int, id: Int) -> Trip? fails Refusal | OnOffer
 
-  // Finishing one. A free rider's move is closed by `leave_old_entry`, and any other by `close`.
+  // Finishing one. `leave_old_entry` closes an unclaimed rider's move, and `close` any other trip.
   open_trip(stripe: Int, id: Int) -> Trip?
   arrive(cell: Int, trip: Trip, posted: Size) fails Unmarked
   record(home: Int, trip: Trip)
@@ -81,9 +85,12 @@ port Stripes {
   leave_old_entry(cell: Int, trip: Trip, now: MonotonicTime, horizon: MonotonicTime)
 }
 
-// A cell can't take a free rider until its block has been sent this stamp.
+// A cell can't take an unclaimed rider until its block has been sent this stamp.
 type Unmarked { block: Int, bit: Bit, stamp: Size }
   claim @stamp % 2 == 1
+
+// The rider can't be removed, unless this deadline has come.
+type OnOffer { deadline: MonotonicTime }
 
 // Keeps a search in its lane. The cleanup runs even if a limit stops the search's task, which would
 // otherwise hold back every old entry for good.
@@ -185,12 +192,19 @@ locked type Stripe { layout: PackedLayout, role: Role, cell: Cell = Cell() }
   claim every method except [sweep, leave_old_entry] { @old_entries() == (old self).old_entries() }
   claim every method except [begin_search, end_search] { @running() == (old self).running() }
   // No other step changes a rider, and none lets a removed rider's versions be used again.
-  claim every method except [shift, apply, begin_moving, begin_removing, arrive] {
-    @cell.has_same_riders(old @cell)
-  }
+  claim every method except [
+    shift,
+    apply,
+    lapse,
+    lapse_some,
+    begin_moving,
+    begin_removing,
+    arrive,
+  ] { @cell.has_same_riders(old @cell) }
   claim every method { @first_version() >= (old self).first_version() }
   claim every method { @layout == old @layout }
-  // A cell is marked while it has a free rider, or one's trip out of it is open.
+  // A cell is marked while it has a rider who is free or on offer, or one's trip out of it is open.
+  // So a lapse never needs a new mark.
   claim @is_marked()
     or (@cell.has_only_claimed_riders() and every trip in @open_trips() { trip.old_spot is none })
   claim every method except [apply, arrive, check_mark, unmark] { @stamp() == (old self).stamp() }
@@ -368,6 +382,7 @@ pub Stripe is Stripes {
     }
 
     :cell(traffic) = @role else return :done
+    if @cell.has_overdue_offer(search.began) { return :has_overdue_offer }
 
     // This is read first so that it's on its way from another core during the scan.
     is_quiet = traffic.gate.is_idle() & (traffic.old_entries.newest < search.began)
@@ -458,6 +473,10 @@ pub Stripe is Stripes {
     @cell.apply(id, change, seen_version)
   }
 
+  fn lapse(edit self, _cell: Int, id: Int, now: MonotonicTime) -> Rider? { @cell.lapse(id, now) }
+
+  fn lapse_some(edit self, _cell: Int, now: MonotonicTime) { @cell.lapse_some(now) }
+
   fn issue_ticket(edit self, cell: Int, layout: Layout) -> Ticket {
     claim result.cell == cell and @expects(result)
 
@@ -503,12 +522,15 @@ pub Stripe is Stripes {
 
     before = try @cell.evict(id)
     rider = Rider { ..before, spot, serial: before.serial + 1 }
-    trip = Trip { id, from: cell, ticket, rider, old_spot: before.entry(id)?.spot }
+
+    // An offer may have lapsed, or do so at any moment, so searches have to follow its rider too.
+    old_spot: Spot? = if before.hold is :claimed { none } else { before.spot }
+    trip = Trip { id, from: cell, ticket, rider, old_spot }
     @role.gate().open(trip)
     trip
   }
 
-  fn begin_removing(edit self, cell: Int, id: Int) -> Trip? fails Refusal {
+  fn begin_removing(edit self, cell: Int, id: Int) -> Trip? fails Refusal | OnOffer {
     spec before = (old @cell).rider(id)
 
     claim @cell.has_same_others(old @cell, id)
@@ -517,7 +539,12 @@ pub Stripe is Stripes {
     claim if succeeds { result?.rider.version == before?.version }
     claim if succeeds and result is some(trip) { trip.ticket is none and @open_trips().has(trip) }
 
-    if (try @cell.get(id)).hold is not :free { fail Refusal.claimed(id) }
+    match (try @cell.get(id)).hold {
+      :free => {}
+      :claimed => fail Refusal.claimed(id)
+      :offered(deadline) => fail OnOffer { deadline }
+    }
+
     rider = try @cell.evict(id)
     trip = Trip { id, from: cell, ticket: none, rider: Rider { ..rider, serial: rider.serial + 1 } }
     @role.gate().open(trip)
@@ -537,7 +564,7 @@ pub Stripe is Stripes {
     claim if fails Unmarked(asked) { not @is_marked() and asked.stamp == @stamp() + 1 }
     claim @is_marked_only_by(old self, posted)
 
-    if trip.rider.hold is :free { @check_mark(cell, posted) }
+    if trip.rider.hold is not :claimed { @check_mark(cell, posted) }
     if trip.ticket is some(ticket) and @role.gate().use_ticket(ticket.number) {
       @cell.admit(trip.id, trip.rider)
       if @cell.needs_index() {
@@ -744,7 +771,16 @@ fn Grid.in_cell_of<T: Owned, E>(self, id: Int, act: fn(Int) -> T? fails E) -> T?
   }
 }
 
-fn Grid.find_rider(self, id: Int) -> Rider? { @in_cell_of(id, cell => Stripes.get(cell, id)) }
+// Returns a rider as they are now. An offer that's overdue is lapsed first, and not just taken as
+// lapsed, or an `accept` that read the clock in time could still succeed afterward.
+fn Grid.find_rider(self, id: Int) -> Rider? {
+  @in_cell_of(id, cell => {
+    rider = try Stripes.get(cell, id)
+    :offered(deadline) = rider.hold else return rider
+    now = Clock.monotonic()
+    if now < deadline { rider } else { Stripes.lapse(cell, id, now) }
+  })
+}
 
 // Changes how a rider is held. Returns none if they've changed since that version, have gone, or
 // don't allow the change. They're usually still in the cell where they were `last_seen`, which

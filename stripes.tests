@@ -160,6 +160,12 @@ StepByStep is Stripes {
     Stripes.apply(after_a_move(cell), layout, id, change, seen_version, posted)
   }
 
+  fn lapse(self, cell: Int, id: Int, now: MonotonicTime) -> Rider? {
+    Stripes.lapse(after_a_move(cell), id, now)
+  }
+
+  fn lapse_some(self, cell: Int, now: MonotonicTime) { Stripes.lapse_some(after_a_move(cell), now) }
+
   fn issue_ticket(self, cell: Int, layout: Layout) -> Ticket {
     Stripes.issue_ticket(after_a_move(cell), layout)
   }
@@ -176,7 +182,7 @@ StepByStep is Stripes {
     Stripes.begin_moving(after_a_move(cell), id, spot, ticket)
   }
 
-  fn begin_removing(self, cell: Int, id: Int) -> Trip? fails Refusal {
+  fn begin_removing(self, cell: Int, id: Int) -> Trip? fails Refusal | OnOffer {
     Stripes.begin_removing(after_a_move(cell), id)
   }
 

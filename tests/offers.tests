@@ -1,6 +1,7 @@
 // Offers, one call at a time. The clock only moves when a test sleeps.
 import rider_grid { Claim, Grid, Layout, Offer, Point, Sighting }
 import sim
+import ./helpers { places }
 
 const city = Layout { width: 20_000, height: 20_000, cell_side: 250 }
 const passenger = Point { x: 1000, y: 1000 }
@@ -86,4 +87,71 @@ test "an offer's time is over zero and at most 24 hours" {
   offer = try grid.offer(sighting, 24h)
   sim.sleep(24h - 1s)
   expect grid.accept(offer).rider == 1
+}
+
+test "an offer lapses exactly at its deadline, with no call in between" {
+  grid = four_riders()
+  first = sight(grid, 1)
+  offer = try grid.offer(first, 15s)
+  expect grid.offer(first, 15s) is none
+  sim.sleep(14_999ms)
+  expect listed(grid) == [2, 3]
+
+  sim.sleep(1ms)
+  sightings = grid.within(passenger, 500)
+  expect sightings.map(sighting => sighting.rider) == [1, 2, 3]
+  expect_ended(grid, offer)
+  expect grid.claim(first) is none
+  expect grid.claim(sightings[0])?.rider == 1
+}
+
+type Call = search | look_up | claim_nearest | remove | accept | decline
+
+test "whichever call comes first after the deadline finds the rider free, and not one before it" {
+  grid = four_riders()
+  is_late = each(false, true)
+  offer = try grid.offer(sight(grid, 1), if is_late { 15s } else { 15s + 1us })
+  grid.move(1, each(at(1010, 1000), at(999, 999)))
+  sim.sleep(15s)
+
+  // It's the map's deadline that counts.
+  altered = Offer { ..offer, deadline: offer.deadline + each(-1h, 1h) }
+  is_free = match each(Call.all) {
+    :search => listed(grid).has(1)
+    :look_up => grid.look_up(1) is some(:free(_))
+    :claim_nearest => grid.claim_nearest(passenger, 500)?.rider == 1
+    :remove => {
+      grid.remove(1)
+      true
+    } catch :claimed(1) {
+      false
+    }
+    :accept => {
+      _ = grid.accept(altered)
+      false
+    } catch :already_ended(1) {
+      true
+    }
+    :decline => {
+      grid.decline(altered)
+      false
+    } catch :already_ended(1) {
+      true
+    }
+  }
+
+  expect is_free == is_late
+}
+
+test "searches during an offer don't hide its rider from those after it lapses" {
+  grid = Grid.open()
+  grid.add(1, at(1010, 1000))
+  _ = offer_to(grid, 1)
+  grid.move(1, far_away)
+  sim.sleep(5s)
+  for _ in 0..2 { expect grid.within(passenger, 30_000).is_empty() }
+
+  sim.sleep(10s)
+  expect places(grid.within(passenger, 30_000)) == [(1, far_away)]
+  expect grid.claim_nearest(passenger, 30_000)?.rider == 1
 }
