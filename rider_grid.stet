@@ -22,7 +22,7 @@ claim never uses Stripes.leave_old_entry except [finish]
 // An open trip is its rider's old entry, and only this function is proved not to close one early.
 claim never uses Stripes.close except [finish]
 
-// How many riders `claim_nearest` asks for once it has failed to claim one.
+// How many riders `claim_nearest` or `offer_nearest` asks for once it has failed to take one.
 const runners_up = 8
 
 pub type Extent = tiles.Extent

@@ -267,14 +267,21 @@ type Call =
   | claim
   | claim_nearest
   | release
+  | offer
+  | offer_nearest
+  | accept
+  | decline
   | sweep
 
-// Makes a call that a Grid of the town's own would answer. `position` is for a sighting or a claim.
+// Makes a call that a Grid of the town's own would answer. `position` is for a sighting, a claim
+// or an offer.
 fn call_on_town(grid: Grid, call: Call, position: Point) {
   with Stripes = new(town) {
     own = Grid.open()
     for rider in 1..=2 { own.add(rider, at(5, 5)) }
     held = own.claim_nearest(at(5, 5), 0) else panic("both riders are free")
+    own.add(4, at(6, 6))
+    offer = own.offer_nearest(at(6, 6), 0, 15s) else panic("rider 4 is free")
 
     match call {
       :add => grid.add(3, at(5, 5))
@@ -286,6 +293,10 @@ fn call_on_town(grid: Grid, call: Call, position: Point) {
       :claim => _ = grid.claim(Sighting { rider: 2, position, version: 0 })
       :claim_nearest => _ = grid.claim_nearest(at(5, 5), 5)
       :release => grid.release(Claim { ..held, position })
+      :offer => _ = grid.offer(Sighting { rider: 2, position, version: 0 }, 15s)
+      :offer_nearest => _ = grid.offer_nearest(at(5, 5), 5, 15s)
+      :accept => _ = grid.accept(Offer { ..offer, position })
+      :decline => grid.decline(Offer { ..offer, position })
       :sweep => _ = grid.sweep()
     }
   }
@@ -420,10 +431,15 @@ Meanwhile is Stripes {
     leave_old_entry
 }
 
-// Dispatches within 500 of (1000, 1000), with these moves between its first search and its claim.
-fn dispatch(grid: Grid, take moves: List<(Int, Point)>) -> (Int, Point)? {
+// Dispatches within 500 of (1000, 1000), by a claim or by an offer, with these moves
+// between its first search and its try.
+fn dispatch(grid: Grid, by_offer: Bool, take moves: List<(Int, Point)>) -> (Int, Point)? {
   with Stripes = Meanwhile { grid, moves } {
-    grid.claim_nearest(at(1000, 1000), 500).map(won => (won.rider, won.position))
+    if by_offer {
+      grid.offer_nearest(at(1000, 1000), 500, 15s).map(won => (won.rider, won.position))
+    } else {
+      grid.claim_nearest(at(1000, 1000), 500).map(won => (won.rider, won.position))
+    }
   }
 }
 
@@ -435,7 +451,7 @@ test "a dispatch passes over a rider who has left its radius, and leaves them as
   has_second = each(true, false)
   if has_second { grid.add(2, at(1000, 1500)) }
 
-  won = dispatch(grid, [(1, at(15_000, 15_000))])
+  won = dispatch(grid, each(false, true), [(1, at(15_000, 15_000))])
   expect if has_second { won == (2, at(1000, 1500)) } else { won is none }
   expect grid.within(at(15_000, 15_000), 0)
     == [Sighting { ..sighting, position: at(15_000, 15_000) }]
@@ -445,10 +461,11 @@ test "a dispatch passes over a rider who has left its radius, and leaves them as
 test "one step over the radius is outside it, even in the same cell" with Stripes = new(city) {
   grid = Grid.open()
   grid.add(1, at(1300, 1400))
-  expect dispatch(grid, [(1, at(1301, 1400))]) is none
+  by_offer = each(false, true)
+  expect dispatch(grid, by_offer, [(1, at(1301, 1400))]) is none
 
   grid.move(1, at(1300, 1400))
-  expect dispatch(grid, []) == (1, at(1300, 1400))
+  expect dispatch(grid, by_offer, []) == (1, at(1300, 1400))
 }
 
 test "a rider who has moved inside the radius is dispatched, though another is now nearer"
@@ -456,7 +473,7 @@ test "a rider who has moved inside the radius is dispatched, though another is n
   grid = Grid.open()
   grid.add(1, at(1010, 1000))
   grid.add(2, at(1000, 1100))
-  expect dispatch(grid, [(1, at(1300, 1400))]) == (1, at(1300, 1400))
+  expect dispatch(grid, each(false, true), [(1, at(1300, 1400))]) == (1, at(1300, 1400))
 }
 
 test "a claim of a sighting isn't bound by the radius of its search" with Stripes = new(city) {

@@ -32,6 +32,10 @@ fn offer_to(grid: Grid, rider: Int) -> Offer {
   grid.offer(sight(grid, rider), 15s) else panic("rider {rider} was just sighted")
 }
 
+fn offer_nearest(grid: Grid, left_out: [Int] = []) -> Offer? {
+  grid.offer_nearest(passenger, 500, 15s, left_out)
+}
+
 fn expect_ended(grid: Grid, offer: Offer) {
   expect grid.accept(offer) fails :already_ended(rider) and rider == offer.rider
   expect grid.decline(offer) fails :already_ended(rider) and rider == offer.rider
@@ -82,8 +86,10 @@ test "an offer's time is over zero and at most 24 hours" {
   sighting = sight(grid, 1)
   for time in [0s, -1s, 24h + 1us, forever] {
     expect grid.offer(sighting, time) fails :bad_answer_time(_)
+    expect grid.offer_nearest(passenger, 500, time) fails :bad_answer_time(_)
   }
 
+  expect grid.offer_nearest(at(20_000, 0), 500, 15s) fails :off_map(_)
   offer = try grid.offer(sighting, 24h)
   sim.sleep(24h - 1s)
   expect grid.accept(offer).rider == 1
@@ -105,7 +111,7 @@ test "an offer lapses exactly at its deadline, with no call in between" {
   expect grid.claim(sightings[0])?.rider == 1
 }
 
-type Call = search | look_up | claim_nearest | remove | accept | decline
+type Call = search | look_up | claim_nearest | offer_nearest | remove | accept | decline
 
 test "whichever call comes first after the deadline finds the rider free, and not one before it" {
   grid = four_riders()
@@ -120,6 +126,7 @@ test "whichever call comes first after the deadline finds the rider free, and no
     :search => listed(grid).has(1)
     :look_up => grid.look_up(1) is some(:free(_))
     :claim_nearest => grid.claim_nearest(passenger, 500)?.rider == 1
+    :offer_nearest => offer_nearest(grid)?.rider == 1
     :remove => {
       grid.remove(1)
       true
@@ -146,7 +153,7 @@ test "whichever call comes first after the deadline finds the rider free, and no
 test "searches during an offer don't hide its rider from those after it lapses" {
   grid = Grid.open()
   grid.add(1, at(1010, 1000))
-  _ = offer_to(grid, 1)
+  expect offer_nearest(grid)?.rider == 1
   grid.move(1, far_away)
   sim.sleep(5s)
   for _ in 0..2 { expect grid.within(passenger, 30_000).is_empty() }
@@ -154,4 +161,78 @@ test "searches during an offer don't hide its rider from those after it lapses" 
   sim.sleep(10s)
   expect places(grid.within(passenger, 30_000)) == [(1, far_away)]
   expect grid.claim_nearest(passenger, 30_000)?.rider == 1
+}
+
+test "an accepted offer is a claim wherever the rider is, and never expires" {
+  grid = four_riders()
+  start = Clock.monotonic()
+  offer = try offer_nearest(grid)
+  expect offer.rider == 1 and offer.position == at(1010, 1000) and offer.deadline == start + 15s
+  expect listed(grid) == [2, 3]
+  expect grid.remove(1) fails :claimed(1)
+
+  grid.move(1, far_away)
+  expect grid.look_up(1) == :offered(Offer { ..offer, position: far_away })
+  sim.sleep(14_999ms)
+  held = grid.accept(offer)
+  expect held.rider == 1 and held.position == far_away
+  expect_ended(grid, offer)
+
+  sim.sleep(1h)
+  expect grid.within(far_away, 0).is_empty() and grid.look_up(1) == :claimed(held)
+  grid.release(held)
+  expect places(grid.within(far_away, 0)) == [(1, far_away)]
+}
+
+test "riders who have declined are left out, and left as they were" {
+  grid = four_riders()
+  first = try offer_nearest(grid)
+  expect first.rider == 1
+  grid.decline(first)
+  sighting = sight(grid, 1)
+
+  second = try offer_nearest(grid, [1])
+  expect second.rider == 2
+  grid.decline(second)
+
+  third = try offer_nearest(grid, [2, 1, 1, 99])
+  expect third.rider == 3
+  grid.decline(third)
+
+  expect offer_nearest(grid, [1, 2, 3]) is none
+  expect listed(grid) == [1, 2, 3]
+  expect grid.claim(sighting)?.rider == 1
+}
+
+test "an offer that has ended does nothing to a newer one, even after a removal" {
+  grid = four_riders()
+  start = Clock.monotonic()
+  a = try offer_nearest(grid)
+  sim.sleep(20s)
+  b = try offer_nearest(grid)
+  expect a.rider == 1 and b.rider == 1 and b.deadline == start + 35s
+  expect_ended(grid, a)
+  expect grid.look_up(1) == :offered(b)
+
+  sim.sleep(15s)
+  grid.remove(1)
+  expect_ended(grid, b)
+  grid.add(1, at(1010, 1000))
+  c = try offer_nearest(grid)
+  expect_ended(grid, b)
+  expect grid.accept(c).rider == 1
+}
+
+test "thousands at one point are left out, are all put on offer, and all lapse" {
+  grid = Grid.open()
+  everyone = List.filled_by(5000, index => index + 1)
+  for rider in everyone { grid.add(rider, passenger) }
+  expect offer_nearest(grid, everyone) is none
+  expect offer_nearest(grid, everyone[..4999])?.rider == 5000
+  for rider in 1..5000 { expect offer_nearest(grid)?.rider == rider }
+  expect offer_nearest(grid) is none
+
+  sim.sleep(15s)
+  expect grid.nearest(passenger, 3, 500).map(sighting => sighting.rider) == [1, 2, 3]
+  expect listed(grid) == everyone
 }
