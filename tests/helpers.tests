@@ -26,7 +26,10 @@ pub fn race<T: Copy + Owned, E: Copy>(threads: Int, f: concurrent fn(Int) -> T f
   simulate(only: [], () => cores.map(List.filled_by(threads, i => i), f))
 }
 
-pub data PlainRider { position: Point, is_claimed: Bool = false }
+// `deadline` is that of an open offer.
+pub data PlainRider { position: Point, is_claimed: Bool = false, deadline: MonotonicTime? = none }
+
+pub fn PlainRider.is_free(self) -> Bool { not @is_claimed and @deadline is none }
 
 // What a search should find, by reading every rider.
 pub fn plain_nearest(
@@ -38,7 +41,7 @@ pub fn plain_nearest(
   var found = List<(Int, Int)>()
   for id, rider in riders {
     squared = (rider.position.x - center.x).pow(2) + (rider.position.y - center.y).pow(2)
-    if not rider.is_claimed and squared <= radius * radius { found.push((squared, id)) }
+    if rider.is_free() and squared <= radius * radius { found.push((squared, id)) }
   }
 
   found.sorted().first_items(count).map(((_, id)) => (id, riders[id].position))

@@ -1,28 +1,39 @@
 // The grid against a plain table of riders, which each search reads from end to end.
 import random
-import rider_grid { Claim, Grid, Layout, Point }
+import rider_grid { Claim, Grid, Layout, Offer, Point, Status }
 import ./helpers { PlainRider, TickingClock, places, plain_nearest }
 
 type Length = Int where 1 <= it <= 60
+
+fn plain_rider(status: Status) -> PlainRider {
+  match status {
+    :free(sighting) => PlainRider { position: sighting.position }
+    :claimed(held) => PlainRider { position: held.position, is_claimed: true }
+    :offered(offer) => PlainRider { position: offer.position, deadline: offer.deadline }
+  }
+}
 
 test "random calls get the plain table's answers" (
   width: Length,
   height: Length,
   cell_side: Length,
+  has_offers: Bool,
   seed: u32,
 ) {
   var rng = random.new(seed)
   id_count = [3, 20, 150][rng.below(3)]
-  clock = TickingClock { readings_per_tick: 1 + rng.below(20) }
+  readings_per_tick = 1 + rng.below(20)
+  clock = TickingClock { readings_per_tick }
   with rider_grid.Stripes = rider_grid.new(Layout { width, height, cell_side }),
       Clock = take clock {
     grid = Grid.open()
     var riders = Map<Int, PlainRider>(), claims = List<Claim>()
+    var offers = List<Offer>(), open = List<Offer>()
     for _ in 0..400 {
       id = rng.below(id_count)
       point = Point { x: rng.below(width), y: rng.below(height) }
       radius = rng.below(90)
-      match rng.below(12) {
+      match rng.below(if has_offers { 19 } else { 12 }) {
         0..=2 => if riders.has(id) {
           expect grid.add(id, point) fails :already_added(_)
         } else {
@@ -37,7 +48,7 @@ test "random calls get the plain table's answers" (
         }
         7 => if not riders.has(id) {
           expect grid.remove(id) fails :unknown_rider(_)
-        } else if riders[id].is_claimed {
+        } else if not riders[id].is_free() {
           expect grid.remove(id) fails :claimed(_)
         } else {
           grid.remove(id)
@@ -63,9 +74,48 @@ test "random calls get the plain table's answers" (
           expect places(grid.nearest(point, count, radius))
             == plain_nearest(riders, point, count, radius)
         }
-        else => {
+        11 => {
           expect places(grid.within(point, radius))
             == plain_nearest(riders, point, id_count, radius)
+        }
+        12..=14 => {
+          // No deadline comes while the clock only ticks, in the middle of a call.
+          time = 1s * rng.below(4) + 500ms
+          left_out = List.filled_by(rng.below(2 * id_count), _ => rng.below(id_count + 2))
+          start = Clock.monotonic()
+          made = grid.offer_nearest(point, radius, time, left_out)
+          others = riders.filter((other, _) => not left_out.has(other))
+          expect made.map(offer => (offer.rider, offer.position))
+            == plain_nearest(others, point, 1, radius).first()
+          if made is some(offer) {
+            expect start + time <= offer.deadline <= Clock.monotonic() + time
+            riders[offer.rider].deadline = offer.deadline
+            offers.push(offer)
+            open.push(offer)
+          }
+        }
+        15..=16 => if rng.choice(offers.last_items(5)) is some(offer) {
+          is_yes = rng.chance(0.5)
+          if open.find(offer) is some(at) {
+            _ = open.remove(at)
+            riders[offer.rider].deadline = none
+            riders[offer.rider].is_claimed = is_yes
+            if is_yes { claims.push(grid.accept(offer)) } else { grid.decline(offer) }
+          } else if is_yes {
+            expect grid.accept(offer) fails :already_ended(_)
+          } else {
+            expect grid.decline(offer) fails :already_ended(_)
+          }
+        }
+        17 => expect grid.look_up(id).map(status => plain_rider(status)) == riders.get(id)
+        else => {
+          Clock.readings += readings_per_tick * 1_000_000  // A second passes.
+          now = Clock.monotonic()
+          for offer in open {
+            if offer.deadline <= now { riders[offer.rider].deadline = none }
+          }
+
+          open.retain(offer => offer.deadline > now)
         }
       }
     }
