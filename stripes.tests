@@ -2,6 +2,7 @@
 // go on once another thread has made a whole move. So a hold from one step to the next fails in
 // every run: an `atomic` block doesn't compile around such a stop, and any other lock deadlocks.
 import cores
+import ./tests/helpers { TickingClock }
 
 const wide_city = Layout { width: 20_000, height: 20_000, cell_side: 250 }
 
@@ -77,6 +78,27 @@ test "nor does a move to another cell wait for any other call" {
 
       // This stops short of rider 2. It would follow them for as long as they cross at every step.
       expect grid.within(here, 10_000).is_empty()
+    }
+  })
+}
+
+test "nor for an offer, its answer or its lapse" {
+  here = Point { x: 1000, y: 1000 }
+  route = [Point { x: 19_000, y: 19_900 }, Point { x: 19_900, y: 19_900 }]
+  Grid.open().add(1, here)
+  Grid.open().add(2, route[1])
+  cores.each(2, thread => {
+    if thread == 1 { return move_when_asked(route) }
+
+    _calling = Calling {}
+    with Stripes = StepByStep {}, Clock = TickingClock { readings_per_tick: 1 } {
+      grid = Grid.open()
+      grid.decline(grid.offer(grid.within(here, 0)[0], 15s) else panic("rider 1 is free"))
+      grid.release(grid.accept(grid.offer_nearest(here, 500, 15s) else panic("they've declined")))
+
+      // A search lapses the first of these, and a removal the second.
+      for _ in 0..2 { expect grid.offer_nearest(here, 500, 1us)?.rider == 1 }
+      grid.remove(1)
     }
   })
 }

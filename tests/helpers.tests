@@ -10,7 +10,7 @@ pub locked type TickingClock {
 }
 
 pub TickingClock is Clock {
-  fn now(self) -> Moment { Moment.epoch() }
+  fn now(self) -> Moment { Moment.epoch() + @tick * (@readings / @readings_per_tick) }
 
   fn monotonic(edit self) -> MonotonicTime {
     @readings += 1
@@ -18,6 +18,11 @@ pub TickingClock is Clock {
   }
 
   fn monotonic_micros(self) -> Int { panic("the grid doesn't call this") }
+}
+
+// The time on a TickingClock, without making it tick.
+pub fn peek_at_clock() -> MonotonicTime {
+  MonotonicTime.distant_past() + (Clock.now() - Moment.epoch())
 }
 
 // Runs `f` on several threads, in many orders. The simulation switches between them at each lock.

@@ -1,27 +1,54 @@
 // Threads make any calls about one rider at once. Their answers have to be those of a plain rider
 // who takes the calls one at a time, each at some moment while it ran.
 import random
-import rider_grid { Claim, Grid, Layout, Point }
-import ./helpers { TickingClock, race }
+import rider_grid { Claim, Grid, Layout, Offer, Point }
+import ./helpers { TickingClock, peek_at_clock, race }
 
 const street = Layout { width: 30, height: 10, cell_side: 10 }
 
-// A claim has a radius around the street's far end.
-type Call = add(Int) | move(Int) | remove | look_up | search | claim(Size) | release
-type State = absent | free(Int) | claimed(Int)
+// A claim or an offer has a radius around the street's far end.
+type Call =
+  | add(Int)
+  | move(Int)
+  | remove
+  | look_up
+  | search
+  | claim(Size)
+  | release
+  | offer(Size, Duration)
+  | accept
+  | decline
+
+// What tells one offer from another.
+data Terms { version: Int, deadline: MonotonicTime }
+
+type State = absent | free(Int) | claimed(Int) | offered(Int, Terms)
 type Answer = done | refused | state(State) | found(List<Int>)
 
-data Record { call: Call, answer: Answer, start: Int, end: Int }
+// `terms` are those of the latest offer that the thread had made or looked up, once the call ended.
+data Record {
+  call: Call,
+  answer: Answer,
+  terms: Terms,
+  start: Int,
+  end: Int,
+  start_time: MonotonicTime,
+  end_time: MonotonicTime,
+}
 
-fn plain_answer(edit state: State, call: Call) -> Answer {
-  (next, answer): (State, Answer) = match (call, state) {
+fn plain_answer(edit state: State, record: Record) -> Answer {
+  (next, answer): (State, Answer) = match (record.call, state) {
     (:add(x), :absent) | (:move(x), :free(_)) => (:free(x), :done)
     (:move(x), :claimed(_)) => (:claimed(x), :done)
+    (:move(x), :offered(_, terms)) => (:offered(x, terms), :done)
     (:remove, :free(_)) => (:absent, :done)
     (:look_up, _) => (state, :state(state))
     (:search, :free(x)) => (state, :found([x]))
     (:claim(radius), :free(x)) if 29 - x <= radius => (:claimed(x), :found([x]))
-    (:search, _) | (:claim(_), _) => (state, :found([]))
+    (:offer(radius, _), :free(x)) if 29 - x <= radius => (:offered(x, record.terms), :found([x]))
+    (:accept, :offered(x, terms)) if terms == record.terms => (:claimed(x), :found([x]))
+    (:decline, :offered(x, terms)) if terms == record.terms => (:free(x), :done)
+    (:search, _) | (:claim(_), _) | (:offer(_, _), _) => (state, :found([]))
     (:release, :claimed(x)) => (:free(x), :done)
     else => (state, :refused)
   }
@@ -30,9 +57,21 @@ fn plain_answer(edit state: State, call: Call) -> Answer {
   answer
 }
 
+// The states that a call may find the rider in. It may take an offer as lapsed only if it ended
+// after the deadline, and as open only if it began before then or that makes no difference to it.
+fn possible_states(state: State, record: Record) -> List<State> {
+  :offered(x, terms) = state else return [state]
+  if record.end_time < terms.deadline { return [state] }
+  var open = copy state, lapsed = State.free(x)
+  is_same = plain_answer(edit open, record) == plain_answer(edit lapsed, record)
+  if record.start_time < terms.deadline or is_same { [state, :free(x)] } else { [:free(x)] }
+}
+
+fn terms_of(offer: Offer) -> Terms { Terms { version: offer.version, deadline: offer.deadline } }
+
 fn at(x: Int) -> Point { Point { x, y: 5 } }
 
-fn real_answer(grid: Grid, edit held: Claim?, call: Call) -> Answer {
+fn real_answer(grid: Grid, edit held: Claim?, edit latest: Offer, call: Call) -> Answer {
   match call {
     :add(x) => grid.add(1, at(x))
     :move(x) => grid.move(1, at(x))
@@ -43,11 +82,24 @@ fn real_answer(grid: Grid, edit held: Claim?, call: Call) -> Answer {
       held = grid.claim_nearest(at(29), radius)
       return :found(if held is some(won) { [won.position.x] } else { [] })
     }
+    :offer(radius, time) => {
+      latest = grid.offer_nearest(at(29), radius, time) else return :found([])
+      return :found([latest.position.x])
+    }
+    :accept => {
+      won = grid.accept(latest)
+      held = won
+      return :found([won.position.x])
+    }
+    :decline => grid.decline(latest)
     :look_up => return match grid.look_up(1) {
       none => :state(:absent)
       some(:free(sighting)) => :state(:free(sighting.position.x))
       some(:claimed(won)) => :state(:claimed(won.position.x))
-      some(:offered(_)) => panic("no call here makes an offer")
+      some(:offered(offer)) => {
+        latest = offer
+        :state(:offered(offer.position.x, terms_of(offer)))
+      }
     }
   }
 
@@ -59,10 +111,12 @@ fn real_answer(grid: Grid, edit held: Claim?, call: Call) -> Answer {
 fn is_explained(state: State, records: [Record]) -> Bool {
   for at, record in records {
     if records.any(other => other.end < record.start) { continue }
-    var next = state, rest = copy records
-    if plain_answer(edit next, record.call) != record.answer { continue }
-    _ = rest.remove(at)
-    if is_explained(next, rest) { return true }
+    for found in possible_states(state, record) {
+      var next = copy found, rest = copy records
+      if plain_answer(edit next, record) != record.answer { continue }
+      _ = rest.remove(at)
+      if is_explained(next, rest) { return true }
+    }
   }
 
   records.is_empty()
@@ -80,11 +134,20 @@ locked port Order = Counter { next }
 fn make_calls(calls: [Call]) -> List<Record> {
   grid = Grid.open()
   var held: Claim? = none, records = List<Record>()
+  var latest = Offer { rider: 1, position: at(0), deadline: peek_at_clock(), version: -1 }
   for planned in calls {
-    call: Call = if planned is :claim(_) and held is not none { :release } else { planned }
+    call: Call = if planned is :claim(_) | :accept and held is not none {
+      :release
+    } else {
+      planned
+    }
+
+    start_time = peek_at_clock()
     start = Order.next()
-    answer = real_answer(grid, edit held, call) catch _ { :refused }
-    records.push(Record { call, answer, start, end: Order.next() })
+    answer = real_answer(grid, edit held, edit latest, call) catch _ { :refused }
+    end = Order.next()
+    end_time = peek_at_clock()
+    records.push(Record { call, answer, terms: terms_of(latest), start, end, start_time, end_time })
     if call is :move(_) { _ = grid.sweep() }
   }
 
@@ -142,4 +205,18 @@ test "a rider crosses in and out of the radius while two threads dispatch" (seed
   moves = List.filled_by(4, _ => Call.move(places[rng.below(places.size)]))
   dispatches: List<Call> = [:claim(radius), :look_up, :claim(radius), :search]
   check_history([[Call.move(edge)] + moves, dispatches, dispatches], 1 + rng.below(4))
+}
+
+test "offers are made, answered and left to lapse among any other calls" (seed: u32) {
+  var rng = random.new(seed), plans = List<List<Call>>()
+  for _ in 0..3 {
+    x = rng.below(30)
+    offer: Call = :offer([29, x][rng.below(2)], 1us * (1 + rng.below(8)))
+    starts: List<Call> = [offer, offer, :look_up, :move(x)]
+    answers: List<Call> = [:accept, :accept, :decline, :search]
+    others: List<Call> = [:add(x), :move(x), :remove, :look_up, :search, :claim(29), offer, :accept]
+    plans.push([starts, others, answers, others].map(calls => calls[rng.below(calls.size)]))
+  }
+
+  check_history(plans, 1 + rng.below(2))
 }

@@ -1,5 +1,6 @@
 // Threads that act at the same time.
 import rider_grid { Grid, Layout, Point }
+import sim
 import ./helpers { TickingClock, race }
 
 // Three cells in a row.
@@ -145,5 +146,66 @@ test "dispatchers at one corner each get a different rider, while any are left" 
     })
 
     expect won.filter_map(rider => rider).sorted() == List.filled_by(riders, rider => rider)
+  }
+}
+
+test "a rider whose offer has lapsed is in each search exactly once, however they move" {
+  route = routes[each(0..routes.size)]
+  cell_side = each(10, 2)
+  with rider_grid.Stripes = rider_grid.new(Layout { ..street, cell_side }) {
+    Grid.open().add(1, at(route[0]))
+    _ = try Grid.open().offer_nearest(at(0), 29, 15s)
+    expect Grid.open().within(at(0), 29).is_empty()
+    sim.sleep(15s)
+    _ = race(3, thread => {
+      grid = Grid.open()
+      if thread == 1 {
+        for x in route[1..] { grid.move(1, at(x)) }
+      } else {
+        found = if thread == 0 { grid.within(at(0), 29) } else { grid.nearest(at(29), 1, 29) }
+        expect found.size == 1 and route.has(found[0].position.x)
+      }
+    })
+  }
+}
+
+test "of threads that answer one offer or take its moving rider at the deadline, one wins" {
+  time = 1us * each(1, 3, 5, 100)
+  with rider_grid.Stripes = rider_grid.new(street), Clock = TickingClock { readings_per_tick: 1 } {
+    Grid.open().add(1, at(5))
+    offer = try Grid.open().offer_nearest(at(0), 29, time)
+    wins = race(4, thread => {
+      grid = Grid.open()
+      match thread {
+        0 => _ = grid.accept(offer) catch :already_ended(1) { return false }
+        1 => grid.decline(offer) catch :already_ended(1) { return false }
+        2 => return grid.claim_nearest(at(0), 29) is not none
+        else => grid.move(1, at(25))
+      }
+
+      true
+    })
+
+    (is_accepted, is_declined, is_taken) = (wins[0], wins[1], wins[2])
+    expect not (is_accepted and (is_declined or is_taken))
+    expect (Grid.open().look_up(1) is some(:claimed(_))) == (is_accepted or is_taken)
+    expect time < 100us or is_accepted or is_declined
+  }
+}
+
+test "dispatchers who leave a moving rider out never take them, and share out the others" {
+  riders = each(2, 3)
+  with rider_grid.Stripes = rider_grid.new(street) {
+    for rider in 0..riders { Grid.open().add(rider, at(9 + rider)) }
+    sighting = Grid.open().within(at(9), 0)[0]
+    won = race(3, thread => {
+      grid = Grid.open()
+      if thread < 2 { return grid.offer_nearest(at(9), 29, 15s, [0])?.rider }
+      for rider in 0..riders { grid.move(rider, at(11 - 3 * rider)) }
+      none
+    })
+
+    expect won.filter_map(rider => rider).sorted() == List.filled_by(riders - 1, index => index + 1)
+    expect Grid.open().claim(sighting)?.rider == 0
   }
 }
