@@ -363,18 +363,21 @@ inline fn Grid.visit(
   is_near = is_first or search.shortlist.reach < @cells.side * @cells.side / 4
   if is_near or blocks.is_worth_reading(@cells, column, row, search.began) {
     cell = cell_key(row * @cells.columns + column)
-    var answer = Stripes.read_cell(cell, edit search)
-    while answer is :has_overdue_offer {
-      Stripes.lapse_some(cell, search.began)
-      answer = Stripes.read_cell(cell, edit search)
-    }
-
-    if answer is :is_empty and Stripes.unmark(cell) is some(notice) {
+    if read_lapsing(cell, edit search) is :is_empty and Stripes.unmark(cell) is some(notice) {
       Stripes.post(block_key(@cells, column, row), bit_of(column, row), notice)
     }
   }
 
   search.shortlist.tidy()
+}
+
+// Reads a cell, once the offers there that were overdue when the search began have lapsed.
+inline fn read_lapsing(cell: Int, edit search: Search) -> Stripes.read_cell {
+  loop {
+    answer = Stripes.read_cell(cell, edit search)
+    if answer is not :has_overdue_offer { return answer }
+    Stripes.lapse_some(cell, search.began)
+  }
 }
 
 // An old entry only says whom to look for. It may be from just before the search, within the same
