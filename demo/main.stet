@@ -1,5 +1,5 @@
 // A morning in a city of 10 km by 10 km, measured in meters. Two threads report the positions of
-// 5,000 motorcycle taxis, while two others find a rider for each passenger.
+// 5,000 motorcycle taxis, while two others offer each passenger's ride to one rider after another.
 import cores
 import random
 import rider_grid { Claim, Grid, Layout, Point }
@@ -11,6 +11,15 @@ const reports_per_rider = 40
 const passengers_per_dispatcher = 20_000
 const rides_at_once = 500
 const longest_pickup = 400
+const answer_time = 2ms  // The whole morning takes under a second.
+
+type Reply = yes | no | silence
+
+table reply_of(one_of_10: Int) -> Reply {
+  0..=6 => :yes
+  7..=8 => :no
+  else  => :silence
+}
 
 // Half of the riders and of the passengers are within a few streets of the market.
 fn somewhere(edit rng: random.Rng) -> Point {
@@ -41,18 +50,67 @@ fn report_positions(first: Int, starts: [Point], edit rng: random.Rng) -> Text {
   "reported {reports.with_commas()} positions"
 }
 
-fn dispatch(edit rng: random.Rng) -> Text {
-  grid = Grid.open()
-  var rides = Deque<Claim>(), served = 0
+// `asked` has the riders who have declined this passenger, or haven't answered.
+data Passenger { pickup: Point, asked: List<Int> = [] }
+
+type Dispatcher {
+  grid: Grid,
+  rng: random.Rng,
+  rides: Deque<Claim> = Deque(),
+  // The passengers whose rider isn't answering, each with that offer's deadline.
+  waiting: Deque<(MonotonicTime, Passenger)> = Deque(),
+  served: Int = 0,
+  declined: Int = 0,
+  lapsed: Int = 0,
+}
+
+// Asks one rider after another, until one accepts or stays silent, or nobody is left.
+fn Dispatcher.serve(edit self, take passenger: Passenger) {
+  while @grid.offer_nearest(passenger.pickup, longest_pickup, answer_time, passenger.asked)
+      is some(offer) {
+    passenger.asked.push(offer.rider)
+    reply = reply_of(@rng.below(10))
+    if reply is :silence { return @waiting.push_back((offer.deadline, passenger)) }
+
+    // An answer can come too late, and the offer has then lapsed.
+    {
+      if reply is :yes { return @begin_ride(@grid.accept(offer)) }
+      @grid.decline(offer)
+      @declined += 1
+    } catch :already_ended(_) {
+      @lapsed += 1
+    }
+  }
+}
+
+fn Dispatcher.begin_ride(edit self, ride: Claim) {
+  @served += 1
+  @rides.push_back(ride)
+  if @rides.size > rides_at_once and @rides.pop_front() is some(oldest) { @grid.release(oldest) }
+}
+
+// Goes on with the passengers whose offers have lapsed. Their riders need no call to be free again.
+fn Dispatcher.serve_waiting(edit self) {
+  while @waiting.first() is some((deadline, _)) and deadline <= Clock.monotonic() {
+    (_, passenger) = @waiting.pop_front() else panic("there's a first")
+    @lapsed += 1
+    @serve(passenger)
+  }
+}
+
+fn dispatch(take rng: random.Rng) -> Text {
+  var desk = Dispatcher { grid: Grid.open(), rng }
   for _ in 0..passengers_per_dispatcher {
-    ride = grid.claim_nearest(somewhere(edit rng), longest_pickup) else continue
-    served += 1
-    rides.push_back(ride)
-    if rides.size > rides_at_once and rides.pop_front() is some(oldest) { grid.release(oldest) }
+    desk.serve(Passenger { pickup: somewhere(edit desk.rng) })
+    desk.serve_waiting()
   }
 
-  for ride in rides { grid.release(ride) }
-  "found riders for {served.with_commas()} of {passengers_per_dispatcher.with_commas()} passengers"
+  // The last deadlines are only moments away.
+  while not desk.waiting.is_empty() { desk.serve_waiting() }
+  for ride in desk.rides { desk.grid.release(ride) }
+  "found riders for {desk.served.with_commas()} of {passengers_per_dispatcher.with_commas()} "
+    + "passengers, after {desk.declined.with_commas()} offers were declined "
+    + "and {desk.lapsed.with_commas()} lapsed"
 }
 
 fn main() {
@@ -66,11 +124,7 @@ fn main() {
 
     cores.each(4, thread => {
       var rng = random.stream(1, thread)
-      work = if thread < 2 {
-        report_positions(thread, starts, edit rng)
-      } else {
-        dispatch(edit rng)
-      }
+      work = if thread < 2 { report_positions(thread, starts, edit rng) } else { dispatch(rng) }
 
       Console.print("Thread {thread} {work}.")
     })
