@@ -24,7 +24,13 @@ pub fn use_version_twice(edit rider: Rider, between: [Attempt], last: Change) ->
   claim result == (true, false)
 
   version = rider.version
-  has_worked = rider.apply(if rider.hold is :claimed { :release } else { :claim }, version)
+  first: Change = match rider.hold {
+    :free => :claim
+    :claimed => :release
+    :offered(deadline) => :lapse(deadline)
+  }
+
+  has_worked = rider.apply(first, version)
   for attempt in between { _ = rider.apply(attempt.change, attempt.seen_version) }
 
   (has_worked, rider.apply(last, version))

@@ -348,7 +348,7 @@ inline fn Grid.visit(
   is_first: Bool,
 ) {
   claim search.carries_on(old search)
-  claim Stripes.read_cell(cell_key(row * @cells.columns + column)) called
+  claim Stripes.read_cell(cell_key(row * @cells.columns + column)) returned :done | :is_empty
     or (blocks.answer_about(column, row) is some(answer)
       and not has_bit(answer, bit_of(column, row)))
 
@@ -373,7 +373,11 @@ inline fn Grid.visit(
 
 // Reads a cell, once the offers there that were overdue when the search began have lapsed.
 inline fn read_lapsing(cell: Int, edit search: Search) -> Stripes.read_cell {
+  claim search.carries_on(old search) and search.has_every_note()
+
   loop {
+    invariant search.carries_on(old search) and search.has_every_note()
+
     answer = Stripes.read_cell(cell, edit search)
     if answer is not :has_overdue_offer { return answer }
     Stripes.lapse_some(cell, search.began)

@@ -369,15 +369,30 @@ pub Stripe is Stripes {
   }
 
   fn read_cell(self, _cell: Int, edit search: Search) -> Stripes.read_cell {
+    spec is_read = result is not :has_overdue_offer
+
+    // So whoever's offer lapsed before the search began is read as a free rider.
+    claim if @role is :cell(_) {
+      is_read == @cell.has_nobody_overdue(search.began)
+    } else {
+      is_read
+    }
+
+    claim is_read or identical(search, old search)
+
     claim every trip in @open_trips() {
-      if @role is :cell(_) and trip.old_spot is some(spot) { search.has_noted(trip.id, spot) }
+      if is_read and @role is :cell(_) and trip.old_spot is some(spot) {
+        search.has_noted(trip.id, spot)
+      }
     }
 
     claim every entry in @old_entries() {
-      entry.until < search.began or search.has_noted(entry.rider, entry.spot)
+      if is_read {
+        entry.until < search.began or search.has_noted(entry.rider, entry.spot)
+      }
     }
 
-    claim if @role is :cell(_) and not @cell.has_quadtree() {
+    claim if is_read and @role is :cell(_) and not @cell.has_quadtree() {
       @cell.has_offered(search.shortlist, old search.shortlist)
     }
 
@@ -473,9 +488,22 @@ pub Stripe is Stripes {
     @cell.apply(id, change, seen_version)
   }
 
-  fn lapse(edit self, _cell: Int, id: Int, now: MonotonicTime) -> Rider? { @cell.lapse(id, now) }
+  fn lapse(edit self, _cell: Int, id: Int, now: MonotonicTime) -> Rider? {
+    claim result == @cell.rider(id) and @cell.has_same_others(old @cell, id)
+    claim if (old @cell).rider(id) is some(before) {
+      result is some(rider) and rider.is_as_of(before, now)
+    } else {
+      result is none
+    }
 
-  fn lapse_some(edit self, _cell: Int, now: MonotonicTime) { @cell.lapse_some(now) }
+    @cell.lapse(id, now)
+  }
+
+  fn lapse_some(edit self, _cell: Int, now: MonotonicTime) {
+    claim @cell.has_only_lapsed(old @cell, now)
+
+    @cell.lapse_some(now)
+  }
 
   fn issue_ticket(edit self, cell: Int, layout: Layout) -> Ticket {
     claim result.cell == cell and @expects(result)

@@ -10,14 +10,16 @@ type BlockStep =
   | issue_ticket
   | arrive(Trip, Size)
   | apply(Int, Change, Int, Size)
+  | lapse(Int, MonotonicTime)
+  | lapse_some(MonotonicTime)
   | begin_moving(Int, Spot, Ticket)
   | leave_old_entry(Trip, MonotonicTime, MonotonicTime)
   | unmark
   | post(Size)
   | post_for_another_cell(Bit, Notice)
 
-// After any steps at all, the block tells a search to read the cell, or else the cell has no free
-// rider, no free rider's open trip, and no old entry that the search could need.
+// After any steps at all, the block tells a search to read the cell, or else the cell has no rider
+// who is free or on offer, no open trip of one, and no old entry that the search could need.
 fn block_hides_nothing(
   layout: Layout,
   bit: Bit,
@@ -52,6 +54,8 @@ fn block_hides_nothing(
       ) catch refusal {
         if refusal is Unmarked(asked) { notices.push(Notice { stamp: asked.stamp }) }
       }
+      :lapse(id, now) => _ = cell.lapse(first_cell, id, now)
+      :lapse_some(now) => cell.lapse_some(first_cell, now)
       :begin_moving(id, spot, ticket) => _ = cell.begin_moving(first_cell, id, spot, ticket)
       :leave_old_entry(trip, now, horizon) => cell.leave_old_entry(first_cell, trip, now, horizon)
       :unmark => if cell.unmark(first_cell) is some(notice) { notices.push(notice) }
