@@ -13,6 +13,16 @@ const widening = 8
 // the sighting would.
 pub fn Grid.offer(self, sighting: Sighting, answer_time: Duration) -> Offer? fails Refusal
     uses Stripes, Clock {
+  claim fails == not (0s < answer_time <= 24h)
+  claim before Stripes.apply(_, _, id, change, seen, _) {
+    id == sighting.rider
+      and seen == sighting.version
+      and change is :offer(_)
+      and is_timed_from_now(change.outcome(), answer_time)
+  }
+
+  claim if succeeds and result is some(made) { is_as_taken(made) }
+
   check_answer_time(answer_time)
   deadline = Clock.monotonic() + answer_time
   rider = try @apply(sighting.rider, sighting.position, :offer(deadline), sighting.version)
@@ -28,9 +38,50 @@ pub fn Grid.offer_nearest(
   answer_time: Duration,
   left_out: [Int] = [],
 ) -> Offer? fails Refusal uses Stripes, Clock {
+  claim fails
+    == not (0s < answer_time <= 24h
+      and 0 <= center.x < @layout.width
+      and 0 <= center.y < @layout.height)
+
+  // Whatever other threads do, it doesn't so much as try a rider who is left out.
+  claim before Stripes.apply(_, _, id, _, _, _) { not left_out.has(id) }
+
+  // The offer has the rider as their cell had them, inside the radius. Nobody else is taken, even
+  // for a moment.
+  claim if succeeds and result is some(made) {
+    is_as_taken(made) and squared_distance(made.position, center) <= radius * radius
+  }
+
+  claim every Stripes.apply(_, _, id, _, _, _) returned answer {
+    if answer is some(rider) {
+      succeeds and result is some(made) and made.rider == id and made.version == rider.version
+    }
+  }
+
+  // It gives up only after a search that had room for more, and listed nobody else.
+  claim if succeeds and result is none {
+    last Grid.nearest(_, _, wanted, _) returned found
+      and found.size < wanted
+      and every sighting in found { left_out.has(sighting.rider) }
+  }
+
+  claim before Grid.nearest(_, from, _, distance) { from == center and distance == radius }
+
+  // It only tries riders whom its latest search listed, and takes them anywhere in the radius.
+  claim before Stripes.apply(_, _, id, _, seen, _) {
+    last Grid.nearest returned found
+      and any tried in found { tried.rider == id and tried.version == seen }
+  }
+
+  claim before Stripes.apply(_, _, _, change, _, _) {
+    change is :offer_within(from, reach, _)
+      and from.point() == center
+      and reach == min(radius, 2 * max_extent).power(2)
+      and is_timed_from_now(change.outcome(), answer_time)
+  }
+
   check_answer_time(answer_time)
   spot = @spot_at(center) else fail :off_map(center)
-  reach = reach_of(radius)
   unwanted = Set.of(left_out)
 
   // Those who are left out are usually the nearest, but a long list may have few who are near.
@@ -41,7 +92,7 @@ pub fn Grid.offer_nearest(
     for sighting in sightings {
       if unwanted.has(sighting.rider) { continue }
       deadline = Clock.monotonic() + answer_time
-      change: Change = :offer_within(spot, reach, deadline)
+      change: Change = :offer_within(spot, reach_of(radius), deadline)
       if @apply(sighting.rider, sighting.position, change, sighting.version) is some(rider) {
         return offer_to(sighting.rider, rider, deadline)
       }
@@ -60,17 +111,58 @@ pub fn Grid.offer_nearest(
   }
 }
 
+// Whether it's an offer for this long, from a time that this call has read.
+spec fn is_timed_from_now(hold: Hold, answer_time: Duration) -> Bool {
+  any Clock.monotonic() returned now { hold == :offered(now + answer_time) }
+}
+
+// Whether it says what the rider's cell did, when this call put them on offer.
+spec fn is_as_taken(offer: Offer) -> Bool {
+  any Stripes.apply(_, _, id, _, _, _) returned some(rider) {
+    id == offer.rider
+      and rider.spot.point() == offer.position
+      and rider.version == offer.version
+      and rider.hold == :offered(offer.deadline)
+  }
+}
+
 // Turns an open offer into a claim, wherever the rider is now. They're never free in between.
 pub fn Grid.accept(self, offer: Offer) -> Claim fails Refusal uses Stripes, Clock {
+  claim before Stripes.apply(_, _, id, change, seen, _) {
+    id == offer.rider
+      and seen == offer.version
+      and change is :accept(now)
+      and Clock.monotonic returned now
+  }
+
+  claim if succeeds {
+    any Stripes.apply(_, _, id, _, _, _) returned some(rider) { result == claim_on(id, rider) }
+  }
+
   claim_on(offer.rider, @answer(offer, :accept(Clock.monotonic())))
 }
 
 // Frees the rider of an open offer. That's also how to withdraw one.
 pub fn Grid.decline(self, offer: Offer) fails Refusal uses Stripes, Clock {
+  claim before Stripes.apply(_, _, id, change, seen, _) {
+    id == offer.rider
+      and seen == offer.version
+      and change is :decline(now)
+      and Clock.monotonic returned now
+  }
+
   _ = @answer(offer, :decline(Clock.monotonic()))
 }
 
 fn Grid.answer(self, offer: Offer, change: Change) -> Rider fails Refusal {
+  // It's refused just when no step took the answer.
+  claim if succeeds {
+    Stripes.apply(id: offer.rider) returned some(result)
+  } else {
+    Grid.find_rider(_, offer.rider) called
+      and every Stripes.apply(_, _, _, _, _, _) returned answer { answer is none }
+  }
+
   @apply(offer.rider, offer.position, change, offer.version) else {
     // If this answer was too late, the offer has to lapse before the caller is told that it has.
     _ = @find_rider(offer.rider)

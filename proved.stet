@@ -35,3 +35,71 @@ pub fn use_version_twice(edit rider: Rider, between: [Attempt], last: Change) ->
 
   (has_worked, rider.apply(last, version))
 }
+
+// An offer ends once, in one way. Whatever anyone tries, the rider keeps it until one call with its
+// version succeeds, and no other does. Returns the changes with that version that succeeded.
+pub fn offer_then_try(
+  edit rider: Rider,
+  deadline: MonotonicTime,
+  attempts: [Attempt],
+) -> List<Change> {
+  require rider.hold is :free
+
+  spec offered = Rider { ..old rider, version: old rider.version + 1, hold: :offered(deadline) }
+
+  claim result.size <= 1 and result.is_empty() == (rider == offered)
+  claim every ending in result { is_a_way_to_end(ending, deadline) }
+  claim every attempt in attempts {
+    if attempt.seen_version == offered.version and is_a_way_to_end(attempt.change, deadline) {
+      result.size == 1
+    }
+  }
+
+  _ = rider.apply(:offer(deadline), copy rider.version)
+  version = rider.version
+  var endings = List<Change>()
+  for at, attempt in attempts {
+    invariant endings.size <= 1 and every ending in endings { is_a_way_to_end(ending, deadline) }
+    invariant if endings.is_empty() { rider == offered } else { rider.version > version }
+    invariant every earlier in attempts[..at] {
+      if earlier.seen_version == version and is_a_way_to_end(earlier.change, deadline) {
+        endings.size == 1
+      }
+    }
+
+    if rider.apply(attempt.change, attempt.seen_version) and attempt.seen_version == version {
+      endings.push(attempt.change)
+    }
+  }
+
+  endings
+}
+
+spec fn is_a_way_to_end(change: Change, deadline: MonotonicTime) -> Bool {
+  match change {
+    :accept(now) | :decline(now) => now < deadline
+    :lapse(now) => now >= deadline
+    else => false
+  }
+}
+
+// A rider never has two holders, by offers, by claims or by one of each. This counts the holders by
+// what they were told, whatever anyone tries, and returns how many there are in the end.
+pub fn count_holders(edit rider: Rider, attempts: [Attempt]) -> Int {
+  require rider.hold is :free
+  claim result == if rider.hold is :free { 0 } else { 1 }
+
+  var holders = 0
+  for attempt in attempts {
+    invariant holders == if rider.hold is :free { 0 } else { 1 }
+
+    if not rider.apply(attempt.change, attempt.seen_version) { continue }
+    holders += match attempt.change {
+      :claim | :claim_within(_, _) | :offer(_) | :offer_within(_, _, _) => 1
+      :accept(_) => 0
+      :release | :decline(_) | :lapse(_) => -1
+    }
+  }
+
+  holders
+}

@@ -8,7 +8,7 @@ part offers, stripes, proofs/blocks, proofs/versions
 import ./cell { Cell, OutOfDate }
 import ./marks { Bit, Block, Mark, Notice, bit_of, block_side }
 import ./old_entries { OldEntries, OldEntry }
-import ./rider { Change, Rider }
+import ./rider { Change, Hold, Rider }
 import ./searches { Lane, Running }
 import ./shortlist { Entry, Shortlist }
 import ./tiles { Spot, Tiling, max_extent }
@@ -18,6 +18,10 @@ import ./trips { AddressBook, Gate, Ticket, Trip }
 claim never uses Stripes.sweep except [Grid.sweep]
 claim never uses Stripes.keep_horizon except [finish]
 claim never uses Stripes.leave_old_entry except [finish]
+
+// And the claims on these say that an offer is lapsed only by a time that the clock has reached.
+claim never uses Stripes.lapse except [Grid.find_rider, Grid.remove]
+claim never uses Stripes.lapse_some except [read_lapsing]
 
 // An open trip is its rider's old entry, and only this function is proved not to close one early.
 claim never uses Stripes.close except [finish]
@@ -111,6 +115,8 @@ pub fn Grid.move(self, rider: Int, position: Point) fails Refusal uses Stripes, 
 // Takes a free rider off the map. One who is claimed or on offer is refused as `claimed`, or they
 // could be added again and taken by a second dispatcher.
 pub fn Grid.remove(self, rider: Int) fails Refusal uses Stripes, Clock {
+  claim before Stripes.lapse(_, id, now) { id == rider and Clock.monotonic returned now }
+
   trip = @in_cell_of(rider, cell => Stripes.begin_removing(cell, rider) catch OnOffer(offer) {
     now = Clock.monotonic()
     if now < offer.deadline { fail Refusal.claimed(rider) }
@@ -374,6 +380,11 @@ inline fn Grid.visit(
 // Reads a cell, once the offers there that were overdue when the search began have lapsed.
 inline fn read_lapsing(cell: Int, edit search: Search) -> Stripes.read_cell {
   claim search.carries_on(old search) and search.has_every_note()
+
+  // It lapses no offer early, since `nearest` reads cells with a time that came from the clock.
+  claim before Stripes.lapse_some(_, now) {
+    last Stripes.read_cell(_, reader) returned _ and now == reader.began
+  }
 
   loop {
     invariant search.carries_on(old search) and search.has_every_note()

@@ -68,6 +68,8 @@ port Stripes {
 
   // Lapsing the offers that are overdue: one rider's, or a batch of the cell's.
   lapse(cell: Int, id: Int, now: MonotonicTime) -> Rider?
+    claim if result is some(rider) { not rider.is_overdue(now) }
+
   lapse_some(cell: Int, now: MonotonicTime)
 
   // Beginning a trip.
@@ -802,6 +804,13 @@ fn Grid.in_cell_of<T: Owned, E>(self, id: Int, act: fn(Int) -> T? fails E) -> T?
 // Returns a rider as they are now. An offer that's overdue is lapsed first, and not just taken as
 // lapsed, or an `accept` that read the clock in time could still succeed afterward.
 fn Grid.find_rider(self, id: Int) -> Rider? {
+  claim before Stripes.lapse(_, lapsed, now) { lapsed == id and Clock.monotonic returned now }
+
+  // An offer that it returns was open at a time that it read.
+  claim if result is some(rider) and rider.hold is :offered(deadline) {
+    any Clock.monotonic() returned now { now < deadline }
+  }
+
   @in_cell_of(id, cell => {
     rider = try Stripes.get(cell, id)
     :offered(deadline) = rider.hold else return rider
