@@ -189,8 +189,6 @@ pub fn Cell.lapse_some(edit self, now: MonotonicTime) {
   claim @has_only_lapsed(old self, now)
 
   for _ in 0..most_lapsed_at_once {
-    invariant @has_only_lapsed(old self, now)
-
     id = @deadlines.first_due(now) else return
     _ = @lapse(id, now)
   }

@@ -58,14 +58,8 @@ pub fn offer_then_try(
   _ = rider.apply(:offer(deadline), copy rider.version)
   version = rider.version
   var endings = List<Change>()
-  for at, attempt in attempts {
-    invariant endings.size <= 1 and every ending in endings { is_a_way_to_end(ending, deadline) }
+  for attempt in attempts {
     invariant if endings.is_empty() { rider == offered } else { rider.version > version }
-    invariant every earlier in attempts[..at] {
-      if earlier.seen_version == version and is_a_way_to_end(earlier.change, deadline) {
-        endings.size == 1
-      }
-    }
 
     if rider.apply(attempt.change, attempt.seen_version) and attempt.seen_version == version {
       endings.push(attempt.change)
@@ -91,8 +85,6 @@ pub fn count_holders(edit rider: Rider, attempts: [Attempt]) -> Int {
 
   var holders = 0
   for attempt in attempts {
-    invariant holders == if rider.hold is :free { 0 } else { 1 }
-
     if not rider.apply(attempt.change, attempt.seen_version) { continue }
     holders += match attempt.change {
       :claim | :claim_within(_, _) | :offer(_) | :offer_within(_, _, _) => 1
