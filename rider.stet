@@ -42,7 +42,7 @@ pub spec fn Hold.allows(self, change: Change) -> Bool {
   }
 }
 
-pub fn Change.outcome(self) -> Hold {
+pub spec fn Change.outcome(self) -> Hold {
   match self {
     :claim | :claim_within(_, _) | :accept(_) => :claimed
     :offer(deadline) | :offer_within(_, _, deadline) => :offered(deadline)
@@ -84,19 +84,26 @@ pub fn Rider.apply(edit self, change: Change, seen_version: Int) -> Bool {
       old self
     }
 
-  is_allowed = match change {
-    :claim | :offer(_) => @hold is :free
-    :claim_within(center, reach) | :offer_within(center, reach, _) =>
-      @hold is :free and @spot.squared_distance(center) <= reach
-    :release => @hold is :claimed
-    :accept(now) | :decline(now) => @hold is :offered(deadline) and now < deadline
-    :lapse(now) => @hold is :offered(deadline) and now >= deadline
+  if @version != seen_version { return false }
+  @hold = match (@hold, change) {
+    (:free, :claim) => :claimed
+    (:free, :claim_within(center, reach)) if @is_within(center, reach) => :claimed
+    (:free, :offer(deadline)) => :offered(deadline)
+    (:free, :offer_within(center, reach, deadline)) if @is_within(center, reach) =>
+      :offered(deadline)
+    (:claimed, :release) => :free
+    (:offered(deadline), :accept(now)) if now < deadline => :claimed
+    (:offered(deadline), :decline(now)) if now < deadline => :free
+    (:offered(deadline), :lapse(now)) if now >= deadline => :free
+    else => return false
   }
 
-  if @version != seen_version or not is_allowed { return false }
-  @hold = change.outcome()
   @version += 1
   true
+}
+
+inline fn Rider.is_within(self, center: Spot, reach: Int) -> Bool {
+  @spot.squared_distance(center) <= reach
 }
 
 // Returns what a search finds of the rider, which is nothing while they're held.
