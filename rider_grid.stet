@@ -129,6 +129,10 @@ pub fn Grid.remove(self, rider: Int) fails Refusal uses Stripes, Clock {
 
 // Returns where a rider is now, or none if they aren't on the map.
 pub fn Grid.look_up(self, rider: Int) -> Status? uses Stripes, Clock {
+  claim if result is some(:offered(offer)) {
+    any Clock.monotonic() returned now { now < offer.deadline }
+  }
+
   found = try @find_rider(rider)
   match found.hold {
     :free => :free(Sighting { rider, position: found.spot.point(), version: found.version })
