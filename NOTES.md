@@ -1,7 +1,11 @@
 # Notes
 
 ## Open questions
-None.
+- **Should a rider who signed off during a ride be able to come back before it's released?** The
+  ticket says that a rider comes back by being added again, and has no case for this. Adding them as
+  free would give them a second dispatcher, against rule 4. Adding them as claimed would have the
+  release make them free, against rule 13. So today `add` is refused until the release. If rule 13
+  is only meant to last until they're added again, they could come back as claimed instead.
 
 ## Rules that must always hold
 1. A free rider who stays inside the searched area throughout a search is listed, however often
@@ -15,10 +19,13 @@ None.
    taken.
 8. A rider whom one of those passes over is never taken by it, even for a moment. That includes
    everyone whom `offer_nearest` was asked to leave out.
-9. An offer ends once, in one way: it's accepted, it's declined or it lapses.
+9. An offer ends once, in one way: it's accepted, it's declined, it lapses or its rider signs off.
 10. From an offer's deadline on, its rider is free to every call that begins, with no other call
     needed first. So one whose offer lapsed before a search began is covered by rules 1 and 2.
 11. Once any call has found that an offer has lapsed, it can't be accepted.
+12. Once `sign_off` has returned, no call that begins afterward lists the rider, claims them or makes
+    them an offer, until they're added again.
+13. Neither signing off nor the release that follows it makes a rider free, even for a moment.
 
 ## Other rules
 - A map's points run from 0 up to its width and height, leaving those out. A position or a search's
@@ -49,7 +56,13 @@ None.
 - Whoever has a claim may release it, also one from `look_up`. That ends the first dispatcher's hold,
   and their own release is then refused.
 - A sighting from before an offer no longer works, however the offer ends.
-- A sighting, a claim or an offer from before a rider was removed doesn't work after they're added
-  again.
+- `sign_off` takes any rider off the map, and answers as `look_up` would have at that moment. Any
+  other id is refused as `unknown_rider`. An open offer ends with it.
+- A ride goes on after its rider signs off. Its claim, which is also the one in `sign_off`'s answer,
+  can be released once, however much later. Until then, adding them is refused as `still_claimed`.
+- Once a rider has signed off and any ride of theirs is over, they take no more memory than one who
+  was removed.
+- A sighting, a claim or an offer from before a rider was removed or signed off doesn't work after
+  they're added again.
 - A call whose task is stopped partway, as by a limit on its time, may still take effect later, and
   can leave a few dozen bytes behind. A stopped search holds no old entries back.
