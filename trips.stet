@@ -147,14 +147,21 @@ fn Backlog.is_empty(self) -> Bool { @expected.is_empty() and @open_trips.is_empt
 const stripe_column = 0
 const serial_column = 1
 
+// All that's kept of a ride is the version of its claim.
+const version_column = 0
+
 // The addresses of some of the riders. Each stripe that's named has the rider, or their next trip.
 pub type AddressBook {
   addresses: IdTable<2>,
+  // The rides of those who left the map while they were claimed, until each is released.
+  rides: IdTable<1>,
   // A new rider's serials and versions start here, above any that a removed rider had. So nothing
   // that's left over from an id's last time on the map can be mistaken for this one's.
   pub readonly fresh: Int,
 }
-  claim @addresses.is_valid()
+  claim @addresses.is_valid() and @rides.is_valid()
+  // Nobody can be on the map, where they could be claimed again, until their ride is over.
+  claim every id: Int { not (@addresses.rows.has(id) and @rides.rows.has(id)) }
   claim every method { @fresh >= old @fresh }
 
 pub spec data Address { stripe: Int, serial: Int }
@@ -164,8 +171,13 @@ pub spec fn AddressBook.address(self, id: Int) -> Address? {
   Address { stripe: row[stripe_column], serial: row[serial_column] }
 }
 
+// The version of the claim that a rider left the map with, if it has yet to be released.
+pub spec fn AddressBook.ride(self, id: Int) -> Int? { (try @rides.rows.get(id))[version_column] }
+
 spec fn AddressBook.has_same_others(self, before: AddressBook, id: Int) -> Bool {
-  every other: Int { other == id or @address(other) == before.address(other) }
+  every other: Int {
+    other == id or (@address(other) == before.address(other) and @ride(other) == before.ride(other))
+  }
 }
 
 // Whether the rider has an address from before this trip.
@@ -173,7 +185,9 @@ pub spec fn AddressBook.awaits(self, trip: Trip) -> Bool {
   @address(trip.id) is some(address) and address.serial < trip.rider.serial
 }
 
-pub fn AddressBook.new() -> AddressBook { AddressBook { addresses: IdTable(), fresh: 0 } }
+pub fn AddressBook.new() -> AddressBook {
+  AddressBook { addresses: IdTable(), rides: IdTable(), fresh: 0 }
+}
 
 pub fn AddressBook.stripe_of(self, id: Int) -> Int? {
   claim result == @address(id)?.stripe
@@ -185,7 +199,8 @@ pub fn AddressBook.stripe_of(self, id: Int) -> Int? {
 // Gives a new rider an address, and returns the number that their serials and versions start from.
 // Returns none if the id has one already.
 pub fn AddressBook.register(edit self, id: Int, stripe: Int) -> Int? {
-  claim @has_same_others(old self, id)
+  proved require @ride(id) is none
+  claim @has_same_others(old self, id) and @ride(id) is none
   claim if (old self).address(id) is some(address) {
     result is none and @address(id) == address
   } else {
@@ -208,6 +223,13 @@ pub fn AddressBook.record(edit self, trip: Trip) {
     @address(trip.id) is none and @fresh > max(trip.rider.version, trip.rider.serial)
   }
 
+  // So a trip that's recorded again can't bring back a ride that's over.
+  claim if (old self).awaits(trip) and trip.ticket is none and trip.rider.hold is :claimed {
+    @ride(trip.id) == trip.rider.version
+  } else {
+    @ride(trip.id) == (old self).ride(trip.id)
+  }
+
   slot = @addresses.find(trip.id) else return
   if @addresses.value(serial_column, slot) >= trip.rider.serial { return }
 
@@ -217,5 +239,25 @@ pub fn AddressBook.record(edit self, trip: Trip) {
   } else {
     @addresses.remove(slot)
     @fresh = max(@fresh, max(trip.rider.serial, trip.rider.version) + 1)
+    if trip.rider.hold is :claimed { @rides.add(trip.id, [trip.rider.version]) }
   }
+}
+
+pub fn AddressBook.has_ride(self, id: Int) -> Bool {
+  claim result == (@ride(id) is not none)
+
+  @rides.find(id) is not none
+}
+
+// Forgets a ride, if its claim has this version. Returns false, and changes nothing, if not.
+pub fn AddressBook.end_ride(edit self, id: Int, version: Int) -> Bool {
+  claim result == ((old self).ride(id) == version)
+  claim @ride(id) == if result { none } else { (old self).ride(id) }
+  claim @has_same_others(old self, id) and @address(id) == (old self).address(id)
+
+  slot = @rides.find(id) else return false
+  if @rides.value(version_column, slot) != version { return false }
+  @rides.remove(slot)
+  if @rides.size() == 0 { @rides = IdTable() }  // An emptied table would keep a few slots.
+  true
 }

@@ -90,3 +90,42 @@ test "trips from before a removal don't affect the id's next time on the map" {
   book.record(trip(2, none, version))
   expect book.stripe_of(7) == 5
 }
+
+fn leaving(id: Int, hold: rider.Hold, serial: Int = 1) -> Trip {
+  Trip { id, from: 0, ticket: none, rider: Rider { ..trip(serial, none, 9).rider, hold } }
+}
+
+test "a rider who leaves while claimed has a ride, which only its own version ends, and once" {
+  var book = AddressBook()
+  _ = book.register(7, 0)
+  for _ in 0..2 { book.record(leaving(7, :claimed)) }
+  expect book.stripe_of(7) is none and book.has_ride(7)
+  expect not book.end_ride(7, 8) and not book.end_ride(7, 10) and not book.end_ride(8, 9)
+  expect book.end_ride(7, 9)
+
+  if each(false, true) { _ = book.register(7, 0) }
+  book.record(leaving(7, :claimed))
+  expect not book.has_ride(7) and not book.end_ride(7, 9)
+}
+
+test "one who leaves while free or on offer has none" {
+  var book = AddressBook()
+  _ = book.register(7, 0)
+  book.record(leaving(7, each(:free, :offered(MonotonicTime.distant_past()))))
+  expect not book.has_ride(7)
+}
+
+test "a book gives back the memory of rides as they end" {
+  var book = AddressBook(), after_removals = AddressBook()
+  for id in 0..1000 {
+    serial = try book.register(id, 0)
+    book.record(leaving(id, :claimed, serial + 1))
+    _ = after_removals.register(id, 0)
+    after_removals.record(leaving(id, :free, serial + 1))
+  }
+
+  for id in 1..1000 { expect book.end_ride(id, 9) }
+  expect book.rides.ids().size <= 8
+  expect book.end_ride(0, 9)
+  expect book.rides.ids().is_empty() and book.addresses.ids() == after_removals.addresses.ids()
+}
