@@ -59,6 +59,7 @@ pub type Refusal =
   | already_released(Int)
   | bad_answer_time(Duration)
   | already_ended(Int)
+  | still_claimed(Int)
 
 Refusal is Shown {
   fn text(self) -> Text {
@@ -70,6 +71,7 @@ Refusal is Shown {
       :already_released(rider) => "this claim on rider {rider} has already ended"
       :bad_answer_time(time) => "an offer has to last over 0s and at most 24 hours, and not {time}"
       :already_ended(rider) => "this offer to rider {rider} has already ended"
+      :still_claimed(rider) => "rider {rider} can't be added again until they're released"
     }
   }
 }
@@ -83,14 +85,18 @@ pub type Grid { pub readonly layout: Layout, cells: Tiling, lane: Int }
 // compete for a lock.
 pub fn Grid.open() -> Grid uses Stripes { Stripes.open_grid(first_lane) }
 
-// Puts a rider on the map, free. Any Int will do as an id.
+// Puts a rider on the map, free. Any Int will do as an id. One who signed off during a ride is
+// refused until it's released, or a second dispatcher could take them.
 pub fn Grid.add(self, rider: Int, position: Point) fails Refusal uses Stripes, Clock {
   spot = @spot_at(position) else fail :off_map(position)
   ticket = Stripes.issue_ticket(@cell_of(spot), @layout)
   loop {
-    if Stripes.begin_adding(home_key(rider), rider, spot, ticket) is some(trip) {
-      return finish(trip, @lane)
+    adding = Stripes.begin_adding(home_key(rider), rider, spot, ticket) catch refusal {
+      Stripes.cancel_ticket(ticket.cell, ticket)
+      fail refusal
     }
+
+    if adding is some(trip) { return finish(trip, @lane) }
 
     // The id has an address, but it may be that of a rider who is on their way off the map.
     if @find_rider(rider) is not none {
@@ -127,18 +133,22 @@ pub fn Grid.remove(self, rider: Int) fails Refusal uses Stripes, Clock {
   finish((trip else fail :unknown_rider(rider)), @lane)
 }
 
+// Takes a rider off the map whatever they're doing, and returns what `look_up` would have. An open
+// offer ends. A ride goes on, and its claim is released as usual.
+pub fn Grid.sign_off(self, rider: Int) -> Status fails Refusal uses Stripes, Clock {
+  trip = @in_cell_of(rider, cell => Stripes.begin_signing_off(cell, rider, Clock.monotonic()))
+    else fail :unknown_rider(rider)
+  finish(trip, @lane)
+  status_of(rider, trip.rider)
+}
+
 // Returns where a rider is now, or none if they aren't on the map.
 pub fn Grid.look_up(self, rider: Int) -> Status? uses Stripes, Clock {
   claim if result is some(:offered(offer)) {
     any Clock.monotonic() returned now { now < offer.deadline }
   }
 
-  found = try @find_rider(rider)
-  match found.hold {
-    :free => :free(Sighting { rider, position: found.spot.point(), version: found.version })
-    :claimed => :claimed(claim_on(rider, found))
-    :offered(deadline) => :offered(offer_to(rider, found, deadline))
-  }
+  status_of(rider, try @find_rider(rider))
 }
 
 // Returns the `count` free riders who are nearest to `center`, or as many as there are within
@@ -244,7 +254,7 @@ pub fn Grid.within(self, center: Point, radius: Size) -> List<Sighting> fails Re
 }
 
 // Claims a rider, wherever they've moved since the sighting. Returns none if anyone has claimed
-// them, made them an offer or removed them since then, even if they're free again.
+// them, made them an offer, removed them or signed them off since then, even if they're free again.
 pub fn Grid.claim(self, sighting: Sighting) -> Claim? uses Stripes, Clock {
   claim before Stripes.apply(_, _, id, change, seen, _) {
     id == sighting.rider and change is :claim and seen == sighting.version
@@ -312,14 +322,17 @@ pub fn Grid.claim_nearest(self, center: Point, radius: Size) -> Claim? fails Ref
   }
 }
 
-// Makes a claimed rider free again. A claim can be released once, so a repeat can't free a rider
-// whom another dispatcher has claimed since.
+// Makes a claimed rider free again, or just ends the ride if they've signed off. A claim can be
+// released once, so a repeat can't free a rider whom another dispatcher has claimed since.
 pub fn Grid.release(self, held: Claim) fails Refusal uses Stripes, Clock {
   claim before Stripes.apply(_, _, id, change, seen, _) {
     id == held.rider and change is :release and seen == held.version
   }
 
-  if @apply(held.rider, held.position, :release, held.version) is none {
+  if @apply(held.rider, held.position, :release, held.version) is not none { return }
+
+  // If they were signing off, looking for them has finished that trip, so their home has the ride.
+  if not Stripes.end_ride(home_key(held.rider), held.rider, held.version) {
     fail :already_released(held.rider)
   }
 }
@@ -440,6 +453,14 @@ inline fn sightings_from(take shortlist: Shortlist, radius: ProofOnly<Size>) -> 
 
 fn sighting_of(entry: Entry) -> Sighting {
   Sighting { rider: entry.rider, position: entry.spot.point(), version: entry.version }
+}
+
+fn status_of(id: Int, rider: Rider) -> Status {
+  match rider.hold {
+    :free => :free(Sighting { rider: id, position: rider.spot.point(), version: rider.version })
+    :claimed => :claimed(claim_on(id, rider))
+    :offered(deadline) => :offered(offer_to(id, rider, deadline))
+  }
 }
 
 fn claim_on(id: Int, rider: Rider) -> Claim {

@@ -244,6 +244,9 @@ test "a refused call leaves no ticket behind to keep a cell marked" with Stripes
   grid.add(1, at(5, 5))
   expect grid.add(1, at(25, 5)) fails :already_added(1)
   expect grid.move(2, at(25, 5)) fails :unknown_rider(2)
+  _ = try grid.claim_nearest(at(5, 5), 0)
+  _ = grid.sign_off(1)
+  expect grid.add(1, at(25, 5)) fails :still_claimed(1)
   expect Stripes.unmark(cell_key(2)) is not none
 }
 
@@ -261,6 +264,7 @@ type Call =
   | add
   | move
   | remove
+  | sign_off
   | look_up
   | nearest
   | within
@@ -287,6 +291,7 @@ fn call_on_town(grid: Grid, call: Call, position: Point) {
       :add => grid.add(3, at(5, 5))
       :move => grid.move(2, at(5, 5))
       :remove => grid.remove(2)
+      :sign_off => _ = grid.sign_off(2)
       :look_up => _ = grid.look_up(2)
       :nearest => _ = grid.nearest(at(5, 5), 1, 5)
       :within => _ = grid.within(at(5, 5), 5)
@@ -424,11 +429,13 @@ Meanwhile is Stripes {
     begin_adding,
     begin_moving,
     begin_removing,
+    begin_signing_off,
     open_trip,
     arrive,
     record,
     close,
-    leave_old_entry
+    leave_old_entry,
+    end_ride
 }
 
 // Dispatches within 500 of (1000, 1000), by a claim or by an offer, with these moves

@@ -75,9 +75,10 @@ port Stripes {
   // Beginning a trip.
   issue_ticket(cell: Int, layout: Layout) -> Ticket
   cancel_ticket(cell: Int, ticket: Ticket)
-  begin_adding(home: Int, id: Int, spot: Spot, ticket: Ticket) -> Trip?
+  begin_adding(home: Int, id: Int, spot: Spot, ticket: Ticket) -> Trip? fails Refusal
   begin_moving(cell: Int, id: Int, spot: Spot, ticket: Ticket) -> Trip?
   begin_removing(cell: Int, id: Int) -> Trip? fails Refusal | OnOffer
+  begin_signing_off(cell: Int, id: Int, now: MonotonicTime) -> Trip?
 
   // Finishing one. `leave_old_entry` closes an unclaimed rider's move, and `close` any other trip.
   open_trip(stripe: Int, id: Int) -> Trip?
@@ -85,6 +86,9 @@ port Stripes {
   record(home: Int, trip: Trip)
   close(stripe: Int, trip: Trip)
   leave_old_entry(cell: Int, trip: Trip, now: MonotonicTime, horizon: MonotonicTime)
+
+  // Releasing the claim of a rider who has signed off, which their home has kept.
+  end_ride(home: Int, id: Int, version: Int) -> Bool
 }
 
 // A cell can't take an unclaimed rider until its block has been sent this stamp.
@@ -201,6 +205,7 @@ locked type Stripe { layout: PackedLayout, role: Role, cell: Cell = Cell() }
     lapse_some,
     begin_moving,
     begin_removing,
+    begin_signing_off,
     arrive,
   ] { @cell.has_same_riders(old @cell) }
   claim every method { @first_version() >= (old self).first_version() }
@@ -211,9 +216,14 @@ locked type Stripe { layout: PackedLayout, role: Role, cell: Cell = Cell() }
     or (@cell.has_only_claimed_riders() and every trip in @open_trips() { trip.old_spot is none })
   claim every method except [apply, arrive, check_mark, unmark] { @stamp() == (old self).stamp() }
   claim every method { (old self).is_marked() or @newest() == (old self).newest() }
-  claim every method except [begin_adding, begin_moving, begin_removing, close, leave_old_entry] {
-    @open_trips() == (old self).open_trips()
-  }
+  claim every method except [
+    begin_adding,
+    begin_moving,
+    begin_removing,
+    begin_signing_off,
+    close,
+    leave_old_entry,
+  ] { @open_trips() == (old self).open_trips() }
 
 spec fn Stripe.stamp(self) -> Int {
   if @role is :cell(traffic) { traffic.mark.stamp } else { 0 }
@@ -236,6 +246,10 @@ spec fn Stripe.first_version(self) -> Int {
 
 spec fn Stripe.has_address(self, id: Int) -> Bool {
   @role is :home(home) and home.address_book.inside.address(id) is not none
+}
+
+spec fn Stripe.ride(self, id: Int) -> Int? {
+  if @role is :home(home) { home.address_book.inside.ride(id) } else { none }
 }
 
 spec fn Stripe.gate(self) -> Gate? {
@@ -519,9 +533,14 @@ pub Stripe is Stripes {
   }
 
   // A new rider's first trip is from their home.
-  fn begin_adding(edit self, home: Int, id: Int, spot: Spot, ticket: Ticket) -> Trip? {
-    claim (result is none) == (old self).has_address(id) and @has_address(id)
-    claim if result is some(trip) {
+  fn begin_adding(edit self, home: Int, id: Int, spot: Spot, ticket: Ticket) -> Trip?
+      fails Refusal {
+    claim fails == ((old self).ride(id) is not none)
+    claim if succeeds {
+      (result is none) == (old self).has_address(id) and @has_address(id)
+    }
+
+    claim if succeeds and result is some(trip) {
       trip.rider == Rider { spot, version: (old self).first_version(), serial: trip.rider.serial }
         and trip.id == id
         and trip.from == home
@@ -529,6 +548,7 @@ pub Stripe is Stripes {
         and @open_trips().has(trip)
     }
 
+    if @role.address_book().has_ride(id) { fail :still_claimed(id) }
     start = try @role.address_book().register(id, home)
     trip = Trip { id, from: home, ticket, rider: Rider { spot, version: start, serial: start + 1 } }
     @role.gate().open(trip)
@@ -575,8 +595,15 @@ pub Stripe is Stripes {
       :offered(deadline) => fail OnOffer { deadline }
     }
 
-    rider = try @cell.evict(id)
-    trip = Trip { id, from: cell, ticket: none, rider: Rider { ..rider, serial: rider.serial + 1 } }
+    trip = trip_off_map(id, cell, try @cell.evict(id))
+    @role.gate().open(trip)
+    trip
+  }
+
+  // The trip carries the rider's hold away with them, so they aren't freed on the way out.
+  fn begin_signing_off(edit self, cell: Int, id: Int, now: MonotonicTime) -> Trip? {
+    _ = try @cell.lapse(id, now)
+    trip = trip_off_map(id, cell, try @cell.evict(id))
     @role.gate().open(trip)
     trip
   }
@@ -641,6 +668,14 @@ pub Stripe is Stripes {
     if traffic.old_entries.is_due_for_sweep(horizon) { traffic.old_entries.sweep(horizon) }
     traffic.old_entries.add(trip.id, spot, now)
   }
+
+  fn end_ride(edit self, _home: Int, id: Int, version: Int) -> Bool {
+    @role.address_book().end_ride(id, version)
+  }
+}
+
+fn trip_off_map(id: Int, from: Int, rider: Rider) -> Trip {
+  Trip { id, from, ticket: none, rider: Rider { ..rider, serial: rider.serial + 1 } }
 }
 
 // On another map, a Grid would pick the wrong cells, or act on that map's rider of the same id.

@@ -196,7 +196,7 @@ StepByStep is Stripes {
     Stripes.cancel_ticket(after_a_move(cell), ticket)
   }
 
-  fn begin_adding(self, home: Int, id: Int, spot: Spot, ticket: Ticket) -> Trip? {
+  fn begin_adding(self, home: Int, id: Int, spot: Spot, ticket: Ticket) -> Trip? fails Refusal {
     Stripes.begin_adding(after_a_move(home), id, spot, ticket)
   }
 
@@ -206,6 +206,10 @@ StepByStep is Stripes {
 
   fn begin_removing(self, cell: Int, id: Int) -> Trip? fails Refusal | OnOffer {
     Stripes.begin_removing(after_a_move(cell), id)
+  }
+
+  fn begin_signing_off(self, cell: Int, id: Int, now: MonotonicTime) -> Trip? {
+    Stripes.begin_signing_off(after_a_move(cell), id, now)
   }
 
   fn open_trip(self, stripe: Int, id: Int) -> Trip? { Stripes.open_trip(after_a_move(stripe), id) }
@@ -220,5 +224,9 @@ StepByStep is Stripes {
 
   fn leave_old_entry(self, cell: Int, trip: Trip, now: MonotonicTime, horizon: MonotonicTime) {
     Stripes.leave_old_entry(after_a_move(cell), trip, now, horizon)
+  }
+
+  fn end_ride(self, home: Int, id: Int, version: Int) -> Bool {
+    Stripes.end_ride(after_a_move(home), id, version)
   }
 }

@@ -1,0 +1,171 @@
+// Signing off, one call at a time. The clock only moves when a test sleeps.
+import rider_grid { Claim, Grid, Layout, Offer, Point, Sighting }
+import sim
+
+const city = Layout { width: 20_000, height: 20_000, cell_side: 250 }
+const passenger = Point { x: 1000, y: 1000 }
+const far_away = Point { x: 15_000, y: 15_000 }
+
+with rider_grid.Stripes = rider_grid.new(city)
+
+fn at(x: Int, y: Int) -> Point { Point { x, y } }
+
+// Rider 3 is exactly 500 from the passenger, and rider 4 is just beyond that.
+fn four_riders() -> Grid {
+  grid = Grid.open()
+  for index, point in [at(1010, 1000), at(1000, 1100), at(1300, 1400), at(1301, 1400)] {
+    grid.add(index + 1, point)
+  }
+
+  grid
+}
+
+fn listed(grid: Grid, radius: Size = 500) -> List<Int> {
+  grid.within(passenger, radius).map(sighting => sighting.rider)
+}
+
+fn offer_nearest(grid: Grid) -> Offer? { grid.offer_nearest(passenger, 500, 15s) }
+
+fn expect_ended(grid: Grid, offer: Offer) {
+  expect grid.accept(offer) fails :already_ended(rider) and rider == offer.rider
+  expect grid.decline(offer) fails :already_ended(rider) and rider == offer.rider
+}
+
+fn expect_unknown(grid: Grid, rider: Int) {
+  expect grid.look_up(rider) is none
+  expect grid.move(rider, passenger) fails :unknown_rider(id) and id == rider
+  expect grid.remove(rider) fails :unknown_rider(id) and id == rider
+  expect grid.sign_off(rider) fails :unknown_rider(id) and id == rider
+}
+
+test "a free rider who signs off is unknown until they're added, and their sightings are spoiled" {
+  grid = four_riders()
+  sighting = grid.within(passenger, 500)[0]
+  expect sighting.rider == 1 and sighting.position == at(1010, 1000)
+  expect grid.sign_off(1) == :free(sighting)
+  expect listed(grid) == [2, 3]
+  for rider in [1, 99] { expect_unknown(grid, rider) }
+
+  grid.add(1, passenger)
+  expect listed(grid) == [1, 2, 3]
+  expect grid.claim(sighting) is none and grid.offer(sighting, 15s) is none
+}
+
+test "a ride goes on after its rider signs off, and its release doesn't put them back" {
+  grid = four_riders()
+  held = try grid.claim_nearest(passenger, 500)
+  expect held.rider == 1
+  grid.move(1, far_away)
+  expect grid.remove(1) fails :claimed(1)
+  expect grid.sign_off(1) == :claimed(Claim { ..held, position: far_away })
+  expect_unknown(grid, 1)
+
+  sim.sleep(1h)
+  grid.release(held)
+  expect grid.release(held) fails :already_released(1)
+  expect listed(grid, 30_000) == [2, 3, 4]
+  expect_unknown(grid, 1)
+
+  grid.add(1, at(1010, 1000))
+  expect listed(grid) == [1, 2, 3]
+}
+
+test "an open offer ends when its rider signs off, and its deadline doesn't bring them back" {
+  grid = four_riders()
+  start = Clock.monotonic()
+  offer = try offer_nearest(grid)
+  expect offer.rider == 1 and offer.deadline == start + 15s
+  sim.sleep(5s)
+  expect grid.sign_off(1) == :offered(offer)
+  expect_ended(grid, offer)
+  expect grid.release(Claim {
+    rider: 1,
+    position: offer.position,
+    version: offer.version,
+  }) fails :already_released(1)
+
+  sim.sleep(10s)
+  expect listed(grid) == [2, 3]
+}
+
+test "nor does that offer, or its deadline, touch one that's made after they come back" {
+  grid = four_riders()
+  start = Clock.monotonic()
+  a = try offer_nearest(grid)
+  sim.sleep(5s)
+  expect grid.sign_off(1) == :offered(a)
+  grid.add(1, at(1010, 1000))
+  b = try offer_nearest(grid)
+  expect_ended(grid, a)
+
+  sim.sleep(10s)
+  expect grid.look_up(1) == :offered(b) and b.deadline == start + 20s
+  expect grid.accept(b).rider == 1
+}
+
+test "at the deadline, a rider who didn't answer signs off as free, and one who accepted as claimed" {
+  grid = four_riders()
+  first = try offer_nearest(grid)
+  accepted = grid.accept(try offer_nearest(grid))
+  expect first.rider == 1 and accepted.rider == 2
+
+  sim.sleep(15s)
+  expect grid.sign_off(1)
+    == :free(Sighting { rider: 1, position: at(1010, 1000), version: first.version + 1 })
+  :claimed(held) = grid.sign_off(2) else panic("rider 2 accepted")
+  expect held == accepted
+  grid.release(held)
+  expect grid.release(accepted) fails :already_released(2)
+  expect listed(grid) == [3]
+}
+
+test "an offer with a microsecond left is still open" {
+  grid = four_riders()
+  offer = try grid.offer_nearest(passenger, 500, 15s + 1us)
+  sim.sleep(15s)
+  expect grid.sign_off(1) == :offered(offer)
+}
+
+test "a rider who signed off during a ride can't come back for a second one until it's released" {
+  grid = four_riders()
+  earlier = try grid.claim_nearest(passenger, 500)
+  grid.release(earlier)
+  held = try grid.claim_nearest(passenger, 500)
+  expect grid.sign_off(1) == :claimed(held)
+
+  expect grid.release(earlier) fails :already_released(1)
+  expect grid.add(1, passenger) fails :still_claimed(1)
+  expect_unknown(grid, 1)
+  expect listed(grid) == [2, 3]
+
+  grid.release(held)
+  grid.add(1, passenger)
+  next = try grid.claim_nearest(passenger, 500)
+  expect next.rider == 1
+  if each(false, true) { expect grid.sign_off(1) == :claimed(next) }
+  expect grid.release(held) fails :already_released(1)
+  grid.release(next)
+}
+
+test "a rider with any id may sign off during a ride" {
+  grid = Grid.open()
+  rider = each(0, -1, Int.max_value(), Int.min_value())
+  grid.add(rider, passenger)
+  held = try grid.claim_nearest(passenger, 0)
+  expect grid.sign_off(rider) == :claimed(held)
+  grid.release(Claim { ..held, position: each(passenger, at(-1, -1)) })
+  grid.add(rider, passenger)
+}
+
+test "of thousands who are claimed at one point, only those who didn't sign off are freed" {
+  grid = Grid.open()
+  for rider in 1..=5000 { grid.add(rider, passenger) }
+  claims = grid.within(passenger, 500).filter_map(sighting => grid.claim(sighting))
+  expect claims.size == 5000
+  for held in claims {
+    if held.rider % 2 == 0 { expect grid.sign_off(held.rider) == :claimed(held) }
+  }
+
+  for held in claims { grid.release(held) }
+  expect listed(grid) == List.filled_by(2500, index => 2 * index + 1)
+}
