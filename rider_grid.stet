@@ -329,10 +329,12 @@ pub fn Grid.release(self, held: Claim) fails Refusal uses Stripes, Clock {
     id == held.rider and change is :release and seen == held.version
   }
 
-  if @apply(held.rider, held.position, :release, held.version) is not none { return }
+  freed = @apply_on_map(held.rider, held.position, :release, held.version) catch OutOfDate(_) {
+    fail :already_released(held.rider)
+  }
 
   // If they were signing off, looking for them has finished that trip, so their home has the ride.
-  if not Stripes.end_ride(home_key(held.rider), held.rider, held.version) {
+  if freed is none and not Stripes.end_ride(home_key(held.rider), held.rider, held.version) {
     fail :already_released(held.rider)
   }
 }

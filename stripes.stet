@@ -855,22 +855,29 @@ fn Grid.find_rider(self, id: Int) -> Rider? {
 }
 
 // Changes how a rider is held. Returns none if they've changed since that version, have gone, or
-// don't allow the change. They're usually still in the cell where they were `last_seen`, which
-// saves asking their home.
+// don't allow the change.
 fn Grid.apply(self, id: Int, last_seen: Point, change: Change, seen_version: Int) -> Rider? {
   claim if result is some(rider) { Stripes.apply(id: id) returned some(rider) }
   claim every Stripes.apply(_, _, tried, _, _, _) returned answer {
     answer is none or (tried == id and answer == result)
   }
 
-  {
-    if @spot_at(last_seen) is some(spot)
-        and @apply_in(@cell_of(spot), id, change, seen_version) is some(rider) {
-      return rider
-    }
+  @apply_on_map(id, last_seen, change, seen_version) catch OutOfDate(_) { none }
+}
 
-    @in_cell_of(id, cell => @apply_in(cell, id, change, seen_version))
-  } catch OutOfDate(_) {
-    none
+// Returns none only if the rider has gone. They're usually still in the cell where they were
+// `last_seen`, which saves asking their home.
+inline fn Grid.apply_on_map(
+  self,
+  id: Int,
+  last_seen: Point,
+  change: Change,
+  seen_version: Int,
+) -> Rider? fails OutOfDate {
+  if @spot_at(last_seen) is some(spot)
+      and @apply_in(@cell_of(spot), id, change, seen_version) is some(rider) {
+    return rider
   }
+
+  @in_cell_of(id, cell => @apply_in(cell, id, change, seen_version))
 }
