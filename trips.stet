@@ -4,6 +4,7 @@
 // finish it: the rider arrives, their address is changed, and the trip is closed. Each step takes
 // effect once, however often and however late it's repeated. So a thread that needs a rider who is
 // on a trip finishes the trip itself, and never waits for the thread that began it.
+import hint
 import ./id_table { IdTable }
 import ./rider { Rider }
 import ./tiles { Spot }
@@ -239,8 +240,15 @@ pub fn AddressBook.record(edit self, trip: Trip) {
   } else {
     @addresses.remove(slot)
     @fresh = max(@fresh, max(trip.rider.serial, trip.rider.version) + 1)
-    if trip.rider.hold is :claimed { @rides.add(trip.id, [trip.rider.version]) }
+    if trip.rider.hold is :claimed { @keep_ride(trip.id, trip.rider.version) }
   }
+}
+
+fn AddressBook.keep_ride(edit self, id: Int, version: Int) {
+  proved require @address(id) is none
+
+  hint.no_inline()  // Or `record` grows too long to be inlined into a move.
+  @rides.add(id, [version])
 }
 
 pub fn AddressBook.has_ride(self, id: Int) -> Bool {
