@@ -1,7 +1,7 @@
 // Threads make any calls about one rider at once. Their answers have to be those of a plain rider
 // who takes the calls one at a time, each at some moment while it ran.
 import random
-import rider_grid { Claim, Grid, Layout, Offer, Point }
+import rider_grid { Claim, Grid, Layout, Offer, Point, Status }
 import ./helpers { TickingClock, peek_at_clock, race }
 
 const street = Layout { width: 30, height: 10, cell_side: 10 }
@@ -11,6 +11,7 @@ type Call =
   | add(Int)
   | move(Int)
   | remove
+  | sign_off
   | look_up
   | search
   | claim(Size)
@@ -22,7 +23,7 @@ type Call =
 // What tells one offer from another.
 data Terms { version: Int, deadline: MonotonicTime }
 
-type State = absent | free(Int) | claimed(Int) | offered(Int, Terms)
+type State = absent | absent_on_ride | free(Int) | claimed(Int) | offered(Int, Terms)
 type Answer = done | refused | state(State) | found(List<Int>)
 
 // `terms` are those of the latest offer that the thread had made or looked up, once the call ended.
@@ -42,6 +43,9 @@ fn plain_answer(edit state: State, record: Record) -> Answer {
     (:move(x), :claimed(_)) => (:claimed(x), :done)
     (:move(x), :offered(_, terms)) => (:offered(x, terms), :done)
     (:remove, :free(_)) => (:absent, :done)
+    (:sign_off, :free(_)) | (:sign_off, :offered(_, _)) => (:absent, :state(state))
+    (:sign_off, :claimed(_)) => (:absent_on_ride, :state(state))
+    (:look_up, :absent_on_ride) => (state, :state(:absent))
     (:look_up, _) => (state, :state(state))
     (:search, :free(x)) => (state, :found([x]))
     (:claim(radius), :free(x)) if 29 - x <= radius => (:claimed(x), :found([x]))
@@ -50,6 +54,7 @@ fn plain_answer(edit state: State, record: Record) -> Answer {
     (:decline, :offered(x, terms)) if terms == record.terms => (:free(x), :done)
     (:search, _) | (:claim(_), _) | (:offer(_, _), _) => (state, :found([]))
     (:release, :claimed(x)) => (:free(x), :done)
+    (:release, :absent_on_ride) => (:absent, :done)
     else => (state, :refused)
   }
 
@@ -92,18 +97,23 @@ fn real_answer(grid: Grid, edit held: Claim?, edit latest: Offer, call: Call) ->
       return :found([won.position.x])
     }
     :decline => grid.decline(latest)
-    :look_up => return match grid.look_up(1) {
-      none => :state(:absent)
-      some(:free(sighting)) => :state(:free(sighting.position.x))
-      some(:claimed(won)) => :state(:claimed(won.position.x))
-      some(:offered(offer)) => {
-        latest = offer
-        :state(:offered(offer.position.x, terms_of(offer)))
-      }
-    }
+    :look_up => return :state(state_of(grid.look_up(1), edit latest))
+    :sign_off => return :state(state_of(grid.sign_off(1), edit latest))
   }
 
   :done
+}
+
+fn state_of(status: Status?, edit latest: Offer) -> State {
+  match status {
+    none => :absent
+    some(:free(sighting)) => :free(sighting.position.x)
+    some(:claimed(won)) => :claimed(won.position.x)
+    some(:offered(offer)) => {
+      latest = offer
+      :offered(offer.position.x, terms_of(offer))
+    }
+  }
 }
 
 // Whether some order of the calls explains them. No call can go before one that had ended when it
@@ -216,6 +226,31 @@ test "offers are made, answered and left to lapse among any other calls" (seed: 
     answers: List<Call> = [:accept, :accept, :decline, :search]
     others: List<Call> = [:add(x), :move(x), :remove, :look_up, :search, :claim(29), offer, :accept]
     plans.push([starts, others, answers, others].map(calls => calls[rng.below(calls.size)]))
+  }
+
+  check_history(plans, 1 + rng.below(2))
+}
+
+test "a rider signs off and comes back while they're claimed and released" {
+  others: List<List<Call>> = [
+    [:move(15), :move(25), :search],
+    [:sign_off, :add(25), :look_up],
+    [:add(5), :claim(29), :claim(29)],
+  ]
+  other = others[each(0..others.size)]
+  check_history([[:claim(29), :claim(29), :search], [:sign_off, :add(12), :sign_off], other], 2)
+}
+
+test "a rider signs off among offers and any other calls" (seed: u32) {
+  var rng = random.new(seed), plans = List<List<Call>>()
+  for _ in 0..3 {
+    x = rng.below(30)
+    offer: Call = :offer(29, 1us * (1 + rng.below(8)))
+    starts: List<Call> = [offer, offer, :claim(29), :move(x)]
+    endings: List<Call> = [:sign_off, :sign_off, :accept, :move(x)]
+    returns: List<Call> = [:add(x), :add(x), :sign_off, :accept, :decline]
+    others: List<Call> = [:add(x), :remove, :sign_off, :look_up, :search, :claim(29), offer]
+    plans.push([starts, endings, returns, others].map(calls => calls[rng.below(calls.size)]))
   }
 
   check_history(plans, 1 + rng.below(2))

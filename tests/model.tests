@@ -18,6 +18,7 @@ test "random calls get the plain table's answers" (
   height: Length,
   cell_side: Length,
   has_offers: Bool,
+  has_sign_offs: Bool,
   seed: u32,
 ) {
   var rng = random.new(seed)
@@ -33,9 +34,22 @@ test "random calls get the plain table's answers" (
       id = rng.below(id_count)
       point = Point { x: rng.below(width), y: rng.below(height) }
       radius = rng.below(90)
+
+      if has_sign_offs and rng.chance(0.15) {
+        leaver = rng.below(id_count)
+        if riders.swap_remove(leaver) is some(rider) {
+          expect plain_rider(grid.sign_off(leaver)) == rider
+          open.retain(offer => offer.rider != leaver)
+        } else {
+          expect grid.sign_off(leaver) fails :unknown_rider(_)
+        }
+      }
+
       match rng.below(if has_offers { 19 } else { 12 }) {
         0..=2 => if riders.has(id) {
           expect grid.add(id, point) fails :already_added(_)
+        } else if claims.any(held => held.rider == id) {
+          expect grid.add(id, point) fails :still_claimed(_)
         } else {
           grid.add(id, point)
           riders[id] = PlainRider { position: point }
@@ -66,7 +80,7 @@ test "random calls get the plain table's answers" (
         9 => if not claims.is_empty() {
           held = claims.swap_remove(rng.below(claims.size))
           grid.release(held)
-          riders[held.rider].is_claimed = false
+          if edit riders.get(held.rider) is some(rider) { rider.is_claimed = false }
           expect grid.release(held) fails :already_released(_)
         }
         10 => {
