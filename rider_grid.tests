@@ -386,6 +386,23 @@ test "nor does a removal or an add that stalls" with Stripes = new(town) {
   expect grid.within(at(0, 0), 100).map(sighting => sighting.position) == [at(6, 6)]
 }
 
+test "nor does a signing off that stalls, and it can't bring its ride back when it goes on"
+    with Stripes = new(town) {
+  grid = Grid.open()
+  grid.add(1, at(5, 5))
+  held = try grid.claim_nearest(at(5, 5), 0)
+  trip = try Stripes.begin_signing_off(cell_key(0), 1, Clock.monotonic())
+  if each(false, true) { Stripes.record(home_key(1), trip) }
+  if each(false, true) { expect grid.add(1, at(6, 6)) fails :still_claimed(1) }
+  grid.release(held)
+
+  is_back = each(false, true)
+  if is_back { grid.add(1, at(6, 6)) }
+  finish(trip, grid.lane)
+  expect grid.release(held) fails :already_released(1)
+  expect grid.within(at(0, 0), 100).size == Int(is_back)
+}
+
 const city = Layout { width: 20_000, height: 20_000, cell_side: 250 }
 
 // Stands between a dispatch and the map, and makes some moves just before its first try at a claim.
@@ -501,12 +518,13 @@ test "an accept that read the clock in time is too late once any call has found 
   offer = try grid.offer(grid.within(at(1000, 1000), 500)[0], 15s)
   in_time = Clock.monotonic()
   sim.sleep(15s)
-  finder = each(0..5)
+  finder = each(0..6)
   match finder {
     0 => {}
     1 => expect ids(grid.within(at(1000, 1000), 500)) == [1]
     2 => expect grid.look_up(1) is some(:free(_))
     3 => expect grid.accept(offer) fails :already_ended(1)
+    4 => expect grid.sign_off(1) is :free(_)
     else => expect grid.decline(offer) fails :already_ended(1)
   }
 

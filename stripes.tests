@@ -103,6 +103,25 @@ test "nor for an offer, its answer or its lapse" {
   })
 }
 
+test "nor for a signing off, or the release that follows it" {
+  here = Point { x: 1000, y: 1000 }
+  route = [Point { x: 19_000, y: 19_900 }, Point { x: 19_900, y: 19_900 }]
+  Grid.open().add(1, here)
+  Grid.open().add(2, route[1])
+  held = try Grid.open().claim_nearest(here, 0)
+  cores.each(2, thread => {
+    if thread == 1 { return move_when_asked(route) }
+
+    _calling = Calling {}
+    with Stripes = StepByStep {} {
+      grid = Grid.open()
+      expect grid.sign_off(1) == :claimed(held)
+      expect grid.add(1, here) fails :still_claimed(1)
+      grid.release(held)
+    }
+  })
+}
+
 // Nor may one step hold the whole map. Keys with gaps between them could all be given one lock.
 test "each cell has a stripe of its own, next to the last one's" {
   stripes = new(wide_city)

@@ -209,3 +209,74 @@ test "dispatchers who leave a moving rider out never take them, and share out th
     expect Grid.open().claim(sighting)?.rider == 0
   }
 }
+
+test "of two releases while a moving rider signs off, one succeeds, and frees them only if it's first" {
+  with rider_grid.Stripes = rider_grid.new(street) {
+    Grid.open().add(1, at(5))
+    held = try Grid.open().claim_nearest(at(5), 0)
+    answers = race(5, thread => {
+      grid = Grid.open()
+      match thread {
+        0 | 1 => grid.release(held) catch :already_released(1) { return false }
+        2 => return grid.sign_off(1) is :claimed(_)
+        3 => return not grid.within(at(0), 29).is_empty()
+        else => grid.move(1, at(25)) catch :unknown_rider(1) { return false }
+      }
+
+      true
+    })
+
+    (was_on_ride, was_listed) = (answers[2], answers[3])
+    expect answers[0] != answers[1] and not (was_on_ride and was_listed)
+    expect Grid.open().look_up(1) is none
+    Grid.open().add(1, at(5))
+  }
+}
+
+test "once a moving rider has signed off, no call that begins lists them or takes them" {
+  route = routes[each(0..routes.size)]
+  with rider_grid.Stripes = rider_grid.new(street) {
+    Grid.open().add(1, at(route[0]))
+    sighting = Grid.open().within(at(0), 29)[0]
+    signed_off = race(3, thread => {
+      grid = Grid.open()
+      if thread == 2 {
+        for x in route[1..] {
+          grid.move(1, at(x)) catch :unknown_rider(1) {}
+        }
+
+        return false
+      }
+
+      _ = grid.sign_off(1) catch :unknown_rider(1) { return false }
+      expect grid.claim(sighting) is none and grid.within(at(0), 29).is_empty()
+      expect grid.offer_nearest(at(0), 29, 15s) is none
+      true
+    })
+
+    expect signed_off[0] != signed_off[1]
+  }
+}
+
+test "an accept that races a signing off succeeds just when the answer is its claim" {
+  time = 1us * each(1, 2, 3, 100)
+  with rider_grid.Stripes = rider_grid.new(street), Clock = TickingClock { readings_per_tick: 1 } {
+    Grid.open().add(1, at(5))
+    offer = try Grid.open().offer_nearest(at(0), 29, time)
+    claims = race(3, thread => {
+      grid = Grid.open()
+      match thread {
+        0 => return grid.accept(offer).version catch :already_ended(1) { return none }
+        1 => if grid.sign_off(1) is :claimed(held) {
+          grid.release(held)
+          return held.version
+        }
+        else => grid.move(1, at(25)) catch :unknown_rider(1) {}
+      }
+
+      none
+    })
+
+    expect claims[0] == claims[1] and Grid.open().within(at(0), 29).is_empty()
+  }
+}
