@@ -51,6 +51,16 @@ pub data Offer { rider: Int, position: Point, deadline: MonotonicTime, version: 
 
 pub type Status = free(Sighting) | claimed(Claim) | offered(Offer)
 
+spec fn Status.describes(self, id: Int, rider: Rider) -> Bool {
+  (said, hold): ((Int, Point, Int), Hold) = match self {
+    :free(seen) => ((seen.rider, seen.position, seen.version), :free)
+    :claimed(held) => ((held.rider, held.position, held.version), :claimed)
+    :offered(offer) => ((offer.rider, offer.position, offer.version), :offered(offer.deadline))
+  }
+
+  said == (id, rider.spot.point(), rider.version) and hold == rider.hold
+}
+
 pub type Refusal =
   | off_map(Point)
   | unknown_rider(Int)
@@ -136,6 +146,26 @@ pub fn Grid.remove(self, rider: Int) fails Refusal uses Stripes, Clock {
 // Takes a rider off the map whatever they're doing, and returns what `look_up` would have. An open
 // offer ends. A ride goes on, and its claim is released as usual.
 pub fn Grid.sign_off(self, rider: Int) -> Status fails Refusal uses Stripes, Clock {
+  claim before Stripes.begin_signing_off(_, id, now) {
+    id == rider and Clock.monotonic returned now
+  }
+
+  // It answers with the rider as they left their cell, and only once their home knows of that.
+  claim if succeeds {
+    any Stripes.begin_signing_off(_, _, _) returned some(trip) {
+      result.describes(rider, trip.rider) and finish(trip, _) returned _
+    }
+  }
+
+  // It's refused only if their home has no address for them, and has then taken nobody off.
+  claim if fails {
+    Stripes.address(home_key(rider), _, rider) returned none
+      and every Stripes.begin_signing_off(_, _, _) returned answer { answer is none }
+  }
+
+  // It doesn't release them or decline their offer on the way.
+  claim Stripes.apply never called
+
   trip = @in_cell_of(rider, cell => Stripes.begin_signing_off(cell, rider, Clock.monotonic()))
     else fail :unknown_rider(rider)
   finish(trip, @lane)
@@ -328,6 +358,14 @@ pub fn Grid.release(self, held: Claim) fails Refusal uses Stripes, Clock {
   claim before Stripes.apply(_, _, id, change, seen, _) {
     id == held.rider and change is :release and seen == held.version
   }
+
+  claim before Stripes.end_ride(home, id, version) {
+    home == home_key(held.rider) and id == held.rider and version == held.version
+  }
+
+  // It succeeds just when a step has freed the rider or ended their ride, and never does both.
+  claim succeeds == (Stripes.apply returned some(_) or Stripes.end_ride returned true)
+  claim if Stripes.apply returned some(_) { Stripes.end_ride never called }
 
   freed = @apply_on_map(held.rider, held.position, :release, held.version) catch OutOfDate(_) {
     fail :already_released(held.rider)

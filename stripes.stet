@@ -210,6 +210,10 @@ locked type Stripe { layout: PackedLayout, role: Role, cell: Cell = Cell() }
   ] { @cell.has_same_riders(old @cell) }
   claim every method { @first_version() >= (old self).first_version() }
   claim every method { @layout == old @layout }
+  // The ride of a rider who has signed off is kept until it's released, however long that takes.
+  claim every method except [record, end_ride] {
+    every id: Int { @ride(id) == (old self).ride(id) }
+  }
   // A cell is marked while it has a rider who is free or on offer, or one's trip out of it is open.
   // So a lapse never needs a new mark.
   claim @is_marked()
@@ -602,6 +606,19 @@ pub Stripe is Stripes {
 
   // The trip carries the rider's hold away with them, so they aren't freed on the way out.
   fn begin_signing_off(edit self, cell: Int, id: Int, now: MonotonicTime) -> Trip? {
+    claim @cell.rider(id) is none and @cell.has_same_others(old @cell, id)
+    claim if (old @cell).rider(id) is some(before) {
+      result is some(trip)
+        and trip.id == id
+        and trip.from == cell
+        and trip.ticket is none
+        and Rider { ..trip.rider, serial: before.serial }.is_as_of(before, now)
+        and trip.rider.serial > before.serial
+        and @open_trips().has(trip)
+    } else {
+      result is none
+    }
+
     _ = try @cell.lapse(id, now)
     trip = trip_off_map(id, cell, try @cell.evict(id))
     @role.gate().open(trip)
@@ -642,6 +659,15 @@ pub Stripe is Stripes {
       }
     }
 
+    // A ride begins just when a claimed rider loses their address, and none ends here.
+    claim every id: Int {
+      if (old self).has_address(id) and not @has_address(id) and trip.rider.hold is :claimed {
+        @ride(id) == trip.rider.version
+      } else {
+        @ride(id) == (old self).ride(id)
+      }
+    }
+
     @role.address_book().record(trip)
   }
 
@@ -670,6 +696,12 @@ pub Stripe is Stripes {
   }
 
   fn end_ride(edit self, _home: Int, id: Int, version: Int) -> Bool {
+    claim result == ((old self).ride(id) == version)
+    claim every other: Int {
+      @ride(other) == if result and other == id { none } else { (old self).ride(other) }
+        and @has_address(other) == (old self).has_address(other)
+    }
+
     @role.address_book().end_ride(id, version)
   }
 }
@@ -749,6 +781,9 @@ fn finish(trip: Trip, lane: Int) {
   }
 
   claim before Stripes.arrive(cell, arriving, _) { arriving == trip and trip.ticket?.cell == cell }
+
+  // It doesn't return until the rider's own home has been told.
+  claim Stripes.record(home_key(trip.id), trip) returned _
 
   // A horizon is good for ever, but only one that `find_horizon` found.
   claim before Stripes.keep_horizon(_, kept, _) { find_horizon returned kept }

@@ -17,30 +17,85 @@ fn cross_while_claimed(edit from: Stripe, edit to: Stripe, id: Int, spot: Spot, 
     and from.get(first_cell, id) is none
 }
 
-// A rider is removed, other riders of their home come and go, and they're added again. They start
-// with a higher version than any that they had, so no sighting or claim from before can match it.
+// A rider is removed or signs off, other riders of their home come and go, and they're added again.
+// They start with a higher version than any that they had, so nothing from before can match it.
 fn remove_and_add(
   edit cell: Stripe,
   edit home: Stripe,
   id: Int,
+  signs_off_at: MonotonicTime?,
   between: [Trip],
   spot: Spot,
   ticket: Ticket,
 ) -> Bool {
   proved require home.has_address(id)
   claim if succeeds { result }
+  claim if fails {
+    (old cell.cell).rider(id) is some(rider)
+      and (rider.hold is :claimed or (rider.hold is :offered(_) and signs_off_at is none))
+  }
 
   before = cell.get(first_cell, id) else return true
-  removal = cell.begin_removing(first_cell, id) else return false
+  leaving = if signs_off_at is some(now) {
+    cell.begin_signing_off(first_cell, id, now)
+  } else {
+    cell.begin_removing(first_cell, id)
+  }
+
+  removal = leaving else return false
   home.record(0, removal)
   if home.address(0, home.layout.unpacked(), id) is not none { return true }
 
   for trip in between {
     invariant not home.has_address(id) and home.first_version() > before.version
+    invariant before.hold is :claimed or home.ride(id) is none
 
     home.record(0, trip)
   }
 
   added = home.begin_adding(0, id, spot, ticket) else return false
   added.rider.version > before.version
+}
+
+// A claimed rider signs off, and their home hears of any other trips, that one's repeats included.
+// They can't be added for a second dispatcher to take. Their claim is then released, which works
+// once and doesn't put them back, and they can be added with a higher version than any they had.
+fn sign_off_during_ride(
+  edit cell: Stripe,
+  edit home: Stripe,
+  id: Int,
+  now: MonotonicTime,
+  between: [Trip],
+  spot: Spot,
+  ticket: Ticket,
+) -> Bool {
+  proved require home.has_address(id)
+  claim result
+
+  held = cell.get(first_cell, id) else return true
+  if held.hold is not :claimed { return true }
+  leaving = cell.begin_signing_off(first_cell, id, now) else return false
+  home.record(0, leaving)
+  if home.address(0, home.layout.unpacked(), id) is not none { return true }
+
+  for trip in between {
+    invariant not home.has_address(id) and home.first_version() > held.version
+    invariant home.ride(id) == held.version
+
+    home.record(0, trip)
+  }
+
+  if try_adding(edit home, id, spot, ticket) is not none or not home.end_ride(0, id, held.version) {
+    return false
+  }
+
+  home.record(0, leaving)
+  not home.end_ride(0, id, held.version)
+    and cell.get(first_cell, id) is none
+    and try_adding(edit home, id, spot, ticket) is some(added)
+    and added.rider.version > held.version
+}
+
+inline fn try_adding(edit home: Stripe, id: Int, spot: Spot, ticket: Ticket) -> Trip? {
+  home.begin_adding(0, id, spot, ticket) catch _ { none }
 }
