@@ -35,12 +35,13 @@ fn main() {
 | `add(rider, position)` | Puts a free rider on the map. Any Int will do as an id. |
 | `move(rider, position)` | Reports a new position, from any thread, whether or not the rider is free. |
 | `remove(rider)` | Takes a free rider off the map. |
+| `sign_off(rider)` | Takes any rider off the map, and returns what `look_up` would have. An open offer ends, and a ride goes on. |
 | `look_up(rider)` | Says where a rider is, with their claim or their offer if they have one. |
 | `nearest(center, count, radius)` | Lists up to `count` free riders within the radius, nearest first. |
 | `within(center, radius)` | Lists all of them. |
-| `claim(sighting)` | Claims a listed rider wherever they are now, unless they've been claimed, made an offer or removed since. |
+| `claim(sighting)` | Claims a listed rider wherever they are now, unless they've been claimed, made an offer, removed or signed off since. |
 | `claim_nearest(center, radius)` | Searches, and claims a rider who is within the radius at that moment. It goes on to others if one has left it, or another dispatcher wins. |
-| `release(claim)` | Makes the rider free again. |
+| `release(claim)` | Makes the rider free again, or just ends the ride if they've signed off. |
 | `offer(sighting, answer_time)` | Holds a listed rider until a deadline, just when `claim` would take them. The time is over zero and at most 24 hours. |
 | `offer_nearest(center, radius, answer_time, left_out)` | Does that for the nearest rider whose id isn't in the list `left_out`, which is optional. It chooses as `claim_nearest` does. |
 | `accept(offer)` | Turns an open offer into a claim, wherever the rider is now. |
@@ -53,6 +54,11 @@ fails with a `Refusal`, and changes nothing.
 An offer that isn't answered lapses by itself: its rider is free from the deadline on, which is a
 time on `Clock.monotonic()`. `accept` and `decline` then fail with `already_ended`, as they do for
 any offer that has ended, so be ready for that whenever you answer one.
+
+A rider who signs off during a ride is off the map at once, and their dispatcher releases the claim
+as usual. **Until then, `add` refuses them as `still_claimed`,** or a second dispatcher could take
+them. `look_up` no longer has that claim, so if its dispatcher may never release it, keep the one
+that `sign_off` returns.
 
 A `with` provides one map, and calls act on the map of the nearest `with`. **A `Grid`, a sighting, a
 claim or an offer is good only on the map that it came from, and you have to see to that.** A `Grid`
@@ -88,6 +94,9 @@ offers, which some riders decline and some never answer. Build it with
   across an overdue offer lapses it under the cell's lock, and a search does that for a whole cell
   before it reads it. A rider on offer keeps their cell marked and leaves old entries, as a free one
   does.
+- **Signing off** takes the rider out of their cell in one step, however they're held. If they were
+  claimed, the stripe that had their address keeps the claim's version in its place, until the
+  release (trips.stet).
 
 ## Speed
 bench/rush_hour.stet is a rush hour with 20,000 riders, most of them in three districts. Two threads
@@ -104,6 +113,9 @@ test/offer_speed.stet times calls among 5,000 or 60,000 riders who are all on of
 have all lapsed. A search takes up to about 2 us, a move 0.2 us, and an `offer_nearest` with its
 answer 2 us. `offer_nearest` also reads its whole `left_out` list, and searches past those on it who
 are nearest.
+
+A `sign_off` costs about what a `remove` does, and up to twice that for a rider who is claimed or on
+offer.
 
 Choose cells so that your busiest district covers a dozen or more, since threads in one cell compete
 for its lock. Don't make them much smaller than that: each takes about 90 bytes, and about 400 once
@@ -143,6 +155,11 @@ Whatever other threads do:
   given, after a reading of the clock during the call.
 - Making one is refused just when its time is out of range, or its center is off the map.
 
+### Proved of a whole signing off
+Whatever other threads do, its answer has the rider as they left their cell, and it doesn't return
+until their address book has been told. It makes no release and no decline on the way. It's refused
+only if the book had no address for them, and has then taken nobody off the map.
+
 ### Proved of single steps, and of their order
 **Finding riders**
 - A walk visits every cell that's still within reach, and none twice. No rider in a cell is nearer
@@ -166,9 +183,10 @@ Whatever other threads do:
   claimed, respectively, and for `claim_nearest`, within its radius. It's refused only if not. An
   offer needs just what a claim does. A claimed record then refuses everything but that claim's
   release, and a version that has been used never works on that record again.
-- A record that's on offer stays so until just one step ends the offer: an accept or a decline that
-  read the clock before the deadline, or a lapse that read it at or after. An accept makes it
-  claimed in that one step. Whatever is tried on a record, it never has two holders (proved.stet).
+- Unless its rider signs off, a record that's on offer stays so until just one step ends the offer:
+  an accept or a decline that read the clock before the deadline, or a lapse that read it at or
+  after. An accept makes it claimed in that one step. Whatever is tried on a record, it never has
+  two holders (proved.stet).
 - Looking a rider up only finds an offer that was open at a time during the call.
 - `claim_nearest` only tries riders whom its latest search listed, keeps to its center and radius,
   and gives up only when that search listed nobody.
@@ -178,6 +196,16 @@ Whatever other threads do:
   or offer unchanged, and its ticket lets the rider in once.
 - A rider who is claimed or on offer can't be removed. One who's added again starts above the
   version that they left with (proofs/versions.stet).
+
+**Signing off**
+- One step takes the rider out of their cell, held as they were, except that an overdue offer has
+  lapsed. It changes nobody else.
+- An address book that drops a claimed rider's address keeps their ride in the same step. Only a
+  release with the claim's version ends it, and the rider can't be added until then. It ends once,
+  even if the signing off is recorded again, and ending it gives them no address.
+- A release succeeds just when it has freed the rider or ended such a ride, and never does both.
+- A rider who's added after signing off starts above the version that they left with
+  (proofs/versions.stet).
 
 **Old entries**
 - Only a sweep removes old entries, and only those from before the horizon that it's given.
@@ -209,6 +237,10 @@ rules is tested:
   rider_grid.tests, and on real threads test/short_offers.stet).
 - That `claim_nearest`'s tested rules hold for `offer_nearest` too, and that it takes the nearest
   rider who isn't left out (rider_grid.tests, tests/model.tests).
+- That no call finds a rider once they've signed off, that an accept which races a signing off
+  agrees with its answer, and that a release which races one still finds the ride
+  (tests/sign_off.tests, tests/races.tests, tests/histories.tests, rider_grid.tests, and on real
+  threads test/last_answer.stet). That a ride's memory is given back (trips.tests).
 - That `add` and `move` put a rider in the right cell, and that whole calls give a plain table's
   answers (tests/model.tests).
 - Quadtrees, by themselves (quadtree.tests, cell.tests) and through a `Grid` (tests/crowds.tests).
