@@ -23,8 +23,8 @@
 10. From an offer's deadline on, its rider is free to every call that begins, with no other call
     needed first. So one whose offer lapsed before a search began is covered by rules 1 and 2.
 11. Once any call has found that an offer has lapsed, it can't be accepted.
-12. Once `sign_off` has returned, no call that begins afterward lists the rider, claims them or makes
-    them an offer, until they're added again.
+12. Once `sign_off` has returned, no call that begins afterward lists the rider, claims them or
+    makes them an offer, until they're added again.
 13. Neither signing off nor the release that follows it makes a rider free, even for a moment.
 
 ## Other rules

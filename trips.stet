@@ -4,8 +4,7 @@
 // finish it: the rider arrives, their address is changed, and the trip is closed. Each step takes
 // effect once, however often and however late it's repeated. So a thread that needs a rider who is
 // on a trip finishes the trip itself, and never waits for the thread that began it.
-import hint
-import ./id_table { IdTable }
+import ./id_table { IdTable, blank }
 import ./rider { Rider }
 import ./tiles { Spot }
 
@@ -148,14 +147,15 @@ fn Backlog.is_empty(self) -> Bool { @expected.is_empty() and @open_trips.is_empt
 const stripe_column = 0
 const serial_column = 1
 
-// All that's kept of a ride is the version of its claim.
+// All that's kept of a ride is the version of its claim. Its table has a spare column so that it
+// shares the addresses' code. A second copy of that code in `record` made moves 3% slower.
 const version_column = 0
 
 // The addresses of some of the riders. Each stripe that's named has the rider, or their next trip.
 pub type AddressBook {
   addresses: IdTable<2>,
   // The rides of those who left the map while they were claimed, until each is released.
-  rides: IdTable<1>,
+  rides: IdTable<2>,
   // A new rider's serials and versions start here, above any that a removed rider had. So nothing
   // that's left over from an id's last time on the map can be mistaken for this one's.
   pub readonly fresh: Int,
@@ -240,15 +240,8 @@ pub fn AddressBook.record(edit self, trip: Trip) {
   } else {
     @addresses.remove(slot)
     @fresh = max(@fresh, max(trip.rider.serial, trip.rider.version) + 1)
-    if trip.rider.hold is :claimed { @keep_ride(trip.id, trip.rider.version) }
+    if trip.rider.hold is :claimed { @rides.add(trip.id, [trip.rider.version, blank]) }
   }
-}
-
-fn AddressBook.keep_ride(edit self, id: Int, version: Int) {
-  proved require @address(id) is none
-
-  hint.no_inline()  // Or `record` grows too long to be inlined into a move.
-  @rides.add(id, [version])
 }
 
 pub fn AddressBook.has_ride(self, id: Int) -> Bool {
