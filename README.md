@@ -136,92 +136,82 @@ Four things are slower than you might expect:
 ## What's proved and what's tested
 The rules are in NOTES.md. Claims are beside the code, and the longer arguments are in proofs/.
 
-### Proved of a whole search
-Whatever other threads do, a search lists no rider twice, none outside its radius, and no more than
-were asked for. They're nearest first, with ties by id. It's refused just when its center is off the
-map.
+**The main promises are proved in parts, and only tested as wholes:** that a search misses no free
+rider, that a rider never has two dispatchers, that old entries last while a search needs them, and
+that a rider who has signed off stays gone. A proof here sees one thread's call, or one *step*,
+which is the work done under one lock. It doesn't see how the steps of several threads add up.
 
-### Proved of a whole dispatch
-Whatever other threads do, the rider whom `claim_nearest` returns was within its radius at the
-moment of the claim, and the claim has that position. It claims nobody else, even for a moment.
+### Proved of whole calls
+These hold whatever other threads do.
+- **A search** lists no rider twice, no position outside its radius, and no more riders than were
+  asked for. They're nearest first, with ties by id. `nearest` is refused just when its center is
+  off the map.
+- **`claim_nearest` and `offer_nearest`** return a rider who was within the radius when they were
+  taken, with their position at that moment. They only try riders whom their latest search listed,
+  and take nobody else, even for a moment.
+- **`claim_nearest`** returns none only after a search that listed nobody.
+- **`offer_nearest`** never tries a rider who is left out. It returns none only after a search that
+  had room for more riders, and listed only those who are left out.
+- **A new offer** has the position and the deadline that the map has for it. The deadline is the
+  time to answer, counted from a moment during the call. Making one is refused just when that time
+  is out of range, or its center is off the map.
+- **`look_up`** never returns an offer whose deadline had come before the call.
+- **`sign_off`** answers with the rider as they were when it took them out of their cell, and never
+  releases or declines to make them free first. It's refused only if the map had no record of their
+  cell, and has then taken nobody off.
+- **`release`** succeeds just when it has freed the rider, or ended the ride of one who signed off.
+  It never does both.
 
-### Proved of a whole offer
-Whatever other threads do:
-- `offer_nearest` never so much as tries a rider who is left out. The rider whom it returns was
-  within its radius when they were put on offer, and it takes nobody else, even for a moment. It
-  returns none only after a search that had room for more riders, and listed only those who are left
-  out.
-- An offer has the position and the deadline that the rider's cell had. The deadline is the time
-  given, after a reading of the clock during the call.
-- Making one is refused just when its time is out of range, or its center is off the map.
+### Proved of steps
+That each call takes the right steps, and no others, is proved only in part. For example, it's only
+tested that `remove` spares a claimed rider, and that `sign_off` leaves their ride for its
+dispatcher to end.
 
-### Proved of a whole signing off
-Whatever other threads do, its answer has the rider as they left their cell, and it doesn't return
-until their address book has been told. It makes no release and no decline on the way. It's refused
-only if the book had no address for them, and has then taken nobody off the map.
+**Searching**
+- A search comes to every cell that could still have a near enough rider, and to none twice.
+- It skips such a cell only if the cell's block says that it's empty. A block never says that while
+  the cell has a rider who is free or on offer, even one who's on their way out, or an old entry
+  that the search could need (proofs/blocks.stet).
+- Before it reads a cell, every offer there that ran out before the search began has lapsed.
+- Reading a cell finds only free riders, and every one who is near enough to make the list. **That
+  isn't proved of a crowded cell with a quadtree,** which it has from about 3,000 riders until about
+  half of them have left.
+- Reading a cell also notes each unclaimed rider who has moved out since the search began, if they
+  left from a place that's near enough. The search looks them all up before it answers.
+- Of the riders whom it finds, a search keeps the nearest, up to the number asked for. Copying their
+  ids, positions and versions into the answer is only tested.
 
-### Proved of single steps, and of their order
-**Finding riders**
-- A walk visits every cell that's still within reach, and none twice. No rider in a cell is nearer
-  than the walk takes that cell to be.
-- A visit reads the cell, unless that cell's own block has said not to.
-- A block never says that of a cell which has a rider who is free or on offer, the open trip of one
-  out of it, or an old entry that the search could need, however late or often its notices come. The
-  law is about one cell and its block (proofs/blocks.stet), and no two cells share a bit.
-- A cell is only read when it has no offer left whose deadline had come when the search began.
-- Reading a cell offers only its free riders, and each of them who's in reach, unless the cell has
-  enough nearer ones to fill the list. That covers the vector scans, but **not a cell with a
-  quadtree**.
-- Reading a cell also notes each open trip and needed old entry that's in reach. No visit forgets a
-  note, and the riders who were noted are looked up and offered after the walk.
-- A rider who was offered within the radius is on the final shortlist, unless it's full of riders
-  who rank ahead of them. Nobody is on it who wasn't offered. It has room for as many as were asked
-  for, and it's the search's answer.
+**Claims and offers**
+- Claiming a rider or making them an offer works just when they're free and the caller has their
+  current version. For `claim_nearest` and `offer_nearest`, they also have to be within the radius.
+- Only a release with the claim's version frees a claimed rider, and a version works only once.
+- Unless its rider signs off, an offer ends in just one of three ways. It's accepted or declined by
+  a call that read the clock before the deadline, or it lapses at the deadline or later. Accepting
+  it makes the rider claimed, and they're never free in between.
+- No series of claims, offers, answers and releases gives a rider in a cell two holders
+  (proved.stet).
+- A move keeps the rider's version, and their claim or offer. They enter the new cell once, however
+  many threads help to finish the move.
+- The tables of riders, and of which cell each is in, hold what a plain `Map` would.
 
-**Claiming them**
-- A claim or a release changes a rider only if it has their current version and they are free or
-  claimed, respectively, and for `claim_nearest`, within its radius. It's refused only if not. An
-  offer needs just what a claim does. A claimed record then refuses everything but that claim's
-  release, and a version that has been used never works on that record again.
-- Unless its rider signs off, a record that's on offer stays so until just one step ends the offer:
-  an accept or a decline that read the clock before the deadline, or a lapse that read it at or
-  after. An accept makes it claimed in that one step. Whatever is tried on a record, it never has
-  two holders (proved.stet).
-- Looking a rider up only finds an offer that was open at a time during the call.
-- `claim_nearest` only tries riders whom its latest search listed, keeps to its center and radius,
-  and gives up only when that search listed nobody.
-- The cells and the address books store what a plain map would, through every change of their
-  tables.
-- No other step changes the version of a rider in a cell. A trip carries the version and the claim
-  or offer unchanged, and its ticket lets the rider in once.
-- A rider who is claimed or on offer can't be removed. One who's added again starts above the
-  version that they left with (proofs/versions.stet).
-
-**Signing off**
-- One step takes the rider out of their cell, held as they were, except that an overdue offer has
-  lapsed. It changes nobody else.
-- An address book that drops a claimed rider's address keeps their ride in the same step. Only a
-  release with the claim's version ends it, and the rider can't be added until then. It ends once,
-  even if the signing off is recorded again, and ending it gives them no address.
-- A release succeeds just when it has freed the rider or ended such a ride, and never does both.
-- A rider who's added after signing off starts above the version that they left with
-  (proofs/versions.stet).
+**Leaving the map**
+- The step that removes a rider refuses one who is claimed or on offer.
+- Signing off takes the rider out of their cell in one step, still claimed or on offer, unless the
+  offer has run out. It changes nobody else.
+- A claimed rider's ride is then kept, and they can't be added until it ends. Ending it takes the
+  claim's version, works once, and doesn't put them back on the map.
+- A rider who is added again starts above the version that they left with, so earlier sightings,
+  claims and offers don't match (proofs/versions.stet).
 
 **Old entries**
-- Only a sweep removes old entries, and only those from before the horizon that it's given.
-- Every such horizon was found by reading the clock and then asking all 16 lanes, either just then
-  or before a lane kept it. It's no later than that reading, or the start of any search that a lane
-  had.
-- A search joins its lane before it reads a cell or a block, and reads no cell after it has left,
-  except to look up a rider. It stays there until it's ended, and one that returns has ended no
-  other.
-- The trip to another cell of a rider who is free or on offer is only closed by leaving an old
-  entry.
-- An old entry's time is read after its rider has been sent to the new cell.
+- A rider who is free or on offer leaves an old entry when they move to another cell. Its time is
+  read after they've been sent there.
+- A search is recorded as under way from before its first cell until after its last. One that
+  returns has cleared no other search's record.
+- Only a sweep removes old entries. It goes by a check of all the searches under way, and removes
+  only entries that are older than that check and than each of those searches.
 
 ### Only tested
-A proof here sees one stripe, or one thread's calls. That the steps of several threads add up to the
-rules is tested:
 - That a search misses no moving rider, that no rider has two dispatchers, and that sweeps spare
   what a search needs. tests/races.tests simulates many orders of threads, and rider_grid.tests
   holds calls up at chosen steps. On real threads, test/stress.stet has 5,000 riders in a few cells,
@@ -241,8 +231,9 @@ rules is tested:
   agrees with its answer, and that a release which races one still finds the ride
   (tests/sign_off.tests, tests/races.tests, tests/histories.tests, rider_grid.tests, and on real
   threads test/last_answer.stet). That a ride's memory is given back (trips.tests).
-- That `add` and `move` put a rider in the right cell, and that whole calls give a plain table's
-  answers (tests/model.tests).
+- That `add` and `move` put a rider in the right cell, that `look_up` reports them as they are, and
+  that whole calls, `within` included, give a plain table's answers and refusals
+  (tests/model.tests).
 - Quadtrees, by themselves (quadtree.tests, cell.tests) and through a `Grid` (tests/crowds.tests).
 - That no call locks the whole map. stripes.tests stops each kind of call before every step, until
   another thread has made a move. test/as_a_package.sh adds the package to a new project, which the
