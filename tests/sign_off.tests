@@ -20,6 +20,13 @@ fn four_riders() -> Grid {
   grid
 }
 
+fn two_riders() -> Grid {
+  grid = Grid.open()
+  grid.add(1, at(1010, 1000))
+  grid.add(2, at(1000, 1100))
+  grid
+}
+
 fn listed(grid: Grid, radius: Size = 500) -> List<Int> {
   grid.within(passenger, radius).map(sighting => sighting.rider)
 }
@@ -144,6 +151,59 @@ test "a rider who signed off during a ride can't come back for a second one unti
   expect next.rider == 1
   if each(false, true) { expect grid.sign_off(1) == :claimed(next) }
   expect grid.release(held) fails :already_released(1)
+  grid.release(next)
+}
+
+test "a rider who signs off during a ride comes back on that ride" {
+  grid = two_riders()
+  sighting = grid.within(passenger, 500)[0]
+  held = try grid.claim_nearest(passenger, 500)
+  expect sighting.rider == 1 and grid.sign_off(1) == :claimed(held)
+
+  grid.add(1, at(1300, 1400))
+  expect listed(grid) == [2]
+  some(:claimed(found)) = grid.look_up(1) else panic("rider 1 is still on their ride")
+  expect found == Claim { ..held, position: at(1300, 1400) }
+  expect grid.add(1, at(1300, 1400)) fails :already_added(1)
+  expect grid.remove(1) fails :claimed(1)
+
+  grid.move(1, passenger)
+  grid.release(held)
+  expect grid.release(found) fails :already_released(1)
+  expect listed(grid) == [1, 2]
+  expect grid.claim(sighting) is none
+}
+
+test "a claim that was lost can be looked up once its rider is back" {
+  grid = two_riders()
+  _ = grid.claim_nearest(passenger, 500)
+  _ = grid.sign_off(1)
+  expect grid.add(1, at(20_000, 0)) fails :off_map(_)
+  expect grid.look_up(1) is none
+
+  grid.add(1, at(1010, 1000))
+  expect listed(grid) == [2]
+  some(:claimed(found)) = grid.look_up(1) else panic("rider 1 is still on their ride")
+  grid.release(found)
+  expect grid.claim_nearest(passenger, 500)?.rider == 1
+}
+
+test "a rider can sign off twice in one ride, and its claim doesn't end their next" {
+  grid = two_riders()
+  first = try grid.claim_nearest(passenger, 500)
+  _ = grid.sign_off(1)
+  grid.add(1, far_away)
+  expect grid.sign_off(1) == :claimed(Claim { ..first, position: far_away })
+  grid.release(first)
+  expect grid.look_up(1) is none
+
+  grid.add(1, at(1010, 1000))
+  expect listed(grid) == [1, 2]
+  next = try grid.claim_nearest(passenger, 500)
+  expect grid.sign_off(1) == :claimed(next)
+  grid.add(1, at(1010, 1000))
+  expect grid.release(first) fails :already_released(1)
+  expect listed(grid) == [2]
   grid.release(next)
 }
 
