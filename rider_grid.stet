@@ -98,6 +98,11 @@ pub fn Grid.open() -> Grid uses Stripes { Stripes.open_grid(first_lane) }
 // Puts a rider on the map, free. Any Int will do as an id. One who signed off during a ride is
 // refused until it's released, or a second dispatcher could take them.
 pub fn Grid.add(self, rider: Int, position: Point) fails Refusal uses Stripes, Clock {
+  // Nothing in a rider's past locks them out.
+  claim fails
+    == (not (0 <= position.x < @layout.width and 0 <= position.y < @layout.height)
+      or Grid.find_rider(_, rider) returned some(_))
+
   spot = @spot_at(position) else fail :off_map(position)
   ticket = Stripes.issue_ticket(@cell_of(spot), @layout)
   loop {

@@ -40,7 +40,7 @@ data Record {
 fn plain_answer(edit state: State, record: Record) -> Answer {
   (next, answer): (State, Answer) = match (record.call, state) {
     (:add(x), :absent) | (:move(x), :free(_)) => (:free(x), :done)
-    (:move(x), :claimed(_)) => (:claimed(x), :done)
+    (:add(x), :absent_on_ride) | (:move(x), :claimed(_)) => (:claimed(x), :done)
     (:move(x), :offered(_, terms)) => (:offered(x, terms), :done)
     (:remove, :free(_)) => (:absent, :done)
     (:sign_off, :free(_)) | (:sign_off, :offered(_, _)) => (:absent, :state(state))

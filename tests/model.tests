@@ -48,11 +48,10 @@ test "random calls get the plain table's answers" (
       match rng.below(if has_offers { 19 } else { 12 }) {
         0..=2 => if riders.has(id) {
           expect grid.add(id, point) fails :already_added(_)
-        } else if claims.any(held => held.rider == id) {
-          expect grid.add(id, point) fails :still_claimed(_)
         } else {
           grid.add(id, point)
-          riders[id] = PlainRider { position: point }
+          is_claimed = claims.any(held => held.rider == id)
+          riders[id] = PlainRider { position: point, is_claimed }
         }
         3..=6 => if riders.has(id) {
           grid.move(id, point)
@@ -79,7 +78,16 @@ test "random calls get the plain table's answers" (
         }
         9 => if not claims.is_empty() {
           held = claims.swap_remove(rng.below(claims.size))
-          grid.release(held)
+
+          // A claim that's lost can always be had from the map.
+          grid.release(
+            if rng.chance(0.5) and grid.look_up(held.rider) is some(:claimed(found)) {
+              found
+            } else {
+              held
+            }
+          )
+
           if edit riders.get(held.rider) is some(rider) { rider.is_claimed = false }
           expect grid.release(held) fails :already_released(_)
         }

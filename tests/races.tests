@@ -233,6 +233,34 @@ test "of two releases while a moving rider signs off, one succeeds, and frees th
   }
 }
 
+test "a release finds its ride, and nobody else its rider, however often they leave and come back" {
+  with rider_grid.Stripes = rider_grid.new(street) {
+    Grid.open().add(1, at(5))
+    held = try Grid.open().claim_nearest(at(5), 0)
+    _ = Grid.open().sign_off(1)
+    releases = each(0, 1, 2)
+    wins = race(2 + releases, thread => {
+      grid = Grid.open()
+      match thread {
+        0 => for x in [25, 5, 15] {
+          grid.add(1, at(x))
+          if x != 15 { _ = grid.sign_off(1) }
+        }
+        1 => expect grid.within(at(0), 29).is_empty() or releases > 0
+        else => {
+          grid.release(held) catch :already_released(1) { return false }
+          return true
+        }
+      }
+
+      false
+    })
+
+    expect wins.count(has_won => has_won) == min(releases, 1)
+    expect (Grid.open().look_up(1) is some(:free(_))) == (releases > 0)
+  }
+}
+
 test "once a moving rider has signed off, no call that begins lists them or takes them" {
   route = routes[each(0..routes.size)]
   with rider_grid.Stripes = rider_grid.new(street) {
