@@ -1,12 +1,5 @@
 # Notes
 
-## Open questions
-- **Should a rider who signed off during a ride be able to come back before it's released?** The
-  ticket says that a rider comes back by being added again, and has no case for this. Adding them as
-  free would give them a second dispatcher, against rule 4. Adding them as claimed would have the
-  release make them free, against rule 13. So today `add` is refused until the release. If rule 13
-  is only meant to last until they're added again, they could come back as claimed instead.
-
 ## Rules that must always hold
 1. A free rider who stays inside the searched area throughout a search is listed, however often
    they move.
@@ -25,7 +18,10 @@
 11. Once any call has found that an offer has lapsed, it can't be accepted.
 12. Once `sign_off` has returned, no call that begins afterward lists the rider, claims them or
     makes them an offer, until they're added again.
-13. Neither signing off nor the release that follows it makes a rider free, even for a moment.
+13. Signing off never makes a rider free, even for a moment, and nor does a release that comes
+    before they're added again.
+14. A rider who signs off during a ride is never free until it's released, however often they come
+    back, and its first release is never refused.
 
 ## Other rules
 - A map's points run from 0 up to its width and height, leaving those out. A position or a search's
@@ -59,10 +55,11 @@
 - `sign_off` takes any rider off the map, and answers as `look_up` would have at that moment. Any
   other id is refused as `unknown_rider`. An open offer ends with it.
 - A ride goes on after its rider signs off. Its claim, which is also the one in `sign_off`'s answer,
-  can be released once, however much later. Until then, adding them is refused as `still_claimed`.
+  can be released once, however much later. Until then, adding them brings them back with that
+  claim, and they're like any claimed rider.
 - Once a rider has signed off and any ride of theirs is over, they take no more memory than one who
   was removed.
-- A sighting, a claim or an offer from before a rider was removed or signed off doesn't work after
-  they're added again.
+- A sighting, an offer or an ended claim from before a rider was removed or signed off doesn't work
+  after they're added again.
 - A call whose task is stopped partway, as by a limit on its time, may still take effect later, and
   can leave a few dozen bytes behind. A stopped search holds no old entries back.

@@ -32,7 +32,7 @@ fn main() {
 
 | Call | What it does |
 |-|-|
-| `add(rider, position)` | Puts a free rider on the map. Any Int will do as an id. |
+| `add(rider, position)` | Puts a rider on the map, free unless they're still on a ride. Any Int will do as an id. |
 | `move(rider, position)` | Reports a new position, from any thread, whether or not the rider is free. |
 | `remove(rider)` | Takes a free rider off the map. |
 | `sign_off(rider)` | Takes any rider off the map, and returns what `look_up` would have. An open offer ends, and a ride goes on. |
@@ -41,7 +41,7 @@ fn main() {
 | `within(center, radius)` | Lists all of them. |
 | `claim(sighting)` | Claims a listed rider wherever they are now, unless they've been claimed, made an offer, removed or signed off since. |
 | `claim_nearest(center, radius)` | Searches, and claims a rider who is within the radius at that moment. It goes on to others if one has left it, or another dispatcher wins. |
-| `release(claim)` | Makes the rider free again, or just ends the ride if they've signed off. |
+| `release(claim)` | Makes the rider free again, or just ends the ride if they're off the map. |
 | `offer(sighting, answer_time)` | Holds a listed rider until a deadline, just when `claim` would take them. The time is over zero and at most 24 hours. |
 | `offer_nearest(center, radius, answer_time, left_out)` | Does that for the nearest rider whose id isn't in the list `left_out`, which is optional. It chooses as `claim_nearest` does. |
 | `accept(offer)` | Turns an open offer into a claim, wherever the rider is now. |
@@ -56,9 +56,9 @@ time on `Clock.monotonic()`. `accept` and `decline` then fail with `already_ende
 any offer that has ended, so be ready for that whenever you answer one.
 
 A rider who signs off during a ride is off the map at once, and their dispatcher releases the claim
-as usual. **Until then, `add` refuses them as `still_claimed`,** or a second dispatcher could take
-them. `look_up` no longer has that claim, so if its dispatcher may never release it, keep the one
-that `sign_off` returns.
+as usual. If they're added before that, they come back still claimed, on the same ride: they can
+move or sign off again, no search lists them, and `look_up` gives their claim. Any copy of the claim
+ends the ride, once in all, and frees them if they're on the map then.
 
 A `with` provides one map, and calls act on the map of the nearest `with`. **A `Grid`, a sighting, a
 claim or an offer is good only on the map that it came from, and you have to see to that.** A `Grid`
@@ -96,7 +96,7 @@ offers, which some riders decline and some never answer. Build it with
   does.
 - **Signing off** takes the rider out of their cell in one step, however they're held. If they were
   claimed, the stripe that had their address keeps the claim's version in its place, until the
-  release (trips.stet).
+  release or until they're added again and take it with them (trips.stet).
 
 ## Speed
 bench/rush_hour.stet is a rush hour with 20,000 riders, most of them in three districts. Two threads
@@ -159,6 +159,7 @@ These hold whatever other threads do.
 - **`sign_off`** answers with the rider as they were when it took them out of their cell, and never
   releases or declines to make them free first. It's refused only if the map had no record of their
   cell, and has then taken nobody off.
+- **`add`** is refused just when its position is off the map, or it has found the rider on the map.
 - **`release`** succeeds just when it has freed the rider, or ended the ride of one who signed off.
   It never does both.
 
@@ -198,10 +199,11 @@ dispatcher to end.
 - The step that removes a rider refuses one who is claimed or on offer.
 - Signing off takes the rider out of their cell in one step, still claimed or on offer, unless the
   offer has run out. It changes nobody else.
-- A claimed rider's ride is then kept, and they can't be added until it ends. Ending it takes the
-  claim's version, works once, and doesn't put them back on the map.
-- A rider who is added again starts above the version that they left with, so earlier sightings,
-  claims and offers don't match (proofs/versions.stet).
+- A claimed rider's ride is then kept, until it ends or they're added. Ending it takes the claim's
+  version, works once, and doesn't put them back on the map.
+- A rider who is added while their ride is kept starts out claimed, with that claim's version. Any
+  other starts out free, above the version that they left with. So earlier sightings, offers and
+  ended claims don't match (proofs/versions.stet).
 
 **Old entries**
 - A rider who is free or on offer leaves an old entry when they move to another cell. Its time is
@@ -231,6 +233,8 @@ dispatcher to end.
   agrees with its answer, and that a release which races one still finds the ride
   (tests/sign_off.tests, tests/races.tests, tests/histories.tests, rider_grid.tests, and on real
   threads test/last_answer.stet). That a ride's memory is given back (trips.tests).
+- That a rider who keeps coming back during a ride is never free, and that a release which races
+  their return succeeds (the same tests, and on real threads test/back_on_ride.stet).
 - That `add` and `move` put a rider in the right cell, that `look_up` reports them as they are, and
   that whole calls, `within` included, give a plain table's answers and refusals
   (tests/model.tests).

@@ -69,7 +69,6 @@ pub type Refusal =
   | already_released(Int)
   | bad_answer_time(Duration)
   | already_ended(Int)
-  | still_claimed(Int)
 
 Refusal is Shown {
   fn text(self) -> Text {
@@ -81,7 +80,6 @@ Refusal is Shown {
       :already_released(rider) => "this claim on rider {rider} has already ended"
       :bad_answer_time(time) => "an offer has to last over 0s and at most 24 hours, and not {time}"
       :already_ended(rider) => "this offer to rider {rider} has already ended"
-      :still_claimed(rider) => "rider {rider} can't be added again until they're released"
     }
   }
 }
@@ -95,8 +93,8 @@ pub type Grid { pub readonly layout: Layout, cells: Tiling, lane: Int }
 // compete for a lock.
 pub fn Grid.open() -> Grid uses Stripes { Stripes.open_grid(first_lane) }
 
-// Puts a rider on the map, free. Any Int will do as an id. One who signed off during a ride is
-// refused until it's released, or a second dispatcher could take them.
+// Puts a rider on the map. Any Int will do as an id. They're free, unless they signed off during a
+// ride that has yet to be released, and then they come back with the same claim.
 pub fn Grid.add(self, rider: Int, position: Point) fails Refusal uses Stripes, Clock {
   // Nothing in a rider's past locks them out.
   claim fails
@@ -106,11 +104,7 @@ pub fn Grid.add(self, rider: Int, position: Point) fails Refusal uses Stripes, C
   spot = @spot_at(position) else fail :off_map(position)
   ticket = Stripes.issue_ticket(@cell_of(spot), @layout)
   loop {
-    adding = Stripes.begin_adding(home_key(rider), rider, spot, ticket) catch refusal {
-      Stripes.cancel_ticket(ticket.cell, ticket)
-      fail refusal
-    }
-
+    adding = Stripes.begin_adding(home_key(rider), rider, spot, ticket)
     if adding is some(trip) { return finish(trip, @lane) }
 
     // The id has an address, but it may be that of a rider who is on their way off the map.
@@ -357,7 +351,7 @@ pub fn Grid.claim_nearest(self, center: Point, radius: Size) -> Claim? fails Ref
   }
 }
 
-// Makes a claimed rider free again, or just ends the ride if they've signed off. A claim can be
+// Makes a claimed rider free again, or just ends the ride if they're off the map. A claim can be
 // released once, so a repeat can't free a rider whom another dispatcher has claimed since.
 pub fn Grid.release(self, held: Claim) fails Refusal uses Stripes, Clock {
   claim before Stripes.apply(_, _, id, change, seen, _) {
@@ -369,16 +363,27 @@ pub fn Grid.release(self, held: Claim) fails Refusal uses Stripes, Clock {
   }
 
   // It succeeds just when a step has freed the rider or ended their ride, and never does both.
-  claim succeeds == (Stripes.apply returned some(_) or Stripes.end_ride returned true)
-  claim if Stripes.apply returned some(_) { Stripes.end_ride never called }
+  claim succeeds == (Stripes.apply returned some(_) or Stripes.end_ride returned :ended)
+  claim not (Stripes.apply returned some(_) and Stripes.end_ride returned :ended)
 
-  freed = @apply_on_map(held.rider, held.position, :release, held.version) catch OutOfDate(_) {
-    fail :already_released(held.rider)
+  // It's refused only on the word of a stripe that would have the ride, if it were still going on.
+  claim if fails {
+    Stripes.apply failed OutOfDate(_) or Stripes.end_ride returned :is_over
   }
 
-  // If they were signing off, looking for them has finished that trip, so their home has the ride.
-  if freed is none and not Stripes.end_ride(home_key(held.rider), held.rider, held.version) {
-    fail :already_released(held.rider)
+  loop {
+    freed = @apply_on_map(held.rider, held.position, :release, held.version) catch OutOfDate(_) {
+      fail :already_released(held.rider)
+    }
+
+    if freed is not none { return }
+
+    // Looking for them has finished any trip off the map, so their home has been given the ride.
+    match Stripes.end_ride(home_key(held.rider), held.rider, held.version) {
+      :ended => return
+      :is_over => fail :already_released(held.rider)
+      :rider_is_back => {}  // They've been added since, and have taken any ride with them.
+    }
   }
 }
 

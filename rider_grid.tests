@@ -244,9 +244,6 @@ test "a refused call leaves no ticket behind to keep a cell marked" with Stripes
   grid.add(1, at(5, 5))
   expect grid.add(1, at(25, 5)) fails :already_added(1)
   expect grid.move(2, at(25, 5)) fails :unknown_rider(2)
-  _ = try grid.claim_nearest(at(5, 5), 0)
-  _ = grid.sign_off(1)
-  expect grid.add(1, at(25, 5)) fails :still_claimed(1)
   expect Stripes.unmark(cell_key(2)) is not none
 }
 
@@ -386,6 +383,8 @@ test "nor does a removal or an add that stalls" with Stripes = new(town) {
   expect grid.within(at(0, 0), 100).map(sighting => sighting.position) == [at(6, 6)]
 }
 
+type Return = not_at_all | before_release | after_release
+
 test "nor does a signing off that stalls, and it can't bring its ride back when it goes on"
     with Stripes = new(town) {
   grid = Grid.open()
@@ -393,14 +392,32 @@ test "nor does a signing off that stalls, and it can't bring its ride back when 
   held = try grid.claim_nearest(at(5, 5), 0)
   trip = try Stripes.begin_signing_off(cell_key(0), 1, Clock.monotonic())
   if each(false, true) { Stripes.record(home_key(1), trip) }
-  if each(false, true) { expect grid.add(1, at(6, 6)) fails :still_claimed(1) }
-  grid.release(held)
+  comes_back = each(Return.all)
+  if comes_back is :before_release {
+    grid.add(1, at(6, 6))
+    expect grid.within(at(0, 0), 100).is_empty()
+  }
 
-  is_back = each(false, true)
-  if is_back { grid.add(1, at(6, 6)) }
+  grid.release(held)
+  if comes_back is :after_release { grid.add(1, at(6, 6)) }
   finish(trip, grid.lane)
   expect grid.release(held) fails :already_released(1)
-  expect grid.within(at(0, 0), 100).size == Int(is_back)
+  expect grid.within(at(0, 0), 100).size == Int(comes_back is not :not_at_all)
+}
+
+test "nor does a return that stalls with the ride on its way" with Stripes = new(town) {
+  grid = Grid.open()
+  grid.add(1, at(5, 5))
+  held = try grid.claim_nearest(at(5, 5), 0)
+  _ = grid.sign_off(1)
+  ticket = Stripes.issue_ticket(cell_key(1), town)
+  trip = try Stripes.begin_adding(home_key(1), 1, Spot { x: 15, y: 5 }, ticket)
+  if each(false, true) { arrive_in(ticket.cell, trip) }
+
+  grid.release(held)
+  finish(trip, grid.lane)
+  expect grid.release(held) fails :already_released(1)
+  expect grid.within(at(0, 0), 100).map(sighting => sighting.position) == [at(15, 5)]
 }
 
 const city = Layout { width: 20_000, height: 20_000, cell_side: 250 }

@@ -75,7 +75,7 @@ port Stripes {
   // Beginning a trip.
   issue_ticket(cell: Int, layout: Layout) -> Ticket
   cancel_ticket(cell: Int, ticket: Ticket)
-  begin_adding(home: Int, id: Int, spot: Spot, ticket: Ticket) -> Trip? fails Refusal
+  begin_adding(home: Int, id: Int, spot: Spot, ticket: Ticket) -> Trip?
   begin_moving(cell: Int, id: Int, spot: Spot, ticket: Ticket) -> Trip?
   begin_removing(cell: Int, id: Int) -> Trip? fails Refusal | OnOffer
   begin_signing_off(cell: Int, id: Int, now: MonotonicTime) -> Trip?
@@ -87,8 +87,8 @@ port Stripes {
   close(stripe: Int, trip: Trip)
   leave_old_entry(cell: Int, trip: Trip, now: MonotonicTime, horizon: MonotonicTime)
 
-  // Releasing the claim of a rider who has signed off, which their home has kept.
-  end_ride(home: Int, id: Int, version: Int) -> Bool
+  // Releasing the claim of a rider who has signed off, which their home keeps until they're back.
+  end_ride(home: Int, id: Int, version: Int) -> ended | is_over | rider_is_back
 }
 
 // A cell can't take an unclaimed rider until its block has been sent this stamp.
@@ -210,8 +210,9 @@ locked type Stripe { layout: PackedLayout, role: Role, cell: Cell = Cell() }
   ] { @cell.has_same_riders(old @cell) }
   claim every method { @first_version() >= (old self).first_version() }
   claim every method { @layout == old @layout }
-  // The ride of a rider who has signed off is kept until it's released, however long that takes.
-  claim every method except [record, end_ride] {
+  // The ride of a rider who has signed off is kept until it's released or they're back, however
+  // long that takes.
+  claim every method except [begin_adding, record, end_ride] {
     every id: Int { @ride(id) == (old self).ride(id) }
   }
   // A cell is marked while it has a rider who is free or on offer, or one's trip out of it is open.
@@ -536,25 +537,34 @@ pub Stripe is Stripes {
     _ = @role.gate().use_ticket(ticket.number)
   }
 
-  // A new rider's first trip is from their home.
-  fn begin_adding(edit self, home: Int, id: Int, spot: Spot, ticket: Ticket) -> Trip?
-      fails Refusal {
-    claim fails == ((old self).ride(id) is not none)
-    claim if succeeds {
-      (result is none) == (old self).has_address(id) and @has_address(id)
+  // A new rider's first trip is from their home. If that has kept a ride, the trip takes it along.
+  fn begin_adding(edit self, home: Int, id: Int, spot: Spot, ticket: Ticket) -> Trip? {
+    claim (result is none) == (old self).has_address(id) and @has_address(id)
+    claim every other: Int {
+      @ride(other) == if other == id { none } else { (old self).ride(other) }
     }
 
-    claim if succeeds and result is some(trip) {
-      trip.rider == Rider { spot, version: (old self).first_version(), serial: trip.rider.serial }
-        and trip.id == id
+    claim if result is some(trip) {
+      trip.id == id
         and trip.from == home
         and trip.ticket == ticket
+        and trip.rider.spot == spot
         and @open_trips().has(trip)
     }
 
-    if @role.address_book().has_ride(id) { fail :still_claimed(id) }
+    claim if result is some(trip) {
+      if (old self).ride(id) is some(version) {
+        trip.rider.hold is :claimed and trip.rider.version == version
+      } else {
+        trip.rider.hold is :free and trip.rider.version == (old self).first_version()
+      }
+    }
+
+    ride = @role.address_book().take_ride(id)
     start = try @role.address_book().register(id, home)
-    trip = Trip { id, from: home, ticket, rider: Rider { spot, version: start, serial: start + 1 } }
+    hold: Hold = if ride is none { :free } else { :claimed }
+    rider = Rider { spot, version: ride else start, hold, serial: start + 1 }
+    trip = Trip { id, from: home, ticket, rider }
     @role.gate().open(trip)
     trip
   }
@@ -695,14 +705,17 @@ pub Stripe is Stripes {
     traffic.old_entries.add(trip.id, spot, now)
   }
 
-  fn end_ride(edit self, _home: Int, id: Int, version: Int) -> Bool {
-    claim result == ((old self).ride(id) == version)
+  fn end_ride(edit self, _home: Int, id: Int, version: Int) -> Stripes.end_ride {
+    claim (result is :ended) == ((old self).ride(id) == version)
+    claim (result is :rider_is_back) == @has_address(id)
     claim every other: Int {
-      @ride(other) == if result and other == id { none } else { (old self).ride(other) }
+      @ride(other) == if result is :ended and other == id { none } else { (old self).ride(other) }
         and @has_address(other) == (old self).has_address(other)
     }
 
-    @role.address_book().end_ride(id, version)
+    edit book = @role.address_book()
+    if book.end_ride(id, version) { return :ended }
+    if book.stripe_of(id) is none { :is_over } else { :rider_is_back }
   }
 }
 

@@ -116,7 +116,8 @@ test "nor for a signing off, or the release that follows it" {
     with Stripes = StepByStep {} {
       grid = Grid.open()
       expect grid.sign_off(1) == :claimed(held)
-      expect grid.add(1, here) fails :still_claimed(1)
+      grid.add(1, here)
+      expect grid.sign_off(1) == :claimed(held)
       grid.release(held)
     }
   })
@@ -215,7 +216,7 @@ StepByStep is Stripes {
     Stripes.cancel_ticket(after_a_move(cell), ticket)
   }
 
-  fn begin_adding(self, home: Int, id: Int, spot: Spot, ticket: Ticket) -> Trip? fails Refusal {
+  fn begin_adding(self, home: Int, id: Int, spot: Spot, ticket: Ticket) -> Trip? {
     Stripes.begin_adding(after_a_move(home), id, spot, ticket)
   }
 
@@ -245,7 +246,7 @@ StepByStep is Stripes {
     Stripes.leave_old_entry(after_a_move(cell), trip, now, horizon)
   }
 
-  fn end_ride(self, home: Int, id: Int, version: Int) -> Bool {
+  fn end_ride(self, home: Int, id: Int, version: Int) -> Stripes.end_ride {
     Stripes.end_ride(after_a_move(home), id, version)
   }
 }

@@ -154,14 +154,15 @@ const version_column = 0
 // The addresses of some of the riders. Each stripe that's named has the rider, or their next trip.
 pub type AddressBook {
   addresses: IdTable<2>,
-  // The rides of those who left the map while they were claimed, until each is released.
+  // The rides of those who left the map while they were claimed, until they're released or back.
   rides: IdTable<2>,
   // A new rider's serials and versions start here, above any that a removed rider had. So nothing
-  // that's left over from an id's last time on the map can be mistaken for this one's.
+  // that's left over from an id's last time on the map can be mistaken for this one's. One who
+  // comes back on a ride keeps its version instead, which is the highest that they've had.
   pub readonly fresh: Int,
 }
   claim @addresses.is_valid() and @rides.is_valid()
-  // Nobody can be on the map, where they could be claimed again, until their ride is over.
+  // A rider who is on the map has their ride with them, so it can't be released in two places.
   claim every id: Int { not (@addresses.rows.has(id) and @rides.rows.has(id)) }
   claim every method { @fresh >= old @fresh }
 
@@ -244,10 +245,16 @@ pub fn AddressBook.record(edit self, trip: Trip) {
   }
 }
 
-pub fn AddressBook.has_ride(self, id: Int) -> Bool {
-  claim result == (@ride(id) is not none)
+// Hands over a rider's ride, if they have one, as the version of its claim.
+pub fn AddressBook.take_ride(edit self, id: Int) -> Int? {
+  claim result == (old self).ride(id) and @ride(id) is none
+  claim @has_same_others(old self, id) and @address(id) == (old self).address(id)
 
-  @rides.find(id) is not none
+  slot = try @rides.find(id)
+  version = @rides.value(version_column, slot)
+  @rides.remove(slot)
+  if @rides.size() == 0 { @rides = IdTable() }  // An emptied table would keep a few slots.
+  version
 }
 
 // Forgets a ride, if its claim has this version. Returns false, and changes nothing, if not.
@@ -258,7 +265,6 @@ pub fn AddressBook.end_ride(edit self, id: Int, version: Int) -> Bool {
 
   slot = @rides.find(id) else return false
   if @rides.value(version_column, slot) != version { return false }
-  @rides.remove(slot)
-  if @rides.size() == 0 { @rides = IdTable() }  // An emptied table would keep a few slots.
+  _ = @take_ride(id)
   true
 }

@@ -95,6 +95,8 @@ fn leaving(id: Int, hold: rider.Hold, serial: Int = 1) -> Trip {
   Trip { id, from: 0, ticket: none, rider: Rider { ..trip(serial, none, 9).rider, hold } }
 }
 
+fn AddressBook.has_ride(self, id: Int) -> Bool { @rides.find(id) is not none }
+
 test "a rider who leaves while claimed has a ride, which only its own version ends, and once" {
   var book = AddressBook()
   _ = book.register(7, 0)
@@ -106,6 +108,16 @@ test "a rider who leaves while claimed has a ride, which only its own version en
   if each(false, true) { _ = book.register(7, 0) }
   book.record(leaving(7, :claimed))
   expect not book.has_ride(7) and not book.end_ride(7, 9)
+}
+
+test "a ride that its rider has taken back isn't kept again by a trip that's recorded late" {
+  var book = AddressBook()
+  _ = book.register(7, 0)
+  book.record(leaving(7, :claimed))
+  expect book.take_ride(8) is none and book.take_ride(7) == 9
+  _ = book.register(7, 5)
+  book.record(leaving(7, :claimed))
+  expect book.stripe_of(7) == 5 and not book.has_ride(7)
 }
 
 test "one who leaves while free or on offer has none" {

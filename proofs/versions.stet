@@ -18,7 +18,8 @@ fn cross_while_claimed(edit from: Stripe, edit to: Stripe, id: Int, spot: Spot, 
 }
 
 // A rider is removed or signs off, other riders of their home come and go, and they're added again.
-// They start with a higher version than any that they had, so nothing from before can match it.
+// If they were claimed they still are, by the same claim. Otherwise they're free, with a higher
+// version than any that they had. Either way, nothing that had ended can match it.
 fn remove_and_add(
   edit cell: Stripe,
   edit home: Stripe,
@@ -31,8 +32,7 @@ fn remove_and_add(
   proved require home.has_address(id)
   claim if succeeds { result }
   claim if fails {
-    (old cell.cell).rider(id) is some(rider)
-      and (rider.hold is :claimed or (rider.hold is :offered(_) and signs_off_at is none))
+    (old cell.cell).rider(id) is some(rider) and rider.hold is not :free and signs_off_at is none
   }
 
   before = cell.get(first_cell, id) else return true
@@ -48,18 +48,22 @@ fn remove_and_add(
 
   for trip in between {
     invariant not home.has_address(id) and home.first_version() > before.version
-    invariant before.hold is :claimed or home.ride(id) is none
+    invariant home.ride(id) == if before.hold is :claimed { before.version } else { none }
 
     home.record(0, trip)
   }
 
   added = home.begin_adding(0, id, spot, ticket) else return false
-  added.rider.version > before.version
+  if before.hold is :claimed {
+    added.rider.hold is :claimed and added.rider.version == before.version
+  } else {
+    added.rider.hold is :free and added.rider.version > before.version
+  }
 }
 
 // A claimed rider signs off, and their home hears of any other trips, that one's repeats included.
-// They can't be added for a second dispatcher to take. Their claim is then released, which works
-// once and doesn't put them back, and they can be added with a higher version than any they had.
+// Their claim is then released, which works once and doesn't put them back, and they can be added
+// as free, with a higher version than any they had.
 fn sign_off_during_ride(
   edit cell: Stripe,
   edit home: Stripe,
@@ -85,17 +89,12 @@ fn sign_off_during_ride(
     home.record(0, trip)
   }
 
-  if try_adding(edit home, id, spot, ticket) is not none or not home.end_ride(0, id, held.version) {
-    return false
-  }
+  if home.end_ride(0, id, held.version) is not :ended { return false }
 
   home.record(0, leaving)
-  not home.end_ride(0, id, held.version)
+  home.end_ride(0, id, held.version) is :is_over
     and cell.get(first_cell, id) is none
-    and try_adding(edit home, id, spot, ticket) is some(added)
+    and home.begin_adding(0, id, spot, ticket) is some(added)
+    and added.rider.hold is :free
     and added.rider.version > held.version
-}
-
-inline fn try_adding(edit home: Stripe, id: Int, spot: Spot, ticket: Ticket) -> Trip? {
-  home.begin_adding(0, id, spot, ticket) catch _ { none }
 }

@@ -133,7 +133,7 @@ test "an offer with a microsecond left is still open" {
   expect grid.sign_off(1) == :offered(offer)
 }
 
-test "a rider who signed off during a ride can't come back for a second one until it's released" {
+test "a rider who signed off during a ride can't be taken for a second one until it's released" {
   grid = four_riders()
   earlier = try grid.claim_nearest(passenger, 500)
   grid.release(earlier)
@@ -141,12 +141,12 @@ test "a rider who signed off during a ride can't come back for a second one unti
   expect grid.sign_off(1) == :claimed(held)
 
   expect grid.release(earlier) fails :already_released(1)
-  expect grid.add(1, passenger) fails :still_claimed(1)
   expect_unknown(grid, 1)
+  grid.add(1, passenger)
+  expect grid.release(earlier) fails :already_released(1)
   expect listed(grid) == [2, 3]
 
   grid.release(held)
-  grid.add(1, passenger)
   next = try grid.claim_nearest(passenger, 500)
   expect next.rider == 1
   if each(false, true) { expect grid.sign_off(1) == :claimed(next) }
