@@ -62,9 +62,9 @@ ends the ride, once in all, and frees them if they're on the map then.
 
 A `with` provides one map, and calls act on the map of the nearest `with`. **A `Grid`, a sighting, a
 claim or an offer is good only on the map that it came from, and you have to see to that.** A `Grid`
-panics on a map with another layout, but nothing else is checked: two maps with the same layout
-can't be told apart, and another map's sighting, claim or offer may act on this map's rider of that
-id.
+panics on a map with another layout. That changes nothing there, and inside `tasks.isolated` it ends
+only that task. Nothing else is checked: two maps with the same layout can't be told apart, and
+another map's sighting, claim or offer may act on this map's rider of that id.
 
 demo/main.stet is a whole program, with 5,000 riders and four threads. It serves its passengers by
 offers, which some riders decline and some never answer. Build it with
@@ -205,6 +205,10 @@ dispatcher to end.
   other starts out free, above the version that they left with. So earlier sightings, offers and
   ended claims don't match (proofs/versions.stet).
 
+**Other maps**
+- A step that's given a `Grid`'s layout refuses it just when it isn't the map's, and then changes
+  nothing.
+
 **Old entries**
 - A rider who is free or on offer leaves an old entry when they move to another cell. Its time is
   read after they've been sent there.
@@ -239,6 +243,8 @@ dispatcher to end.
   that whole calls, `within` included, give a plain table's answers and refusals
   (tests/model.tests).
 - Quadtrees, by themselves (quadtree.tests, cell.tests) and through a `Grid` (tests/crowds.tests).
+- That each call checks its `Grid`'s layout before it changes anything, and that its panic ends only
+  an isolated task (rider_grid.tests, and in a built program test/wrong_map.stet).
 - That no call locks the whole map. stripes.tests stops each kind of call before every step, until
   another thread has made a move. test/as_a_package.sh adds the package to a new project, which the
   compiler refuses if there's an `atomic` block anywhere in it. Neither depends on timing.

@@ -102,7 +102,7 @@ pub fn Grid.add(self, rider: Int, position: Point) fails Refusal uses Stripes, C
       or Grid.find_rider(_, rider) returned some(_))
 
   spot = @spot_at(position) else fail :off_map(position)
-  ticket = Stripes.issue_ticket(@cell_of(spot), @layout)
+  ticket = Stripes.issue_ticket(@cell_of(spot), @layout) catch wrong { wrong.stop() }
   loop {
     adding = Stripes.begin_adding(home_key(rider), rider, spot, ticket)
     if adding is some(trip) { return finish(trip, @lane) }
@@ -118,7 +118,8 @@ pub fn Grid.add(self, rider: Int, position: Point) fails Refusal uses Stripes, C
 // Reports a rider's new position. Within a cell, that takes only the cell's lock.
 pub fn Grid.move(self, rider: Int, position: Point) fails Refusal uses Stripes, Clock {
   spot = @spot_at(position) else fail :off_map(position)
-  ticket = Stripes.shift(@cell_of(spot), @layout, rider, spot) else return
+  issued = Stripes.shift(@cell_of(spot), @layout, rider, spot) catch wrong { wrong.stop() }
+  ticket = issued else return
   trip = @in_cell_of(rider, cell => Stripes.begin_moving(cell, rider, spot, ticket)) else {
     Stripes.cancel_ticket(ticket.cell, ticket)
     fail :unknown_rider(rider)
@@ -244,7 +245,8 @@ pub fn Grid.nearest(self, center: Point, count: Size, radius: Size) -> List<Sigh
 
   reach = reach_of(radius)
   var search = Search { began: Clock.monotonic(), shortlist: Shortlist(spot, reach, count) }
-  pin = Pin { lane: @lane, number: Stripes.begin_search(@lane, @layout, search.began) }
+  number = Stripes.begin_search(@lane, @layout, search.began) catch wrong { wrong.stop() }
+  pin = Pin { lane: @lane, number }
   @visit_cells(edit search, reach)
   _ = take pin
 
@@ -394,7 +396,10 @@ pub fn Grid.sweep(self) -> Int uses Stripes, Clock {
 
   horizon = find_horizon()
   var left = 0
-  for tile in 0..@cells.count() { left += Stripes.sweep(cell_key(tile), @layout, horizon) }
+  for tile in 0..@cells.count() {
+    left += Stripes.sweep(cell_key(tile), @layout, horizon) catch wrong { wrong.stop() }
+  }
+
   left
 }
 

@@ -488,7 +488,7 @@ Meanwhile is Stripes {
     change: Change,
     seen_version: Int,
     posted: Size,
-  ) -> Rider? fails OutOfDate | Unmarked {
+  ) -> Rider? fails OutOfDate | Unmarked | WrongMap {
     for (rider, position) in replace(edit @moves, []) {
       @grid.move(rider, position) catch refusal { panic("{refusal}") }
     }

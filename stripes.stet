@@ -23,12 +23,12 @@ fn block_key(cells: Tiling, column: Size, row: Size) -> Int {
 
 // Each operation locks just the stripe that its first argument picks. The port is private, so other
 // packages can name it in a `with` but can't call it. An operation that a Grid's call can begin
-// with takes that Grid's layout, and panics if it isn't the map's.
+// with takes that Grid's layout, and fails if it isn't the map's.
 port Stripes {
   open_grid(lane: Int) -> Grid
 
   // Keeping track of searches, and of the old entries that they may need.
-  begin_search(lane: Int, layout: Layout, began: MonotonicTime) -> Int
+  begin_search(lane: Int, layout: Layout, began: MonotonicTime) -> Int fails WrongMap
   end_search(lane: Int, number: Int)
 
   earliest_search(lane: Int, limit: MonotonicTime) -> MonotonicTime
@@ -36,10 +36,10 @@ port Stripes {
 
   recent_horizon(lane: Int, now: MonotonicTime) -> MonotonicTime?
   keep_horizon(lane: Int, horizon: MonotonicTime, now: MonotonicTime)
-  sweep(cell: Int, layout: Layout, horizon: MonotonicTime) -> Size
+  sweep(cell: Int, layout: Layout, horizon: MonotonicTime) -> Size fails WrongMap
 
   // Reading riders. A cell isn't read while it has an offer that was overdue when the search began.
-  address(home: Int, layout: Layout, id: Int) -> Int?
+  address(home: Int, layout: Layout, id: Int) -> Int? fails WrongMap
   get(cell: Int, id: Int) -> Rider?
 
   read_cell(cell: Int, edit search: Search) -> done | is_empty | has_overdue_offer
@@ -52,7 +52,7 @@ port Stripes {
   unmark(cell: Int) -> Notice?
 
   // Changing a rider where they are. If they aren't in this cell, `shift` issues a ticket to it.
-  shift(cell: Int, layout: Layout, id: Int, spot: Spot) -> Ticket?
+  shift(cell: Int, layout: Layout, id: Int, spot: Spot) -> Ticket? fails WrongMap
 
   apply(
     cell: Int,
@@ -61,7 +61,7 @@ port Stripes {
     change: Change,
     seen_version: Int,
     posted: Size,
-  ) -> Rider? fails OutOfDate | Unmarked
+  ) -> Rider? fails OutOfDate | Unmarked | WrongMap
     claim if succeeds and result is some(rider) {
       change.is_allowed_at(rider.spot) and rider.hold == change.outcome()
     }
@@ -73,7 +73,7 @@ port Stripes {
   lapse_some(cell: Int, now: MonotonicTime)
 
   // Beginning a trip.
-  issue_ticket(cell: Int, layout: Layout) -> Ticket
+  issue_ticket(cell: Int, layout: Layout) -> Ticket fails WrongMap
   cancel_ticket(cell: Int, ticket: Ticket)
   begin_adding(home: Int, id: Int, spot: Spot, ticket: Ticket) -> Trip?
   begin_moving(cell: Int, id: Int, spot: Spot, ticket: Ticket) -> Trip?
@@ -90,6 +90,13 @@ port Stripes {
   // Releasing the claim of a rider who has signed off, which their home keeps until they're back.
   end_ride(home: Int, id: Int, version: Int) -> ended | is_over | rider_is_back
 }
+
+// The Grid is from a map of another layout, and the step has changed nothing.
+type WrongMap {}
+
+// A panic inside a step that edits would end the whole program. So the step fails, and its caller
+// comes here with no lock held, which ends only an isolated task.
+fn WrongMap.stop(self) -> never { panic("this Grid was opened on another map") }
 
 // A cell can't take an unclaimed rider until its block has been sent this stamp.
 type Unmarked { block: Int, bit: Bit, stamp: Size }
@@ -241,6 +248,14 @@ spec fn Stripe.is_marked_only_by(self, before: Stripe, posted: Size) -> Bool {
   @stamp() == before.stamp() or (@is_marked() and @stamp() == posted == before.stamp() + 1)
 }
 
+// Whether a step was refused just for a layout that isn't the map's, and then changed nothing.
+spec fn Stripe.has_checked(self, before: Stripe, layout: Layout, is_refused: Bool) -> Bool {
+  own = before.layout
+  is_own =
+    layout.width == own.width and layout.height == own.height and layout.cell_side == own.cell_side
+  if is_own { not is_refused } else { is_refused and identical(self, before) }
+}
+
 spec fn Stripe.newest(self) -> MonotonicTime {
   if @role is :cell(traffic) { traffic.old_entries.newest } else { MonotonicTime.distant_past() }
 }
@@ -338,8 +353,12 @@ pub Stripe is Stripes {
     }
   }
 
-  fn begin_search(edit self, _lane: Int, layout: Layout, began: MonotonicTime) -> Int {
-    claim @running() == (old self).running() + [Running { number: result, began }]
+  fn begin_search(edit self, _lane: Int, layout: Layout, began: MonotonicTime) -> Int
+      fails WrongMap {
+    claim @has_checked(old self, layout, fails)
+    claim if succeeds {
+      @running() == (old self).running() + [Running { number: result, began }]
+    }
 
     @check_layout(layout)
     @role.searches().begin(began)
@@ -369,7 +388,8 @@ pub Stripe is Stripes {
     @role.searches().keep_horizon(horizon, now)
   }
 
-  fn sweep(edit self, _cell: Int, layout: Layout, horizon: MonotonicTime) -> Size {
+  fn sweep(edit self, _cell: Int, layout: Layout, horizon: MonotonicTime) -> Size fails WrongMap {
+    claim @has_checked(old self, layout, fails)
     claim @has_spared((old self).old_entries(), horizon)
 
     @check_layout(layout)
@@ -378,7 +398,9 @@ pub Stripe is Stripes {
     traffic.old_entries.entries.size
   }
 
-  fn address(self, _home: Int, layout: Layout, id: Int) -> Int? {
+  fn address(self, _home: Int, layout: Layout, id: Int) -> Int? fails WrongMap {
+    claim @has_checked(self, layout, fails)
+
     @check_layout(layout)
     @role.address_book().stripe_of(id)
   }
@@ -463,10 +485,13 @@ pub Stripe is Stripes {
     Notice { stamp: traffic.mark.stamp, newest: traffic.old_entries.newest }
   }
 
-  fn shift(edit self, cell: Int, layout: Layout, id: Int, spot: Spot) -> Ticket? {
-    claim @cell.rider(id) == (old @cell).rider(id).map(rider => Rider { ..rider, spot })
+  fn shift(edit self, cell: Int, layout: Layout, id: Int, spot: Spot) -> Ticket? fails WrongMap {
+    claim @has_checked(old self, layout, fails)
     claim @cell.has_same_others(old @cell, id)
-    claim (result is none) == ((old @cell).rider(id) is not none)
+    claim if succeeds {
+      @cell.rider(id) == (old @cell).rider(id).map(rider => Rider { ..rider, spot })
+        and (result is none) == ((old @cell).rider(id) is not none)
+    }
 
     @check_layout(layout)
     if @cell.shift(id, spot) { return none }
@@ -481,9 +506,10 @@ pub Stripe is Stripes {
     change: Change,
     seen_version: Int,
     posted: Size,
-  ) -> Rider? fails OutOfDate | Unmarked {
+  ) -> Rider? fails OutOfDate | Unmarked | WrongMap {
     spec before = (old @cell).rider(id)
 
+    claim @has_checked(old self, layout, fails WrongMap(_))
     claim @cell.has_same_others(old @cell, id)
     claim if succeeds and before is some(rider) {
       rider.accepts(change, seen_version)
@@ -526,8 +552,9 @@ pub Stripe is Stripes {
     @cell.lapse_some(now)
   }
 
-  fn issue_ticket(edit self, cell: Int, layout: Layout) -> Ticket {
-    claim result.cell == cell and @expects(result)
+  fn issue_ticket(edit self, cell: Int, layout: Layout) -> Ticket fails WrongMap {
+    claim @has_checked(old self, layout, fails)
+    claim if succeeds { result.cell == cell and @expects(result) }
 
     @check_layout(layout)
     @new_ticket(cell)
@@ -724,8 +751,8 @@ fn trip_off_map(id: Int, from: Int, rider: Rider) -> Trip {
 }
 
 // On another map, a Grid would pick the wrong cells, or act on that map's rider of the same id.
-fn Stripe.check_layout(self, layout: Layout) {
-  if layout.packed() != @layout { panic("this Grid was opened on another map") }
+fn Stripe.check_layout(self, layout: Layout) fails WrongMap {
+  if layout.packed() != @layout { fail WrongMap {} }
 }
 
 inline fn Stripe.check_mark(edit self, cell: Int, posted: Size) fails Unmarked {
@@ -842,8 +869,13 @@ inline fn Grid.apply_in(self, cell: Int, id: Int, change: Change, seen_version: 
 
   var posted: Size = 0
   loop {
-    return Stripes.apply(cell, @layout, id, change, seen_version, posted) catch Unmarked(unmarked) {
-      posted = unmarked.post()
+    return Stripes.apply(cell, @layout, id, change, seen_version, posted) catch refusal {
+      match refusal {
+        Unmarked(unmarked) => posted = unmarked.post()
+        WrongMap(wrong) => wrong.stop()
+        OutOfDate(stale) => fail stale
+      }
+
       continue
     }
   }
@@ -878,7 +910,7 @@ fn find_horizon() -> MonotonicTime {
 // on the map. `act` returns none if they've left that cell, and is then called with their next one.
 fn Grid.in_cell_of<T: Owned, E>(self, id: Int, act: fn(Int) -> T? fails E) -> T? fails E {
   loop {
-    stripe = try Stripes.address(home_key(id), @layout, id)
+    stripe = try (Stripes.address(home_key(id), @layout, id) catch wrong { wrong.stop() })
     if act(stripe) is some(answer) { return answer }
     if Stripes.open_trip(stripe, id) is some(trip) { finish(trip, @lane) }
   }

@@ -144,7 +144,7 @@ type StepByStep {}
 StepByStep is Stripes {
   fn open_grid(self, lane: Int) -> Grid { Stripes.open_grid(after_a_move(lane)) }
 
-  fn begin_search(self, lane: Int, layout: Layout, began: MonotonicTime) -> Int {
+  fn begin_search(self, lane: Int, layout: Layout, began: MonotonicTime) -> Int fails WrongMap {
     Stripes.begin_search(after_a_move(lane), layout, began)
   }
 
@@ -162,11 +162,11 @@ StepByStep is Stripes {
     Stripes.keep_horizon(after_a_move(lane), horizon, now)
   }
 
-  fn sweep(self, cell: Int, layout: Layout, horizon: MonotonicTime) -> Size {
+  fn sweep(self, cell: Int, layout: Layout, horizon: MonotonicTime) -> Size fails WrongMap {
     Stripes.sweep(after_a_move(cell), layout, horizon)
   }
 
-  fn address(self, home: Int, layout: Layout, id: Int) -> Int? {
+  fn address(self, home: Int, layout: Layout, id: Int) -> Int? fails WrongMap {
     Stripes.address(after_a_move(home), layout, id)
   }
 
@@ -186,7 +186,7 @@ StepByStep is Stripes {
 
   fn unmark(self, cell: Int) -> Notice? { Stripes.unmark(after_a_move(cell)) }
 
-  fn shift(self, cell: Int, layout: Layout, id: Int, spot: Spot) -> Ticket? {
+  fn shift(self, cell: Int, layout: Layout, id: Int, spot: Spot) -> Ticket? fails WrongMap {
     Stripes.shift(after_a_move(cell), layout, id, spot)
   }
 
@@ -198,7 +198,7 @@ StepByStep is Stripes {
     change: Change,
     seen_version: Int,
     posted: Size,
-  ) -> Rider? fails OutOfDate | Unmarked {
+  ) -> Rider? fails OutOfDate | Unmarked | WrongMap {
     Stripes.apply(after_a_move(cell), layout, id, change, seen_version, posted)
   }
 
@@ -208,7 +208,7 @@ StepByStep is Stripes {
 
   fn lapse_some(self, cell: Int, now: MonotonicTime) { Stripes.lapse_some(after_a_move(cell), now) }
 
-  fn issue_ticket(self, cell: Int, layout: Layout) -> Ticket {
+  fn issue_ticket(self, cell: Int, layout: Layout) -> Ticket fails WrongMap {
     Stripes.issue_ticket(after_a_move(cell), layout)
   }
 

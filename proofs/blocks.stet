@@ -26,7 +26,7 @@ fn block_hides_nothing(
   steps: [BlockStep],
   began: MonotonicTime,
 ) -> ProofOnly<Bool> {
-  claim result
+  claim succeeds and result
 
   var cell = Stripe { layout: layout.packed(), role: :unused_cell }, block = Block()
   var notices = List<Notice>(), sent = List<Size>()

@@ -74,7 +74,7 @@ fn sign_off_during_ride(
   ticket: Ticket,
 ) -> Bool {
   proved require home.has_address(id)
-  claim result
+  claim succeeds and result
 
   held = cell.get(first_cell, id) else return true
   if held.hold is not :claimed { return true }
