@@ -174,6 +174,75 @@ test "moves clear old entries away by themselves" with Stripes = new(town) {
   expect Stripes.sweep(cell_key(0), town, MonotonicTime.distant_past()) <= 32
 }
 
+// 15 cells by 15.
+const plain = Layout { width: 150, height: 150, cell_side: 10 }
+
+type Tile = Int where 0 <= it < 15 * 15
+
+fn corner_of(tile: Int) -> Point { at(tile % 15 * 10, tile / 15 * 10) }
+
+fn count_old_entries(grid: Grid, tiles: [Int]) -> Int {
+  tiles.sum(tile => Stripes.sweep(cell_key(tile), grid.layout, MonotonicTime.distant_past()))
+}
+
+// Has a new rider cross between the first two cells a few times, through a handle of their own.
+// Returns how many old entries all the other cells have then.
+fn old_entries_after_a_few_moves() -> Int {
+  grid = Grid.open()
+  grid.add(-1, corner_of(0))
+  sim.sleep(10ms)
+  for turn in 1..=10 { grid.move(-1, corner_of(turn % 2)) }
+  count_old_entries(grid, List.filled_by(grid.cells.count() - 2, index => index + 2))
+}
+
+type GroupSize = Int where 1 <= it <= 40
+type Handle = Int where 0 <= it < 3
+type Event = drive(GroupSize, Tile, Handle) | wait(u16) | begin_search(Handle) | end_search
+
+test "old entries last while a search needs them, and then go, though nobody returns or sweeps" (
+  events: List<Event>,
+) with Stripes = new(plain) {
+  grids = List.filled_by(3, _ => Grid.open())
+  var tiles = List.filled(40, 0), left = 0
+  for rider, tile in tiles { grids[0].add(rider, corner_of(tile)) }
+
+  // Each search is paired with how many entries had been left before it began.
+  var searches = List<(Pin, Int)>()
+  for event in events {
+    match event {
+      :drive(riders, tile, handle) => for rider in 0..riders {
+        grids[handle].move(rider, corner_of(tile))
+        left += Int(replace(edit tiles[rider], tile) != tile)
+      }
+      :wait(micros) => sim.sleep(1us * micros / 8)
+      :begin_search(handle) => searches.push((stalled_search(grids[handle]), left))
+      :end_search => if not searches.is_empty() { _ = searches.remove(0) }
+    }
+
+    if event is :drive(_, _, _) and not searches.is_empty() {
+      expect count_old_entries(grids[0], List.filled_by(15 * 15, tile => tile))
+        >= left - searches[0].1
+    }
+  }
+
+  searches.clear()
+  expect old_entries_after_a_few_moves() == 0
+}
+
+test "so do those that a slow search has held back in every cell" with Stripes = new(plain) {
+  grid = Grid.open()
+  for rider in 0..3 { grid.add(rider, corner_of(0)) }
+  search = stalled_search(Grid.open())
+  for tile in 1..15 * 15 {
+    for rider in 0..3 { grid.move(rider, corner_of(tile)) }
+    sim.sleep(1ms)
+  }
+
+  expect count_old_entries(grid, List.filled_by(15 * 15, tile => tile)) == 3 * (15 * 15 - 1)
+  _ = take search
+  expect old_entries_after_a_few_moves() == 0
+}
+
 test "the sweeps that moves make spare a search's entries, with a horizon that's new or was kept" {
   tick = each(1us, 30us, 1ms)
   clock = TickingClock { readings_per_tick: 1, tick }
