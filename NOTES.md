@@ -24,6 +24,8 @@
     back, and its first release is never refused.
 15. A handle from a map of another layout never changes this map, or ends more than the isolated
     task that used it.
+16. Without sweeps, the memory for old entries doesn't grow with the number of cells that a group
+    has left behind.
 
 ## Other rules
 - A map's points run from 0 up to its width and height, leaving those out. A position or a search's
@@ -63,7 +65,10 @@
   was removed.
 - A sighting, an offer or an ended claim from before a rider was removed or signed off doesn't work
   after they're added again.
-- A handle from a map of another layout panics in every call that reaches the map. One that's refused
-  for its arguments alone, or that asks for no riders, is answered as it would be on its own map.
+- A handle from a map of another layout panics in every call that reaches the map. One that's
+  refused for its arguments alone, or that asks for no riders, is answered as it would be on its own
+  map.
+- Old entries that no search needs are removed a few milliseconds later, as any rider who is free or
+  on offer crosses to another cell. While none does, what's left stays until a `sweep`.
 - A call whose task is stopped partway, as by a limit on its time, may still take effect later, and
   can leave a few dozen bytes behind. A stopped search holds no old entries back.

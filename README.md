@@ -46,7 +46,7 @@ fn main() {
 | `offer_nearest(center, radius, answer_time, left_out)` | Does that for the nearest rider whose id isn't in the list `left_out`, which is optional. It chooses as `claim_nearest` does. |
 | `accept(offer)` | Turns an open offer into a claim, wherever the rider is now. |
 | `decline(offer)` | Frees the rider of an open offer. That's also how to withdraw it. |
-| `sweep()` | Removes the old entries that no search needs. Moves do that too, so it's optional. |
+| `sweep()` | Removes the old entries that no search needs. Moves between cells do that too, all over the map, so it's optional. |
 
 Positions are whole numbers on a flat map, whose sides can be up to 2^30. A call that's refused
 fails with a `Refusal`, and changes nothing.
@@ -72,15 +72,18 @@ offers, which some riders decline and some never answer. Build it with
 
 ## How it works
 - **Locks.** The state is a list of stripes, each locked by itself: one for each cell, 64 that
-  record which cell each rider is in, 16 that record the searches under way, and one for each block
-  of 64 cells (stripes.stet). Searches share a cell's lock. In a list of over 128, Stet's runtime
-  may give several stripes the same lock. Today it does that for those that are 256 apart. The
-  package leaves that to the runtime, and is to have no locks of its own.
+  record which cell each rider is in, 16 *lanes* that record the searches under way, and one for
+  each block of 64 cells (stripes.stet). Searches share a cell's lock. In a list of over 128, Stet's
+  runtime may give several stripes the same lock. Today it does that for those that are 256 apart.
+  The package leaves that to the runtime, and is to have no locks of its own.
 - **Moves.** A move inside a cell takes only that cell's lock. A move to another cell is a few steps
   that any thread can finish, so a thread that stalls between them holds nobody up (trips.stet).
 - **Old entries.** Such a move leaves an old entry, marked with the time, until every search that
   began by then has ended (old_entries.stet, searches.stet). A search that comes across one looks
   up where the rider is now.
+- **Sweeps.** A cell that gets an old entry books a sweep for 2 ms later, and the mover's lane keeps
+  a reminder (reminders.stet). Moves that leave old entries also sweep the cells that are due, in
+  every lane, one cell at a time. So the memory comes back even if nobody returns there.
 - **Searches** widen ring by ring until no cell could have a nearer rider (tiles.stet), and keep one
   entry for each rider (shortlist.stet). They pass over the cells that a block says are empty
   (marks.stet).
@@ -118,9 +121,12 @@ A `sign_off` costs about what a `remove` does, and up to twice that for a rider 
 offer.
 
 Choose cells so that your busiest district covers a dozen or more, since threads in one cell compete
-for its lock. Don't make them much smaller than that: each takes about 90 bytes, and about 400 once
+for its lock. Don't make them much smaller than that: each takes about 90 bytes, and about 450 once
 riders have passed through it, and a move to another cell costs several times as much as one inside
 it. `new` makes every cell at once, and the program ends if they don't fit in memory.
+
+Old entries take memory only for a few milliseconds, or for as long as an earlier search runs.
+test/group_memory.stet drives 200 riders together through 40,000 cells with no `sweep`, in 23 MB.
 
 Four things are slower than you might expect:
 - The first search to reach a cell after offers there have run out pays 0.1 to 0.4 us for each.
@@ -216,6 +222,8 @@ dispatcher to end.
   returns has cleared no other search's record.
 - Only a sweep removes old entries. It goes by a check of all the searches under way, and removes
   only entries that are older than that check and than each of those searches.
+- Each old entry has a sweep booked that's late enough to remove it. A move that returns has given
+  its lane the reminder for any sweep that it booked. How the lane keeps those is only tested.
 
 ### Only tested
 - That a search misses no moving rider, that no rider has two dispatchers, and that sweeps spare
@@ -243,6 +251,8 @@ dispatcher to end.
   that whole calls, `within` included, give a plain table's answers and refusals
   (tests/model.tests).
 - Quadtrees, by themselves (quadtree.tests, cell.tests) and through a `Grid` (tests/crowds.tests).
+- That old entries go with no `sweep`, wherever they were left and by whichever handle
+  (rider_grid.tests, reminders.tests), and that their memory comes back (test/group_memory.stet).
 - That each call checks its `Grid`'s layout before it changes anything, and that its panic ends only
   an isolated task (rider_grid.tests, and in a built program test/wrong_map.stet).
 - That no call locks the whole map. stripes.tests stops each kind of call before every step, until

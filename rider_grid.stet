@@ -8,23 +8,24 @@ part offers, stripes, proofs/blocks, proofs/versions
 import ./cell { Cell, OutOfDate }
 import ./marks { Bit, Block, Mark, Notice, bit_of, block_side }
 import ./old_entries { OldEntries, OldEntry }
+import ./reminders { Due, Reminder }
 import ./rider { Change, Hold, Rider }
 import ./searches { Lane, Running }
 import ./shortlist { Entry, Shortlist }
 import ./tiles { Spot, Tiling, max_extent }
 import ./trips { AddressBook, Gate, Ticket, Trip }
 
-// The claims on these two functions say where each horizon comes from, so no others may pass one.
-claim never uses Stripes.sweep except [Grid.sweep]
-claim never uses Stripes.keep_horizon except [finish]
-claim never uses Stripes.leave_old_entry except [finish]
+// The claims on these functions say where each horizon comes from, so no others may pass one.
+claim never uses Stripes.sweep except [Grid.sweep, Grid.finish]
+claim never uses Stripes.keep_horizon except [Grid.finish]
+claim never uses Stripes.leave_old_entry except [Grid.finish]
 
 // And the claims on these say that an offer is lapsed only by a time that the clock has reached.
 claim never uses Stripes.lapse except [Grid.find_rider, Grid.remove]
 claim never uses Stripes.lapse_some except [read_lapsing]
 
 // An open trip is its rider's old entry, and only this function is proved not to close one early.
-claim never uses Stripes.close except [finish]
+claim never uses Stripes.close except [Grid.finish]
 
 // How many riders `claim_nearest` or `offer_nearest` asks for once it has failed to take one.
 const runners_up = 8
@@ -105,7 +106,7 @@ pub fn Grid.add(self, rider: Int, position: Point) fails Refusal uses Stripes, C
   ticket = Stripes.issue_ticket(@cell_of(spot), @layout) catch wrong { wrong.stop() }
   loop {
     adding = Stripes.begin_adding(home_key(rider), rider, spot, ticket)
-    if adding is some(trip) { return finish(trip, @lane) }
+    if adding is some(trip) { return @finish(trip) }
 
     // The id has an address, but it may be that of a rider who is on their way off the map.
     if @find_rider(rider) is not none {
@@ -125,7 +126,7 @@ pub fn Grid.move(self, rider: Int, position: Point) fails Refusal uses Stripes, 
     fail :unknown_rider(rider)
   }
 
-  finish(trip, @lane)
+  @finish(trip)
 }
 
 // Takes a free rider off the map. One who is claimed or on offer is refused as `claimed`, or they
@@ -140,7 +141,7 @@ pub fn Grid.remove(self, rider: Int) fails Refusal uses Stripes, Clock {
     none  // So it's tried again.
   })
 
-  finish((trip else fail :unknown_rider(rider)), @lane)
+  @finish(trip else fail :unknown_rider(rider))
 }
 
 // Takes a rider off the map whatever they're doing, and returns what `look_up` would have. An open
@@ -153,7 +154,7 @@ pub fn Grid.sign_off(self, rider: Int) -> Status fails Refusal uses Stripes, Clo
   // It answers with the rider as they left their cell, and only once their home knows of that.
   claim if succeeds {
     any Stripes.begin_signing_off(_, _, _) returned some(trip) {
-      result.describes(rider, trip.rider) and finish(trip, _) returned _
+      result.describes(rider, trip.rider) and Grid.finish(_, trip) returned _
     }
   }
 
@@ -168,7 +169,7 @@ pub fn Grid.sign_off(self, rider: Int) -> Status fails Refusal uses Stripes, Clo
 
   trip = @in_cell_of(rider, cell => Stripes.begin_signing_off(cell, rider, Clock.monotonic()))
     else fail :unknown_rider(rider)
-  finish(trip, @lane)
+  @finish(trip)
   status_of(rider, trip.rider)
 }
 
@@ -389,8 +390,8 @@ pub fn Grid.release(self, held: Claim) fails Refusal uses Stripes, Clock {
   }
 }
 
-// Removes every old entry that no search needs, and returns how many are left. Moves already do
-// that for the cells that they leave, so a program never has to call this.
+// Removes every old entry that no search needs, and returns how many are left. Moves between cells
+// already do that a moment later, all over the map, so a program never has to call this.
 pub fn Grid.sweep(self) -> Int uses Stripes, Clock {
   claim before Stripes.sweep(_, _, given) { find_horizon returned given }
 

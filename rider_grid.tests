@@ -1,6 +1,6 @@
 import sim
 import tasks
-import ./tests/helpers { TickingClock }
+import ./tests/helpers { TickingClock, race }
 
 // Five cells by four, of which the last column overhangs the map.
 const town = Layout { width: 45, height: 40, cell_side: 10 }
@@ -241,6 +241,21 @@ test "so do those that a slow search has held back in every cell" with Stripes =
   expect count_old_entries(grid, List.filled_by(15 * 15, tile => tile)) == 3 * (15 * 15 - 1)
   _ = take search
   expect old_entries_after_a_few_moves() == 0
+}
+
+test "and those of threads that leave the same cells, and sweep them, at once" {
+  clock = TickingClock { readings_per_tick: 1, tick: each(100us, 1ms) }
+  with Stripes = new(plain), Clock = take clock {
+    common = Grid.open()
+    for rider in 0..3 { common.add(rider, corner_of(2)) }
+    _ = race(3, thread => {
+      grid = if thread < 2 { common } else { Grid.open() }
+      for tile in [3, 2, 4, 0] { grid.move(thread, corner_of(tile)) }
+    })
+
+    Clock.readings += 100
+    expect old_entries_after_a_few_moves() == 0
+  }
 }
 
 test "the sweeps that moves make spare a search's entries, with a horizon that's new or was kept" {
@@ -485,7 +500,7 @@ test "a move that stalls at any step holds nobody up, and changes nothing when i
     held = try grid.claim_nearest(at(0, 0), 100)
     grid.move(1, at(6, 6))
 
-    finish(trip, grid.lane)
+    grid.finish(trip)
     expect grid.within(at(0, 0), 100).is_empty()
     grid.release(held)
     expect grid.within(at(0, 0), 100).map(sighting => sighting.position) == [at(6, 6)]
@@ -502,7 +517,7 @@ test "nor does a removal or an add that stalls" with Stripes = new(town) {
   expect grid.look_up(1) is none
 
   grid.add(1, at(6, 6))
-  for trip in [adding, removal] { finish(trip, grid.lane) }
+  for trip in [adding, removal] { grid.finish(trip) }
   expect grid.within(at(0, 0), 100).map(sighting => sighting.position) == [at(6, 6)]
 }
 
@@ -523,7 +538,7 @@ test "nor does a signing off that stalls, and it can't bring its ride back when 
 
   grid.release(held)
   if comes_back is :after_release { grid.add(1, at(6, 6)) }
-  finish(trip, grid.lane)
+  grid.finish(trip)
   expect grid.release(held) fails :already_released(1)
   expect grid.within(at(0, 0), 100).size == Int(comes_back is not :not_at_all)
 }
@@ -538,7 +553,7 @@ test "nor does a return that stalls with the ride on its way" with Stripes = new
   if each(false, true) { arrive_in(ticket.cell, trip) }
 
   grid.release(held)
-  finish(trip, grid.lane)
+  grid.finish(trip)
   expect grid.release(held) fails :already_released(1)
   expect grid.within(at(0, 0), 100).map(sighting => sighting.position) == [at(15, 5)]
 }
@@ -572,6 +587,9 @@ Meanwhile is Stripes {
     recent_horizon,
     keep_horizon,
     sweep,
+    remind,
+    due_sweeps,
+    cross_off,
     address,
     get,
     read_cell,

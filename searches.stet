@@ -1,5 +1,6 @@
 // The searches that are under way in one lane. Threads are dealt out over several lanes, so that
 // they don't all take one lock to begin and end a search.
+import ./reminders { Reminders }
 
 // Finding a horizon locks each lane in turn, so a lane goes on using one for this long.
 const horizon_life = 200us
@@ -13,6 +14,7 @@ pub type Lane {
   // No search of any lane, now or later, needs an old entry from before this time.
   pub readonly horizon: MonotonicTime = MonotonicTime.distant_past(),
   renew_at: MonotonicTime = MonotonicTime.distant_past(),
+  pub reminders: Reminders = Reminders(),
 }
   claim every search in @running { search.number < @searches_begun }
   claim every method except [keep_horizon] { @horizon == old @horizon }

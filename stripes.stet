@@ -38,6 +38,11 @@ port Stripes {
   keep_horizon(lane: Int, horizon: MonotonicTime, now: MonotonicTime)
   sweep(cell: Int, layout: Layout, horizon: MonotonicTime) -> Size fails WrongMap
 
+  // Coming back for the old entries in cells that riders have left.
+  remind(lane: Int, reminder: Reminder)
+  due_sweeps(lane: Int, horizon: MonotonicTime) -> Due
+  cross_off(lane: Int, end: Int)
+
   // Reading riders. A cell isn't read while it has an offer that was overdue when the search began.
   address(home: Int, layout: Layout, id: Int) -> Int? fails WrongMap
   get(cell: Int, id: Int) -> Rider?
@@ -85,7 +90,7 @@ port Stripes {
   arrive(cell: Int, trip: Trip, posted: Size) fails Unmarked
   record(home: Int, trip: Trip)
   close(stripe: Int, trip: Trip)
-  leave_old_entry(cell: Int, trip: Trip, now: MonotonicTime, horizon: MonotonicTime)
+  leave_old_entry(cell: Int, trip: Trip, now: MonotonicTime, horizon: MonotonicTime) -> Reminder?
 
   // Releasing the claim of a rider who has signed off, which their home keeps until they're back.
   end_ride(home: Int, id: Int, version: Int) -> ended | is_over | rider_is_back
@@ -108,6 +113,9 @@ type OnOffer { deadline: MonotonicTime }
 // Keeps a search in its lane. The cleanup runs even if a limit stops the search's task, which would
 // otherwise hold back every old entry for good.
 unique type Pin { lane: Int, number: Int } cleanup Stripes.end_search(lane, number)
+
+// Takes a cell's reminder to a lane, even if a limit stops the task. The cell won't give it again.
+unique type Errand { lane: Int, reminder: Reminder } cleanup Stripes.remind(lane, reminder)
 
 // A search that's under way. `moved` has the riders whose old entries it has come across.
 type Search { began: MonotonicTime, shortlist: Shortlist, moved: Set<Int> = Set() }
@@ -292,6 +300,10 @@ spec fn Stripe.old_entries(self) -> [OldEntry] {
   if @role is :cell(traffic) { traffic.old_entries.entries } else { [] }
 }
 
+spec fn Stripe.booked(self) -> MonotonicTime? {
+  if @role is :cell(traffic) { traffic.old_entries.booked } else { none }
+}
+
 spec fn Stripe.running(self) -> [Running] {
   if @role is :lane(padded) { padded.inside.running } else { [] }
 }
@@ -391,12 +403,23 @@ pub Stripe is Stripes {
   fn sweep(edit self, _cell: Int, layout: Layout, horizon: MonotonicTime) -> Size fails WrongMap {
     claim @has_checked(old self, layout, fails)
     claim @has_spared((old self).old_entries(), horizon)
+    claim if succeeds {
+      every entry in @old_entries() { entry.until >= horizon }
+    }
 
     @check_layout(layout)
     :cell(traffic) = edit @role else return 0
     traffic.old_entries.sweep(horizon)
     traffic.old_entries.entries.size
   }
+
+  fn remind(edit self, _lane: Int, reminder: Reminder) { @role.searches().reminders.add(reminder) }
+
+  fn due_sweeps(self, _lane: Int, horizon: MonotonicTime) -> Due {
+    @role.searches().reminders.due(horizon)
+  }
+
+  fn cross_off(edit self, _lane: Int, end: Int) { @role.searches().reminders.cross_off(end) }
 
   fn address(self, _home: Int, layout: Layout, id: Int) -> Int? fails WrongMap {
     claim @has_checked(self, layout, fails)
@@ -712,11 +735,11 @@ pub Stripe is Stripes {
 
   fn leave_old_entry(
     edit self,
-    _cell: Int,
+    cell: Int,
     trip: Trip,
     now: MonotonicTime,
     horizon: MonotonicTime,
-  ) {
+  ) -> Reminder? {
     claim @has_spared((old self).old_entries(), horizon)
     claim if (old self).open_trips().has(trip) and trip.old_spot is some(spot) {
       @old_entries().last() is some(entry)
@@ -725,11 +748,17 @@ pub Stripe is Stripes {
         and entry.until >= now
     }
 
-    if not @role.gate().close(trip) { return }
-    spot = trip.old_spot else return
+    claim if result is some(reminder) {
+      reminder.cell == cell and @booked() == reminder.after
+    } else {
+      @booked() == (old self).booked()
+    }
+
+    if not @role.gate().close(trip) { return none }
+    spot = try trip.old_spot
     :cell(traffic) = edit @role else panic("only a trip from a cell leaves an old entry")
     if traffic.old_entries.is_due_for_sweep(horizon) { traffic.old_entries.sweep(horizon) }
-    traffic.old_entries.add(trip.id, spot, now)
+    Reminder { cell, after: try traffic.old_entries.add(trip.id, spot, now) }
   }
 
   fn end_ride(edit self, _home: Int, id: Int, version: Int) -> Stripes.end_ride {
@@ -812,7 +841,7 @@ inline fn Role.gate(self) -> edit Gate {
 
 // Any thread may call this, any number of times. The trip is closed last, since until the address
 // has changed it's the only way to find the rider.
-fn finish(trip: Trip, lane: Int) {
+fn Grid.finish(self, trip: Trip) {
   // A search that begins after the old entry's time has to find the new entry.
   claim before Clock.monotonic() { trip.ticket is none or Stripes.arrive returned _ }
   claim before Stripes.close(_, _) { Stripes.record returned _ and trip.old_spot is none }
@@ -826,9 +855,15 @@ fn finish(trip: Trip, lane: Int) {
   claim Stripes.record(home_key(trip.id), trip) returned _
 
   // A horizon is good for ever, but only one that `find_horizon` found.
+  claim before Stripes.sweep(_, _, given) { find_horizon returned given }
   claim before Stripes.keep_horizon(_, kept, _) { find_horizon returned kept }
   claim before Stripes.leave_old_entry(_, _, _, given) {
     find_horizon returned given or Stripes.recent_horizon returned some(given)
+  }
+
+  // A sweep that a cell has booked is never forgotten.
+  claim after Stripes.leave_old_entry(_, _, _, _) returned some(reminder) {
+    Stripes.remind(@lane, reminder) called
   }
 
   if trip.ticket is some(ticket) { arrive_in(ticket.cell, trip) }
@@ -836,13 +871,42 @@ fn finish(trip: Trip, lane: Int) {
   if trip.old_spot is none { return Stripes.close(trip.from, trip) }
 
   now = Clock.monotonic()
-  horizon = Stripes.recent_horizon(lane, now) else {
+  horizon = Stripes.recent_horizon(@lane, now) else {
     found = find_horizon()
-    Stripes.keep_horizon(lane, found, now)
+
+    // If there's more to sweep, the next move finds no horizon either, and so carries on with that.
+    if @sweep_behind(found) { Stripes.keep_horizon(@lane, found, now) }
     found
   }
 
-  Stripes.leave_old_entry(trip.from, trip, now, horizon)
+  if Stripes.leave_old_entry(trip.from, trip, now, horizon) is some(reminder) {
+    errand = Errand { lane: @lane, reminder }
+    _ = take errand
+  }
+}
+
+// Sweeps a batch of the cells that are due in each lane, since a lane's own handles may never be
+// used again. Returns whether those were all of them.
+fn Grid.sweep_behind(self, horizon: MonotonicTime) -> Bool {
+  claim before Stripes.cross_off(lane, end) {
+    last Stripes.due_sweeps(lane, horizon) returned due
+      and end == due.end
+      and every cell in due.cells { Stripes.sweep(cell, _, horizon) returned _ }
+  }
+
+  var is_done = true
+  for lane in first_lane..first_cell {
+    due = Stripes.due_sweeps(lane, horizon)
+    if due.cells.is_empty() { continue }
+    for cell in due.cells {
+      _ = Stripes.sweep(cell, @layout, horizon) catch wrong { wrong.stop() }
+    }
+
+    Stripes.cross_off(lane, due.end)
+    if due.has_more { is_done = false }
+  }
+
+  is_done
 }
 
 // This and `Grid.apply_in` mark the cell if they have to, and then try again.
@@ -912,7 +976,7 @@ fn Grid.in_cell_of<T: Owned, E>(self, id: Int, act: fn(Int) -> T? fails E) -> T?
   loop {
     stripe = try (Stripes.address(home_key(id), @layout, id) catch wrong { wrong.stop() })
     if act(stripe) is some(answer) { return answer }
-    if Stripes.open_trip(stripe, id) is some(trip) { finish(trip, @lane) }
+    if Stripes.open_trip(stripe, id) is some(trip) { @finish(trip) }
   }
 }
 

@@ -123,6 +123,22 @@ test "nor for a signing off, or the release that follows it" {
   })
 }
 
+test "nor for a move that sweeps the cells behind it" {
+  route = [Point { x: 19_901, y: 19_900 }]
+  Grid.open().add(1, Point { x: 0, y: 0 })
+  Grid.open().add(2, route[0])
+  cores.each(2, thread => {
+    if thread == 1 { return move_when_asked(route) }
+
+    _calling = Calling {}
+    with Stripes = StepByStep {}, Clock = TickingClock { readings_per_tick: 1, tick: 1s } {
+      grid = Grid.open()
+      for column in 1..=2 { grid.move(1, Point { x: 250 * column, y: 0 }) }
+      expect Stripes.sweep(cell_key(0), wide_city, MonotonicTime.distant_past()) == 0
+    }
+  })
+}
+
 // Nor may one step hold the whole map. Keys with gaps between them could all be given one lock.
 test "each cell has a stripe of its own, next to the last one's" {
   stripes = new(wide_city)
@@ -165,6 +181,14 @@ StepByStep is Stripes {
   fn sweep(self, cell: Int, layout: Layout, horizon: MonotonicTime) -> Size fails WrongMap {
     Stripes.sweep(after_a_move(cell), layout, horizon)
   }
+
+  fn remind(self, lane: Int, reminder: Reminder) { Stripes.remind(after_a_move(lane), reminder) }
+
+  fn due_sweeps(self, lane: Int, horizon: MonotonicTime) -> Due {
+    Stripes.due_sweeps(after_a_move(lane), horizon)
+  }
+
+  fn cross_off(self, lane: Int, end: Int) { Stripes.cross_off(after_a_move(lane), end) }
 
   fn address(self, home: Int, layout: Layout, id: Int) -> Int? fails WrongMap {
     Stripes.address(after_a_move(home), layout, id)
@@ -242,7 +266,13 @@ StepByStep is Stripes {
 
   fn close(self, stripe: Int, trip: Trip) { Stripes.close(after_a_move(stripe), trip) }
 
-  fn leave_old_entry(self, cell: Int, trip: Trip, now: MonotonicTime, horizon: MonotonicTime) {
+  fn leave_old_entry(
+    self,
+    cell: Int,
+    trip: Trip,
+    now: MonotonicTime,
+    horizon: MonotonicTime,
+  ) -> Reminder? {
     Stripes.leave_old_entry(after_a_move(cell), trip, now, horizon)
   }
 

@@ -57,7 +57,8 @@ fn block_hides_nothing(
       :lapse(id, now) => _ = cell.lapse(first_cell, id, now)
       :lapse_some(now) => cell.lapse_some(first_cell, now)
       :begin_moving(id, spot, ticket) => _ = cell.begin_moving(first_cell, id, spot, ticket)
-      :leave_old_entry(trip, now, horizon) => cell.leave_old_entry(first_cell, trip, now, horizon)
+      :leave_old_entry(trip, now, horizon) =>
+        _ = cell.leave_old_entry(first_cell, trip, now, horizon)
       :unmark => if cell.unmark(first_cell) is some(notice) { notices.push(notice) }
       :post(pick) => if notices.get(pick) is some(notice) {
         block.post(bit, notice)

@@ -76,7 +76,7 @@ fn main() {
     return io.save("{skip_file}", "this system doesn't say how much memory a program has used")
   }
 
-  check_memory(20_000, 0, 10_000_000)
   check_memory(20_000, 2, 10_000_000)
+  check_memory(20_000, 0, 10_000_000)
   check_memory(50_000, 0, 40_000_000)
 }
