@@ -51,9 +51,15 @@ fn main() {
 Positions are whole numbers on a flat map, whose sides can be up to 2^30. A call that's refused
 fails with a `Refusal`, and changes nothing.
 
-An offer that isn't answered lapses by itself: its rider is free from the deadline on, which is a
-time on `Clock.monotonic()`. `accept` and `decline` then fail with `already_ended`, as they do for
-any offer that has ended, so be ready for that whenever you answer one.
+**A claim never expires, even if its dispatcher has stopped.** If a task is ended by a panic or a
+limit while it holds a rider, or partway through a claim or a release, the rider may stay claimed.
+The map can't tell that from a real ride. To free them, `look_up` the rider and `release` the claim
+that it gives. If they've signed off, `add` them first.
+
+An offer that isn't answered lapses by itself, even if its dispatcher has stopped: its rider is free
+from the deadline on, which is a time on `Clock.monotonic()`. `accept` and `decline` then fail with
+`already_ended`, as they do for any offer that has ended, so be ready for that whenever you answer
+one.
 
 A rider who signs off during a ride is off the map at once, and their dispatcher releases the claim
 as usual. If they're added before that, they come back still claimed, on the same ride: they can
@@ -251,6 +257,7 @@ dispatcher to end.
   that whole calls, `within` included, give a plain table's answers and refusals
   (tests/model.tests).
 - Quadtrees, by themselves (quadtree.tests, cell.tests) and through a `Grid` (tests/crowds.tests).
+- That a stopped dispatcher's claim lasts, and that its offer lapses (tests/stopped.tests).
 - That old entries go with no `sweep`, wherever they were left and by whichever handle
   (rider_grid.tests, reminders.tests), and that their memory comes back (test/group_memory.stet).
 - That each call checks its `Grid`'s layout before it changes anything, and that its panic ends only
