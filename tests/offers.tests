@@ -236,3 +236,17 @@ test "thousands at one point are left out, are all put on offer, and all lapse" 
   expect grid.nearest(passenger, 3, 500).map(sighting => sighting.rider) == [1, 2, 3]
   expect listed(grid) == everyone
 }
+
+test "a removal is refused in the same words for an offer and for a claim" {
+  grid = four_riders()
+  _ = offer_to(grid, 1)
+  _ = try grid.claim(sight(grid, 2))
+  for rider in 1..=2 {
+    expect grid.remove(rider) fails refusal
+      and refusal == :claimed(rider)
+      and "{refusal}" == "rider {rider} can't be removed while they're claimed or on offer"
+  }
+
+  sim.sleep(15s)
+  grid.remove(1)
+}
