@@ -62,7 +62,11 @@ test "random calls get the plain table's answers" (
         7 => if not riders.has(id) {
           expect grid.remove(id) fails :unknown_rider(_)
         } else if not riders[id].is_free() {
-          expect grid.remove(id) fails :claimed(_)
+          // However they came to be held, the words have to be true of them.
+          held_as = if riders[id].is_claimed { "claimed" } else { "on offer" }
+          expect grid.remove(id) fails refusal
+            and refusal is :claimed(_)
+            and "{refusal}".contains(held_as)
         } else {
           grid.remove(id)
           riders.swap_remove(id)
