@@ -77,7 +77,7 @@ Refusal is Shown {
       :off_map(point) => "({point.x}, {point.y}) is off the map"
       :unknown_rider(rider) => "rider {rider} isn't on the map"
       :already_added(rider) => "rider {rider} is already on the map"
-      :claimed(rider) => "rider {rider} can't be removed until they're released"
+      :claimed(rider) => "rider {rider} can't be removed while they're claimed or on offer"
       :already_released(rider) => "this claim on rider {rider} has already ended"
       :bad_answer_time(time) => "an offer has to last over 0s and at most 24 hours, and not {time}"
       :already_ended(rider) => "this offer to rider {rider} has already ended"
