@@ -131,7 +131,8 @@ for its lock. Don't make them much smaller than that: each takes about 90 bytes,
 riders have passed through it, and a move to another cell costs several times as much as one inside
 it. `new` makes every cell at once, and the program ends if they don't fit in memory.
 
-Old entries take memory only for a few milliseconds, or for as long as an earlier search runs.
+While riders go on crossing between cells, an old entry takes memory only for a few milliseconds, or
+for as long as an earlier search runs. That costs up to 0.2 us for each cell that's swept.
 test/group_memory.stet drives 200 riders together through 40,000 cells with no `sweep`, in 23 MB.
 
 Four things are slower than you might expect:
