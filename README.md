@@ -87,7 +87,7 @@ offers, which some riders decline and some never answer. Build it with
 - **Old entries.** Such a move leaves an old entry, marked with the time, until every search that
   began by then has ended (old_entries.stet, searches.stet). A search that comes across one looks
   up where the rider is now.
-- **Sweeps.** A cell that gets an old entry books a sweep for 2 ms later, and the mover's lane keeps
+- **Sweeps.** A cell that gets an old entry books a sweep for 5 ms later, and the mover's lane keeps
   a reminder (reminders.stet). Moves that leave old entries also sweep the cells that are due, in
   every lane, one cell at a time. So the memory comes back even if nobody returns there.
 - **Searches** widen ring by ring until no cell could have a nearer rider (tiles.stet), and keep one

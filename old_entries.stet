@@ -8,7 +8,7 @@ import ./tiles { Spot }
 const least_batch = 16
 
 // One booked sweep covers the entries of this long, so that a busy cell seldom needs another.
-const booking_life = 2ms
+const booking_life = 5ms
 
 // By the time `until`, the rider who was at `spot` could be found in their next cell. So the entry
 // is needed only by searches that began at that time or earlier.

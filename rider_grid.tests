@@ -244,7 +244,7 @@ test "so do those that a slow search has held back in every cell" with Stripes =
 }
 
 test "and those of threads that leave the same cells, and sweep them, at once" {
-  clock = TickingClock { readings_per_tick: 1, tick: each(100us, 1ms) }
+  clock = TickingClock { readings_per_tick: 1, tick: each(100us, 500us, 3ms) }
   with Stripes = new(plain), Clock = take clock {
     common = Grid.open()
     for rider in 0..3 { common.add(rider, corner_of(2)) }

@@ -2,8 +2,9 @@
 // they don't all take one lock to begin and end a search.
 import ./reminders { Reminders }
 
-// Finding a horizon locks each lane in turn, so a lane goes on using one for this long.
-const horizon_life = 200us
+// Finding a horizon locks each lane in turn, and so does looking for the sweeps that it makes due.
+// So a lane goes on using one for this long.
+const horizon_life = 1ms
 
 pub data Running { number: Int, began: MonotonicTime }
 

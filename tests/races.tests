@@ -81,7 +81,7 @@ test "sweeps don't take an old entry from a search that needs it" {
 }
 
 test "nor do the sweeps that moves make, with a horizon that's new or was kept" {
-  clock = TickingClock { readings_per_tick: 1, tick: each(70us, 1ms) }
+  clock = TickingClock { readings_per_tick: 1, tick: each(70us, 350us, 1ms, 5ms) }
   with rider_grid.Stripes = rider_grid.new(street), Clock = take clock {
     for rider in 1..=2 { Grid.open().add(rider, at(25)) }
     _ = race(3, thread => {
