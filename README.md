@@ -133,7 +133,7 @@ it. `new` makes every cell at once, and the program ends if they don't fit in me
 
 While riders go on crossing between cells, an old entry takes memory only for a few milliseconds, or
 for as long as an earlier search runs. That costs up to 0.2 us for each cell that's swept.
-test/group_memory.stet drives 200 riders together through 40,000 cells with no `sweep`, in 23 MB.
+bench/group.stet drives 200 riders together through 40,000 cells with no `sweep`, in 22 MB.
 
 Four things are slower than you might expect:
 - The first search to reach a cell after offers there have run out pays 0.1 to 0.4 us for each.
@@ -260,7 +260,7 @@ dispatcher to end.
 - Quadtrees, by themselves (quadtree.tests, cell.tests) and through a `Grid` (tests/crowds.tests).
 - That a stopped dispatcher's claim lasts, and that its offer lapses (tests/stopped.tests).
 - That old entries go with no `sweep`, wherever they were left and by whichever handle
-  (rider_grid.tests, reminders.tests), and that their memory comes back (test/group_memory.stet).
+  (rider_grid.tests, reminders.tests), and that their memory comes back (test/group_memory.sh).
 - That each call checks its `Grid`'s layout before it changes anything, and that its panic ends only
   an isolated task (rider_grid.tests, and in a built program test/wrong_map.stet).
 - That no call locks the whole map. stripes.tests stops each kind of call before every step, until

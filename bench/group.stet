@@ -1,15 +1,13 @@
-// Drives a group of riders together through every cell, with no sweep, and checks the peak of the
-// program's memory. A peak never falls, so the run that's allowed the most goes last.
+// Drives a group of riders together through every cell, with no sweep, and prints the peak of the
+// program's memory in bytes. Its arguments are the map's side, and how many threads search it.
 import cores
 import io
 import rider_grid { Grid, Layout, Point }
 
 const cell_side = 250
 const group_size = 200
-const status_file: Path = "/proc/self/status"
 
 data Missed { listed: Int }
-data TooMuchMemory { side: Int, searchers: Int, peak: Int }
 
 type Roster { is_driving: Bool = true }
 
@@ -44,7 +42,7 @@ fn expect_everyone(grid: Grid) {
 
 // `Process.resource_usage` would count the memory of whatever started this program.
 fn peak_bytes() -> Int {
-  for line in io.read_text(status_file).lines() {
+  for line in io.read_text("/proc/self/status").lines() {
     if line.words().list() is ["VmHWM:", number, "kB"] and number.to_int() is some(kilobytes) {
       return kilobytes * 1024
     }
@@ -53,7 +51,9 @@ fn peak_bytes() -> Int {
   panic("a process's status has its peak")
 }
 
-fn check_memory(side: rider_grid.Extent, searchers: Int, most_bytes: Int) {
+fn main() {
+  [some(side), some(searchers)] =
+    Env.args().map(arg => arg.to_int()) else panic("give the map's side and a number of searchers")
   layout = Layout { width: side, height: side, cell_side }
   with rider_grid.Stripes = rider_grid.new(layout), Office = Roster {} {
     for rider in 0..group_size { Grid.open().add(rider, Point { x: 0, y: 0 }) }
@@ -66,17 +66,5 @@ fn check_memory(side: rider_grid.Extent, searchers: Int, most_bytes: Int) {
     expect_everyone(Grid.open())
   }
 
-  peak = peak_bytes()
-  if peak >= most_bytes { fail TooMuchMemory { side, searchers, peak } }
-  Console.print("a side of {side} and {searchers} searchers: at most {peak / 1000} KB")
-}
-
-fn main() {
-  if not io.exists(status_file) and Env.get("SKIP_FILE") is some(skip_file) {
-    return io.save("{skip_file}", "this system doesn't say how much memory a program has used")
-  }
-
-  check_memory(20_000, 2, 10_000_000)
-  check_memory(20_000, 0, 10_000_000)
-  check_memory(50_000, 0, 40_000_000)
+  Console.print("{peak_bytes()}")
 }
