@@ -1,13 +1,9 @@
 import sim
 import tasks
-import ./tests/helpers { TickingClock, race }
+import ./tests/helpers { TickingClock, at, city, ids, race }
 
 // Five cells by four, of which the last column overhangs the map.
 const town = Layout { width: 45, height: 40, cell_side: 10 }
-
-fn at(x: Int, y: Int) -> Point { Point { x, y } }
-
-fn ids(sightings: [Sighting]) -> List<Int> { sightings.map(sighting => sighting.rider) }
 
 test "a rider across a boundary can be nearer than one in the same cell" with Stripes = new(town) {
   grid = Grid.open()
@@ -557,8 +553,6 @@ test "nor does a return that stalls with the ride on its way" with Stripes = new
   expect grid.release(held) fails :already_released(1)
   expect grid.within(at(0, 0), 100).map(sighting => sighting.position) == [at(15, 5)]
 }
-
-const city = Layout { width: 20_000, height: 20_000, cell_side: 250 }
 
 // Stands between a dispatch and the map, and makes some moves just before its first try at a claim.
 type Meanwhile { grid: Grid, moves: List<(Int, Point)> }

@@ -2,9 +2,7 @@
 // go on once another thread has made a whole move. So a hold from one step to the next fails in
 // every run: an `atomic` block doesn't compile around such a stop, and any other lock deadlocks.
 import cores
-import ./tests/helpers { TickingClock }
-
-const wide_city = Layout { width: 20_000, height: 20_000, cell_side: 250 }
+import ./tests/helpers { TickingClock, city }
 
 type Turns { asked: Int = 0, moved: Int = 0, is_over: Bool = false }
 
@@ -35,7 +33,7 @@ fn move_when_asked(route: [Point]) {
   }
 }
 
-with Stripes = new(wide_city), Handshake = Turns {}
+with Stripes = new(city), Handshake = Turns {}
 
 test "a move waits for neither a search nor a sweep to end" {
   passenger = Point { x: 1000, y: 1000 }
@@ -134,14 +132,14 @@ test "nor for a move that sweeps the cells behind it" {
     with Stripes = StepByStep {}, Clock = TickingClock { readings_per_tick: 1, tick: 1s } {
       grid = Grid.open()
       for column in 1..=2 { grid.move(1, Point { x: 250 * column, y: 0 }) }
-      expect Stripes.sweep(cell_key(0), wide_city, MonotonicTime.distant_past()) == 0
+      expect Stripes.sweep(cell_key(0), city, MonotonicTime.distant_past()) == 0
     }
   })
 }
 
 // Nor may one step hold the whole map. Keys with gaps between them could all be given one lock.
 test "each cell has a stripe of its own, next to the last one's" {
-  stripes = new(wide_city)
+  stripes = new(city)
   expect stripes.count(stripe => stripe.role is :unused_cell) == 80 * 80
   for tile in 0..80 * 80 {
     expect cell_key(tile) == first_cell + tile and stripes[cell_key(tile)].role is :unused_cell

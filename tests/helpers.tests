@@ -1,8 +1,45 @@
 import cores
-import rider_grid { Point, Sighting }
+import rider_grid { Grid, Layout, Offer, Point, Sighting }
 
-// Moves on by a `tick` at every `readings_per_tick` readings. The simulator's own clock stands
-// still while threads work, and then no old entry would ever be out of date.
+pub const city = Layout { width: 20_000, height: 20_000, cell_side: 250 }
+pub const passenger = Point { x: 1000, y: 1000 }
+pub const far_away = Point { x: 15_000, y: 15_000 }
+
+pub fn at(x: Int, y: Int) -> Point { Point { x, y } }
+
+// Puts riders 1 and 2 near the passenger, in that order.
+pub fn two_riders() -> Grid {
+  grid = Grid.open()
+  grid.add(1, at(1010, 1000))
+  grid.add(2, at(1000, 1100))
+  grid
+}
+
+// Rider 3 is exactly 500 from the passenger, and rider 4 is just beyond that.
+pub fn four_riders() -> Grid {
+  grid = two_riders()
+  grid.add(3, at(1300, 1400))
+  grid.add(4, at(1301, 1400))
+  grid
+}
+
+pub fn ids(sightings: [Sighting]) -> List<Int> { sightings.map(sighting => sighting.rider) }
+
+// The free riders around the passenger, nearest first.
+pub fn listed(grid: Grid, radius: Size = 500) -> List<Int> { ids(grid.within(passenger, radius)) }
+
+pub fn offer_nearest(grid: Grid, left_out: [Int] = []) -> Offer? {
+  grid.offer_nearest(passenger, 500, 15s, left_out)
+}
+
+pub fn expect_ended(grid: Grid, offer: Offer) {
+  expect grid.accept(offer) fails :already_ended(rider) and rider == offer.rider
+  expect grid.decline(offer) fails :already_ended(rider) and rider == offer.rider
+}
+
+// Moves on by a `tick` at every `readings_per_tick` readings. Unless something sleeps, a test's
+// own clock moves only once in hundreds of calls, so in a short race no old entry would get out of
+// date.
 pub locked type TickingClock {
   pub readings_per_tick: Int,
   pub tick: Duration = 1us,

@@ -1,27 +1,11 @@
-// Offers, one call at a time. The clock only moves when a test sleeps.
-import rider_grid { Claim, Grid, Layout, Offer, Point, Sighting }
+// Offers, one call at a time.
+import rider_grid { Claim, Grid, Offer, Sighting }
 import sim
-import ./helpers { places }
-
-const city = Layout { width: 20_000, height: 20_000, cell_side: 250 }
-const passenger = Point { x: 1000, y: 1000 }
-const far_away = Point { x: 15_000, y: 15_000 }
-
-with rider_grid.Stripes = rider_grid.new(city)
-
-fn at(x: Int, y: Int) -> Point { Point { x, y } }
-
-// Rider 3 is exactly 500 from the passenger, and rider 4 is just beyond that.
-fn four_riders() -> Grid {
-  grid = Grid.open()
-  for index, point in [at(1010, 1000), at(1000, 1100), at(1300, 1400), at(1301, 1400)] {
-    grid.add(index + 1, point)
-  }
-
-  grid
+import ./helpers {
+  at, city, expect_ended, far_away, four_riders, listed, offer_nearest, passenger, places,
 }
 
-fn listed(grid: Grid) -> List<Int> { grid.within(passenger, 500).map(sighting => sighting.rider) }
+with rider_grid.Stripes = rider_grid.new(city)
 
 fn sight(grid: Grid, rider: Int) -> Sighting {
   some(:free(sighting)) = grid.look_up(rider) else panic("rider {rider} isn't free")
@@ -30,15 +14,6 @@ fn sight(grid: Grid, rider: Int) -> Sighting {
 
 fn offer_to(grid: Grid, rider: Int) -> Offer {
   grid.offer(sight(grid, rider), 15s) else panic("rider {rider} was just sighted")
-}
-
-fn offer_nearest(grid: Grid, left_out: [Int] = []) -> Offer? {
-  grid.offer_nearest(passenger, 500, 15s, left_out)
-}
-
-fn expect_ended(grid: Grid, offer: Offer) {
-  expect grid.accept(offer) fails :already_ended(rider) and rider == offer.rider
-  expect grid.decline(offer) fails :already_ended(rider) and rider == offer.rider
 }
 
 test "an offer follows a rider who has moved since the sighting, and nobody else can take them" {

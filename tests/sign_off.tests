@@ -1,42 +1,11 @@
-// Signing off, one call at a time. The clock only moves when a test sleeps.
-import rider_grid { Claim, Grid, Layout, Offer, Point, Sighting }
+// Signing off, one call at a time.
+import rider_grid { Claim, Grid, Sighting }
 import sim
-
-const city = Layout { width: 20_000, height: 20_000, cell_side: 250 }
-const passenger = Point { x: 1000, y: 1000 }
-const far_away = Point { x: 15_000, y: 15_000 }
+import ./helpers {
+  at, city, expect_ended, far_away, four_riders, listed, offer_nearest, passenger, two_riders,
+}
 
 with rider_grid.Stripes = rider_grid.new(city)
-
-fn at(x: Int, y: Int) -> Point { Point { x, y } }
-
-// Rider 3 is exactly 500 from the passenger, and rider 4 is just beyond that.
-fn four_riders() -> Grid {
-  grid = Grid.open()
-  for index, point in [at(1010, 1000), at(1000, 1100), at(1300, 1400), at(1301, 1400)] {
-    grid.add(index + 1, point)
-  }
-
-  grid
-}
-
-fn two_riders() -> Grid {
-  grid = Grid.open()
-  grid.add(1, at(1010, 1000))
-  grid.add(2, at(1000, 1100))
-  grid
-}
-
-fn listed(grid: Grid, radius: Size = 500) -> List<Int> {
-  grid.within(passenger, radius).map(sighting => sighting.rider)
-}
-
-fn offer_nearest(grid: Grid) -> Offer? { grid.offer_nearest(passenger, 500, 15s) }
-
-fn expect_ended(grid: Grid, offer: Offer) {
-  expect grid.accept(offer) fails :already_ended(rider) and rider == offer.rider
-  expect grid.decline(offer) fails :already_ended(rider) and rider == offer.rider
-}
 
 fn expect_unknown(grid: Grid, rider: Int) {
   expect grid.look_up(rider) is none

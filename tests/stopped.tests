@@ -1,19 +1,13 @@
 // Dispatchers whose task is stopped while they hold a rider.
-import rider_grid { Grid, Layout, Point }
+import rider_grid
 import sim
 import tasks
-
-const city = Layout { width: 20_000, height: 20_000, cell_side: 250 }
-const passenger = Point { x: 1000, y: 1000 }
+import ./helpers { city, listed, passenger, two_riders }
 
 with rider_grid.Stripes = rider_grid.new(city)
 
-fn listed(grid: Grid) -> List<Int> { grid.within(passenger, 500).map(sighting => sighting.rider) }
-
 test "a stopped dispatcher's claim lasts until it's looked up and released, and its offer lapses" {
-  grid = Grid.open()
-  grid.add(1, Point { x: 1010, y: 1000 })
-  grid.add(2, Point { x: 1000, y: 1100 })
+  grid = two_riders()
   sim.allow_panics(2)
 
   expect tasks.isolated(() => {
