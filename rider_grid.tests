@@ -1,6 +1,8 @@
 import sim
 import tasks
-import ./tests/helpers { TickingClock, at, city, ids, race }
+import ./tests/helpers {
+  TickingClock, at, city, ids, listed, offer_nearest, passenger, race, two_riders,
+}
 
 // Five cells by four, of which the last column overhangs the map.
 const town = Layout { width: 45, height: 40, cell_side: 10 }
@@ -141,6 +143,20 @@ test "an old entry stays just while a search from before it runs" with Stripes =
   _ = take first
   expect grid.sweep() == 200
   _ = take second
+  expect grid.sweep() == 0
+}
+
+test "riders who are free or on offer leave old entries, and one who is claimed doesn't"
+    with Stripes = new(city) {
+  grid = two_riders()
+  grid.add(3, at(1000, 1200))
+  expect grid.claim_nearest(passenger, 500)?.rider == 1
+  expect offer_nearest(grid)?.rider == 2
+  for rider in 1..=3 { grid.move(rider, at(1300, 1400)) }
+  expect grid.sweep() == 2
+  expect listed(grid) == [3]
+
+  sim.sleep(1ms)
   expect grid.sweep() == 0
 }
 
@@ -453,6 +469,17 @@ test "whatever that layout is, only the call's own task ends, and the map is as 
   layout = Layout { width, height, cell_side }
   place = at(x % width, y % height)
   if layout != town { expect_only_a_panic(layout, call, place, place) }
+}
+
+test "a Grid from another map doesn't panic in a call that never reaches this one" {
+  stranger = with Stripes = new(Layout { width: 100, height: 100, cell_side: 10 }) { Grid.open() }
+  with Stripes = new(city) {
+    grid = two_riders()
+    expect stranger.add(3, passenger) fails :off_map(_)
+    expect stranger.nearest(at(5, 5), 0, 500).is_empty()
+    expect stranger.offer_nearest(at(5, 5), 500, 0s) fails :bad_answer_time(_)
+    expect listed(grid) == [1, 2]
+  }
 }
 
 test "a ride that ends in one city doesn't free the rider with that id in another" {

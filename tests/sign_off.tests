@@ -2,7 +2,7 @@
 import rider_grid { Claim, Grid, Sighting }
 import sim
 import ./helpers {
-  at, city, expect_ended, far_away, four_riders, listed, offer_nearest, passenger, two_riders,
+  at, city, expect_ended, far_away, four_riders, ids, listed, offer_nearest, passenger, two_riders,
 }
 
 with rider_grid.Stripes = rider_grid.new(city)
@@ -197,4 +197,34 @@ test "of thousands who are claimed at one point, only those who didn't sign off 
 
   for held in claims { grid.release(held) }
   expect listed(grid) == List.filled_by(2500, index => 2 * index + 1)
+}
+
+test "a rider who accepted an offer and comes back is still claimed at its deadline" {
+  grid = two_riders()
+  offer = try offer_nearest(grid)
+  held = grid.accept(offer)
+  _ = grid.sign_off(1)
+  grid.add(1, passenger)
+
+  sim.sleep(15s)
+  expect listed(grid) == [2]
+  expect_ended(grid, offer)
+  expect offer_nearest(grid, [2]) is none
+
+  grid.release(held)
+  expect offer_nearest(grid, [2]) is some(next) and next.rider == 1 and next.position == passenger
+}
+
+test "a rider who comes back on a ride is hidden in a crowd of thousands until it's released" {
+  grid = Grid.open()
+  for rider in 1..=5000 { grid.add(rider, passenger) }
+  held = try grid.claim_nearest(passenger, 500)
+  expect held.rider == 1
+  _ = grid.sign_off(1)
+  grid.add(1, passenger)
+  expect ids(grid.nearest(passenger, 3, 500)) == [2, 3, 4]
+
+  grid.release(held)
+  expect ids(grid.nearest(passenger, 3, 500)) == [1, 2, 3]
+  expect listed(grid).size == 5000
 }
