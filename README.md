@@ -85,7 +85,7 @@ offers, which some riders decline and some never answer. Build it with
 - **Moves.** A move inside a cell takes only that cell's lock. A move to another cell is a few steps
   that any thread can finish, so a thread that stalls between them holds nobody up (trips.stet).
 - **Old entries.** Such a move leaves an old entry, marked with the time, until every search that
-  began by then has ended (old_entries.stet, searches.stet). A search that comes across one looks
+  began by then has ended (old_entries.stet, lanes.stet). A search that comes across one looks
   up where the rider is now.
 - **Sweeps.** A cell that gets an old entry books a sweep for 5 ms later, and the mover's lane keeps
   a reminder (reminders.stet). Moves that leave old entries also sweep the cells that are due, in

@@ -110,101 +110,8 @@ type Unmarked { block: Int, bit: Bit, stamp: Size }
 // The rider can't be removed, unless this deadline has come.
 type OnOffer { deadline: MonotonicTime }
 
-// Keeps a search in its lane. The cleanup runs even if a limit stops the search's task, which would
-// otherwise hold back every old entry for good.
-unique type Pin { lane: Int, number: Int } cleanup Stripes.end_search(lane, number)
-
 // Takes a cell's reminder to a lane, even if a limit stops the task. The cell won't give it again.
 unique type Errand { lane: Int, reminder: Reminder } cleanup Stripes.remind(lane, reminder)
-
-// A search that's under way. `moved` has the riders whose old entries it has come across.
-type Search { began: MonotonicTime, shortlist: Shortlist, moved: Set<Int> = Set() }
-
-// Whether it's the same search, further on, and has forgotten nobody.
-spec fn Search.carries_on(self, before: Search) -> Bool {
-  @began == before.began
-    and @shortlist.carries_on(before.shortlist)
-    and @moved.has_all(before.moved)
-}
-
-// Whether it has everyone whom the cells that were read so far have noted.
-spec fn Search.has_every_note(self) -> Bool {
-  every Stripes.read_cell(_, reader) returned _ { @moved.has_all(reader.moved) }
-}
-
-spec fn Search.has_noted(self, rider: Int, spot: Spot) -> Bool {
-  @moved.has(rider) or spot.squared_distance(@shortlist.center) > @shortlist.reach
-}
-
-fn Search.note_old_entry(edit self, rider: Int, spot: Spot) {
-  if @shortlist.reaches(spot) { @moved.add(rider) }
-}
-
-// Until a trip is closed, the trip itself is the rider's old entry.
-inline fn Search.note_open_trips(edit self, gate: Gate) {
-  claim @has_only_added_notes(old self)
-  claim every trip in gate.open_trips() {
-    if trip.old_spot is some(spot) { @has_noted(trip.id, spot) }
-  }
-
-  gate.each_open_trip(trip => {
-    if trip.old_spot is some(spot) { @note_old_entry(trip.id, spot) }
-  })
-}
-
-inline fn Search.note_old_entries(edit self, entries: [OldEntry]) {
-  claim @has_only_added_notes(old self)
-  claim every entry in entries { @has_noted(entry.rider, entry.spot) }
-
-  for entry in entries { @note_old_entry(entry.rider, entry.spot) }
-}
-
-spec fn Search.has_only_added_notes(self, before: Search) -> Bool {
-  @began == before.began and @shortlist == before.shortlist and @moved.has_all(before.moved)
-}
-
-// What a search has heard from the last few blocks. Passing over a cell is as good as having read
-// it when its block was asked, so an answer lasts for the whole search.
-type BlocksRead { names: [Int; 16] = [0; 16], answers: [u64; 16] = [0; 16] }
-
-spec fn BlocksRead.answer_about(self, column: Size, row: Size) -> u64? {
-  at = row / block_side % 4 * 4 + column / block_side % 4
-  if @names[at] == 1 + row / block_side * max_extent + column / block_side {
-    @answers[at]
-  } else {
-    none
-  }
-}
-
-inline fn BlocksRead.is_worth_reading(
-  edit self,
-  cells: Tiling,
-  column: Size,
-  row: Size,
-  began: MonotonicTime,
-) -> Bool {
-  claim @answer_about(column, row) is some(answer)
-    and result == has_bit(answer, bit_of(column, row))
-
-  // An answer about any cell is one that it had already, or has just come from that cell's block.
-  claim every other_row in 0..cells.rows {
-    every other_column in 0..cells.columns {
-      if column < cells.columns and @answer_about(other_column, other_row) is some(answer) {
-        (old self).answer_about(other_column, other_row) == answer
-          or Stripes.read_block(block_key(cells, other_column, other_row)) returned answer
-      }
-    }
-  }
-
-  name = 1 + row / block_side * max_extent + column / block_side
-  at = row / block_side % 4 * 4 + column / block_side % 4
-  if @names[at] != name {
-    @names[at] = name
-    @answers[at] = Stripes.read_block(block_key(cells, column, row), began)
-  }
-
-  (@answers[at] >> bit_of(column, row)) & 1 != 0
-}
 
 // The fields here seldom change, so each core keeps the whole list in its cache. Whatever changes
 // often is in a box. A list has one type of item, so the other roles have an empty `cell`.
