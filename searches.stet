@@ -213,46 +213,3 @@ inline fn sightings_from(take shortlist: Shortlist, radius: ProofOnly<Size>) -> 
 fn sighting_of(entry: Entry) -> Sighting {
   Sighting { rider: entry.rider, position: entry.spot.point(), version: entry.version }
 }
-
-// What a search has heard from the last few blocks. Passing over a cell is as good as having read
-// it when its block was asked, so an answer lasts for the whole search.
-type BlocksRead { names: [Int; 16] = [0; 16], answers: [u64; 16] = [0; 16] }
-
-spec fn BlocksRead.answer_about(self, column: Size, row: Size) -> u64? {
-  at = row / block_side % 4 * 4 + column / block_side % 4
-  if @names[at] == 1 + row / block_side * max_extent + column / block_side {
-    @answers[at]
-  } else {
-    none
-  }
-}
-
-inline fn BlocksRead.is_worth_reading(
-  edit self,
-  cells: Tiling,
-  column: Size,
-  row: Size,
-  began: MonotonicTime,
-) -> Bool {
-  claim @answer_about(column, row) is some(answer)
-    and result == has_bit(answer, bit_of(column, row))
-
-  // An answer about any cell is one that it had already, or has just come from that cell's block.
-  claim every other_row in 0..cells.rows {
-    every other_column in 0..cells.columns {
-      if column < cells.columns and @answer_about(other_column, other_row) is some(answer) {
-        (old self).answer_about(other_column, other_row) == answer
-          or Stripes.read_block(block_key(cells, other_column, other_row)) returned answer
-      }
-    }
-  }
-
-  name = 1 + row / block_side * max_extent + column / block_side
-  at = row / block_side % 4 * 4 + column / block_side % 4
-  if @names[at] != name {
-    @names[at] = name
-    @answers[at] = Stripes.read_block(block_key(cells, column, row), began)
-  }
-
-  (@answers[at] >> bit_of(column, row)) & 1 != 0
-}

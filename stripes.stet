@@ -110,9 +110,6 @@ type Unmarked { block: Int, bit: Bit, stamp: Size }
 // The rider can't be removed, unless this deadline has come.
 type OnOffer { deadline: MonotonicTime }
 
-// Takes a cell's reminder to a lane, even if a limit stops the task. The cell won't give it again.
-unique type Errand { lane: Int, reminder: Reminder } cleanup Stripes.remind(lane, reminder)
-
 // The fields here seldom change, so each core keeps the whole list in its cache. Whatever changes
 // often is in a box. A list has one type of item, so the other roles have an empty `cell`.
 locked type Stripe { layout: PackedLayout, role: Role, cell: Cell = Cell() }
@@ -744,191 +741,4 @@ inline fn Role.gate(self) -> edit Gate {
     :home(home) => home.gate
     else => panic("a ticket or a trip came from here")
   }
-}
-
-// Any thread may call this, any number of times. The trip is closed last, since until the address
-// has changed it's the only way to find the rider.
-fn Grid.finish(self, trip: Trip) {
-  // A search that begins after the old entry's time has to find the new entry.
-  claim before Clock.monotonic() { trip.ticket is none or Stripes.arrive returned _ }
-  claim before Stripes.close(_, _) { Stripes.record returned _ and trip.old_spot is none }
-  claim before Stripes.leave_old_entry(_, _, now, _) {
-    Clock.monotonic returned now and Stripes.record returned _
-  }
-
-  claim before Stripes.arrive(cell, arriving, _) { arriving == trip and trip.ticket?.cell == cell }
-
-  // It doesn't return until the rider's own home has been told.
-  claim Stripes.record(home_key(trip.id), trip) returned _
-
-  // A horizon is good for ever, but only one that `find_horizon` found.
-  claim before Stripes.sweep(_, _, given) { find_horizon returned given }
-  claim before Stripes.keep_horizon(_, kept, _) { find_horizon returned kept }
-  claim before Stripes.leave_old_entry(_, _, _, given) {
-    find_horizon returned given or Stripes.recent_horizon returned some(given)
-  }
-
-  // A sweep that a cell has booked is never forgotten.
-  claim after Stripes.leave_old_entry(_, _, _, _) returned some(reminder) {
-    Stripes.remind(@lane, reminder) called
-  }
-
-  if trip.ticket is some(ticket) { arrive_in(ticket.cell, trip) }
-  Stripes.record(home_key(trip.id), trip)
-  if trip.old_spot is none { return Stripes.close(trip.from, trip) }
-
-  now = Clock.monotonic()
-  horizon = Stripes.recent_horizon(@lane, now) else {
-    found = find_horizon()
-
-    // If there's more to sweep, the next move finds no horizon either, and so carries on with that.
-    if @sweep_behind(found) { Stripes.keep_horizon(@lane, found, now) }
-    found
-  }
-
-  if Stripes.leave_old_entry(trip.from, trip, now, horizon) is some(reminder) {
-    errand = Errand { lane: @lane, reminder }
-    _ = take errand
-  }
-}
-
-// Sweeps a batch of the cells that are due in each lane, since a lane's own handles may never be
-// used again. Returns whether those were all of them.
-fn Grid.sweep_behind(self, horizon: MonotonicTime) -> Bool {
-  claim before Stripes.cross_off(lane, end) {
-    last Stripes.due_sweeps(lane, horizon) returned due
-      and end == due.end
-      and every cell in due.cells { Stripes.sweep(cell, _, horizon) returned _ }
-  }
-
-  var is_done = true
-  for lane in first_lane..first_cell {
-    due = Stripes.due_sweeps(lane, horizon)
-    if due.cells.is_empty() { continue }
-    for cell in due.cells {
-      _ = Stripes.sweep(cell, @layout, horizon) catch wrong { wrong.stop() }
-    }
-
-    Stripes.cross_off(lane, due.end)
-    if due.has_more { is_done = false }
-  }
-
-  is_done
-}
-
-// This and `Grid.apply_in` mark the cell if they have to, and then try again.
-inline fn arrive_in(cell: Int, trip: Trip) {
-  claim before Stripes.arrive(_, _, posted) {
-    posted == 0 or any Stripes.arrive(_, _, _) failed asked { was_posted(asked, posted) }
-  }
-
-  var posted: Size = 0
-  loop {
-    return Stripes.arrive(cell, trip, posted) catch Unmarked(unmarked) {
-      posted = unmarked.post()
-      continue
-    }
-  }
-}
-
-inline fn Grid.apply_in(self, cell: Int, id: Int, change: Change, seen_version: Int) -> Rider?
-    fails OutOfDate {
-  claim before Stripes.apply(_, _, _, _, _, posted) {
-    posted == 0
-      or any Stripes.apply(_, _, _, _, _, _) failed Unmarked(asked) { was_posted(asked, posted) }
-  }
-
-  var posted: Size = 0
-  loop {
-    return Stripes.apply(cell, @layout, id, change, seen_version, posted) catch refusal {
-      match refusal {
-        Unmarked(unmarked) => posted = unmarked.post()
-        WrongMap(wrong) => wrong.stop()
-        OutOfDate(stale) => fail stale
-      }
-
-      continue
-    }
-  }
-}
-
-spec fn was_posted(asked: Unmarked, stamp: Size) -> Bool {
-  stamp == asked.stamp and Stripes.post(asked.block, asked.bit, Notice { stamp }) returned _
-}
-
-fn Unmarked.post(self) -> Size {
-  Stripes.post(@block, @bit, Notice { stamp: @stamp })
-  @stamp
-}
-
-// Returns a time such that no search, now or later, needs an old entry from before it.
-//
-// The clock has to be read before the lanes. A search that joins its lane too late to be seen then
-// reads every cell after that time, when those entries' riders had all arrived.
-fn find_horizon() -> MonotonicTime {
-  claim before Clock.monotonic() { Stripes.earliest_search never called }
-  claim any Clock.monotonic() returned now { result <= now }
-  claim every key in first_lane..first_lane + lane_count {
-    any Stripes.earliest_search(asked, _) returned earliest { asked == key and result <= earliest }
-  }
-
-  var horizon = Clock.monotonic()
-  for lane in first_lane..first_cell { horizon = Stripes.earliest_search(lane, horizon) }
-  horizon
-}
-
-// Calls `act` with the key of the rider's cell, and returns its answer, or none if the rider isn't
-// on the map. `act` returns none if they've left that cell, and is then called with their next one.
-fn Grid.in_cell_of<T: Owned, E>(self, id: Int, act: fn(Int) -> T? fails E) -> T? fails E {
-  loop {
-    stripe = try (Stripes.address(home_key(id), @layout, id) catch wrong { wrong.stop() })
-    if act(stripe) is some(answer) { return answer }
-    if Stripes.open_trip(stripe, id) is some(trip) { @finish(trip) }
-  }
-}
-
-// Returns a rider as they are now. An offer that's overdue is lapsed first, and not just taken as
-// lapsed, or an `accept` that read the clock in time could still succeed afterward.
-fn Grid.find_rider(self, id: Int) -> Rider? {
-  claim before Stripes.lapse(_, lapsed, now) { lapsed == id and Clock.monotonic returned now }
-
-  // An offer that it returns was open at a time that it read.
-  claim if result is some(rider) and rider.hold is :offered(deadline) {
-    any Clock.monotonic() returned now { now < deadline }
-  }
-
-  @in_cell_of(id, cell => {
-    rider = try Stripes.get(cell, id)
-    :offered(deadline) = rider.hold else return rider
-    now = Clock.monotonic()
-    if now < deadline { rider } else { Stripes.lapse(cell, id, now) }
-  })
-}
-
-// Changes how a rider is held. Returns none if they've changed since that version, have gone, or
-// don't allow the change.
-fn Grid.apply(self, id: Int, last_seen: Point, change: Change, seen_version: Int) -> Rider? {
-  claim if result is some(rider) { Stripes.apply(id: id) returned some(rider) }
-  claim every Stripes.apply(_, _, tried, _, _, _) returned answer {
-    answer is none or (tried == id and answer == result)
-  }
-
-  @apply_on_map(id, last_seen, change, seen_version) catch OutOfDate(_) { none }
-}
-
-// Returns none only if the rider has gone. They're usually still in the cell where they were
-// `last_seen`, which saves asking their home.
-inline fn Grid.apply_on_map(
-  self,
-  id: Int,
-  last_seen: Point,
-  change: Change,
-  seen_version: Int,
-) -> Rider? fails OutOfDate {
-  if @spot_at(last_seen) is some(spot)
-      and @apply_in(@cell_of(spot), id, change, seen_version) is some(rider) {
-    return rider
-  }
-
-  @in_cell_of(id, cell => @apply_in(cell, id, change, seen_version))
 }
