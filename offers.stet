@@ -2,6 +2,7 @@
 //
 // Nothing happens at a deadline. The offer is *overdue* from then on, and the first call to come
 // across it lapses it, under its cell's lock. An answer takes that lock too, so only one succeeds.
+// This code runs between locks.
 part of rider_grid
 
 const longest_answer_time = 24h

@@ -1,9 +1,18 @@
 // A map of riders that many threads share. They move riders, search for the nearest free ones, and
 // claim them or offer them rides. No call locks the whole map.
+//
+// This file has the public types, and the calls that put a rider on the map, move them and take
+// them off. The module's other files are of two kinds:
+// - Under a lock: stripes.stet, which carries out the steps that steps.stet lists. It's built from
+//   the modules that are imported below, which know nothing of locks.
+// - Between locks, like this one: searches.stet, dispatch.stet, offers.stet and sweeps.stet have
+//   the other public calls, and following.stet, marking.stet and other_maps.stet what those share.
 
 pub module
 
-part dispatch, following, marking, offers, searches, stripes, sweeps, proofs/blocks, proofs/versions
+part steps, stripes
+part dispatch, following, marking, offers, other_maps, searches, sweeps
+part proofs/blocks, proofs/versions
 
 import ./cell { Cell, OutOfDate }
 import ./lanes { Lane, Running }
