@@ -88,7 +88,7 @@ offers, which some riders decline and some never answer. Build it with
   began by then has ended (old_entries.stet, lanes.stet). A search that comes across one looks
   up where the rider is now.
 - **Sweeps.** A cell that gets an old entry books a sweep for 5 ms later, and the mover's lane keeps
-  a reminder (reminders.stet). Moves that leave old entries also sweep the cells that are due, in
+  the booking (sweeps.stet). Moves that leave old entries also sweep the cells that are due, in
   every lane, one cell at a time. So the memory comes back even if nobody returns there.
 - **Searches** widen ring by ring until no cell could have a nearer rider (tiles.stet), and keep one
   entry for each rider (shortlist.stet). They pass over the cells that a block says are empty
@@ -230,7 +230,7 @@ dispatcher to end.
 - Only a sweep removes old entries. It goes by a check of all the searches under way, and removes
   only entries that are older than that check and than each of those searches.
 - Each old entry has a sweep booked that's late enough to remove it. A move that returns has given
-  its lane the reminder for any sweep that it booked. How the lane keeps those is only tested.
+  its lane any sweep that it booked. How the lane keeps those is only tested.
 
 ### Only tested
 - That a search misses no moving rider, that no rider has two dispatchers, and that sweeps spare
@@ -260,7 +260,7 @@ dispatcher to end.
 - Quadtrees, by themselves (quadtree.tests, cell.tests) and through a `Grid` (tests/crowds.tests).
 - That a stopped dispatcher's claim lasts, and that its offer lapses (tests/stopped.tests).
 - That old entries go with no `sweep`, wherever they were left and by whichever handle
-  (rider_grid.tests, reminders.tests), and that their memory comes back (test/group_memory.sh).
+  (rider_grid.tests, old_entries.tests), and that their memory comes back (test/group_memory.sh).
 - That each call checks its `Grid`'s layout before it changes anything, and that its panic ends only
   an isolated task (rider_grid.tests, and in a built program test/wrong_map.stet).
 - That no call locks the whole map. stripes.tests stops each kind of call before every step, until

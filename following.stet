@@ -45,33 +45,7 @@ fn Grid.finish(self, trip: Trip) {
   // It doesn't return until the rider's own home has been told.
   claim Stripes.record(home_key(trip.id), trip) returned _
 
-  // A horizon is good for ever, but only one that `find_horizon` found.
-  claim before Stripes.sweep(_, _, given) { find_horizon returned given }
-  claim before Stripes.keep_horizon(_, kept, _) { find_horizon returned kept }
-  claim before Stripes.leave_old_entry(_, _, _, given) {
-    find_horizon returned given or Stripes.recent_horizon returned some(given)
-  }
-
-  // A sweep that a cell has booked is never forgotten.
-  claim after Stripes.leave_old_entry(_, _, _, _) returned some(reminder) {
-    Stripes.remind(@lane, reminder) called
-  }
-
   if trip.ticket is some(ticket) { arrive_in(ticket.cell, trip) }
   Stripes.record(home_key(trip.id), trip)
-  if trip.old_spot is none { return Stripes.close(trip.from, trip) }
-
-  now = Clock.monotonic()
-  horizon = Stripes.recent_horizon(@lane, now) else {
-    found = find_horizon()
-
-    // If there's more to sweep, the next move finds no horizon either, and so carries on with that.
-    if @sweep_behind(found) { Stripes.keep_horizon(@lane, found, now) }
-    found
-  }
-
-  if Stripes.leave_old_entry(trip.from, trip, now, horizon) is some(reminder) {
-    errand = Errand { lane: @lane, reminder }
-    _ = take errand
-  }
+  if trip.old_spot is none { Stripes.close(trip.from, trip) } else { @leave_old_entry(trip) }
 }

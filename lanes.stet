@@ -1,6 +1,6 @@
-// The searches that are under way in one lane. Threads are dealt out over several lanes, so that
-// they don't all take one lock to begin and end a search.
-import ./reminders { Reminders }
+// A lane records the searches that its handles have under way, and the sweeps that their moves have
+// booked. Threads are dealt out over several lanes, so that they don't all take one lock for that.
+import ./old_entries { Bookings }
 
 // Finding a horizon locks each lane in turn, and so does looking for the sweeps that it makes due.
 // So a lane goes on using one for this long.
@@ -15,7 +15,7 @@ pub type Lane {
   // No search of any lane, now or later, needs an old entry from before this time.
   pub readonly horizon: MonotonicTime = MonotonicTime.distant_past(),
   renew_at: MonotonicTime = MonotonicTime.distant_past(),
-  pub reminders: Reminders = Reminders(),
+  pub bookings: Bookings = Bookings(),
 }
   claim every search in @running { search.number < @searches_begun }
   claim every method except [keep_horizon] { @horizon == old @horizon }

@@ -17,8 +17,7 @@ part proofs/blocks, proofs/versions
 import ./cell { Cell, OutOfDate }
 import ./lanes { Lane, Running }
 import ./marks { Bit, Block, Mark, Notice, bit_of, block_side }
-import ./old_entries { OldEntries, OldEntry }
-import ./reminders { Due, Reminder }
+import ./old_entries { Batch, OldEntries, OldEntry }
 import ./rider { Change, Hold, Rider }
 import ./search_state { Search }
 import ./shortlist { Entry, Shortlist }
@@ -26,9 +25,9 @@ import ./tiles { Spot, Tiling, max_extent }
 import ./trips { AddressBook, Gate, Ticket, Trip }
 
 // The claims on these functions say where each horizon comes from, so no others may pass one.
-claim never uses Stripes.sweep except [Grid.sweep, Grid.finish]
-claim never uses Stripes.keep_horizon except [Grid.finish]
-claim never uses Stripes.leave_old_entry except [Grid.finish]
+claim never uses Stripes.sweep except [Grid.sweep, Grid.renew_horizon]
+claim never uses Stripes.keep_horizon except [Grid.renew_horizon]
+claim never uses Stripes.leave_old_entry except [Grid.leave_old_entry]
 
 // And the claims on these say that an offer is lapsed only by a time that the clock has reached.
 claim never uses Stripes.lapse except [Grid.find_rider, Grid.remove]
@@ -36,6 +35,7 @@ claim never uses Stripes.lapse_some except [read_lapsing]
 
 // An open trip is its rider's old entry, and only this function is proved not to close one early.
 claim never uses Stripes.close except [Grid.finish]
+claim never uses Stripes.leave_old_entry except [Grid.finish]
 
 pub type Extent = tiles.Extent
 pub type Point = tiles.Point

@@ -608,7 +608,7 @@ Meanwhile is Stripes {
     recent_horizon,
     keep_horizon,
     sweep,
-    remind,
+    book_sweep,
     due_sweeps,
     cross_off,
     address,

@@ -40,8 +40,8 @@ port Stripes {
   sweep(cell: Int, layout: Layout, horizon: MonotonicTime) -> Size fails WrongMap
 
   // Coming back for the old entries in cells that riders have left.
-  remind(lane: Int, reminder: Reminder)
-  due_sweeps(lane: Int, horizon: MonotonicTime) -> Due
+  book_sweep(lane: Int, cell: Int, after: MonotonicTime)
+  due_sweeps(lane: Int, horizon: MonotonicTime) -> Batch
   cross_off(lane: Int, end: Int)
 
   // Reading riders. A cell isn't read while it has an offer that was overdue when the search began.
@@ -87,11 +87,18 @@ port Stripes {
   begin_signing_off(cell: Int, id: Int, now: MonotonicTime) -> Trip?
 
   // Finishing one. `leave_old_entry` closes an unclaimed rider's move, and `close` any other trip.
+  // If the old entry needs a new sweep to be booked, the step returns that booking's time.
   open_trip(stripe: Int, id: Int) -> Trip?
   arrive(cell: Int, trip: Trip, posted: Size) fails Unmarked
   record(home: Int, trip: Trip)
   close(stripe: Int, trip: Trip)
-  leave_old_entry(cell: Int, trip: Trip, now: MonotonicTime, horizon: MonotonicTime) -> Reminder?
+
+  leave_old_entry(
+    cell: Int,
+    trip: Trip,
+    now: MonotonicTime,
+    horizon: MonotonicTime,
+  ) -> MonotonicTime?
 
   // Releasing the claim of a rider who has signed off, which their home keeps until they're back.
   end_ride(home: Int, id: Int, version: Int) -> ended | is_over | rider_is_back

@@ -210,13 +210,15 @@ pub Stripe is Stripes {
     traffic.old_entries.entries.size
   }
 
-  fn remind(edit self, _lane: Int, reminder: Reminder) { @role.searches().reminders.add(reminder) }
-
-  fn due_sweeps(self, _lane: Int, horizon: MonotonicTime) -> Due {
-    @role.searches().reminders.due(horizon)
+  fn book_sweep(edit self, _lane: Int, cell: Int, after: MonotonicTime) {
+    @role.searches().bookings.add(cell, after)
   }
 
-  fn cross_off(edit self, _lane: Int, end: Int) { @role.searches().reminders.cross_off(end) }
+  fn due_sweeps(self, _lane: Int, horizon: MonotonicTime) -> Batch {
+    @role.searches().bookings.due(horizon)
+  }
+
+  fn cross_off(edit self, _lane: Int, end: Int) { @role.searches().bookings.cross_off(end) }
 
   fn address(self, _home: Int, layout: Layout, id: Int) -> Int? fails WrongMap {
     claim @has_checked(self, layout, fails)
@@ -532,11 +534,11 @@ pub Stripe is Stripes {
 
   fn leave_old_entry(
     edit self,
-    cell: Int,
+    _cell: Int,
     trip: Trip,
     now: MonotonicTime,
     horizon: MonotonicTime,
-  ) -> Reminder? {
+  ) -> MonotonicTime? {
     claim @has_spared((old self).old_entries(), horizon)
     claim if (old self).open_trips().has(trip) and trip.old_spot is some(spot) {
       @old_entries().last() is some(entry)
@@ -545,17 +547,13 @@ pub Stripe is Stripes {
         and entry.until >= now
     }
 
-    claim if result is some(reminder) {
-      reminder.cell == cell and @booked() == reminder.after
-    } else {
-      @booked() == (old self).booked()
-    }
+    claim @booked() == (result else (old self).booked())
 
     if not @role.gate().close(trip) { return none }
     spot = try trip.old_spot
     :cell(traffic) = edit @role else panic("only a trip from a cell leaves an old entry")
-    if traffic.old_entries.is_due_for_sweep(horizon) { traffic.old_entries.sweep(horizon) }
-    Reminder { cell, after: try traffic.old_entries.add(trip.id, spot, now) }
+    if traffic.old_entries.is_worth_sweeping_early(horizon) { traffic.old_entries.sweep(horizon) }
+    traffic.old_entries.add(trip.id, spot, now)
   }
 
   fn end_ride(edit self, _home: Int, id: Int, version: Int) -> Stripes.end_ride {

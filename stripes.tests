@@ -180,9 +180,11 @@ StepByStep is Stripes {
     Stripes.sweep(after_a_move(cell), layout, horizon)
   }
 
-  fn remind(self, lane: Int, reminder: Reminder) { Stripes.remind(after_a_move(lane), reminder) }
+  fn book_sweep(self, lane: Int, cell: Int, after: MonotonicTime) {
+    Stripes.book_sweep(after_a_move(lane), cell, after)
+  }
 
-  fn due_sweeps(self, lane: Int, horizon: MonotonicTime) -> Due {
+  fn due_sweeps(self, lane: Int, horizon: MonotonicTime) -> Batch {
     Stripes.due_sweeps(after_a_move(lane), horizon)
   }
 
@@ -270,7 +272,7 @@ StepByStep is Stripes {
     trip: Trip,
     now: MonotonicTime,
     horizon: MonotonicTime,
-  ) -> Reminder? {
+  ) -> MonotonicTime? {
     Stripes.leave_old_entry(after_a_move(cell), trip, now, horizon)
   }
 
