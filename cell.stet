@@ -216,11 +216,11 @@ pub fn Cell.index(edit self, corner: Spot, side: Extent) {
   @crowd = Box.of(crowd)
 }
 
-// What a quadtree offers is only tested.
+// What a quadtree nominates is only tested.
 pub spec fn Cell.has_quadtree(self) -> Bool { @crowd is not none }
 
 // The shortlist has each free rider who could make it, and has gained nothing else.
-pub spec fn Cell.has_offered(self, shortlist: Shortlist, before: Shortlist) -> Bool {
+pub spec fn Cell.has_nominated(self, shortlist: Shortlist, before: Shortlist) -> Bool {
   @has_added_only_its_own(shortlist, before) and every id: Int {
     if @rider(id)?.entry(id) is some(entry) {
       shortlist.accounts_for(entry) or @has_enough_nearer(entry, shortlist)
@@ -242,27 +242,27 @@ spec fn Cell.has_enough_nearer(self, entry: Entry, shortlist: Shortlist) -> Bool
   places.count_within(@places(), shortlist.center, nearer) >= shortlist.limit
 }
 
-pub fn Cell.offer_riders(self, edit shortlist: Shortlist) {
+pub fn Cell.nominate_free_riders(self, edit shortlist: Shortlist) {
   claim shortlist.carries_on(old shortlist)
-  claim @has_quadtree() or @has_offered(shortlist, old shortlist)
+  claim @has_quadtree() or @has_nominated(shortlist, old shortlist)
 
-  if @crowd is some(crowd) { return crowd.offer_riders(edit shortlist) }
+  if @crowd is some(crowd) { return crowd.nominate_free_riders(edit shortlist) }
 
   if @places().size >= 2 * places.lanes { return @scan(edit shortlist) }
   proof slots_are_the_riders(self)
   for slot, place in @places() {
-    invariant every earlier in 0..slot { @has_offered_slot(earlier, shortlist) }
+    invariant every earlier in 0..slot { @has_nominated_slot(earlier, shortlist) }
 
     if places.squared_distance(place, shortlist.center) <= shortlist.reach {
-      shortlist.offer(@entry_in(slot))
+      shortlist.nominate(@entry_in(slot))
     }
   }
 
-  proof all_are_offered(self, shortlist)
+  proof all_are_nominated(self, shortlist)
 }
 
 fn Cell.scan(self, edit shortlist: Shortlist) {
-  claim shortlist.carries_on(old shortlist) and @has_offered(shortlist, old shortlist)
+  claim shortlist.carries_on(old shortlist) and @has_nominated(shortlist, old shortlist)
 
   // Other cores have written some of these, so every cache line is asked for at once.
   all = @places()
@@ -276,7 +276,7 @@ fn Cell.scan(self, edit shortlist: Shortlist) {
 
   var picked = [u16(0); most_picked]
   for start in 0..all.size by most_picked {
-    invariant every earlier in 0..min(start, all.size) { @has_offered_slot(earlier, shortlist) }
+    invariant every earlier in 0..min(start, all.size) { @has_nominated_slot(earlier, shortlist) }
 
     part = all[start..min(start + most_picked, all.size)]
     count = places.pick(part, shortlist.center, min(reach, shortlist.reach), edit picked)
@@ -285,10 +285,10 @@ fn Cell.scan(self, edit shortlist: Shortlist) {
       invariant shortlist.carries_on(before) and @has_added_only_its_own(shortlist, old shortlist)
       invariant every done in picked[..at] { shortlist.accounts_for(@entry_in(start + done)) }
 
-      shortlist.offer(@entry_in(start + index))
+      shortlist.nominate(@entry_in(start + index))
     }
 
-    prove every slot in start..start + part.size { @has_offered_slot(slot, shortlist) } by {
+    prove every slot in start..start + part.size { @has_nominated_slot(slot, shortlist) } by {
       if not places.is_wanted(part[slot - start], before.center, min(reach, before.reach)) {
         is_rightly_left_out(self, slot, before, reach)
       }
@@ -297,7 +297,7 @@ fn Cell.scan(self, edit shortlist: Shortlist) {
     if count > 2 * places.lanes { shortlist.tidy() }
   }
 
-  proof all_are_offered(self, shortlist)
+  proof all_are_nominated(self, shortlist)
 }
 
 inline fn Cell.places(self) -> [Int] { @residents.column(place_column) }

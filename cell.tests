@@ -39,9 +39,9 @@ fn plain_lapse(edit rider: Rider, second: Int) {
 fn spot(x: Int, y: Int) -> Spot { Spot { x: i32(x), y: i32(y) } }
 
 // The riders that a search of the whole cell finds.
-fn offered(cell: Cell) -> Map<Int, Rider> {
+fn found_riders(cell: Cell) -> Map<Int, Rider> {
   var shortlist = Shortlist(spot(0, 0), Int.max_value(), Int.max_value())
-  cell.offer_riders(edit shortlist)
+  cell.nominate_free_riders(edit shortlist)
   Map.of(shortlist.finish(), found => {
     (found.entry.rider, Rider { spot: found.entry.spot, version: found.entry.version })
   })
@@ -90,7 +90,7 @@ test "a cell agrees with a plain map of riders" (steps: List<Step>) {
       }
     }
 
-    expect offered(cell) == model.filter((_, rider) => rider.hold is :free)
+    expect found_riders(cell) == model.filter((_, rider) => rider.hold is :free)
     expect cell.is_empty_for_searches() == model.all((_, rider) => rider.hold is :claimed)
     for id in 0..4 { expect cell.get(id) == model.get(id) }
     for second in 0..4 {
@@ -146,16 +146,16 @@ test "a crowd's offers lapse a batch at a time, and its quadtree gets those ride
   expect_change(edit cell, 1, edit model[1], :accept(time(0)), :claimed)
   expect_change(edit cell, 3, edit model[3], :decline(time(0)), :free)
   cell.lapse_some(time(0))
-  expect cell.crowd is not none and offered(cell).size == 1 + most_lapsed_at_once
+  expect cell.crowd is not none and found_riders(cell).size == 1 + most_lapsed_at_once
 
   while cell.has_overdue_offer(time(0)) { cell.lapse_some(time(0)) }
   for id in 0..4000 { plain_lapse(edit model[id], 0) }
-  expect offered(cell) == model.filter((_, rider) => rider.hold is :free)
+  expect found_riders(cell) == model.filter((_, rider) => rider.hold is :free)
 }
 
 fn expect_nearest(cell: Cell, model: Map<Int, Rider>, center: Spot) {
   var shortlist = Shortlist(center, Int.max_value(), 8)
-  cell.offer_riders(edit shortlist)
+  cell.nominate_free_riders(edit shortlist)
   free = model.filter_map((id, rider) => rider.entry(id))
   expected = free.sorted_by(entry => (entry.spot.squared_distance(center), entry.rider))
   expect shortlist.finish().map(found => found.entry) == expected.first_items(8)

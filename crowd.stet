@@ -22,6 +22,6 @@ pub fn Crowd.shift(edit self, id: Int, spot: Spot) {
   @entries.shift(copy @slots[id], spot, (moved, to) => { @slots[moved] = to })
 }
 
-pub fn Crowd.offer_riders(self, edit shortlist: Shortlist) {
-  @entries.offer_entries(edit shortlist)
+pub fn Crowd.nominate_free_riders(self, edit shortlist: Shortlist) {
+  @entries.nominate_entries(edit shortlist)
 }

@@ -70,17 +70,17 @@ pub fn Quadtree.shift(edit self, slot: Slot, spot: Spot, moved: fn(Int, Slot)) {
   }
 }
 
-// Offers every entry that could make the shortlist, and some that can't.
-pub fn Quadtree.offer_entries(self, edit shortlist: Shortlist) {
-  @offer_from(@root, edit shortlist)
+// Nominates every entry that could make the shortlist, and some that can't.
+pub fn Quadtree.nominate_entries(self, edit shortlist: Shortlist) {
+  @nominate_from(@root, edit shortlist)
 }
 
-fn Quadtree.offer_from(self, node: Node, edit shortlist: Shortlist) {
+fn Quadtree.nominate_from(self, node: Node, edit shortlist: Shortlist) {
   claim shortlist.carries_on(old shortlist)
 
-  first = node.quarters else return node.offer_own_entries(edit shortlist)
+  first = node.quarters else return node.nominate_own_entries(edit shortlist)
   if node.square.is_point() {
-    _ = @offer_lowest_ids(node, copy shortlist.limit, edit shortlist)
+    _ = @nominate_lowest_ids(node, copy shortlist.limit, edit shortlist)
     return
   }
 
@@ -90,29 +90,29 @@ fn Quadtree.offer_from(self, node: Node, edit shortlist: Shortlist) {
     quarter = nearest ^ u32(step)
     if node.square.quarter(quarter).squared_gap(shortlist.center) <= shortlist.reach {
       // allow(may-not-terminate): each level halves the side, so there are at most 31.
-      @offer_from(@node(first + quarter), edit shortlist)
+      @nominate_from(@node(first + quarter), edit shortlist)
     }
   }
 }
 
-// Offers the `wanted` lowest ids of a node that's one point, and the rest of their leaves. Returns
-// how many it offered.
-fn Quadtree.offer_lowest_ids(self, node: Node, wanted: Int, edit shortlist: Shortlist) -> Int {
+// Nominates the `wanted` lowest ids of a node that's one point, and the rest of their leaves.
+// Returns how many it nominated.
+fn Quadtree.nominate_lowest_ids(self, node: Node, wanted: Int, edit shortlist: Shortlist) -> Int {
   claim shortlist.carries_on(old shortlist)
 
   first = node.quarters else {
-    node.offer_own_entries(edit shortlist)
+    node.nominate_own_entries(edit shortlist)
     return node.entries.size
   }
 
-  var offered = 0
+  var nominated = 0
   for quarter in first..first + 4 {
     // allow(may-not-terminate): each level uses two bits of the ids, so there are at most 32.
-    offered += @offer_lowest_ids(@node(quarter), wanted - offered, edit shortlist)
-    if offered >= wanted { break }
+    nominated += @nominate_lowest_ids(@node(quarter), wanted - nominated, edit shortlist)
+    if nominated >= wanted { break }
   }
 
-  offered
+  nominated
 }
 
 fn Quadtree.node(self, number: u32) -> edit Node {
@@ -158,10 +158,10 @@ fn Quadtree.merge(edit self, parent: u32, moved: fn(Int, Slot)) -> Bool {
   true
 }
 
-fn Node.offer_own_entries(self, edit shortlist: Shortlist) {
+fn Node.nominate_own_entries(self, edit shortlist: Shortlist) {
   claim shortlist.carries_on(old shortlist)
 
-  for entry in @entries { shortlist.offer(entry) }
+  for entry in @entries { shortlist.nominate(entry) }
   shortlist.tidy()
 }
 

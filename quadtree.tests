@@ -5,7 +5,7 @@ fn spot(x: Int, y: Int) -> Spot { Spot { x: i32(x), y: i32(y) } }
 
 fn nearest_ids(tree: Quadtree, center: Spot, count: Int) -> List<Int> {
   var shortlist = Shortlist(center, Int.max_value(), count)
-  tree.offer_entries(edit shortlist)
+  tree.nominate_entries(edit shortlist)
   shortlist.finish().map(found => found.entry.rider)
 }
 

@@ -189,7 +189,7 @@ inline fn Grid.look_up_moved(self, edit search: Search) {
 
   for id in search.moved {
     if @find_rider(id) is some(rider) and rider.entry(id) is some(entry) {
-      search.shortlist.offer(entry)
+      search.shortlist.nominate(entry)
     }
   }
 }
@@ -199,7 +199,7 @@ inline fn sightings_from(take shortlist: Shortlist, radius: ProofOnly<Size>) -> 
   claim result.size <= shortlist.limit
   claim is_listed_in_order(result, shortlist.center.point(), radius)
 
-  // Whoever was offered within reach is listed, or else the list is full.
+  // Whoever was nominated within reach is listed, or else the list is full.
   claim every entry: Entry {
     if shortlist.accounts_for(entry)
         and entry.spot.squared_distance(shortlist.center) <= shortlist.first_reach {

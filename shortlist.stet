@@ -1,4 +1,5 @@
-// The nearest riders that one search has come across so far, with none of them twice.
+// The nearest riders that one search has come across so far, with none of them twice. A cell
+// *nominates* each free rider who could make the list, and the list keeps the best of those.
 
 part proofs/shortlist
 
@@ -64,7 +65,7 @@ pub spec fn Shortlist.candidate(self, entry: Entry) -> Candidate {
   Candidate { squared_distance: entry.spot.squared_distance(@center), entry }
 }
 
-// Whether this entry has been offered, or might as well have been.
+// Whether this entry has been nominated, or might as well have been.
 pub spec fn Shortlist.accounts_for(self, entry: Entry) -> Bool {
   candidate = @candidate(entry)
   candidate.squared_distance > @first_reach
@@ -102,7 +103,7 @@ pub fn Shortlist.reaches(self, spot: Spot) -> Bool { spot.squared_distance(@cent
 pub fn Shortlist.is_full(self) -> Bool { @candidates.size >= @limit }
 
 // This only gathers the rider, since its caller holds a lock. `tidy` does the rest afterward.
-pub inline fn Shortlist.offer(edit self, entry: Entry) {
+pub inline fn Shortlist.nominate(edit self, entry: Entry) {
   claim @accounts_for(entry)
   claim every other: Entry {
     if @holds(other) { other == entry or (old self).holds(other) }
@@ -116,7 +117,7 @@ pub inline fn Shortlist.offer(edit self, entry: Entry) {
   if squared_distance < @reach or @has_room_for(candidate) { @candidates.push(candidate) }
 }
 
-// Shortens the reach, if enough riders have been offered since the last time to make that pay.
+// Shortens the reach, if enough riders have been nominated since the last time to make that pay.
 pub inline fn Shortlist.tidy(edit self) {
   claim every entry: Entry {
     if @holds(entry) { (old self).holds(entry) }
@@ -147,8 +148,8 @@ pub fn Shortlist.finish(take self) -> List<Candidate> {
   rest.candidates
 }
 
-// A rider who was offered twice keeps the nearer entry. With the farther one, the list could reach
-// past somebody who has already been passed over.
+// A rider who was nominated twice keeps the nearer entry. With the farther one, the list could
+// reach past somebody who has already been passed over.
 fn Shortlist.settle(edit self) {
   claim @settled == @candidates.size
   claim every candidate in @candidates { (old @candidates).has(candidate) }

@@ -2,20 +2,20 @@ import random
 
 const origin = Spot { x: 0, y: 0 }
 
-// Offers each rider at a distance along the x axis, and returns the list in the same form.
-fn listed(offers: [(Int, Int)], radius: Int, limit: Int) -> List<(Int, Int)> {
+// Nominates each rider at a distance along the x axis, and returns the list in the same form.
+fn listed(nominees: [(Int, Int)], radius: Int, limit: Int) -> List<(Int, Int)> {
   var shortlist = Shortlist(origin, radius * radius, limit)
-  for (rider, x) in offers {
-    shortlist.offer(Entry { spot: Spot { x: i32(x), y: 0 }, rider, version: 0 })
+  for (rider, x) in nominees {
+    shortlist.nominate(Entry { spot: Spot { x: i32(x), y: 0 }, rider, version: 0 })
     if (rider + x) % 3 == 0 { shortlist.tidy() }
   }
 
   shortlist.finish().map(found => (found.entry.rider, Int(found.entry.spot.x)))
 }
 
-fn plainly_listed(offers: [(Int, Int)], radius: Int, limit: Int) -> List<(Int, Int)> {
+fn plainly_listed(nominees: [(Int, Int)], radius: Int, limit: Int) -> List<(Int, Int)> {
   var seen = Set<Int>(), found = List<(Int, Int)>()
-  for (rider, x) in offers.sorted_by(offer => (offer.1, offer.0)) {
+  for (rider, x) in nominees.sorted_by(nominee => (nominee.1, nominee.0)) {
     if x <= radius and found.size < limit and seen.add(rider) { found.push((rider, x)) }
   }
 
@@ -27,26 +27,26 @@ test "the radius is inclusive, and ties go to the lower id" {
   expect listed([(9, 5), (2, 5), (3, 5)], 5, 1) == [(2, 5)]
 }
 
-test "a rider who is offered twice takes one place, the nearer" {
+test "a rider who is nominated twice takes one place, the nearer" {
   expect listed([(1, 3), (1, 1), (2, 4), (1, 9)], 10, each(2, 100)) == [(1, 1), (2, 4)]
 }
 
-test "whoever was only offered nearer than the last on the list is on it, once" (seed: u32) {
+test "whoever was only nominated nearer than the last on the list is on it, once" (seed: u32) {
   var rng = random.new(seed)
   limit = rng.choice([1, 2, 5, 32, 33, 40]) else panic("there are choices")
-  offers = List.filled_by(rng.below(300), _ => (rng.below(120), rng.below(60)))
-  found = listed(offers, 50, limit)
+  nominees = List.filled_by(rng.below(300), _ => (rng.below(120), rng.below(60)))
+  found = listed(nominees, 50, limit)
 
-  expect found.size <= limit and found.all(offer => offers.has(offer) and offer.1 <= 50)
-  expect Set.of(found.map(offer => offer.0)).size == found.size
+  expect found.size <= limit and found.all(nominee => nominees.has(nominee) and nominee.1 <= 50)
+  expect Set.of(found.map(nominee => nominee.0)).size == found.size
   expect found.map(((rider, x)) => (x, rider)).is_sorted()
 
   edge = if found.size == limit { (found[limit - 1].1, found[limit - 1].0) } else { (51, -1) }
-  for (rider, _) in offers {
-    if offers.all(((other, x)) => other != rider or (x, rider) < edge) {
-      expect found.any(offer => offer.0 == rider)
+  for (rider, _) in nominees {
+    if nominees.all(((other, x)) => other != rider or (x, rider) < edge) {
+      expect found.any(nominee => nominee.0 == rider)
     }
   }
 
-  expect found == plainly_listed(offers, 50, limit)
+  expect found == plainly_listed(nominees, 50, limit)
 }

@@ -258,7 +258,7 @@ pub Stripe is Stripes {
     }
 
     claim if is_read and @role is :cell(_) and not @cell.has_quadtree() {
-      @cell.has_offered(search.shortlist, old search.shortlist)
+      @cell.has_nominated(search.shortlist, old search.shortlist)
     }
 
     :cell(traffic) = @role else return :done
@@ -267,7 +267,7 @@ pub Stripe is Stripes {
     // This is read first so that it's on its way from another core during the scan.
     is_quiet = traffic.gate.is_idle() & (traffic.old_entries.newest < search.began)
     is_marked = traffic.mark.is_on()
-    @cell.offer_riders(edit search.shortlist)
+    @cell.nominate_free_riders(edit search.shortlist)
     if is_quiet {
       return if is_marked and @cell.is_empty_for_searches() { :is_empty } else { :done }
     }

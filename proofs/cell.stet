@@ -1,7 +1,7 @@
-// Why a scan of a cell's slots offers its riders.
+// Why a scan of a cell's slots nominates its riders.
 part of cell
 
-spec fn Cell.has_offered_slot(self, slot: Size, shortlist: Shortlist) -> Bool {
+spec fn Cell.has_nominated_slot(self, slot: Size, shortlist: Shortlist) -> Bool {
   require slot < @places().size
 
   is_hidden(@places()[slot])
@@ -38,13 +38,13 @@ proof fn is_rightly_left_out(cell: Cell, slot: Size, shortlist: Shortlist, reach
   require not places.is_wanted(cell.places()[slot], shortlist.center, min(reach, shortlist.reach))
   require reach >= shortlist.reach
     or places.count_within(cell.places(), shortlist.center, reach) >= shortlist.limit
-  claim cell.has_offered_slot(slot, shortlist)
+  claim cell.has_nominated_slot(slot, shortlist)
 
   slot_is_a_rider(cell, slot)
 }
 
-proof fn all_are_offered(cell: Cell, shortlist: Shortlist) {
-  require every slot in 0..cell.places().size { cell.has_offered_slot(slot, shortlist) }
+proof fn all_are_nominated(cell: Cell, shortlist: Shortlist) {
+  require every slot in 0..cell.places().size { cell.has_nominated_slot(slot, shortlist) }
   claim every id: Int {
     if cell.rider(id)?.entry(id) is some(entry) {
       shortlist.accounts_for(entry) or cell.has_enough_nearer(entry, shortlist)

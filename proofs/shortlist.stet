@@ -8,11 +8,11 @@ spec fn Shortlist.is_same_search(self, before: Shortlist) -> Bool {
     and @reach == before.reach
 }
 
-spec fn is_best_of(list: [Candidate], limit: Int, offers: [Candidate]) -> Bool {
+spec fn is_best_of(list: [Candidate], limit: Int, nominees: [Candidate]) -> Bool {
   is_ranked(list)
     and list.size <= limit
-    and (every candidate in list { offers.has(candidate) })
-    and every offer in offers { is_fair_to(list, limit, offer) }
+    and (every candidate in list { nominees.has(candidate) })
+    and every nominee in nominees { is_fair_to(list, limit, nominee) }
 }
 
 // One insertion, which may push out the rider's farther entry or the last rider.
@@ -62,18 +62,18 @@ proof fn shift_inserts(
   }
 }
 
-// The best of the offers is fair to whoever they were, and to whoever their settled part was.
-proof fn best_is_as_fair(list: [Candidate], limit: Int, offers: [Candidate], settled: Int) {
-  require 0 <= settled <= offers.size, settled <= limit, is_ranked(offers[..settled])
-  require is_best_of(list, limit, offers)
-  claim is_no_longer(list, offers[..settled], limit)
+// The best of the nominees is fair to whoever they were, and to whoever their settled part was.
+proof fn best_is_as_fair(list: [Candidate], limit: Int, nominees: [Candidate], settled: Int) {
+  require 0 <= settled <= nominees.size, settled <= limit, is_ranked(nominees[..settled])
+  require is_best_of(list, limit, nominees)
+  claim is_no_longer(list, nominees[..settled], limit)
   claim every candidate: Candidate {
-    if has_as_near(offers, candidate) or is_fair_to(offers[..settled], limit, candidate) {
+    if has_as_near(nominees, candidate) or is_fair_to(nominees[..settled], limit, candidate) {
       is_fair_to(list, limit, candidate)
     }
   }
 
-  if settled == limit > 0 { full_list_stays_full(list, offers[..settled]) }
+  if settled == limit > 0 { full_list_stays_full(list, nominees[..settled]) }
 }
 
 // If it ended farther back, it would have all the earlier riders before its last place.
@@ -110,10 +110,10 @@ spec fn is_in_order_up_to(list: [Candidate], end: Int) -> Bool {
   }
 }
 
-spec fn has_each_nearest(list: [Candidate], offers: [Candidate]) -> Bool {
+spec fn has_each_nearest(list: [Candidate], nominees: [Candidate]) -> Bool {
   is_ranked(list)
-    and (every candidate in list { offers.has(candidate) })
-    and every offer in offers { has_as_near(list, offer) }
+    and (every candidate in list { nominees.has(candidate) })
+    and every nominee in nominees { has_as_near(list, nominee) }
 }
 
 // Where `drop_repeats` keeps a rider's bit. All that matters is that it depends on nothing else.
