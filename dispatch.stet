@@ -17,7 +17,10 @@ pub fn Grid.claim(self, sighting: Sighting) -> Claim? uses Stripes, Clock {
       and any Stripes.apply(_, _, _, _, _, _) returned some(rider) { won.version == rider.version }
   }
 
-  claim_on(sighting.rider, try @apply(sighting.rider, sighting.position, :claim, sighting.version))
+  claim_on(
+    sighting.rider,
+    try @try_apply(sighting.rider, sighting.position, :claim, sighting.version),
+  )
 }
 
 // Claims the nearest rider that no other dispatcher gets first, and who is still within `radius` at
@@ -65,7 +68,7 @@ pub fn Grid.claim_nearest(self, center: Point, radius: Size) -> Claim? fails Ref
     sightings = @nearest(center, count, radius)
     if sightings.is_empty() { return none }
     for sighting in sightings {
-      if @apply(sighting.rider, sighting.position, change, sighting.version) is some(rider) {
+      if @try_apply(sighting.rider, sighting.position, change, sighting.version) is some(rider) {
         return claim_on(sighting.rider, rider)
       }
     }
@@ -95,7 +98,9 @@ pub fn Grid.release(self, held: Claim) fails Refusal uses Stripes, Clock {
   }
 
   loop {
-    freed = @apply_on_map(held.rider, held.position, :release, held.version) catch OutOfDate(_) {
+    freed = @apply_in_any_cell(
+      held.rider, held.position, :release, held.version,
+    ) catch OutOfDate(_) {
       fail :already_released(held.rider)
     }
 
@@ -110,20 +115,20 @@ pub fn Grid.release(self, held: Claim) fails Refusal uses Stripes, Clock {
   }
 }
 
-// Changes how a rider is held. Returns none if they've changed since that version, have gone, or
-// don't allow the change.
-fn Grid.apply(self, id: Int, last_seen: Point, change: Change, seen_version: Int) -> Rider? {
+// Changes how a rider is held, for a caller who doesn't need to know why that didn't work. Returns
+// none if they've changed since that version, don't allow the change, or aren't on the map.
+fn Grid.try_apply(self, id: Int, last_seen: Point, change: Change, seen_version: Int) -> Rider? {
   claim if result is some(rider) { Stripes.apply(id: id) returned some(rider) }
   claim every Stripes.apply(_, _, tried, _, _, _) returned answer {
     answer is none or (tried == id and answer == result)
   }
 
-  @apply_on_map(id, last_seen, change, seen_version) catch OutOfDate(_) { none }
+  @apply_in_any_cell(id, last_seen, change, seen_version) catch OutOfDate(_) { none }
 }
 
-// Returns none only if the rider has gone. They're usually still in the cell where they were
-// `last_seen`, which saves asking their home.
-inline fn Grid.apply_on_map(
+// Changes how a rider is held, wherever they are. Returns none only if they aren't on the map.
+// They're usually still in the cell where they were `last_seen`, which saves asking their home.
+inline fn Grid.apply_in_any_cell(
   self,
   id: Int,
   last_seen: Point,
@@ -131,9 +136,9 @@ inline fn Grid.apply_on_map(
   seen_version: Int,
 ) -> Rider? fails OutOfDate {
   if @spot_at(last_seen) is some(spot)
-      and @apply_in(@cell_of(spot), id, change, seen_version) is some(rider) {
+      and @apply_in_cell(@cell_of(spot), id, change, seen_version) is some(rider) {
     return rider
   }
 
-  @in_cell_of(id, cell => @apply_in(cell, id, change, seen_version))
+  @in_cell_of(id, cell => @apply_in_cell(cell, id, change, seen_version))
 }

@@ -45,7 +45,7 @@ inline fn BlocksRead.is_worth_reading(
   (@answers[at] >> bit_of(column, row)) & 1 != 0
 }
 
-// This and `Grid.apply_in` mark the cell if they have to, and then try again.
+// Puts a trip's rider in a cell, having it marked first if it asks for that.
 inline fn arrive_in(cell: Int, trip: Trip) {
   claim before Stripes.arrive(_, _, posted) {
     posted == 0 or any Stripes.arrive(_, _, _) failed asked { was_posted(asked, posted) }
@@ -60,7 +60,9 @@ inline fn arrive_in(cell: Int, trip: Trip) {
   }
 }
 
-inline fn Grid.apply_in(self, cell: Int, id: Int, change: Change, seen_version: Int) -> Rider?
+// Changes how a rider is held, having their cell marked first if it asks for that. Returns none if
+// they aren't in this cell.
+inline fn Grid.apply_in_cell(self, cell: Int, id: Int, change: Change, seen_version: Int) -> Rider?
     fails OutOfDate {
   claim before Stripes.apply(_, _, _, _, _, posted) {
     posted == 0

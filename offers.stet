@@ -26,7 +26,7 @@ pub fn Grid.offer(self, sighting: Sighting, answer_time: Duration) -> Offer? fai
 
   check_answer_time(answer_time)
   deadline = Clock.monotonic() + answer_time
-  rider = try @apply(sighting.rider, sighting.position, :offer(deadline), sighting.version)
+  rider = try @try_apply(sighting.rider, sighting.position, :offer(deadline), sighting.version)
   offer_to(sighting.rider, rider, deadline)
 }
 
@@ -94,7 +94,7 @@ pub fn Grid.offer_nearest(
       if unwanted.has(sighting.rider) { continue }
       deadline = Clock.monotonic() + answer_time
       change: Change = :offer_within(spot, reach_of(radius), deadline)
-      if @apply(sighting.rider, sighting.position, change, sighting.version) is some(rider) {
+      if @try_apply(sighting.rider, sighting.position, change, sighting.version) is some(rider) {
         return offer_to(sighting.rider, rider, deadline)
       }
 
@@ -164,7 +164,7 @@ fn Grid.answer(self, offer: Offer, change: Change) -> Rider fails Refusal {
       and every Stripes.apply(_, _, _, _, _, _) returned answer { answer is none }
   }
 
-  @apply(offer.rider, offer.position, change, offer.version) else {
+  @try_apply(offer.rider, offer.position, change, offer.version) else {
     // If this answer was too late, the offer has to lapse before the caller is told that it has.
     _ = @find_rider(offer.rider)
     fail :already_ended(offer.rider)

@@ -708,5 +708,6 @@ test "an accept that read the clock in time is too late once any call has found 
   }
 
   // This is the rest of that accept.
-  expect (grid.apply(1, offer.position, :accept(in_time), offer.version) is none) == (finder > 0)
+  expect (grid.try_apply(1, offer.position, :accept(in_time), offer.version) is none)
+    == (finder > 0)
 }

@@ -158,7 +158,7 @@ pub Stripe is Stripes {
     Grid {
       layout,
       cells: layout.tiling(),
-      lane: first_lane + @role.searches().count_handle() % lane_count,
+      lane: first_lane + @role.as_lane().count_handle() % lane_count,
     }
   }
 
@@ -170,31 +170,31 @@ pub Stripe is Stripes {
     }
 
     @check_layout(layout)
-    @role.searches().begin(began)
+    @role.as_lane().begin(began)
   }
 
   fn end_search(edit self, _lane: Int, number: Int) {
     claim @running() == (old self).running().filter(search => search.number != number)
 
-    @role.searches().end(number)
+    @role.as_lane().end(number)
   }
 
   fn earliest_search(self, _lane: Int, limit: MonotonicTime) -> MonotonicTime {
     claim every search in @running() { result <= search.began }
 
-    @role.searches().earliest(limit)
+    @role.as_lane().earliest(limit)
   }
 
   fn recent_horizon(edit self, _lane: Int, now: MonotonicTime) -> MonotonicTime? {
     claim result is none or (@role is :lane(padded) and result == padded.inside.horizon)
 
-    @role.searches().recent_horizon(now)
+    @role.as_lane().recent_horizon(now)
   }
 
   fn keep_horizon(edit self, _lane: Int, horizon: MonotonicTime, now: MonotonicTime) {
     claim @role is :lane(padded) and padded.inside.horizon == horizon
 
-    @role.searches().keep_horizon(horizon, now)
+    @role.as_lane().keep_horizon(horizon, now)
   }
 
   fn sweep(edit self, _cell: Int, layout: Layout, horizon: MonotonicTime) -> Size fails WrongMap {
@@ -211,14 +211,14 @@ pub Stripe is Stripes {
   }
 
   fn book_sweep(edit self, _lane: Int, cell: Int, after: MonotonicTime) {
-    @role.searches().bookings.add(cell, after)
+    @role.as_lane().bookings.add(cell, after)
   }
 
   fn due_sweeps(self, _lane: Int, horizon: MonotonicTime) -> Batch {
-    @role.searches().bookings.due(horizon)
+    @role.as_lane().bookings.due(horizon)
   }
 
-  fn cross_off(edit self, _lane: Int, end: Int) { @role.searches().bookings.cross_off(end) }
+  fn cross_off(edit self, _lane: Int, end: Int) { @role.as_lane().bookings.cross_off(end) }
 
   fn address(self, _home: Int, layout: Layout, id: Int) -> Int? fails WrongMap {
     claim @has_checked(self, layout, fails)
@@ -616,7 +616,7 @@ inline fn Role.address_book(self) -> edit AddressBook {
   home.address_book.inside
 }
 
-inline fn Role.searches(self) -> edit Lane {
+inline fn Role.as_lane(self) -> edit Lane {
   :lane(padded) = edit self else panic("this key is a lane's")
   padded.inside
 }

@@ -20,7 +20,7 @@ fn cross_while_claimed(edit from: Stripe, edit to: Stripe, id: Int, spot: Spot, 
 // A rider is removed or signs off, other riders of their home come and go, and they're added again.
 // If they were claimed they still are, by the same claim. Otherwise they're free, with a higher
 // version than any that they had. Either way, nothing that had ended can match it.
-fn remove_and_add(
+fn leave_and_come_back(
   edit cell: Stripe,
   edit home: Stripe,
   id: Int,
