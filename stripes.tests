@@ -2,7 +2,7 @@
 // go on once another thread has made a whole move. So a hold from one step to the next fails in
 // every run: an `atomic` block doesn't compile around such a stop, and any other lock deadlocks.
 import cores
-import ./tests/helpers { TickingClock, city }
+import ./tests/helpers { TickingClock, city, town }
 
 type Turns { asked: Int = 0, moved: Int = 0, is_over: Bool = false }
 
@@ -143,6 +143,16 @@ test "each cell has a stripe of its own, next to the last one's" {
   expect stripes.count(stripe => stripe.role is :unused_cell) == 80 * 80
   for tile in 0..80 * 80 {
     expect cell_key(tile) == first_cell + tile and stripes[cell_key(tile)].role is :unused_cell
+  }
+}
+
+test "a cell is given its quadtree as a crowd arrives" {
+  key = cell_key(13)
+  var stripe = copy new(town)[key]
+  for id in 0..4000 {
+    rider = Rider { spot: Spot { x: i32(30 + id % 10), y: i32(20 + id / 10 % 10) }, version: 0 }
+    stripe.arrive(key, Trip { id, from: 0, ticket: stripe.issue_ticket(key, town), rider }, 1)
+    expect not stripe.cell.needs_index()
   }
 }
 

@@ -5,6 +5,9 @@ pub const city = Layout { width: 20_000, height: 20_000, cell_side: 250 }
 pub const passenger = Point { x: 1000, y: 1000 }
 pub const far_away = Point { x: 15_000, y: 15_000 }
 
+// Five cells by four, of which the last column overhangs the map.
+pub const town = Layout { width: 45, height: 40, cell_side: 10 }
+
 pub fn at(x: Int, y: Int) -> Point { Point { x, y } }
 
 // Puts riders 1 and 2 near the passenger, in that order.
