@@ -2,7 +2,7 @@
 // go on once another thread has made a whole move. So a hold from one step to the next fails in
 // every run: an `atomic` block doesn't compile around such a stop, and any other lock deadlocks.
 import cores
-import ./tests/helpers { TickingClock, city, town }
+import ./tests/helpers { TickingClock, at, city, passenger, town }
 
 type Turns { asked: Int = 0, moved: Int = 0, is_over: Bool = false }
 
@@ -33,111 +33,96 @@ fn move_when_asked(route: [Point]) {
   }
 }
 
+// Rider 2's routes, far from the calls: one inside a cell, and one between two cells.
+const in_one_cell = [Point { x: 19_901, y: 19_900 }]
+const between_cells = [Point { x: 19_000, y: 19_900 }, Point { x: 19_900, y: 19_900 }]
+
+// Runs `calls` while a second thread stands by to move rider 2. A `with` here wouldn't reach into
+// `calls`, so they have to provide `StepByStep` themselves.
+fn beside_a_mover<E: Copy>(route: [Point], calls: concurrent fn() fails E) fails E | Refusal {
+  Grid.open().add(2, at(19_900, 19_900))
+  cores.each(2, thread => {
+    if thread == 1 { return move_when_asked(route) }
+
+    _calling = Calling {}
+    calls()
+  })
+}
+
 with Stripes = new(city), Handshake = Turns {}
 
 test "a move waits for neither a search nor a sweep to end" {
-  passenger = Point { x: 1000, y: 1000 }
   grid = Grid.open()
   grid.add(1, passenger)
-  grid.add(2, Point { x: 19_900, y: 19_900 })
-  cores.each(2, thread => {
-    if thread == 1 { return move_when_asked([Point { x: 19_901, y: 19_900 }]) }
-
-    _calling = Calling {}
-    with Stripes = StepByStep {} {
-      expect grid.within(passenger, 100).map(sighting => sighting.rider) == [1]
-      expect Handshake.moves() > 0
-      expect grid.sweep() == 0
-      expect Handshake.moves() > lane_count + grid.cells.count()
-    }
+  beside_a_mover(in_one_cell, () => with Stripes = StepByStep {} {
+    expect grid.within(passenger, 100).map(sighting => sighting.rider) == [1]
+    expect Handshake.moves() > 0
+    expect grid.sweep() == 0
+    expect Handshake.moves() > lane_count + grid.cells.count()
   })
 
-  expect grid.look_up(2) is some(:free(moved)) and moved.position == Point { x: 19_901, y: 19_900 }
+  expect grid.look_up(2) is some(:free(moved)) and moved.position == in_one_cell[0]
 }
 
-test "nor does a move to another cell wait for any other call" {
-  (here, there) = (Point { x: 1000, y: 1000 }, Point { x: 1300, y: 1000 })
-  route = [Point { x: 19_000, y: 19_900 }, Point { x: 19_900, y: 19_900 }]
-  Grid.open().add(2, route[1])
-  cores.each(2, thread => {
-    if thread == 1 { return move_when_asked(route) }
+test "a move to another cell waits for no add, move, search, claim, release or removal" {
+  next_cell = at(1300, 1000)
+  beside_a_mover(between_cells, () => with Stripes = StepByStep {} {
+    grid = Grid.open()
+    grid.add(1, passenger)
+    expect grid.add(1, next_cell) fails :already_added(1)
+    sighting = grid.nearest(passenger, 1, 500)[0]
+    grid.move(1, next_cell)
+    grid.release(grid.claim(sighting) else panic("rider 1 is free"))
+    grid.release(grid.claim_nearest(passenger, 500) else panic("rider 1 is free again"))
+    expect grid.look_up(1) is some(:free(_))
+    grid.remove(1)
 
-    _calling = Calling {}
-    with Stripes = StepByStep {} {
-      grid = Grid.open()
-      grid.add(1, here)
-      expect grid.add(1, there) fails :already_added(1)
-      sighting = grid.nearest(here, 1, 500)[0]
-      grid.move(1, there)
-      grid.release(grid.claim(sighting) else panic("rider 1 is free"))
-      grid.release(grid.claim_nearest(here, 500) else panic("rider 1 is free again"))
-      expect grid.look_up(1) is some(:free(_))
-      grid.remove(1)
-
-      // This stops short of rider 2. It would follow them for as long as they cross at every step.
-      expect grid.within(here, 10_000).is_empty()
-    }
+    // This stops short of rider 2. It would follow them for as long as they cross at every step.
+    expect grid.within(passenger, 10_000).is_empty()
   })
 }
 
-test "nor for an offer, its answer or its lapse" {
-  here = Point { x: 1000, y: 1000 }
-  route = [Point { x: 19_000, y: 19_900 }, Point { x: 19_900, y: 19_900 }]
-  Grid.open().add(1, here)
-  Grid.open().add(2, route[1])
-  cores.each(2, thread => {
-    if thread == 1 { return move_when_asked(route) }
-
-    _calling = Calling {}
+test "a move to another cell doesn't wait for an offer, its answer or its lapse" {
+  Grid.open().add(1, passenger)
+  beside_a_mover(between_cells, () => {
     with Stripes = StepByStep {}, Clock = TickingClock { readings_per_tick: 1 } {
       grid = Grid.open()
-      grid.decline(grid.offer(grid.within(here, 0)[0], 15s) else panic("rider 1 is free"))
-      grid.release(grid.accept(grid.offer_nearest(here, 500, 15s) else panic("they've declined")))
+      grid.decline(grid.offer(grid.within(passenger, 0)[0], 15s) else panic("rider 1 is free"))
+      offer = grid.offer_nearest(passenger, 500, 15s) else panic("they've declined")
+      grid.release(grid.accept(offer))
 
       // A search lapses the first of these, and a removal the second.
-      for _ in 0..2 { expect grid.offer_nearest(here, 500, 1us)?.rider == 1 }
+      for _ in 0..2 { expect grid.offer_nearest(passenger, 500, 1us)?.rider == 1 }
       grid.remove(1)
     }
   })
 }
 
-test "nor for a signing off, or the release that follows it" {
-  here = Point { x: 1000, y: 1000 }
-  route = [Point { x: 19_000, y: 19_900 }, Point { x: 19_900, y: 19_900 }]
-  Grid.open().add(1, here)
-  Grid.open().add(2, route[1])
-  held = try Grid.open().claim_nearest(here, 0)
-  cores.each(2, thread => {
-    if thread == 1 { return move_when_asked(route) }
-
-    _calling = Calling {}
-    with Stripes = StepByStep {} {
-      grid = Grid.open()
-      expect grid.sign_off(1) == :claimed(held)
-      grid.add(1, here)
-      expect grid.sign_off(1) == :claimed(held)
-      grid.release(held)
-    }
+test "a move to another cell doesn't wait for a signing off, or the release that follows it" {
+  Grid.open().add(1, passenger)
+  held = try Grid.open().claim_nearest(passenger, 0)
+  beside_a_mover(between_cells, () => with Stripes = StepByStep {} {
+    grid = Grid.open()
+    expect grid.sign_off(1) == :claimed(held)
+    grid.add(1, passenger)
+    expect grid.sign_off(1) == :claimed(held)
+    grid.release(held)
   })
 }
 
-test "nor for a move that sweeps the cells behind it" {
-  route = [Point { x: 19_901, y: 19_900 }]
-  Grid.open().add(1, Point { x: 0, y: 0 })
-  Grid.open().add(2, route[0])
-  cores.each(2, thread => {
-    if thread == 1 { return move_when_asked(route) }
-
-    _calling = Calling {}
+test "a move doesn't wait for another that's sweeping the cells behind it" {
+  Grid.open().add(1, at(0, 0))
+  beside_a_mover(in_one_cell, () => {
     with Stripes = StepByStep {}, Clock = TickingClock { readings_per_tick: 1, tick: 1s } {
       grid = Grid.open()
-      for column in 1..=2 { grid.move(1, Point { x: 250 * column, y: 0 }) }
+      for column in 1..=2 { grid.move(1, at(250 * column, 0)) }
       expect Stripes.sweep(cell_key(0), city, MonotonicTime.distant_past()) == 0
     }
   })
 }
 
-// Nor may one step hold the whole map. Keys with gaps between them could all be given one lock.
+// No one step may hold the whole map either. Keys with gaps between them could all be given one
+// lock.
 test "each cell has a stripe of its own, next to the last one's" {
   stripes = new(city)
   expect stripes.count(stripe => stripe.role is :unused_cell) == 80 * 80
