@@ -22,7 +22,7 @@ test "a move that stalls at any step holds nobody up, and changes nothing when i
   expect grid.within(at(0, 0), 100).map(sighting => sighting.position) == [at(6, 6)]
 }
 
-test "nor does a removal or an add that stalls" {
+test "a removal or an add that stalls holds nobody up, and changes nothing when it goes on" {
   grid = Grid.open()
   ticket = Stripes.issue_ticket(cell_key(0), town)
   adding = try Stripes.begin_adding(home_key(1), 1, Spot { x: 5, y: 5 }, ticket)
@@ -38,7 +38,7 @@ test "nor does a removal or an add that stalls" {
 
 type Return = not_at_all | before_release | after_release
 
-test "nor does a signing off that stalls, and it can't bring its ride back when it goes on" {
+test "a signing off that stalls holds nobody up, and can't bring its ride back when it goes on" {
   grid = Grid.open()
   grid.add(1, at(5, 5))
   held = try grid.claim_nearest(at(5, 5), 0)
@@ -57,7 +57,7 @@ test "nor does a signing off that stalls, and it can't bring its ride back when 
   expect grid.within(at(0, 0), 100).size == Int(comes_back is not :not_at_all)
 }
 
-test "nor does a return that stalls with the ride on its way" {
+test "a return to a ride that stalls doesn't hold up the release, or undo it when it goes on" {
   grid = Grid.open()
   grid.add(1, at(5, 5))
   held = try grid.claim_nearest(at(5, 5), 0)

@@ -108,7 +108,7 @@ test "a Grid can't be used on a map with another layout" {
 type Length = Int where 1 <= it <= 90
 
 // The other map's cells have the keys of every kind of stripe in the town, and of none.
-test "whatever that layout is, only the call's own task ends, and the map is as it was" (
+test "a Grid of any other layout ends only its call's task, and leaves the map as it was" (
   width: Length,
   height: Length,
   cell_side: Length,

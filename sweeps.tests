@@ -132,7 +132,8 @@ test "old entries last while a search needs them, and then go, though nobody ret
   expect old_entries_after_a_few_moves() == 0
 }
 
-test "so do those that a slow search has held back in every cell" with Stripes = new(plain) {
+test "old entries that a slow search has held back in every cell go once it ends"
+    with Stripes = new(plain) {
   grid = Grid.open()
   for rider in 0..3 { grid.add(rider, corner_of(0)) }
   search = stalled_search(Grid.open())
@@ -146,7 +147,7 @@ test "so do those that a slow search has held back in every cell" with Stripes =
   expect old_entries_after_a_few_moves() == 0
 }
 
-test "and those of threads that leave the same cells, and sweep them, at once" {
+test "old entries go after threads have left the same cells, and swept them, at once" {
   clock = TickingClock { readings_per_tick: 1, tick: each(100us, 500us, 3ms) }
   with Stripes = new(plain), Clock = take clock {
     common = Grid.open()

@@ -120,7 +120,7 @@ test "a ride that its rider has taken back isn't kept again by a trip that's rec
   expect book.stripe_of(7) == 5 and not book.has_ride(7)
 }
 
-test "one who leaves while free or on offer has none" {
+test "a rider who leaves while free or on offer has no ride" {
   var book = AddressBook()
   _ = book.register(7, 0)
   book.record(leaving(7, each(:free, :offered(MonotonicTime.distant_past()))))

@@ -174,13 +174,13 @@ fn check_history(plans: [List<Call>], readings_per_tick: Int) {
   }
 }
 
-test "a rider who leaves and returns while others call" {
+test "calls act one at a time while a rider leaves and returns" {
   others: List<Call> = [:move(15), :add(25), :remove, :claim(29), :search]
   other = others[each(0..others.size)]
   check_history([[:remove, :add(12), :move(3)], [other, other, :search], [:move(21), :look_up]], 2)
 }
 
-test "any calls from three threads" (seed: u32) {
+test "any calls from three threads act as if they came one at a time" (seed: u32) {
   var rng = random.new(seed), plans = List<List<Call>>()
   for _ in 0..3 {
     var plan = List<Call>()

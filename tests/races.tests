@@ -80,7 +80,7 @@ test "sweeps don't take an old entry from a search that needs it" {
   }
 }
 
-test "nor do the sweeps that moves make, with a horizon that's new or was kept" {
+test "the sweeps that moves make spare a racing search's entries, with a new horizon or a kept one" {
   clock = TickingClock { readings_per_tick: 1, tick: each(70us, 350us, 1ms, 5ms) }
   with rider_grid.Stripes = rider_grid.new(street), Clock = take clock {
     for rider in 1..=2 { Grid.open().add(rider, at(25)) }
@@ -107,7 +107,7 @@ test "a search that finds a cell empty doesn't hide its last rider or its next f
   }
 }
 
-test "nor when the rider crosses from one block of cells to another" {
+test "a search that finds a cell empty doesn't hide a rider who crosses to another block" {
   narrow_cells = Layout { ..street, cell_side: 2 }
   with rider_grid.Stripes = rider_grid.new(narrow_cells),
       Clock = TickingClock { readings_per_tick: 1 } {

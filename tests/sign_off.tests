@@ -64,7 +64,7 @@ test "an open offer ends when its rider signs off, and its deadline doesn't brin
   expect listed(grid) == [2, 3]
 }
 
-test "nor does that offer, or its deadline, touch one that's made after they come back" {
+test "an offer that a signing off ended can't touch the rider's next one, even at its deadline" {
   grid = four_riders()
   start = Clock.monotonic()
   a = try offer_nearest(grid)
