@@ -133,15 +133,22 @@ test "a Grid from another map doesn't panic in a call that never reaches this on
 }
 
 test "a ride that ends in one city doesn't free the rider with that id in another" {
-  sim.allow_panics(1)
-  expect tasks.isolated(() => with Stripes = new(Layout { ..town, width: 90 }) {
+  (stranger, ride) = with Stripes = new(Layout { ..town, width: 90 }) {
     grid = Grid.open()
     grid.add(1, at(5, 5))
-    ride = grid.claim_nearest(at(5, 5), 0) else return
-    with Stripes = new(town) {
-      Grid.open().add(1, at(5, 5))
-      _ = Grid.open().claim_nearest(at(5, 5), 0)
-      grid.release(ride)
-    }
-  }) fails tasks.StopReport(_)
+    (grid, try grid.claim_nearest(at(5, 5), 0))
+  }
+
+  with Stripes = new(town) {
+    grid = Grid.open()
+    grid.add(1, at(5, 5))
+    held = try grid.claim_nearest(at(5, 5), 0)
+    expect held == ride  // So only the Grid's layout can tell the two apart.
+
+    sim.allow_panics(1)
+    expect tasks.isolated(() => stranger.release(ride)) fails tasks.StopReport(_)
+    expect grid.look_up(1) == :claimed(held)
+    expect grid.claim_nearest(at(5, 5), 100) is none
+    grid.release(held)
+  }
 }
