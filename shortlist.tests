@@ -31,22 +31,9 @@ test "a rider who is nominated twice takes one place, the nearer" {
   expect listed([(1, 3), (1, 1), (2, 4), (1, 9)], 10, each(2, 100)) == [(1, 1), (2, 4)]
 }
 
-test "whoever was only nominated nearer than the last on the list is on it, once" (seed: u32) {
+test "a shortlist agrees with sorting every nominee and keeping each rider's nearest" (seed: u32) {
   var rng = random.new(seed)
   limit = rng.choice([1, 2, 5, 32, 33, 40]) else panic("there are choices")
   nominees = List.filled_by(rng.below(300), _ => (rng.below(120), rng.below(60)))
-  found = listed(nominees, 50, limit)
-
-  expect found.size <= limit and found.all(nominee => nominees.has(nominee) and nominee.1 <= 50)
-  expect Set.of(found.map(nominee => nominee.0)).size == found.size
-  expect found.map(((rider, x)) => (x, rider)).is_sorted()
-
-  edge = if found.size == limit { (found[limit - 1].1, found[limit - 1].0) } else { (51, -1) }
-  for (rider, _) in nominees {
-    if nominees.all(((other, x)) => other != rider or (x, rider) < edge) {
-      expect found.any(nominee => nominee.0 == rider)
-    }
-  }
-
-  expect found == plainly_listed(nominees, 50, limit)
+  expect listed(nominees, 50, limit) == plainly_listed(nominees, 50, limit)
 }
