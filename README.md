@@ -203,7 +203,7 @@ dispatcher to end.
   a call that read the clock before the deadline, or it lapses at the deadline or later. Accepting
   it makes the rider claimed, and they're never free in between.
 - No series of claims, offers, answers and releases gives a rider in a cell two holders
-  (proved.stet).
+  (proofs/holds.stet).
 - A move keeps the rider's version, and their claim or offer. They enter the new cell once, however
   many threads help to finish the move.
 - The tables of riders, and of which cell each is in, hold what a plain `Map` would.

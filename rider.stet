@@ -1,4 +1,7 @@
 // One rider, and the rules for claiming them and for their offers.
+
+part proofs/holds
+
 import ./shortlist { Entry }
 import ./tiles { Spot }
 

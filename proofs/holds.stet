@@ -1,11 +1,12 @@
-// Laws about several calls. This file is only here for its proofs, and users can't import it.
-import ./rider { Change, Rider }
+// Laws about any series of claims, offers and answers, which call a rider's own `apply`. Nothing
+// runs these.
+part of rider
 
-pub data Attempt { change: Change, seen_version: Int }
+data Attempt { change: Change, seen_version: Int }
 
 // A free rider can be claimed. From then on nothing that anyone tries succeeds, short of a release
 // with that claim's own version. Returns how many calls succeeded.
-pub fn claim_then_try(edit rider: Rider, attempts: [Attempt]) -> Int {
+fn claim_then_try(edit rider: Rider, attempts: [Attempt]) -> Int {
   require rider.hold is :free
   require not attempts.has(Attempt { change: :release, seen_version: rider.version + 1 })
   claim result == 1 and rider.hold is :claimed
@@ -20,7 +21,7 @@ pub fn claim_then_try(edit rider: Rider, attempts: [Attempt]) -> Int {
 
 // A version is good for one change. After that it never works again, whatever has happened since.
 // Returns whether it worked the first time and the second.
-pub fn use_version_twice(edit rider: Rider, between: [Attempt], last: Change) -> (Bool, Bool) {
+fn use_version_twice(edit rider: Rider, between: [Attempt], last: Change) -> (Bool, Bool) {
   claim result == (true, false)
 
   version = rider.version
@@ -38,11 +39,7 @@ pub fn use_version_twice(edit rider: Rider, between: [Attempt], last: Change) ->
 
 // An offer ends once, in one way. Whatever anyone tries, the rider keeps it until one call with its
 // version succeeds, and no other does. Returns the changes with that version that succeeded.
-pub fn offer_then_try(
-  edit rider: Rider,
-  deadline: MonotonicTime,
-  attempts: [Attempt],
-) -> List<Change> {
+fn offer_then_try(edit rider: Rider, deadline: MonotonicTime, attempts: [Attempt]) -> List<Change> {
   require rider.hold is :free
 
   spec offered = Rider { ..old rider, version: old rider.version + 1, hold: :offered(deadline) }
@@ -79,7 +76,7 @@ spec fn is_a_way_to_end(change: Change, deadline: MonotonicTime) -> Bool {
 
 // A rider never has two holders, by offers, by claims or by one of each. This counts the holders by
 // what they were told, whatever anyone tries, and returns how many there are in the end.
-pub fn count_holders(edit rider: Rider, attempts: [Attempt]) -> Int {
+fn count_holders(edit rider: Rider, attempts: [Attempt]) -> Int {
   require rider.hold is :free
   claim result == if rider.hold is :free { 0 } else { 1 }
 
