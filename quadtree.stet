@@ -27,8 +27,8 @@ type Node {
   entries: List<Entry> = [],
 }
 
-// The root is node 0. It's stored inline, since most cells have no others. `spare` has the start of
-// each row of four nodes that a merge has freed.
+// The root is node 0, and the others are in `branches`. `spare` has the start of each row of four
+// nodes that a merge has freed.
 pub type Quadtree { root: Node, branches: List<Node>, spare: List<u32> }
 
 pub fn Quadtree.new(corner: Spot, side: Extent) -> Quadtree {
