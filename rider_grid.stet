@@ -44,9 +44,7 @@ pub type Point = tiles.Point
 // up to `height`, leaving out those two limits.
 pub data Layout { width: Extent, height: Extent, cell_side: Extent }
 
-fn Layout.tiling(self) -> Tiling {
-  Tiling.covering(Spot { x: 0, y: 0 }, @width, @height, @cell_side)
-}
+fn Layout.tiling(self) -> Tiling { Tiling.covering(@width, @height, @cell_side) }
 
 // A free rider, at a place where they were during the call that returned this.
 pub data Sighting { rider: Int, position: Point, version: Int }

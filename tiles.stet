@@ -25,34 +25,34 @@ pub fn Spot.squared_distance(self, other: Spot) -> Int {
   across * across + down * down
 }
 
-// Square tiles, numbered row by row, starting from the corner with the least x and y.
-pub data Tiling { corner: Spot, side: Extent, columns: Extent, rows: Extent }
+// Square tiles, numbered row by row, starting from (0, 0).
+pub data Tiling { side: Extent, columns: Extent, rows: Extent }
 
 // Returns the fewest tiles that cover a rectangle. The last ones may overhang it.
-pub fn Tiling.covering(corner: Spot, width: Extent, height: Extent, side: Extent) -> Tiling {
-  Tiling { corner, side, columns: width.ceil_div(side), rows: height.ceil_div(side) }
+pub fn Tiling.covering(width: Extent, height: Extent, side: Extent) -> Tiling {
+  Tiling { side, columns: width.ceil_div(side), rows: height.ceil_div(side) }
 }
 
 pub fn Tiling.count(self) -> Int { @columns * @rows }
 
 pub fn Tiling.covers(self, spot: Spot) -> Bool {
-  0 <= Int(spot.x) - @corner.x < @columns * @side and 0 <= Int(spot.y) - @corner.y < @rows * @side
+  spot.x < @columns * @side and spot.y < @rows * @side
 }
 
 pub inline fn Tiling.tile_of(self, spot: Spot) -> Int {
   require @covers(spot)
-  claim result == (spot.y - @corner.y) / @side * @columns + (spot.x - @corner.x) / @side
+  claim result == spot.y / @side * @columns + spot.x / @side
 
   // Dividing in 32 bits is quicker.
-  Int(u32(spot.y - @corner.y) / u32(@side)) * @columns + Int(u32(spot.x - @corner.x) / u32(@side))
+  Int(u32(spot.y) / u32(@side)) * @columns + Int(u32(spot.x) / u32(@side))
 }
 
 pub fn Tiling.corner_of(self, tile: Int) -> Spot {
   require 0 <= tile < @count()
-  claim result.x == @corner.x + tile % @columns * @side
-  claim result.y == @corner.y + tile / @columns * @side
+  claim result.x == tile % @columns * @side
+  claim result.y == tile / @columns * @side
 
-  Spot { x: i32(@corner.x + tile % @columns * @side), y: i32(@corner.y + tile / @columns * @side) }
+  Spot { x: i32(tile % @columns * @side), y: i32(tile / @columns * @side) }
 }
 
 // Visits, once each, the tiles that have a point within reach of `center`, which may be outside
@@ -75,10 +75,8 @@ pub inline fn Tiling.walk_rings(
     }
   }
 
-  x = Int(center.x) - @corner.x
-  y = Int(center.y) - @corner.y
-  first_column = (x / @side).clamp(0, @columns - 1)
-  first_row = (y / @side).clamp(0, @rows - 1)
+  first_column = min(center.x / @side, @columns - 1)
+  first_row = min(center.y / @side, @rows - 1)
 
   var reach = first_reach, ring = 0
   loop {
@@ -99,7 +97,7 @@ pub inline fn Tiling.walk_rings(
       invariant is_a_reach(reach, first_reach)
       invariant walk.has_come_to(0, row, is_in_reach)
 
-      row_gap = squared_gap(y, row * @side, @side)
+      row_gap = squared_gap(center.y, row * @side, @side)
       if row < 0 or row_gap > reach { continue }
 
       // A ring has all of its first and last rows, and only the two ends of the others.
@@ -112,7 +110,7 @@ pub inline fn Tiling.walk_rings(
           and (is_whole or column == left or column == right or column > right)
         invariant walk.has_come_to(column, row, is_in_reach)
 
-        if row_gap + squared_gap(x, column * @side, @side) <= reach {
+        if row_gap + squared_gap(center.x, column * @side, @side) <= reach {
           is_in_reach = true
           reach = visit_tile(column, row, visit)
         }
@@ -141,8 +139,7 @@ spec fn is_out_of_reach(gap: Int, first_reach: Int) -> Bool {
 
 // The squared distance to the nearest point of a tile.
 pub spec fn Tiling.gap(self, center: Spot, column: Int, row: Int) -> Int {
-  exact_gap(center.x - @corner.x, column * @side, @side)
-    + exact_gap(center.y - @corner.y, row * @side, @side)
+  exact_gap(center.x, column * @side, @side) + exact_gap(center.y, row * @side, @side)
 }
 
 spec fn exact_gap(at: Int, start: Int, size: Int) -> Int {
@@ -160,11 +157,11 @@ pub proof fn gap_is_no_more_than_distance(tiling: Tiling, center: Spot, spot: Sp
   claim tiling.gap(center, tile % tiling.columns, tile / tiling.columns)
     <= spot.squared_distance(center)
 
-  column = (spot.x - tiling.corner.x) / tiling.side
-  row = (spot.y - tiling.corner.y) / tiling.side
+  column = spot.x / tiling.side
+  row = spot.y / tiling.side
   prove 0 <= column < tiling.columns and tile == row * tiling.columns + column
-  gap_is_least(center.x - tiling.corner.x, spot.x - tiling.corner.x, tiling.side)
-  gap_is_least(center.y - tiling.corner.y, spot.y - tiling.corner.y, tiling.side)
+  gap_is_least(center.x, spot.x, tiling.side)
+  gap_is_least(center.y, spot.y, tiling.side)
 }
 
 // The square of the distance from `at` to the nearest of the `size` numbers that begin at `start`.

@@ -38,10 +38,8 @@ proof fn outer_rings_are_farther(walk: Walk) {
   spec tiling = walk.tiling
 
   require walk.ring >= 0
-  require walk.first_column
-    == min(max((walk.center.x - tiling.corner.x) / tiling.side, 0), tiling.columns - 1)
-  require walk.first_row
-    == min(max((walk.center.y - tiling.corner.y) / tiling.side, 0), tiling.rows - 1)
+  require walk.first_column == min(walk.center.x / tiling.side, tiling.columns - 1)
+  require walk.first_row == min(walk.center.y / tiling.side, tiling.rows - 1)
 
   claim every row in 0..tiling.rows {
     every column in 0..tiling.columns {
@@ -51,7 +49,7 @@ proof fn outer_rings_are_farther(walk: Walk) {
     }
   } by {
     gaps_grow_outward(
-      walk.center.x - tiling.corner.x,
+      walk.center.x,
       tiling.side,
       tiling.columns,
       walk.first_column,
@@ -59,7 +57,7 @@ proof fn outer_rings_are_farther(walk: Walk) {
       column,
     )
     gaps_grow_outward(
-      walk.center.y - tiling.corner.y,
+      walk.center.y,
       tiling.side,
       tiling.rows,
       walk.first_row,
@@ -70,7 +68,7 @@ proof fn outer_rings_are_farther(walk: Walk) {
 }
 
 proof fn gaps_grow_outward(at: Int, side: Int, count: Int, first: Int, inner: Int, outer: Int) {
-  require side >= 1, 0 <= outer < count, first == min(max(at / side, 0), count - 1)
+  require at >= 0, side >= 1, 0 <= outer < count, first == min(at / side, count - 1)
   require first <= inner <= outer or outer <= inner <= first
   claim exact_gap(at, inner * side, side) <= exact_gap(at, outer * side, side)
 }
