@@ -1,27 +1,16 @@
 // Drives a group of riders together through every cell, with no sweep, and prints the peak of the
 // program's memory in bytes. Its arguments are the map's side, and how many threads search it.
-import cores
 import io
 import rider_grid { Grid, Layout, Point }
+import /test/support/crew
 
 const cell_side = 250
 const group_size = 200
 
 data Missed { listed: Int }
 
-type Roster { is_driving: Bool = true }
-
-fn Roster.park(edit self) { @is_driving = false }
-
-fn Roster.is_over(self) -> Bool { not @is_driving }
-
-locked port Office = Roster { park, is_over }
-
-unique type Shift {} cleanup Office.park()
-
 // Goes along the first row, back along the second, and so on.
 fn drive(grid: Grid) {
-  _shift = Shift {}
   cells_across = grid.layout.width / cell_side
   for row in 0..cells_across {
     for step in 0..cells_across {
@@ -55,12 +44,12 @@ fn main() {
   [some(side), some(searchers)] =
     Env.args().map(arg => arg.to_int()) else panic("give the map's side and a number of searchers")
   layout = Layout { width: side, height: side, cell_side }
-  with rider_grid.Stripes = rider_grid.new(layout), Office = Roster {} {
+  with rider_grid.Stripes = rider_grid.new(layout) {
     for rider in 0..group_size { Grid.open().add(rider, Point { x: 0, y: 0 }) }
-    cores.each(1 + searchers, thread => {
+    crew.run(threads: 1 + searchers, leaders: 1, thread => {
       grid = Grid.open()
       if thread == 0 { return drive(grid) }
-      while not Office.is_over() { expect_everyone(grid) }
+      while not crew.is_over() { expect_everyone(grid) }
     })
 
     expect_everyone(Grid.open())

@@ -1,7 +1,7 @@
 // Checks on real threads that a dispatch keeps to its radius, while a phone with a bad fix throws
 // the nearest rider across the map and back.
-import cores
 import rider_grid { Grid, Layout, Point }
+import ./support/crew
 
 const city = Layout { width: 20_000, height: 20_000, cell_side: 250 }
 const passenger = Point { x: 1000, y: 1000 }
@@ -13,24 +13,9 @@ const dispatches = 100_000
 
 type WrongDispatch = nobody | rider(Int, Point)
 
-type Roster { has_mover: Bool = false, is_done: Bool = false }
-
-fn Roster.start_moving(edit self) { @has_mover = true }
-
-fn Roster.is_moving(self) -> Bool { @has_mover }
-
-fn Roster.clock_off(edit self) { @is_done = true }
-
-fn Roster.is_over(self) -> Bool { @is_done }
-
-locked port Office = Roster { start_moving, is_moving, clock_off, is_over }
-
-unique type Shift {} cleanup Office.clock_off()
-
 fn jump_about() {
   grid = Grid.open()
-  Office.start_moving()
-  while not Office.is_over() {
+  while not crew.is_over() {
     for _ in 0..1000 {
       grid.move(1, far)
       grid.move(1, near)
@@ -39,9 +24,7 @@ fn jump_about() {
 }
 
 fn dispatch() {
-  _shift = Shift {}
   grid = Grid.open()
-  while not Office.is_moving() {}
   for _ in 0..dispatches {
     won = grid.claim_nearest(passenger, radius) else fail WrongDispatch.nobody
     if not [(1, near), (2, at_the_radius)].has((won.rider, won.position)) {
@@ -53,10 +36,10 @@ fn dispatch() {
 }
 
 fn main() {
-  with rider_grid.Stripes = rider_grid.new(city), Office = Roster {} {
+  with rider_grid.Stripes = rider_grid.new(city) {
     Grid.open().add(1, near)
     Grid.open().add(2, at_the_radius)
-    cores.each(2, thread => if thread == 0 { dispatch() } else { jump_about() })
+    crew.run(threads: 2, leaders: 1, thread => if thread == 0 { dispatch() } else { jump_about() })
     Console.print("every dispatch was inside its radius")
   }
 }

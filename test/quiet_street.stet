@@ -2,9 +2,9 @@
 //
 // A few riders jump about a street of small cells, so searches take marks off all the time while
 // moves put them back on. In stress.stet, a cell is hardly ever empty.
-import cores
 import random
 import rider_grid { Grid, Layout, Point }
+import ./support/crew
 
 const street = Layout { width: 200, height: 10, cell_side: 10 }
 const rider_count = 2
@@ -12,27 +12,16 @@ const searches_each = 2_000_000
 
 data Missed { listed: List<Int> }
 
-type Roster { at_work: Int = 3 }
-
-fn Roster.clock_off(edit self) { @at_work -= 1 }
-
-fn Roster.is_over(self) -> Bool { @at_work == 0 }
-
-locked port Office = Roster { clock_off, is_over }
-
-unique type Shift {} cleanup Office.clock_off()
-
 fn any_point(edit rng: random.Rng) -> Point { Point { x: rng.below(street.width), y: 5 } }
 
 fn move_riders(edit rng: random.Rng) {
   grid = Grid.open()
-  while not Office.is_over() {
+  while not crew.is_over() {
     for _ in 0..1000 { grid.move(rng.below(rider_count), any_point(edit rng)) }
   }
 }
 
 fn search(edit rng: random.Rng) {
-  _shift = Shift {}
   grid = Grid.open()
   everyone = List.filled_by(rider_count, rider => rider)
   for _ in 0..searches_each {
@@ -42,9 +31,9 @@ fn search(edit rng: random.Rng) {
 }
 
 fn main() {
-  with rider_grid.Stripes = rider_grid.new(street), Office = Roster {} {
+  with rider_grid.Stripes = rider_grid.new(street) {
     for rider in 0..rider_count { Grid.open().add(rider, Point { x: 0, y: 5 }) }
-    cores.each(4, thread => {
+    crew.run(threads: 4, leaders: 3, thread => {
       var rng = random.new(thread)
       if thread < 3 { search(edit rng) } else { move_riders(edit rng) }
     })

@@ -2,9 +2,9 @@
 //
 // Every rider stays in the district, and two threads throw them all from cell to cell. Riders with
 // an even id are never claimed, so each search of the district has to list each of them once.
-import cores
 import random
 import rider_grid { Claim, Grid, Layout, Point }
+import ./support/crew { Broken }
 
 const city = Layout { width: 2000, height: 2000, cell_side: 100 }
 const middle = Point { x: 1000, y: 1000 }
@@ -12,10 +12,8 @@ const district_radius = 300
 const rider_count = 5000
 const searches_each = 300
 
-data Broken { rule: Text }
-
-// The dispatchers' own record of who is held, and how many of them are still at work.
-type Ledger { held: Set<Int> = Set(), claims: Int = 0, at_work: Int = 2 }
+// The dispatchers' own record of who is held.
+type Ledger { held: Set<Int> = Set(), claims: Int = 0 }
 
 fn Ledger.hold(edit self, rider: Int) -> Bool {
   @claims += 1
@@ -24,15 +22,9 @@ fn Ledger.hold(edit self, rider: Int) -> Bool {
 
 fn Ledger.let_go(edit self, rider: Int) { @held.swap_remove(rider) }
 
-fn Ledger.clock_off(edit self) { @at_work -= 1 }
-
-fn Ledger.is_over(self) -> Bool { @at_work == 0 }
-
 fn Ledger.claim_count(self) -> Int { @claims }
 
-locked port Office = Ledger { hold, let_go, clock_off, is_over, claim_count }
-
-unique type Shift {} cleanup Office.clock_off()
+locked port Office = Ledger { hold, let_go, claim_count }
 
 fn in_district(edit rng: random.Rng) -> Point {
   Point { x: middle.x + rng.between(-200, 200), y: middle.y + rng.between(-200, 200) }
@@ -40,7 +32,7 @@ fn in_district(edit rng: random.Rng) -> Point {
 
 fn move_riders(edit rng: random.Rng) {
   grid = Grid.open()
-  while not Office.is_over() {
+  while not crew.is_over() {
     for _ in 0..1000 {
       // Half of the moves go to a few riders, so that both threads often move the same one.
       rider = rng.below(if rng.chance(0.5) { 4 } else { rider_count })
@@ -50,7 +42,6 @@ fn move_riders(edit rng: random.Rng) {
 }
 
 fn dispatch() {
-  _shift = Shift {}
   grid = Grid.open()
   for _ in 0..searches_each {
     found = grid.within(middle, district_radius)
@@ -84,7 +75,7 @@ fn main() {
     var setup = random.new(0)
     for rider in 0..rider_count { grid.add(rider, in_district(edit setup)) }
 
-    cores.each(4, thread => {
+    crew.run(threads: 4, leaders: 2, thread => {
       var rng = random.new(thread)
       if thread < 2 { dispatch() } else { move_riders(edit rng) }
     })

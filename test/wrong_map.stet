@@ -1,6 +1,7 @@
 // Checks in a built program that a Grid from another map ends only the isolated task that uses it.
 import rider_grid { Claim, Grid, Layout, Offer, Point, Sighting }
 import tasks
+import ./support/crew { Broken }
 
 const town = Layout { width: 200, height: 100, cell_side: 10 }
 const stand = Point { x: 5, y: 5 }
@@ -21,8 +22,6 @@ type Call =
   | accept
   | decline
   | sweep
-
-data Broken { rule: Text }
 
 fn make_call(grid: Grid, call: Call, held: Claim, offer: Offer, sighting: Sighting) {
   match call {
