@@ -1,7 +1,8 @@
 // Checks offers of 50 microseconds on real threads and the real clock, while their only rider
 // crosses between two cells without a pause.
-import cores
 import rider_grid { Claim, Grid, Layout, Point }
+import ./support/crew { Broken }
+import ./support/phases { wait_for, wait_until }
 
 const city = Layout { width: 20_000, height: 20_000, cell_side: 250 }
 const passenger = Point { x: 1000, y: 1000 }
@@ -9,38 +10,27 @@ const radius = 500
 const answer_time = 50us
 const rounds = 20_000
 
-data Broken { rule: Text }
+type Phase = lapsing | accepting
 
-type Phase = starting | lapsing | accepting | over
+locked port Progress = phases.Board<Phase>
 
-// The threads' own record of how far they've got, and of whether one has a claim.
-type Ledger { current: Phase = :starting, is_held: Bool = false }
-
-fn Ledger.begin(edit self, phase: Phase) { @current = phase }
-
-fn Ledger.phase(self) -> Phase { @current }
+// The dispatchers' own record of whether one has a claim.
+type Ledger { is_held: Bool = false }
 
 fn Ledger.hold(edit self) -> Bool { not replace(edit @is_held, true) }
 
 fn Ledger.let_go(edit self) { @is_held = false }
 
-locked port Office = Ledger { begin, phase, hold, let_go }
-
-unique type Shift {} cleanup Office.begin(:over)
+locked port Office = Ledger { hold, let_go }
 
 fn cross_back_and_forth() {
   grid = Grid.open()
-  Office.begin(:lapsing)
-  while Office.phase() is not :over {
+  while not crew.is_over() {
     for _ in 0..1000 {
       grid.move(1, Point { x: 990, y: 1000 })
       grid.move(1, Point { x: 1010, y: 1000 })
     }
   }
-}
-
-fn wait_until(time: MonotonicTime) {
-  while Clock.monotonic() < time {}
 }
 
 fn ride(grid: Grid, held: Claim) {
@@ -51,9 +41,7 @@ fn ride(grid: Grid, held: Claim) {
 }
 
 fn make_offers() {
-  _shift = Shift {}
   grid = Grid.open()
-  while Office.phase() is :starting {}
   for _ in 0..rounds {
     offer = grid.offer_nearest(passenger, radius, answer_time)
       else fail Broken { rule: "an offer missed the rider" }
@@ -64,7 +52,7 @@ fn make_offers() {
   }
 
   // The other dispatcher often has the rider, so a round goes on until it gets an offer.
-  Office.begin(:accepting)
+  Progress.begin(:accepting)
   var offers = 0, accepted = 0
   while offers < rounds {
     offer = grid.offer_nearest(passenger, radius, answer_time) else continue
@@ -80,16 +68,18 @@ fn make_offers() {
 
 fn claim_and_release() {
   grid = Grid.open()
-  while Office.phase() is :starting | :lapsing {}
-  while Office.phase() is :accepting {
+  _ = wait_for(Progress, phase => phase is :accepting)
+  while not crew.is_over() {
     if grid.claim_nearest(passenger, radius) is some(held) { ride(grid, held) }
   }
 }
 
 fn main() {
-  with rider_grid.Stripes = rider_grid.new(city), Office = Ledger {} {
+  with rider_grid.Stripes = rider_grid.new(city),
+      Office = Ledger {},
+      Progress = phases.new(Phase.lapsing) {
     Grid.open().add(1, Point { x: 1010, y: 1000 })
-    cores.each(3, thread => match thread {
+    crew.run(threads: 3, leaders: 1, thread => match thread {
       0 => cross_back_and_forth()
       1 => make_offers()
       else => claim_and_release()
