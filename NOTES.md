@@ -8,7 +8,8 @@
    radius at that moment and wasn't left out. Nobody else is taken, even for a moment.
 4. An offer ends once, in one way: it's accepted, it's declined, it lapses or its rider signs off.
    From its deadline on, its rider is free to every call that begins, with no other call needed
-   first, and once any call has found that it has lapsed, it can't be accepted.
+   first, and once any call has found that it has lapsed, it can't be accepted. A rider who accepts
+   is never free between the offer and the claim.
 5. Signing off never makes a rider free, even for a moment. Once it has returned, no call that
    begins lists or takes them until they're added again. If they were on a ride, they aren't free
    until they're back and it's released, however often they come and go, and its first release is
@@ -21,7 +22,7 @@
    that used it.
 
 ## Other rules
-- A rider exactly at the radius is inside it. Of two who are equally near, the lower id is first.
+- A rider exactly at the radius is inside it.
 - The searched area of a search for the nearest few is the circle out to the last rider listed, or
   the whole radius if fewer were found than were asked for.
 - A move changes neither a rider's version, nor their offer or its deadline.
