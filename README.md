@@ -1,34 +1,68 @@
 # rider_grid
 
-A map of riders that many threads share. Some threads report where the riders are, while others
-search for the nearest free one, and claim them or offer them a ride. Each call locks one cell at a
-time, and a search never misses a rider who crosses from one cell to another while it runs.
+This is a Stet package for dispatching motorcycle taxis. It keeps a map of riders that many threads
+share. Some threads report where the riders are, while others search for the nearest free rider, and
+claim them or offer them a ride.
 
-## Using it
-Add the package with `stet add PATH taxi/rider_grid`, and write `may use Clock` under its entry in
-your package.stet.
+The map is divided into square cells, and a call locks only one cell at a time, so threads seldom
+wait for each other. Even so, a search doesn't miss a rider who crosses from one cell to another
+while it runs, and two dispatchers never get the same rider.
+
+## Dispatching a rider
+In an empty folder, make a project and add this package to it. PATH is where you keep the package.
+
+```sh
+stet new . tool empty
+stet add PATH taxi/rider_grid
+```
+
+The package reads the clock, so it needs your permission for that. In package.stet, add the indented
+line `may use Clock` under the line that begins `package taxi/rider_grid`. Then put this program in
+src/main.stet. One of its threads moves rider 7 into the next cell, while the other claims the rider
+who is nearest to a passenger.
 
 ```stet
 import cores
 import taxi/rider_grid { Grid, Layout, Point }
 
+const city = Layout { width: 20_000, height: 20_000, cell_side: 250 }  // in meters, say
+const passenger = Point { x: 1000, y: 1000 }
+
 fn main() {
-  city = Layout { width: 20_000, height: 20_000, cell_side: 250 }  // in meters, say
+  // The `with` goes around the threads, so that they share one map.
   with rider_grid.Stripes = rider_grid.new(city) {
     Grid.open().add(7, Point { x: 990, y: 1000 })
+    Grid.open().add(8, Point { x: 1000, y: 1400 })
 
     cores.each(2, thread => {
-      grid = Grid.open()  // one for each thread
+      grid = Grid.open()  // Each thread opens its own handle on the map.
       if thread == 0 {
         grid.move(7, Point { x: 1010, y: 1000 })
-      } else if grid.claim_nearest(Point { x: 1000, y: 1000 }, 500) is some(ride) {
+      } else if grid.claim_nearest(passenger, 500) is some(ride) {
         Console.print("rider {ride.rider} is on the way")
+        for other in grid.within(passenger, 500) { Console.print("rider {other.rider} is free") }
         grid.release(ride)
       }
     })
   }
 }
 ```
+
+Run it with `stet run src/main.stet`. Whichever thread is first, it prints this:
+
+```text
+rider 7 is on the way
+rider 8 is free
+```
+
+For a larger example, demo/main.stet has 5,000 riders and four threads, and makes offers that some
+riders decline or never answer. Build it with `stet build demo/main.stet -o tmp/demo`, and run
+`tmp/demo`.
+
+## The calls
+A search returns a *sighting* of each free rider that it lists. A *claim* holds a rider until it's
+released, and an *offer* holds one until they answer or its deadline comes. A rider who moves to
+another cell may leave an *old entry* behind, so that the searches under way can still find them.
 
 | Call | What it does |
 |-|-|
@@ -48,231 +82,105 @@ fn main() {
 | `decline(offer)` | Frees the rider of an open offer. That's also how to withdraw it. |
 | `sweep()` | Removes the old entries that no search needs. Moves between cells do that too, all over the map, so it's optional. |
 
-Positions are whole numbers on a flat map, whose sides can be up to 2^30. A call that's refused
-fails with a `Refusal`, and changes nothing.
+A call that's refused fails with a `Refusal`, and changes nothing. NOTES.md has the finer rules.
+
+## Limits and warnings
+Positions are whole numbers on a flat map, whose sides can be up to 2^30. They run from 0 to one
+less than the width or the height, and any other position or center is refused.
 
 **A claim never expires, even if its dispatcher has stopped.** If a task is ended by a panic or a
 limit while it holds a rider, or partway through a claim or a release, the rider may stay claimed.
 The map can't tell that from a real ride. To free them, `look_up` the rider and `release` the claim
 that it gives. If they've signed off, `add` them first.
 
-An offer that isn't answered lapses by itself, even if its dispatcher has stopped: its rider is free
-from the deadline on, which is a time on `Clock.monotonic()`. `accept` and `decline` then fail with
-`already_ended`, as they do for any offer that has ended, so be ready for that whenever you answer
-one.
+**An offer that isn't answered lapses by itself,** even if its dispatcher has stopped. Its rider is
+free from the deadline on, which is a time on `Clock.monotonic()`. `accept` and `decline` then fail
+with `already_ended`, as they do for any offer that has ended, so be ready for that whenever you
+answer one.
 
-A rider who signs off during a ride is off the map at once, and their dispatcher releases the claim
-as usual. If they're added before that, they come back still claimed, on the same ride: they can
+**A ride goes on after its rider signs off.** They're off the map at once, and their dispatcher
+releases the claim as usual. If they're added before that, they come back still claimed: they can
 move or sign off again, no search lists them, and `look_up` gives their claim. Any copy of the claim
 ends the ride, once in all, and frees them if they're on the map then.
 
-A `with` provides one map, and calls act on the map of the nearest `with`. **A `Grid`, a sighting, a
-claim or an offer is good only on the map that it came from, and you have to see to that.** A `Grid`
-panics on a map with another layout. That changes nothing there, and inside `tasks.isolated` it ends
-only that task. Nothing else is checked: two maps with the same layout can't be told apart, and
-another map's sighting, claim or offer may act on this map's rider of that id.
+**A `Grid`, a sighting, a claim or an offer is good only on the map that it came from, and you have
+to see to that.** A `with` provides one map, and calls act on the map of the nearest `with`. A
+`Grid` panics on a map with another layout. That changes nothing there, and inside `tasks.isolated`
+it ends only that task. Nothing else is checked: two maps with the same layout can't be told apart,
+and another map's sighting, claim or offer may act on this map's rider of that id.
 
-demo/main.stet is a whole program, with 5,000 riders and four threads. It serves its passengers by
-offers, which some riders decline and some never answer. Build it with
-`stet build demo/main.stet -o tmp/demo`, and run `tmp/demo`.
+The package relies on the monotonic clock never going backward, even from one thread to another.
 
-## How it works
-- **Locks.** The state is a list of stripes, each locked by itself: one for each cell, 64 that
-  record which cell each rider is in, 16 *lanes* that record the searches under way, and one for
-  each block of 64 cells (stripes.stet). Searches share a cell's lock. In a list of over 128, Stet's
-  runtime may give several stripes the same lock. Today it does that for those that are 256 apart.
-  The package leaves that to the runtime, and is to have no locks of its own.
-- **Moves.** A move inside a cell takes only that cell's lock. A move to another cell is a few steps
-  that any thread can finish, so a thread that stalls between them holds nobody up (trips.stet).
-- **Old entries.** Such a move leaves an old entry, marked with the time, until every search that
-  began by then has ended (old_entries.stet, lanes.stet). A search that comes across one looks
-  up where the rider is now.
-- **Sweeps.** A cell that gets an old entry books a sweep for 5 ms later, and the mover's lane keeps
-  the booking (sweeps.stet). Moves that leave old entries also sweep the cells that are due, in
-  every lane, one cell at a time. So the memory comes back even if nobody returns there.
-- **Searches** widen ring by ring until no cell could have a nearer rider (tiles.stet), and keep one
-  entry for each rider (shortlist.stet). They pass over the cells that a block says are empty
-  (marks.stet).
-- **Cells** keep their riders in a flat table, which a search scans with vector instructions
-  (id_table.stet, places.stet). One with over about 3,000 riders also has a quadtree (crowd.stet),
-  which divides the riders at a crowded point by id.
-- **Claims** check and raise the rider's version under the lock of their cell (rider.stet).
-  `claim_nearest` checks its radius in that same step.
-- **Offers** and their answers work the same way (offers.stet), and a cell keeps its offers in the
-  order of their deadlines (deadlines.stet). Nothing runs at a deadline. The first call to come
-  across an overdue offer lapses it under the cell's lock, and a search does that for a whole cell
-  before it reads it. A rider on offer keeps their cell marked and leaves old entries, as a free one
-  does.
-- **Signing off** takes the rider out of their cell in one step, however they're held. If they were
-  claimed, the stripe that had their address keeps the claim's version in its place, until the
-  release or until they're added again and take it with them (trips.stet).
+## Speed and memory
+With up to 100,000 riders and one thread, a move takes up to 0.7 us, and a search for 8 riders or a
+claim with its release takes about 1 us (bench/main.stet). An offer with its answer takes about 2
+us. A `sign_off` costs about what a `remove` does, or twice that if the rider is claimed or on
+offer. On four cores, 20,000 riders report 20 million positions while 2 million passengers are
+served, in about 4 s and 12 MB (bench/rush_hour.stet). That time varies a lot with where the threads
+run.
 
-## Speed
-bench/rush_hour.stet is a rush hour with 20,000 riders, most of them in three districts. Two threads
-report 20 million positions while two others serve 2 million passengers. On a shared machine with
-four cores that takes about 4 s and 12 MB, of which the benchmark's own lists are 2.5 MB. Most of
-the time goes to passing locks and memory between cores, so it varies with where the threads run.
-The best short runs went at a rate of 1.5 s.
-
-bench/main.stet times single calls, with 10,000 or 100,000 riders all over a city, in one district
-or in one cell. On one thread a move takes 0.05 to 0.7 us, a search for 8 riders about 1 us, and a
-`claim_nearest` with its release 0.4 to 0.9 us.
-
-test/offer_speed.stet times calls among 5,000 or 60,000 riders who are all on offer, or whose offers
-have all lapsed. A search takes up to about 2 us, a move 0.2 us, and an `offer_nearest` with its
-answer 2 us. `offer_nearest` also reads its whole `left_out` list, and searches past those on it who
-are nearest.
-
-A `sign_off` costs about what a `remove` does, and up to twice that for a rider who is claimed or on
-offer.
-
-Choose cells so that your busiest district covers a dozen or more, since threads in one cell compete
-for its lock. Don't make them much smaller than that: each takes about 90 bytes, and about 450 once
-riders have passed through it, and a move to another cell costs several times as much as one inside
-it. `new` makes every cell at once, and the program ends if they don't fit in memory.
+**Choose cells so that your busiest district covers a dozen or more,** since threads in one cell
+compete for its lock. Don't make them much smaller than that. Each takes about 90 bytes, or about
+450 once riders have passed through it, and a move to another cell costs several times as much as
+one inside it. `new` makes every cell at once, and the program ends if they don't fit in memory.
 
 While riders go on crossing between cells, an old entry takes memory only for a few milliseconds, or
-for as long as an earlier search runs. That costs up to 0.2 us for each cell that's swept.
-bench/group.stet drives 200 riders together through 40,000 cells with no `sweep`, in 22 MB.
+for as long as an earlier search runs. Moves pay up to 0.2 us for each cell that they clear.
 
-Four things are slower than you might expect:
+These things are slower than you might expect:
 - The first search to reach a cell after offers there have run out pays 0.1 to 0.4 us for each.
-  That's about 1 ms if 5,000 in one cell ran out with no search in between, and 15 to 30 ms for
-  60,000. It lets go of the lock after every 64, so moves carry on meanwhile.
-- In a cell with no quadtree, a search that reaches many riders at one point reads them all, which
-  can take about 10 us.
-- If a row has a multiple of 128 cells, those in a column share one or two locks. Threads that
-  worked in different cells of one column were five times slower.
-- Old entries only go once the clock has moved on. While it stands still, as it does in a Stet test
-  until something sleeps, they pile up and every search reads them.
+  That's about 1 ms for 5,000, and 15 to 30 ms for 60,000. Moves in that cell carry on meanwhile.
+- `offer_nearest` reads its whole `left_out` list, and searches past those on it who are nearest.
+- In a cell with fewer than about 3,000 riders, a search that reaches many at one point reads them
+  all, which can take about 10 us.
+- Stet's runtime may give several cells the same lock, and today it does that for those that are 256
+  apart. So if a row has a multiple of 128 cells, those in a column share one or two locks. Threads
+  that worked in different cells of one column were five times slower.
+- Old entries only go once the clock has moved on, and until then they pile up and every search
+  reads them. In a Stet test the clock is simulated. Unless something sleeps, it moves rarely, and
+  may stay where it is for over a thousand moves.
 
-## What's proved and what's tested
-The rules are in NOTES.md. Claims are beside the code, and the longer arguments are in proofs/.
+## What is proved, and what is only tested
+Stet's compiler proves some statements about the code for every input. Its proofs here see one
+thread's call, or the work that's done under one lock, and not how the work of several threads adds
+up. **So the main promises are proved in parts, and only tested as wholes.**
 
-**The main promises are proved in parts, and only tested as wholes:** that a search misses no free
-rider, that a rider never has two dispatchers, that old entries last while a search needs them, and
-that a rider who has signed off stays gone. A proof here sees one thread's call, or one *step*,
-which is the work done under one lock. It doesn't see how the steps of several threads add up.
+These are proved, whatever other threads do:
+- A search lists no rider twice, no position outside its radius, and no more riders than were asked
+  for. The nearest is first, and a tie goes to the lower id.
+- `claim_nearest` and `offer_nearest` take only the rider whom they return, who was within the
+  radius at that moment. `offer_nearest` never tries a rider who is left out. Each returns none only
+  after a search that listed nobody it could take.
+- A new offer's deadline is the time to answer, counted from a moment during the call. `look_up`
+  never returns an offer whose deadline had come before the call.
+- `sign_off` answers with the rider as they were when it took them out of their cell, and never
+  releases them or declines their offer first.
+- `add` is refused just when the position is off the map, or it has found the rider on the map.
+- `release` succeeds just when it has freed the rider, or ended the ride of one who signed off.
 
-### Proved of whole calls
-These hold whatever other threads do.
-- **A search** lists no rider twice, no position outside its radius, and no more riders than were
-  asked for. They're nearest first, with ties by id. `nearest` is refused just when its center is
-  off the map.
-- **`claim_nearest` and `offer_nearest`** return a rider who was within the radius when they were
-  taken, with their position at that moment. They only try riders whom their latest search listed,
-  and take nobody else, even for a moment.
-- **`claim_nearest`** returns none only after a search that listed nobody.
-- **`offer_nearest`** never tries a rider who is left out. It returns none only after a search that
-  had room for more riders, and listed only those who are left out.
-- **A new offer** has the position and the deadline that the map has for it. The deadline is the
-  time to answer, counted from a moment during the call. Making one is refused just when that time
-  is out of range, or its center is off the map.
-- **`look_up`** never returns an offer whose deadline had come before the call.
-- **`sign_off`** answers with the rider as they were when it took them out of their cell, and never
-  releases or declines to make them free first. It's refused only if the map had no record of their
-  cell, and has then taken nobody off.
-- **`add`** is refused just when its position is off the map, or it has found the rider on the map.
-- **`release`** succeeds just when it has freed the rider, or ended the ride of one who signed off.
-  It never does both.
+These parts are proved too, each by itself:
+- No series of claims, offers, answers and releases gives a rider in a cell two holders, or ends an
+  offer twice. A move to another cell carries the rider's claim or offer along.
+- A search reads every cell that could have a near enough rider, unless the map lists it as empty.
+  Reading a cell finds its free riders who are near enough to be listed. **That is only tested for a
+  crowded cell,** from when it has about 3,000 riders until about half of them have left.
+- A sweep removes only the old entries that are older than every search that it found under way.
+- A rider who signs off during a ride and is added before its release comes back with that claim.
 
-### Proved of steps
-That each call takes the right steps, and no others, is proved only in part. For example, it's only
-tested that `remove` spares a claimed rider, and that `sign_off` leaves their ride for its
-dispatcher to end.
+These are only tested:
+- A search misses no free rider who stays in its area, and lists them only where they really were.
+  Old entries last while a search needs them, and their memory then comes back with no `sweep`.
+- A rider never has two dispatchers while threads move them, answer their offer or sign them off.
+- A rider is free to every call once their offer has lapsed, and can't accept it after that's found.
+- A rider who has signed off stays gone, and their ride can still be released.
+- The other answers and refusals match those of a plain table of riders. For example, dispatches try
+  the nearest rider first, and `remove` spares one who is claimed.
+- No call locks the whole map, and calls stay quick in a crowd of 60,000.
+- A `Grid` from another map changes nothing and ends only its own task.
+- Calls end, and otherwise don't panic. The indexes and sums that aren't proved to be in range are
+  checked as the program runs.
 
-**Searching**
-- A search comes to every cell that could still have a near enough rider, and to none twice.
-- It skips such a cell only if the cell's block says that it's empty. A block never says that while
-  the cell has a rider who is free or on offer, even one who's on their way out, or an old entry
-  that the search could need (proofs/blocks.stet).
-- Before it reads a cell, every offer there that ran out before the search began has lapsed.
-- Reading a cell finds only free riders, and every one who is near enough to make the list. **That
-  isn't proved of a crowded cell with a quadtree,** which it has from about 3,000 riders until about
-  half of them have left.
-- Reading a cell also notes each unclaimed rider who has moved out since the search began, if they
-  left from a place that's near enough. The search looks them all up before it answers.
-- Of the riders whom it finds, a search keeps the nearest, up to the number asked for. Copying their
-  ids, positions and versions into the answer is only tested.
-
-**Claims and offers**
-- Claiming a rider or making them an offer works just when they're free and the caller has their
-  current version. For `claim_nearest` and `offer_nearest`, they also have to be within the radius.
-- Only a release with the claim's version frees a claimed rider, and a version works only once.
-- Unless its rider signs off, an offer ends in just one of three ways. It's accepted or declined by
-  a call that read the clock before the deadline, or it lapses at the deadline or later. Accepting
-  it makes the rider claimed, and they're never free in between.
-- No series of claims, offers, answers and releases gives a rider in a cell two holders
-  (proofs/holds.stet).
-- A move keeps the rider's version, and their claim or offer. They enter the new cell once, however
-  many threads help to finish the move.
-- The tables of riders, and of which cell each is in, hold what a plain `Map` would.
-
-**Leaving the map**
-- The step that removes a rider refuses one who is claimed or on offer.
-- Signing off takes the rider out of their cell in one step, still claimed or on offer, unless the
-  offer has run out. It changes nobody else.
-- A claimed rider's ride is then kept, until it ends or they're added. Ending it takes the claim's
-  version, works once, and doesn't put them back on the map.
-- A rider who is added while their ride is kept starts out claimed, with that claim's version. Any
-  other starts out free, above the version that they left with. So earlier sightings, offers and
-  ended claims don't match (proofs/versions.stet).
-
-**Other maps**
-- A step that's given a `Grid`'s layout refuses it just when it isn't the map's, and then changes
-  nothing.
-
-**Old entries**
-- A rider who is free or on offer leaves an old entry when they move to another cell. Its time is
-  read after they've been sent there.
-- A search is recorded as under way from before its first cell until after its last. One that
-  returns has cleared no other search's record.
-- Only a sweep removes old entries. It goes by a check of all the searches under way, and removes
-  only entries that are older than that check and than each of those searches.
-- Each old entry has a sweep booked that's late enough to remove it. A move that returns has given
-  its lane any sweep that it booked. How the lane keeps those is only tested.
-
-### Only tested
-- That a search misses no moving rider, that no rider has two dispatchers, and that sweeps spare
-  what a search needs. tests/races.tests simulates many orders of threads, and rider_grid.tests
-  holds calls up at chosen steps. On real threads, test/stress.stet has 5,000 riders in a few cells,
-  and test/quiet_street.stet has two in cells that keep emptying.
-- That a rider is in one cell at a time and can be found by their address, that a search lists them
-  only where they were, and that racing calls about one rider act as if they came one at a time,
-  even if the rider is removed and added again (tests/histories.tests).
-- That `claim_nearest` tries the nearest first, follows a rider who has moved inside its radius, and
-  goes on to others when one has left it (rider_grid.tests, and on real threads test/bad_fix.stet).
-- That an offer ends once and has one holder while its rider moves, that a rider whose offer has
-  lapsed is free to every call and is listed exactly once, and that no accept succeeds after a call
-  has found the lapse (tests/offers.tests, tests/races.tests, tests/histories.tests,
-  rider_grid.tests, and on real threads test/short_offers.stet).
-- That `claim_nearest`'s tested rules hold for `offer_nearest` too, and that it takes the nearest
-  rider who isn't left out (rider_grid.tests, tests/model.tests).
-- That no call finds a rider once they've signed off, that an accept which races a signing off
-  agrees with its answer, and that a release which races one still finds the ride
-  (tests/sign_off.tests, tests/races.tests, tests/histories.tests, rider_grid.tests, and on real
-  threads test/last_answer.stet). That a ride's memory is given back (trips.tests).
-- That a rider who keeps coming back during a ride is never free, and that a release which races
-  their return succeeds (the same tests, and on real threads test/back_on_ride.stet).
-- That `add` and `move` put a rider in the right cell, that `look_up` reports them as they are, and
-  that whole calls, `within` included, give a plain table's answers and refusals
-  (tests/model.tests).
-- Quadtrees, by themselves (quadtree.tests, cell.tests) and through a `Grid` (tests/crowds.tests).
-- That a stopped dispatcher's claim lasts, and that its offer lapses (tests/stopped.tests).
-- That old entries go with no `sweep`, wherever they were left and by whichever handle
-  (rider_grid.tests, old_entries.tests), and that their memory comes back (test/group_memory.sh).
-- That each call checks its `Grid`'s layout before it changes anything, and that its panic ends only
-  an isolated task (rider_grid.tests, and in a built program test/wrong_map.stet).
-- That no call locks the whole map. stripes.tests stops each kind of call before every step, until
-  another thread has made a move. test/as_a_package.sh adds the package to a new project, which the
-  compiler refuses if there's an `atomic` block anywhere in it. Neither depends on timing.
-- That calls stay quick in a crowd of 60,000, even at one point (test/crowd_speed.stet), and when
-  they're all on offer or their offers have lapsed (test/offer_speed.stet).
-- That calls end, and don't panic.
-
-### Checked at run time, or assumed
-Most indexes and sums are proved, and the rest are checked as they run. So is that a `Grid` is used
-on a map of its own layout, that a key names the right kind of stripe, and that no cell has an id
-twice.
-
-All of this relies on the monotonic clock never going backward, from one thread to another too.
+## Working on the package
+The comment at the top of rider_grid.stet says what its files do, and which run under a lock. Run
+`stet prove --thorough` for the proofs, and `stet test --thorough --scripts` for the tests. The
+.tests files simulate many orders of threads, and the programs in test/ use real ones.

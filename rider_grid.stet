@@ -7,6 +7,8 @@
 //   the modules that are imported below, which know nothing of locks.
 // - Between locks, like this one: searches.stet, dispatch.stet, offers.stet and sweeps.stet have
 //   the other public calls, and following.stet, marking.stet and other_maps.stet what those share.
+//
+// The longer arguments for the claims are in proofs/.
 
 pub module
 

@@ -1,5 +1,6 @@
 #!/bin/sh
-# Adds the package to a new project as README.md says, and runs the README's example there.
+# Adds the package to a new project as README.md says, and checks that the README's example prints
+# there what the README shows.
 #
 # This also keeps the whole map from being locked. An `atomic` block is Stet's only way to hold more
 # than one stripe, and `stet add` refuses a package that has one anywhere, even in code nobody calls.
@@ -14,7 +15,12 @@ stet new . tool empty
 stet add "$package" taxi/rider_grid
 awk '{ print } /^package taxi\/rider_grid / { print "  may use Clock" }' package.stet > granted
 mv granted package.stet
-awk '/^```/ { is_example = ($0 == "```stet"); next } is_example' "$package/README.md" > src/main.stet
 
+block_of() {
+  awk -v kind="$1" '/^```/ { is_wanted = (substr($0, 4) == kind); next } is_wanted' "$package/README.md"
+}
+
+block_of stet > src/main.stet
 printed=$(stet run src/main.stet)
-test "$printed" = "rider 7 is on the way"
+test -n "$printed"
+test "$printed" = "$(block_of text)"
