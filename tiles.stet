@@ -157,9 +157,6 @@ pub proof fn gap_is_no_more_than_distance(tiling: Tiling, center: Spot, spot: Sp
   claim tiling.gap(center, tile % tiling.columns, tile / tiling.columns)
     <= spot.squared_distance(center)
 
-  column = spot.x / tiling.side
-  row = spot.y / tiling.side
-  prove 0 <= column < tiling.columns and tile == row * tiling.columns + column
   gap_is_least(center.x, spot.x, tiling.side)
   gap_is_least(center.y, spot.y, tiling.side)
 }
