@@ -1,5 +1,5 @@
-// A *step* is the work that's done under one stripe's lock. This file lists the steps, and the keys
-// that pick a stripe. Each call of `Stripes` takes a lock and lets it go, and nothing else locks.
+// A *step* is the work that's done under one stripe's lock. This file lays out a map's stripes, and
+// lists the steps. Each call of `Stripes` takes a lock and lets it go, and nothing else locks.
 //
 // The first stripes are homes, each with the addresses of some of the riders. Then come the lanes,
 // the cells, in the order of their tiles, and last the blocks.
@@ -20,6 +20,24 @@ fn cell_key(tile: Int) -> Int { first_cell + tile }
 fn block_key(cells: Tiling, column: Size, row: Size) -> Int {
   blocks_across = cells.columns.ceil_div(block_side)
   first_cell + cells.count() + row / block_side * blocks_across + column / block_side
+}
+
+// Returns an empty map, to provide as `with rider_grid.Stripes = rider_grid.new(layout)`. Put that
+// around the code that starts your threads.
+pub fn new(layout: Layout) -> List<Stripe> {
+  cells = layout.tiling()
+  List.filled_by(block_key(cells, cells.columns - 1, cells.rows - 1) + 1, key => {
+    Stripe { layout: layout.packed(), role: role_of(key, cells) }
+  })
+}
+
+fn role_of(key: Int, cells: Tiling) -> Role {
+  if key < first_lane {
+    return :home(Box.of(Home { address_book: Padded { inside: AddressBook() } }))
+  }
+
+  if key < first_cell { return :lane(Box.of(Padded { inside: Lane() })) }
+  if key < first_cell + cells.count() { :unused_cell } else { :block(Box.of(Block())) }
 }
 
 // Each operation locks just the stripe that its first argument picks. The port is private, so other

@@ -1,6 +1,6 @@
-// The state that threads share, as a list of stripes that are locked separately, and the steps that
-// read and change it (steps.stet). Apart from `new`, which builds the list, everything here runs
-// under one stripe's lock. So none of it reads the clock or reaches a second stripe.
+// The state that threads share, as stripes that are locked separately, and the steps that read and
+// change it (steps.stet). Each step here runs under one stripe's lock, so none of them reads the
+// clock or reaches a second stripe.
 part of rider_grid
 
 // The fields here seldom change, so each core keeps the whole list in its cache. Whatever changes
@@ -133,23 +133,6 @@ fn Layout.packed(self) -> PackedLayout {
 
 fn PackedLayout.unpacked(self) -> Layout {
   Layout { width: @width, height: @height, cell_side: @cell_side }
-}
-
-// Returns the state of an empty map. Provide it around the code that starts your threads.
-pub fn new(layout: Layout) -> List<Stripe> {
-  cells = layout.tiling()
-  List.filled_by(block_key(cells, cells.columns - 1, cells.rows - 1) + 1, key => {
-    Stripe { layout: layout.packed(), role: role_of(key, cells) }
-  })
-}
-
-fn role_of(key: Int, cells: Tiling) -> Role {
-  if key < first_lane {
-    return :home(Box.of(Home { address_book: Padded { inside: AddressBook() } }))
-  }
-
-  if key < first_cell { return :lane(Box.of(Padded { inside: Lane() })) }
-  if key < first_cell + cells.count() { :unused_cell } else { :block(Box.of(Block())) }
 }
 
 pub Stripe is Stripes {
